@@ -1,0 +1,26 @@
+// broker --listen HOST:PORT
+//
+// An MQTT 3.1.1 broker with at-most-once delivery.
+import cli
+import net
+import tasks
+import server/listener
+import ./talk
+
+data Options is cli.Cli {
+  listen: net.Address,  // where clients connect, such as 127.0.0.1:1883
+}
+
+// The exit code is 2 for a bad option, and 1 for any other failure.
+fn main() {
+  Options { listen: address } = cli.read<Options>("broker")
+  has_listened = listener.serve(
+    address.host,
+    address.port,
+    talk.options,
+    port => Console.line("listening on {address.line_with_port(port)}"),
+    connection => talk.handle_connection(edit connection),
+    (_, _) => {},  // MQTT 3.1.1 has no packet for a server's goodbye.
+  )
+  if not has_listened { tasks.quit(1) }
+}

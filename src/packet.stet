@@ -1,0 +1,107 @@
+// Reads the packets that clients send. Numbers in brackets are sections of the MQTT 3.1.1 standard.
+must only panic explicitly
+
+import cursor { Cursor }
+
+pub const max_body_size = 16 << 20
+const max_length_bytes = 4
+const supported_level = 4
+
+pub type Packet = connect(Connect) | ping | disconnect
+
+pub data Connect { client_id: Text, is_clean_session: Bool, keep_alive_seconds: u16 }
+
+pub type Invalid = malformed | too_large | unsupported_version
+
+// One packet whose fields haven't been read yet. `size` is how much of the input it takes up.
+pub data Frame { first_byte: u8, body: [u8], size: Size }
+
+// Returns the frame that the input begins with, or none if more of it has to arrive [2.2].
+pub fn first_frame(input: [u8]) -> Frame? fails Invalid {
+  var body_size = 0, place_value = 1
+  for at in 1..=max_length_bytes {
+    byte = try input.get(at)
+    body_size += Int(byte & 0x7F) * place_value
+    if body_size > max_body_size { fail :too_large }
+    if byte < 0x80 {
+      size = at + 1 + body_size
+      return Frame { first_byte: input[0], body: try input.slice(at + 1, size), size }
+    }
+
+    place_value *= 0x80
+  }
+
+  fail :malformed
+}
+
+pub fn parse(frame: Frame) -> Packet fails Invalid {
+  var body = cursor.new(frame.body)
+  packet = read_packet(frame.first_byte, edit body) catch cursor.Error(_) { fail :malformed }
+  if not body.is_at_end() { fail :malformed }
+  packet
+}
+
+// The first byte holds the packet's type and its flags, which most types fix [2.2.2].
+fn read_packet(first_byte: u8, edit body: Cursor) -> Packet {
+  match first_byte {
+    0x10 => :connect(read_connect(edit body))
+    0xC0 => :ping
+    0xE0 => :disconnect
+    else => fail Invalid.malformed
+  }
+}
+
+table ConnectFlag | mask: u8 {
+  reserved        | 0x01
+  clean_session   | 0x02
+  will            | 0x04
+  will_qos_1      | 0x08
+  will_qos_2      | 0x10
+  will_retain     | 0x20
+  password        | 0x40
+  user_name       | 0x80
+}
+
+data ConnectFlags { bits: u8 }
+
+fn ConnectFlags.has(self, flag: ConnectFlag) -> Bool { (@bits & flag.mask) != 0 }
+
+// Whether the standard allows this combination [3.1.2.3 to 3.1.2.9].
+fn ConnectFlags.are_valid(self) -> Bool {
+  if @has(:reserved) or (@has(:password) and not @has(:user_name)) { return false }
+  if @has(:will) { return not (@has(:will_qos_1) and @has(:will_qos_2)) }
+  not (@has(:will_qos_1) or @has(:will_qos_2) or @has(:will_retain))
+}
+
+fn read_connect(edit body: Cursor) -> Connect {
+  protocol = read_text(edit body)
+  if protocol == "MQIsdp" { fail Invalid.unsupported_version }  // This is MQTT 3.1's name.
+  if protocol != "MQTT" { fail Invalid.malformed }
+  if body.u8() != supported_level { fail Invalid.unsupported_version }
+
+  flags = ConnectFlags { bits: body.u8() }
+  if not flags.are_valid() { fail Invalid.malformed }
+  keep_alive_seconds = body.be16()
+  client_id = read_text(edit body)
+  if flags.has(:will) {
+    _ = read_text(edit body)
+    _ = read_bytes(edit body)
+  }
+
+  // There's no sign-in, so these only have to be well formed.
+  if flags.has(:user_name) { _ = read_text(edit body) }
+  if flags.has(:password) { _ = read_bytes(edit body) }
+  Connect { client_id, is_clean_session: flags.has(:clean_session), keep_alive_seconds }
+}
+
+fn read_bytes(edit body: Cursor) -> List<u8> {
+  size = body.be16()
+  body.bytes(size)
+}
+
+// Text is UTF-8 with no null character [1.5.3].
+fn read_text(edit body: Cursor) -> Text {
+  bytes = read_bytes(edit body)
+  if bytes.has(0) { fail Invalid.malformed }
+  bytes.into_text() else fail Invalid.malformed
+}

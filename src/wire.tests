@@ -1,0 +1,24 @@
+// Builds packets for the tests. It follows the standard, and shares nothing with the broker's code.
+
+pub const accepted: List<u8> = [0x20, 2, 0, 0]
+pub const ping: List<u8> = [0xC0, 0]
+pub const pong: List<u8> = [0xD0, 0]
+pub const disconnect: List<u8> = [0xE0, 0]
+
+pub fn frame(first_byte: u8, body: [u8]) -> List<u8> {
+  var bytes: List<u8> = [first_byte], left = Int(body.size)
+  while left > 127 {
+    bytes.push(u8(128 + left % 128))
+    left /= 128
+  }
+
+  bytes.push(u8(left))
+  concat([bytes, body])
+}
+
+pub fn field(bytes: [u8]) -> List<u8> { concat([u16(bytes.size).be_bytes(), bytes]) }
+
+// `rest` is what follows the client id: a will, a user name and a password.
+pub fn connect(client: Str, flags: u8 = 0x02, keep_alive: u16 = 0, rest: [u8] = []) -> List<u8> {
+  frame(0x10, concat([field("MQTT"), [4, flags], keep_alive.be_bytes(), field(client), rest]))
+}

@@ -1,0 +1,66 @@
+// Topics, the filters that clients subscribe with, and which of them match [MQTT 3.1.1, 4.7].
+must only panic explicitly
+
+pub const max_levels = 200
+
+pub type Topic { pub readonly levels: List<Text> } where 1 <= levels.size <= max_levels
+
+pub type Level = exact(Text) | one_level  // `one_level` is written `+`.
+
+// An open-ended filter has a `#` after its `levels`.
+pub type Filter { pub readonly levels: List<Level>, pub readonly is_open_ended: Bool }
+
+// Returns none unless a message may be published to `name`.
+pub fn Topic.parse(name: Str) -> Topic? {
+  if has_wildcard(name) { return none }
+  Topic { levels: try split_levels(name) }
+}
+
+pub fn Topic.name(self) -> Text { @levels.join("/") }
+
+// Returns none unless each wildcard fills a whole level, and only the last level is a `#`.
+pub fn Filter.parse(text: Str) -> Filter? {
+  var names = try split_levels(text)
+  is_open_ended = names.last() == "#"
+  if is_open_ended { _ = names.pop() }
+  if names.any(name => name != "+" and has_wildcard(name)) { return none }
+  levels = names.map(name => if name == "+" { Level.one_level } else { Level.exact(name) })
+  Filter { levels, is_open_ended }
+}
+
+fn has_wildcard(text: Str) -> Bool { text.has('+') or text.has('#') }
+
+fn split_levels(text: Str) -> List<Text>? {
+  if text.is_empty() { return none }
+  var levels = List<Text>()
+  for level in text.split('/') {
+    if levels.size == max_levels { return none }
+    levels.push(level)
+  }
+
+  levels
+}
+
+// The standard's rule. A `#` stands for any number of further levels, even none, and a filter that
+// begins with a wildcard doesn't match a topic that begins with `$`.
+pub spec fn is_match(filter: Filter, topic: Topic) -> Bool {
+  size = filter.levels.size
+  (size == topic.levels.size or (filter.is_open_ended and size < topic.levels.size))
+    and every at in 0..size {
+      filter.levels[at] is :one_level
+        or (filter.levels[at] is :exact(name) and name == topic.levels[at])
+    }
+    and (not topic.levels[0].starts_with("$") or (size > 0 and filter.levels[0] is :exact(_)))
+}
+
+pub fn Filter.matches(self, topic: Topic) -> Bool {
+  claim result == is_match(self, topic)
+
+  if @levels.size > topic.levels.size { return false }
+  if @levels.size < topic.levels.size and not @is_open_ended { return false }
+  for at, level in @levels {
+    if level is :exact(name) and name != topic.levels[at] { return false }
+  }
+
+  @levels.first() is some(:exact(_)) or not topic.levels[0].starts_with("$")
+}

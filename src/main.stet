@@ -5,6 +5,7 @@ import cli
 import net
 import tasks
 import server/listener
+import ./broker { Broker, Hub }
 import ./talk
 
 data Options is cli.Cli {
@@ -14,13 +15,15 @@ data Options is cli.Cli {
 // The exit code is 2 for a bad option, and 1 for any other failure.
 fn main() {
   Options { listen: address } = cli.read<Options>("broker")
-  has_listened = listener.serve(
-    address.host,
-    address.port,
-    talk.options,
-    port => Console.line("listening on {address.line_with_port(port)}"),
-    connection => talk.handle_connection(edit connection),
-    (_, _) => {},  // MQTT 3.1.1 has no packet for a server's goodbye.
-  )
-  if not has_listened { tasks.quit(1) }
+  with Hub = Broker.new() {
+    has_listened = listener.serve(
+      address.host,
+      address.port,
+      talk.options,
+      port => Console.line("listening on {address.line_with_port(port)}"),
+      connection => talk.handle_connection(edit connection),
+      (_, _) => {},  // MQTT 3.1.1 has no packet for a server's goodbye.
+    )
+    if not has_listened { tasks.quit(1) }
+  }
 }

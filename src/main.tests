@@ -1,5 +1,6 @@
 // These tests run the real main on a simulated network and clock, so a wait takes no time and a
 // race can be repeated.
+import tasks
 import server/scenarios { checkpoint, send_sigterm, wait, write_bytes }
 import ./wire { accepted, disconnect, ping, pong }
 
@@ -71,5 +72,44 @@ test "a shutdown doesn't wait for an idle client" with scenarios {
     send_sigterm()
     expect since.exit_codes() == [0]
     expect checkpoint().at - since.at < 1000
+  })
+}
+
+// ## Client ids
+
+test "clients with no id are told apart, but can't ask for a session" with scenarios {
+  with_broker(() => {
+    for name in ["a", "b"] { expect send(name, wire.connect("")) == accepted }
+    expect send("a", ping) == pong
+    expect closes("c", wire.connect("", 0x00), [0x20, 2, 0, 2])
+  })
+}
+
+test "an id may have 1,024 bytes" with scenarios {
+  with_broker(() => {
+    expect send("a", wire.connect("x".repeat(1024))) == accepted
+    expect closes("b", wire.connect("x".repeat(1025)), [0x20, 2, 0, 2])
+  })
+}
+
+test "a new connection takes over from the one that has its id" with scenarios {
+  with_broker(() => {
+    join("lamp")
+    expect send("again", wire.connect("lamp") + ping) == accepted + pong
+    expect closes("lamp", [])
+    expect send("again", ping) == pong
+  })
+}
+
+// `simulate` runs this many times. With `only: []`, just the order of the broker's tasks changes.
+test "of the connections that claim an id at once, exactly one keeps it" with scenarios {
+  with_broker(() => {
+    names = ["a", "b", "c"]
+    replies = simulate(only: [], () => tasks.map(names, name => {
+      scenarios.write_bytes_until(name, wire.connect("lamp"), 2s, _ => false)
+    }))
+
+    expect replies.all(reply => reply.bytes() == accepted)
+    expect replies.count(reply => not reply.is_closed()) == 1
   })
 }

@@ -1,52 +1,134 @@
 // Handles one connection, from its CONNECT to its end.
 import tasks
+import uuid
 import server/listener { Connection, EndReason }
-import ./outgoing { Outgoing }
+import ./broker { ClientId, Hub }
+import ./outgoing { Outgoing, Refusal }
 import ./packet { Connect, Invalid, Packet }
+import ./writer
 
+const max_client_id_size = 1024
 const connect_timeout = 10s
+const flush_timeout = 1s  // How long a connection that's ending has to take its last output.
+
+// A connection that's told to end is still read until it pauses, or for a short time at most.
+const last_words_pause = 50ms
+const last_words_timeout = 2s
 
 pub const options: listener.Options = listener.Options {
   files_per_connection: 0,
+  memory_per_connection: 64 << 10,
   shutdown_timeout: 4s,
 }
 
-pub fn handle_connection(edit connection: Connection) fails EndReason {
-  serve(edit connection) catch Invalid(_) {}  // MQTT's answer to a bad packet is to close.
-}
+// However a connection ends, even in a panic, its Presence is dropped, and that runs the cleanup.
+unique type Presence { client: ClientId } cleanup Hub.leave(client)
 
-fn serve(edit connection: Connection) {
-  _ = read_connect(edit connection) else return
-  connection.send(Outgoing.accepted.bytes())
-  loop {
-    match read_packet(edit connection) {
-      :ping => connection.send(Outgoing.pong.bytes())
-      :disconnect => return
-      :connect(_) => fail Invalid.malformed
+pub fn handle_connection(edit connection: Connection) fails EndReason {
+  serve(edit connection) catch e {
+    match e {
+      EndReason(reason) => fail reason
+      Refusal(refusal) => connection.send(Outgoing.refused(refusal).bytes())
+      Invalid(_) => {}  // MQTT's answer to a bad packet is to close.
     }
   }
 }
 
-// Returns none if the client has been refused.
-fn read_connect(edit connection: Connection) -> Connect? {
-  first = tasks.limit_waits(
-    connect_timeout,
-    () => read_packet(edit connection),
-  ) catch Invalid(reason) {
-    if reason is not :unsupported_version { fail reason }
-    connection.send(Outgoing.refused(:unsupported_version).bytes())
-    return none
-  }
+fn serve(edit connection: Connection) {
+  presence = sign_on(read_connect(edit connection))
+  socket = connection.socket
+  tasks.cancel_when(
+    () => {
+      handle_packets(edit connection, presence.client) catch e {
+        finish_output(presence.client)
+        fail e
+      }
 
-  :connect(connect) = first else fail Invalid.malformed
-  connect
+      finish_output(presence.client)
+    },
+    () => writer.send_output(socket, presence.client),
+  )
 }
 
-fn read_packet(edit connection: Connection) -> Packet {
+fn read_connect(edit connection: Connection) -> Connect {
   connection.mark_idle()
+  tasks.limit_waits(connect_timeout, () => {
+    loop {
+      connection.fill_buffer()
+      first = take_packet(edit connection) catch Invalid(reason) {
+        if reason is :unsupported_version { fail Refusal.unsupported_version }
+        fail reason
+      }
+
+      if first is some(:connect(connect)) { return connect }
+      if first is not none { fail Invalid.malformed }
+    }
+  })
+}
+
+// If another connection has the client's id, this takes over from it [3.1.4].
+fn sign_on(connect: Connect) -> Presence {
+  client = choose_id(connect)
+  if not broker.changes_to(client).wait_until(forever, () => Hub.connect(client)) {
+    fail EndReason.draining
+  }
+
+  Presence { client }
+}
+
+// A client with no id is given one, unless it asks for a session that it could never resume.
+fn choose_id(connect: Connect) -> ClientId {
+  if connect.client_id.size > max_client_id_size { fail Refusal.bad_client_id }
+  if not connect.client_id.is_empty() { return connect.client_id }
+  if not connect.is_clean_session { fail Refusal.bad_client_id }
+  "{uuid.v4(Random.bytes(16))}"
+}
+
+fn handle_packets(edit connection: Connection, client: ClientId) {
+  while not Hub.is_closing(client) {
+    next = next_packet(edit connection, client, forever, () => Hub.is_closing(client)) else break
+    if handle_packet(client, next) is :goodbye { return }
+  }
+
+  // A client that says goodbye and connects again at once can overtake its own last packets.
+  deadline = Clock.monotonic() + last_words_timeout
+  while Clock.monotonic() < deadline {
+    next = next_packet(edit connection, client, last_words_pause, () => false) else break
+    if handle_packet(client, next) is :goodbye { return }
+  }
+}
+
+type Outcome = carry_on | goodbye
+
+fn handle_packet(client: ClientId, next: Packet) -> Outcome {
+  match next {
+    :ping => Hub.reply(client, :pong)
+    :disconnect => return :goodbye
+    :connect(_) => fail Invalid.malformed
+  }
+
+  :carry_on
+}
+
+fn finish_output(client: ClientId) {
+  Hub.close(client)
+  _ = broker.changes_to(client).wait_until(flush_timeout, () => Hub.is_flushed(client))
+}
+
+// Returns none if the time runs out, or `should_stop` is true, before a whole packet has arrived.
+fn next_packet(
+  edit connection: Connection,
+  client: ClientId,
+  timeout: Duration,
+  should_stop: concurrent nonblocking fn() -> Bool,
+) -> Packet? {
+  connection.mark_idle()
+  changes = broker.changes_to(client)
+  deadline = Clock.monotonic() + timeout
   loop {
+    event = connection.wait_for_more_input_or(changes, deadline - Clock.monotonic(), should_stop)
+    if event is not :input { return none }
     if take_packet(edit connection) is some(next) { return next }
-    connection.fill_buffer()
   }
 }
 

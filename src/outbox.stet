@@ -1,0 +1,56 @@
+// What one connection has yet to be sent. Adding to it never waits, so a slow client delays nobody.
+must only panic explicitly
+
+import tasks { Notify }
+import ./outgoing { Outgoing }
+
+// Once an outbox is closed it takes nothing more, and its connection is about to end.
+pub type Outbox {
+  pub readonly waiting: List<Outgoing> = [],
+  pub readonly is_closed: Bool = false,
+  pub readonly max_backlog: Size,
+  waiting_weight: Size = 0,
+  sending_weight: Size = 0,  // of the batch that was taken last
+  changed: Notify,
+}
+  claim @waiting_weight + @sending_weight <= @max_backlog
+
+pub fn Outbox.new(max_backlog: Size, changed: Notify) -> Outbox { Outbox { max_backlog, changed } }
+
+// The weight of all that hasn't been sent yet.
+pub fn Outbox.backlog(self) -> Int { @waiting_weight + @sending_weight }
+
+// Whether `after` is `before` with one copy of `item` at its end. If there was no room, it has to
+// be closed instead, so that a client never carries on past a gap.
+pub spec fn was_pushed(before: Outbox, item: Outgoing, after: Outbox) -> Bool {
+  if before.is_closed or before.backlog() + item.weight() > before.max_backlog {
+    after.is_closed and after.waiting == before.waiting
+  } else {
+    not after.is_closed and after.waiting == before.waiting + [item]
+  }
+}
+
+pub fn Outbox.push(edit self, item: Outgoing) {
+  claim was_pushed(old self, item, self)
+
+  if @is_closed { return }
+  weight = item.weight()
+  if @backlog() + weight > @max_backlog { return @close() }
+  if @waiting.is_empty() { @changed.wake_all() }
+  @waiting.push(item)
+  @waiting_weight += weight
+}
+
+pub fn Outbox.close(edit self) {
+  @is_closed = true
+  @changed.wake_all()
+}
+
+// Takes all that's waiting. It stays in the backlog until the next call, which means it was sent.
+pub fn Outbox.take_batch(edit self) -> List<Outgoing> {
+  claim result == old @waiting and @waiting.is_empty()
+
+  @sending_weight = replace(edit @waiting_weight, 0)
+  if @is_closed { @changed.wake_all() }  // The connection is waiting for its backlog to go.
+  replace(edit @waiting, [])
+}

@@ -4,12 +4,18 @@
 must only panic explicitly
 
 import tasks { Notify }
+import ./message { Message }
 import ./outbox { Outbox }
 import ./outgoing { Outgoing }
+import ./subscriptions { ClientId, Subscriptions }
+import ./topic { Filter }
 
 pub shared port Hub = Broker {
   connect,
   leave,
+  publish,
+  subscribe,
+  unsubscribe,
   reply,
   close,
   is_closing,
@@ -18,17 +24,20 @@ pub shared port Hub = Broker {
   is_flushed,
 }
 
-pub type ClientId = Text
-
 // A weight is roughly a number of bytes in memory.
 pub data Limits {
   max_backlog: Size = 128 << 20,  // the weight that one client may fall behind by
+  max_filters: Size = 1_000,      // for one client
 }
 
 // A client's open connection.
 type Link { outbox: Outbox }
 
-pub type Broker { limits: Limits, links: Map<ClientId, Link> = Map() }
+pub type Broker {
+  limits: Limits,
+  links: Map<ClientId, Link> = Map(),
+  subscriptions: Subscriptions = Subscriptions(),
+}
 
 pub fn Broker.new(limits: Limits = Limits {}) -> Broker { Broker { limits } }
 
@@ -48,16 +57,68 @@ pub fn Broker.connect(edit self, client: ClientId) -> Bool {
     return false
   }
 
-  var outbox = Outbox(@limits.max_backlog, changes_to(client))
-  outbox.push(:accepted)
-  @links[client] = Link { outbox }
+  var output = Outbox(@limits.max_backlog, changes_to(client))
+  output.push(:accepted)
+  @links[client] = Link { outbox: output }
   true
 }
 
 // Only the client's own connection calls this, as it ends.
 pub fn Broker.leave(edit self, client: ClientId) {
   _ = @links.swap_remove(client)
+  @subscriptions.remove_client(client)
   changes_to(client).wake_all()
+}
+
+// ## Messages
+
+// Whether each connected client that wants the message got one copy, and no other link changed.
+spec fn was_delivered(before: Broker, published: Frozen<Message>, after: Broker) -> Bool {
+  every client: ClientId {
+    if before.subscriptions.wants(client, published.topic) {
+      got_one_copy(before.links.get(client), published, after.links.get(client))
+    } else {
+      identical(after.links.get(client), before.links.get(client))
+    }
+  }
+}
+
+spec fn got_one_copy(before: Link?, published: Frozen<Message>, after: Link?) -> Bool {
+  earlier = before else return after is none
+  after is some(later) and outbox.was_pushed(earlier.outbox, :publish(published), later.outbox)
+}
+
+pub fn Broker.publish(edit self, published: Frozen<Message>) {
+  claim was_delivered(old self, published, self)
+
+  receivers = @subscriptions.subscribers(published.topic)
+  for receiver in receivers {
+    invariant every client: ClientId {
+      if receivers.has(client) and not _rest.has(client) {
+        got_one_copy((old @links).get(client), published, @links.get(client))
+      } else {
+        identical(@links.get(client), (old @links).get(client))
+      }
+    }
+
+    if edit @links.get(receiver) is some(link) { link.outbox.push(:publish(published)) }
+  }
+}
+
+// A filter that the client has no room for is refused, and the others are still granted.
+pub fn Broker.subscribe(edit self, client: ClientId, packet_id: u16, filters: [Filter]) {
+  var were_granted = List<Bool>()
+  for filter in filters {
+    if @subscriptions.count(client) < @limits.max_filters { @subscriptions.add(client, filter) }
+    were_granted.push(@subscriptions.has(client, filter))
+  }
+
+  @reply(client, :subscribed(packet_id, were_granted))
+}
+
+pub fn Broker.unsubscribe(edit self, client: ClientId, packet_id: u16, filters: [Filter]) {
+  for filter in filters { @subscriptions.remove(client, filter) }
+  @reply(client, :unsubscribed(packet_id))
 }
 
 // ## Output

@@ -2,7 +2,7 @@
 // race can be repeated.
 import tasks
 import server/scenarios { checkpoint, send_sigterm, wait, write_bytes }
-import ./wire { accepted, disconnect, ping, pong }
+import ./wire { accepted, disconnect, ping, pong, publish, subscribe, subscribed }
 
 fn with_broker(scenario: fn()) {
   scenarios.run(main, settings: ["--listen", "127.0.0.1:8090"], scenario)
@@ -19,6 +19,14 @@ fn closes(connection: Str, bytes: [u8], last: [u8] = []) -> Bool {
 
 // Opens a connection that has the same name as its client.
 fn join(client: Str) { expect send(client, wire.connect(client)) == accepted }
+
+fn receive(connection: Str) -> List<u8> { send(connection, []) }
+
+// Joins, and subscribes to filters that have no retained messages.
+fn watch(client: Str, filters: [Str]) {
+  join(client)
+  expect send(client, subscribe(filters)) == subscribed(List.filled(filters.size, u8(0)))
+}
 
 // ## Connecting
 
@@ -111,5 +119,82 @@ test "of the connections that claim an id at once, exactly one keeps it" with sc
 
     expect replies.all(reply => reply.bytes() == accepted)
     expect replies.count(reply => not reply.is_closed()) == 1
+  })
+}
+
+// ## Publishing and subscribing
+
+test "each client gets one copy if any of its filters match, even the sender" with scenarios {
+  with_broker(() => {
+    watch("many", ["home/#", "home/+/heat", "home/hall/heat", "#", "#"])
+    watch("other", ["home/+", "office/#"])
+    watch("sender", ["+/+/heat"])
+    expect send("sender", publish("home/hall/heat", "21")) == publish("home/hall/heat", "21")
+    expect receive("many") == publish("home/hall/heat", "21")
+    expect receive("other") == []
+  })
+}
+
+test "payloads of any size and content arrive whole and in order" with scenarios {
+  with_broker(() => {
+    watch("a", ["t"])
+    join("b")
+    sizes = [0, 124, 125, 70_000, 16_380, 16_381, 1]
+    all = sizes.flat_map(size => publish("t", List.filled_by(size, at => u8(at % 256))))
+    expect send("b", all) == []
+    expect receive("a") == all
+  })
+}
+
+test "unsubscribing removes just the filter that's named" with scenarios {
+  with_broker(() => {
+    watch("a", ["x/#", "x/1"])
+    expect send("a", wire.unsubscribe(["x/#", "x/+"])) == wire.unsubscribed
+    expect send("a", publish("x/1", "") + publish("x/2", "")) == publish("x/1", "")
+  })
+}
+
+test "any QoS is granted as 0, and a client's 1,001st filter is refused" with scenarios {
+  with_broker(() => {
+    watch("a", List.filled_by(999, n => "t/{n}").map(name => name[..]))
+    expect send("a", subscribe(["last", "extra", "t/0"], qos: 2)) == subscribed([0, 0x80, 0])
+    expect send("a", publish("extra", "") + publish("last", "")) == publish("last", "")
+  })
+}
+
+test "a clean session's filters end with its connection" with scenarios {
+  with_broker(() => {
+    watch("a", ["#"])
+    expect send("again", wire.connect("a") + publish("t", "")) == accepted
+  })
+}
+
+test "clients that publish at once are all heard once, in one order" with scenarios {
+  with_broker(() => {
+    watch("first", ["#", "t"])
+    watch("second", ["+"])
+    _ = simulate(only: [], () => tasks.map(["a", "b", "c"], name => {
+      send(name, concat([wire.connect(name), publish("t", name), publish("t", name.repeat(2))]))
+    }))
+
+    heard = receive("first")
+    expect receive("second") == heard
+    expect heard.size == 3 * (6 + 7)
+    for name in ["a", "b", "c"] {
+      earlier = heard.find_bytes(publish("t", name)) else panic("a message was lost")
+      expect heard[earlier..].contains(publish("t", name.repeat(2)))
+    }
+  })
+}
+
+test "a client that stops reading holds nobody up, and is dropped after a minute" with scenarios {
+  with_broker(() => {
+    watch("stuck", ["t"])
+    watch("a", ["t"])
+    large = publish("t", List.filled(40_000, u8(1)))
+    for _ in 0..4 { expect send("a", large) == large }
+    wait(63s)
+    expect scenarios.write_bytes_until("stuck", [], 1s, _ => false).is_closed()
+    expect send("a", ping) == pong
   })
 }

@@ -1,10 +1,18 @@
 // The packets that the broker sends. Numbers in brackets are sections of the MQTT 3.1.1 standard.
 must only panic explicitly
 
+import ./message { Message }
+
 // What a packet weighs in an outbox, apart from what it holds.
 const base_weight = 64
 
-pub type Outgoing = accepted | refused(Refusal) | pong
+pub type Outgoing =
+  | accepted
+  | refused(Refusal)
+  | publish(Frozen<Message>)
+  | subscribed(packet_id: u16, were_granted: List<Bool>)
+  | unsubscribed(packet_id: u16)
+  | pong
 
 // Why a CONNECT is refused, with the CONNACK's return code [3.2.2.3].
 pub table Refusal     | code: u8 {
@@ -12,13 +20,55 @@ pub table Refusal     | code: u8 {
   bad_client_id       | 2
 }
 
-pub fn Outgoing.bytes(self) -> List<u8> {
+// Appends the packet, all but its payload. That may be large, so it can be sent without a copy.
+pub fn Outgoing.write_head(self, edit out: List<u8>) {
   match self {
-    :accepted => [0x20, 2, 0, 0]
-    :refused(refusal) => [0x20, 2, 0, refusal.code]
-    :pong => [0xD0, 0]
+    :accepted => out.extend([0x20, 2, 0, 0])
+    :refused(refusal) => out.extend([0x20, 2, 0, refusal.code])
+    :publish(published) => {
+      name = published.topic.name
+      write_fixed_header(edit out, 0x30, 2 + name.size + published.payload.size)
+      out.put_be16(u16(name.size))
+      out.extend(name)
+    }
+    :subscribed(packet_id, were_granted) => {
+      write_fixed_header(edit out, 0x90, 2 + were_granted.size)
+      out.put_be16(packet_id)
+      for was_granted in were_granted {
+        out.push(if was_granted { 0 } else { 0x80 })
+      }
+    }
+    :unsubscribed(packet_id) => {
+      write_fixed_header(edit out, 0xB0, 2)
+      out.put_be16(packet_id)
+    }
+    :pong => out.extend([0xD0, 0])
   }
 }
 
+pub fn Outgoing.payload(self) -> [u8] {
+  if self is :publish(published) { published.payload } else { [] }
+}
+
+// The size has seven bits in each byte, lowest first [2.2.3].
+fn write_fixed_header(edit out: List<u8>, first_byte: u8, body_size: Int) {
+  require body_size >= 0
+
+  out.push(first_byte)
+  var left = body_size
+  while left >= 0x80 {
+    out.push(u8(0x80 + left % 0x80))
+    left /= 0x80
+  }
+
+  out.push(u8(left))
+}
+
 // Roughly how many bytes of memory it holds on to.
-pub fn Outgoing.weight(self) -> Size { base_weight }
+pub fn Outgoing.weight(self) -> Size {
+  match self {
+    :publish(published) => base_weight + published.weight()
+    :subscribed(_, were_granted) => base_weight + were_granted.size
+    :accepted | :refused(_) | :unsubscribed(_) | :pong => base_weight
+  }
+}

@@ -2,12 +2,21 @@
 must only panic explicitly
 
 import cursor { Cursor }
+import ./message { Message, Payload }
+import ./topic { Filter, Topic }
 
-pub const max_body_size = 16 << 20
+const max_body_size = message.max_payload_size
+const max_filters = 10_000  // in one packet
 const max_length_bytes = 4
 const supported_level = 4
 
-pub type Packet = connect(Connect) | ping | disconnect
+pub type Packet =
+  | connect(Connect)
+  | publish(Frozen<Message>)
+  | subscribe(packet_id: u16, filters: List<Filter>)
+  | unsubscribe(packet_id: u16, filters: List<Filter>)
+  | ping
+  | disconnect
 
 pub data Connect { client_id: Text, is_clean_session: Bool, keep_alive_seconds: u16 }
 
@@ -45,6 +54,9 @@ pub fn parse(frame: Frame) -> Packet fails Invalid {
 fn read_packet(first_byte: u8, edit body: Cursor) -> Packet {
   match first_byte {
     0x10 => :connect(read_connect(edit body))
+    0x30 => :publish(read_publish(edit body))
+    0x82 => :subscribe(read_packet_id(edit body), read_filters(edit body, has_qos: true))
+    0xA2 => :unsubscribe(read_packet_id(edit body), read_filters(edit body, has_qos: false))
     0xC0 => :ping
     0xE0 => :disconnect
     else => fail Invalid.malformed
@@ -92,6 +104,34 @@ fn read_connect(edit body: Cursor) -> Connect {
   if flags.has(:user_name) { _ = read_text(edit body) }
   if flags.has(:password) { _ = read_bytes(edit body) }
   Connect { client_id, is_clean_session: flags.has(:clean_session), keep_alive_seconds }
+}
+
+fn read_publish(edit body: Cursor) -> Frozen<Message> {
+  subject = read_topic(edit body)
+  payload = Payload.of(copy body.bytes(body.remaining())) else fail Invalid.too_large
+  Frozen.of(Message { topic: subject, payload })
+}
+
+// There has to be at least one. The QoS that a client asks for makes no difference, since all
+// delivery is at QoS 0.
+fn read_filters(edit body: Cursor, has_qos: Bool) -> List<Filter> {
+  var filters = List<Filter>()
+  loop {
+    if filters.size == max_filters { fail Invalid.too_large }
+    filters.push(Filter.parse(read_text(edit body)) else fail Invalid.malformed)
+    if has_qos and body.u8() > 2 { fail Invalid.malformed }
+    if body.is_at_end() { return filters }
+  }
+}
+
+fn read_topic(edit body: Cursor) -> Topic {
+  Topic.parse(read_text(edit body)) else fail Invalid.malformed
+}
+
+fn read_packet_id(edit body: Cursor) -> u16 {
+  id = body.be16()
+  if id == 0 { fail Invalid.malformed }
+  id
 }
 
 fn read_bytes(edit body: Cursor) -> List<u8> {

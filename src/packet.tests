@@ -61,3 +61,24 @@ test "other versions of MQTT are told apart from nonsense" {
 test "any body is read or refused" (first_byte: u8, body: List<u8>) {
   _ = parse_bytes(frame(first_byte, body)) catch _ { return }
 }
+
+test "a bad topic, filter, QoS or packet id is malformed" {
+  bytes = each(
+    wire.publish("", "x"),
+    wire.publish("a/+", "x"),
+    wire.subscribe([]),
+    wire.subscribe(["a", "a/#/b"]),
+    wire.subscribe(["a"], qos: 3),
+    wire.unsubscribe([]),
+    wire.unsubscribe([""]),
+    frame(0x80, concat([[0, 1], field("a"), [0]])),
+    frame(0x82, concat([[0, 0], field("a"), [0]])),
+    frame(0x82, concat([[0, 1], field("a")])),
+  )
+  expect parse_bytes(bytes) fails :malformed
+}
+
+test "a packet has at most 10,000 filters" {
+  expect parse_bytes(wire.subscribe(List.filled(10_000, "a"[..]))) is :subscribe(_, _)
+  expect parse_bytes(wire.subscribe(List.filled(10_001, "a"[..]))) fails :too_large
+}

@@ -2,9 +2,10 @@
 import tasks
 import uuid
 import server/listener { Connection, EndReason }
-import ./broker { ClientId, Hub }
+import ./broker { Hub }
 import ./outgoing { Outgoing, Refusal }
 import ./packet { Connect, Invalid, Packet }
+import ./subscriptions { ClientId }
 import ./writer
 
 const max_client_id_size = 1024
@@ -28,10 +29,16 @@ pub fn handle_connection(edit connection: Connection) fails EndReason {
   serve(edit connection) catch e {
     match e {
       EndReason(reason) => fail reason
-      Refusal(refusal) => connection.send(Outgoing.refused(refusal).bytes())
+      Refusal(refusal) => refuse(edit connection, refusal)
       Invalid(_) => {}  // MQTT's answer to a bad packet is to close.
     }
   }
+}
+
+fn refuse(edit connection: Connection, refusal: Refusal) {
+  var bytes = List<u8>()
+  Outgoing.refused(refusal).write_head(edit bytes)
+  connection.send(bytes)
 }
 
 fn serve(edit connection: Connection) {
@@ -102,6 +109,9 @@ type Outcome = carry_on | goodbye
 
 fn handle_packet(client: ClientId, next: Packet) -> Outcome {
   match next {
+    :publish(published) => Hub.publish(published)
+    :subscribe(packet_id, filters) => Hub.subscribe(client, packet_id, filters)
+    :unsubscribe(packet_id, filters) => Hub.unsubscribe(client, packet_id, filters)
     :ping => Hub.reply(client, :pong)
     :disconnect => return :goodbye
     :connect(_) => fail Invalid.malformed

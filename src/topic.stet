@@ -3,7 +3,11 @@ must only panic explicitly
 
 pub const max_levels = 200
 
-pub type Topic { pub readonly levels: List<Text> } where 1 <= levels.size <= max_levels
+const level_weight = 48
+
+// `name` is the levels as they were written, with slashes between them.
+pub type Topic { pub readonly name: Text, pub readonly levels: List<Text> }
+  where name.size <= 65_535 and 1 <= levels.size <= max_levels
 
 pub type Level = exact(Text) | one_level  // `one_level` is written `+`.
 
@@ -12,11 +16,12 @@ pub type Filter { pub readonly levels: List<Level>, pub readonly is_open_ended: 
 
 // Returns none unless a message may be published to `name`.
 pub fn Topic.parse(name: Str) -> Topic? {
-  if has_wildcard(name) { return none }
-  Topic { levels: try split_levels(name) }
+  if name.size > 65_535 or has_wildcard(name) { return none }
+  Topic { name, levels: try split_levels(name) }
 }
 
-pub fn Topic.name(self) -> Text { @levels.join("/") }
+// Roughly how many bytes of memory it takes up.
+pub fn Topic.weight(self) -> Int { 2 * @name.size + level_weight * @levels.size }
 
 // Returns none unless each wildcard fills a whole level, and only the last level is a `#`.
 pub fn Filter.parse(text: Str) -> Filter? {

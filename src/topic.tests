@@ -39,7 +39,7 @@ test "topics and filters have at most 200 levels" {
 
 test "a topic keeps its name, which as a filter matches only that topic" (name: Text, other: Text) {
   topic = Topic.parse(name) else return
-  expect topic.name() == name
+  expect topic.name == name
   expect matches(name, name)
   if Topic.parse(other) is not none { expect matches(name, other) == (name == other) }
 }

@@ -22,3 +22,20 @@ pub fn field(bytes: [u8]) -> List<u8> { concat([u16(bytes.size).be_bytes(), byte
 pub fn connect(client: Str, flags: u8 = 0x02, keep_alive: u16 = 0, rest: [u8] = []) -> List<u8> {
   frame(0x10, concat([field("MQTT"), [4, flags], keep_alive.be_bytes(), field(client), rest]))
 }
+
+pub fn publish(topic: Str, payload: [u8]) -> List<u8> {
+  frame(0x30, concat([field(topic), payload]))
+}
+
+// These four use packet id 258.
+pub fn subscribe(filters: [Str], qos: u8 = 0) -> List<u8> {
+  frame(0x82, concat([[1, 2], filters.flat_map(filter => concat([field(filter), [qos]]))]))
+}
+
+pub fn subscribed(codes: [u8]) -> List<u8> { frame(0x90, concat([[1, 2], codes])) }
+
+pub fn unsubscribe(filters: [Str]) -> List<u8> {
+  frame(0xA2, concat([[1, 2], filters.flat_map(filter => field(filter))]))
+}
+
+pub const unsubscribed: List<u8> = [0xB0, 2, 1, 2]

@@ -2,8 +2,9 @@
 // can't keep the connection from noticing a goodbye or a silence.
 import net
 import tasks
-import ./broker { ClientId, Hub }
+import ./broker { Hub }
 import ./outgoing { Outgoing }
+import ./subscriptions { ClientId }
 
 const write_timeout = 60s  // How long a client may go without reading anything that it's sent.
 const chunk_size = 64 << 10
@@ -30,20 +31,26 @@ pub fn send_output(socket: net.ConnId, client: ClientId) {
 fn send_batch(socket: net.ConnId, batch: [Outgoing]) {
   var chunk = List<u8>()
   for item in batch {
-    chunk.append(item.bytes())
-    if chunk.size >= chunk_size { flush(socket, edit chunk) }
+    item.write_head(edit chunk)
+    payload = item.payload()
+    if chunk.size + payload.size < chunk_size {
+      chunk.extend(payload)
+    } else {
+      flush(socket, edit chunk)
+      write(socket, payload)
+    }
   }
 
   flush(socket, edit chunk)
 }
 
 fn flush(socket: net.ConnId, edit chunk: List<u8>) {
-  if chunk.is_empty() { return }
   write(socket, chunk)
   chunk.clear()
 }
 
 fn write(socket: net.ConnId, bytes: [u8]) {
+  if bytes.is_empty() { return }
   if tasks.idle_write_timeout(write_timeout, () => Net.write(socket, bytes)) is not :sent {
     fail Broken {}
   }

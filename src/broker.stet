@@ -7,6 +7,7 @@ import tasks { Notify }
 import ./message { Message }
 import ./outbox { Outbox }
 import ./outgoing { Outgoing }
+import ./retained { Retained }
 import ./subscriptions { ClientId, Subscriptions }
 import ./topic { Filter }
 
@@ -27,6 +28,7 @@ pub shared port Hub = Broker {
 // A weight is roughly a number of bytes in memory.
 pub data Limits {
   max_backlog: Size = 128 << 20,  // the weight that one client may fall behind by
+  max_retained: Size = 64 << 20,  // the weight of all retained messages, which fits in a backlog
   max_filters: Size = 1_000,      // for one client
 }
 
@@ -37,9 +39,12 @@ pub type Broker {
   limits: Limits,
   links: Map<ClientId, Link> = Map(),
   subscriptions: Subscriptions = Subscriptions(),
+  retained: Retained,
 }
 
-pub fn Broker.new(limits: Limits = Limits {}) -> Broker { Broker { limits } }
+pub fn Broker.new(limits: Limits = Limits {}) -> Broker {
+  Broker { limits, retained: Retained(limits.max_retained) }
+}
 
 const client_changed = Notify.new()
 
@@ -72,6 +77,15 @@ pub fn Broker.leave(edit self, client: ClientId) {
 
 // ## Messages
 
+spec fn was_published(before: Broker, published: Frozen<Message>, after: Broker) -> Bool {
+  was_delivered(before, published, after)
+    and if published.should_retain {
+      retained.was_updated(before.retained, published, after.retained)
+    } else {
+      identical(after.retained, before.retained)
+    }
+}
+
 // Whether each connected client that wants the message got one copy, and no other link changed.
 spec fn was_delivered(before: Broker, published: Frozen<Message>, after: Broker) -> Bool {
   every client: ClientId {
@@ -88,9 +102,20 @@ spec fn got_one_copy(before: Link?, published: Frozen<Message>, after: Link?) ->
   after is some(later) and outbox.was_pushed(earlier.outbox, :publish(published), later.outbox)
 }
 
-pub fn Broker.publish(edit self, published: Frozen<Message>) {
-  claim was_delivered(old self, published, self)
+// Returns false, and does nothing, if the message should be retained and there's no room for it.
+pub fn Broker.publish(edit self, published: Frozen<Message>) -> Bool {
+  claim result == (not published.should_retain or (old @retained).has_room_for(published.value))
+  claim if result { was_published(old self, published, self) } else { identical(self, old self) }
 
+  if published.should_retain and not @retained.has_room_for(published.value) { return false }
+  @distribute(published)
+  true
+}
+
+fn Broker.distribute(edit self, published: Frozen<Message>) {
+  claim was_published(old self, published, self)
+
+  if published.should_retain { @retained.update(published) }
   receivers = @subscriptions.subscribers(published.topic)
   for receiver in receivers {
     invariant every client: ClientId {
@@ -105,16 +130,37 @@ pub fn Broker.publish(edit self, published: Frozen<Message>) {
   }
 }
 
-// A filter that the client has no room for is refused, and the others are still granted.
+// A filter that the client has no room for is refused, and the others are still granted. The
+// retained messages are queued in the same step, so no newer message can come before them.
 pub fn Broker.subscribe(edit self, client: ClientId, packet_id: u16, filters: [Filter]) {
-  var were_granted = List<Bool>()
-  for filter in filters {
-    if @subscriptions.count(client) < @limits.max_filters { @subscriptions.add(client, filter) }
-    were_granted.push(@subscriptions.has(client, filter))
+  claim every filter in filters {
+    @subscriptions.has(client, filter) or @subscriptions.count(client) >= @limits.max_filters
   }
 
-  @reply(client, :subscribed(packet_id, were_granted))
+  // The client is sent a SUBACK and then the retained messages, unless they overflow its outbox.
+  claim if (old @links).get(client) is some(before) and @links.get(client) is some(after) {
+    granted = filters.filter(filter => @subscriptions.has(client, filter))
+    answer = filters.map(filter => @subscriptions.has(client, filter))
+    after.outbox.is_closed
+      or after.outbox.waiting
+        == before.outbox.waiting
+          + [:subscribed(packet_id, answer)]
+          + replays(@retained.matching(granted))
+  }
+
+  for filter in filters {
+    if @subscriptions.count(client) < @limits.max_filters { @subscriptions.add(client, filter) }
+  }
+
+  edit link = @links.get(client) else return
+  granted = filters.filter(filter => @subscriptions.has(client, filter))
+  link.outbox.push(
+    :subscribed(packet_id, filters.map(filter => @subscriptions.has(client, filter)))
+  )
+  link.outbox.push_all(replays(@retained.matching(granted)))
 }
+
+fn replays(found: [Frozen<Message>]) -> List<Outgoing> { found.map(kept => Outgoing.replay(kept)) }
 
 pub fn Broker.unsubscribe(edit self, client: ClientId, packet_id: u16, filters: [Filter]) {
   for filter in filters { @subscriptions.remove(client, filter) }

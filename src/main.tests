@@ -2,7 +2,7 @@
 // race can be repeated.
 import tasks
 import server/scenarios { checkpoint, send_sigterm, wait, write_bytes }
-import ./wire { accepted, disconnect, ping, pong, publish, subscribe, subscribed }
+import ./wire { accepted, disconnect, ping, pong, publish, retain, subscribe, subscribed }
 
 fn with_broker(scenario: fn()) {
   scenarios.run(main, settings: ["--listen", "127.0.0.1:8090"], scenario)
@@ -196,5 +196,42 @@ test "a client that stops reading holds nobody up, and is dropped after a minute
     wait(63s)
     expect scenarios.write_bytes_until("stuck", [], 1s, _ => false).is_closed()
     expect send("a", ping) == pong
+  })
+}
+
+// ## Retained messages
+
+test "a new subscription gets just the latest retained message of each topic" with scenarios {
+  with_broker(() => {
+    join("a")
+    _ = send("a", concat([retain("t/1", "old"), retain("t/1", "new"), publish("t/1", "passing")]))
+    _ = send("a", concat([retain("t/2", "two"), retain("u", "other"), retain("$t/1", "hidden")]))
+    join("b")
+    expect send("b", subscribe(["t/#", "+/1"]))
+      == concat([subscribed([0, 0]), retain("t/1", "new"), retain("t/2", "two")])
+    expect send("b", subscribe(["+/1"])) == subscribed([0]) + retain("t/1", "new")
+    expect send("b", subscribe(["u", "t", "u"])) == subscribed([0, 0, 0]) + retain("u", "other")
+  })
+}
+
+test "an empty retained message clears its topic, and subscribers see no flag" with scenarios {
+  with_broker(() => {
+    watch("a", ["t"])
+    expect send("a", retain("t", "on") + retain("t", "")) == publish("t", "on") + publish("t", "")
+    expect send("a", subscribe(["t"])) == subscribed([0])
+  })
+}
+
+test "a subscription that races with an update ends on the update, and gets it once"
+    with scenarios {
+  with_broker(() => {
+    expect send("a", wire.connect("a") + retain("t", "old")) == accepted
+    join("b")
+    (_, heard) = simulate(
+      only: [],
+      () => tasks.all(() => send("a", retain("t", "new")), () => send("b", subscribe(["t"]))),
+    )
+    expect heard == subscribed([0]) + retain("t", "new")
+      or heard == concat([subscribed([0]), retain("t", "old"), publish("t", "new")])
   })
 }

@@ -7,7 +7,7 @@ pub const max_payload_size = 16 << 20
 const base_weight = 128
 
 pub type Payload = List<u8> where it.size <= max_payload_size
-pub data Message { topic: Topic, payload: Payload }
+pub data Message { topic: Topic, payload: Payload, should_retain: Bool }
 
 // Roughly how many bytes of memory it takes up.
 pub fn Message.weight(self) -> Int {

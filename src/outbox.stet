@@ -41,6 +41,16 @@ pub fn Outbox.push(edit self, item: Outgoing) {
   @waiting_weight += weight
 }
 
+pub fn Outbox.push_all(edit self, items: [Outgoing]) {
+  claim @is_closed or (not old @is_closed and @waiting == old @waiting + items)
+
+  for at, item in items {
+    invariant @is_closed or (not old @is_closed and @waiting == old @waiting + items[..at])
+
+    @push(item)
+  }
+}
+
 pub fn Outbox.close(edit self) {
   @is_closed = true
   @changed.wake_all()

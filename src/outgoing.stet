@@ -10,6 +10,7 @@ pub type Outgoing =
   | accepted
   | refused(Refusal)
   | publish(Frozen<Message>)
+  | replay(Frozen<Message>)  // a retained message, for a new subscription
   | subscribed(packet_id: u16, were_granted: List<Bool>)
   | unsubscribed(packet_id: u16)
   | pong
@@ -25,12 +26,8 @@ pub fn Outgoing.write_head(self, edit out: List<u8>) {
   match self {
     :accepted => out.extend([0x20, 2, 0, 0])
     :refused(refusal) => out.extend([0x20, 2, 0, refusal.code])
-    :publish(published) => {
-      name = published.topic.name
-      write_fixed_header(edit out, 0x30, 2 + name.size + published.payload.size)
-      out.put_be16(u16(name.size))
-      out.extend(name)
-    }
+    :publish(published) => write_publish_head(edit out, 0x30, published.value)
+    :replay(published) => write_publish_head(edit out, 0x31, published.value)
     :subscribed(packet_id, were_granted) => {
       write_fixed_header(edit out, 0x90, 2 + were_granted.size)
       out.put_be16(packet_id)
@@ -47,7 +44,14 @@ pub fn Outgoing.write_head(self, edit out: List<u8>) {
 }
 
 pub fn Outgoing.payload(self) -> [u8] {
-  if self is :publish(published) { published.payload } else { [] }
+  if self is :publish(published) | :replay(published) { published.payload } else { [] }
+}
+
+fn write_publish_head(edit out: List<u8>, first_byte: u8, published: Message) {
+  name = published.topic.name
+  write_fixed_header(edit out, first_byte, 2 + name.size + published.payload.size)
+  out.put_be16(u16(name.size))
+  out.extend(name)
 }
 
 // The size has seven bits in each byte, lowest first [2.2.3].
@@ -67,7 +71,7 @@ fn write_fixed_header(edit out: List<u8>, first_byte: u8, body_size: Int) {
 // Roughly how many bytes of memory it holds on to.
 pub fn Outgoing.weight(self) -> Size {
   match self {
-    :publish(published) => base_weight + published.weight()
+    :publish(published) | :replay(published) => base_weight + published.weight()
     :subscribed(_, were_granted) => base_weight + were_granted.size
     :accepted | :refused(_) | :unsubscribed(_) | :pong => base_weight
   }

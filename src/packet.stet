@@ -54,7 +54,7 @@ pub fn parse(frame: Frame) -> Packet fails Invalid {
 fn read_packet(first_byte: u8, edit body: Cursor) -> Packet {
   match first_byte {
     0x10 => :connect(read_connect(edit body))
-    0x30 => :publish(read_publish(edit body))
+    0x30 | 0x31 => :publish(read_publish(edit body, should_retain: first_byte == 0x31))
     0x82 => :subscribe(read_packet_id(edit body), read_filters(edit body, has_qos: true))
     0xA2 => :unsubscribe(read_packet_id(edit body), read_filters(edit body, has_qos: false))
     0xC0 => :ping
@@ -106,10 +106,10 @@ fn read_connect(edit body: Cursor) -> Connect {
   Connect { client_id, is_clean_session: flags.has(:clean_session), keep_alive_seconds }
 }
 
-fn read_publish(edit body: Cursor) -> Frozen<Message> {
+fn read_publish(edit body: Cursor, should_retain: Bool) -> Frozen<Message> {
   subject = read_topic(edit body)
   payload = Payload.of(copy body.bytes(body.remaining())) else fail Invalid.too_large
-  Frozen.of(Message { topic: subject, payload })
+  Frozen.of(Message { topic: subject, payload, should_retain })
 }
 
 // There has to be at least one. The QoS that a client asks for makes no difference, since all

@@ -3,6 +3,7 @@ import tasks
 import uuid
 import server/listener { Connection, EndReason }
 import ./broker { Hub }
+import ./message { Message }
 import ./outgoing { Outgoing, Refusal }
 import ./packet { Connect, Invalid, Packet }
 import ./subscriptions { ClientId }
@@ -109,7 +110,7 @@ type Outcome = carry_on | goodbye
 
 fn handle_packet(client: ClientId, next: Packet) -> Outcome {
   match next {
-    :publish(published) => Hub.publish(published)
+    :publish(published) => publish(client, published)
     :subscribe(packet_id, filters) => Hub.subscribe(client, packet_id, filters)
     :unsubscribe(packet_id, filters) => Hub.unsubscribe(client, packet_id, filters)
     :ping => Hub.reply(client, :pong)
@@ -118,6 +119,14 @@ fn handle_packet(client: ClientId, next: Packet) -> Outcome {
   }
 
   :carry_on
+}
+
+// MQTT 3.1.1 can only refuse a message by closing the connection.
+fn publish(client: ClientId, published: Frozen<Message>) {
+  if not Hub.publish(published) {
+    Log.line("closing {client}: there's no room to retain its message")
+    fail EndReason.full
+  }
 }
 
 fn finish_output(client: ClientId) {

@@ -27,6 +27,10 @@ pub fn publish(topic: Str, payload: [u8]) -> List<u8> {
   frame(0x30, concat([field(topic), payload]))
 }
 
+pub fn retain(topic: Str, payload: [u8]) -> List<u8> {
+  frame(0x31, concat([field(topic), payload]))
+}
+
 // These four use packet id 258.
 pub fn subscribe(filters: [Str], qos: u8 = 0) -> List<u8> {
   frame(0x82, concat([[1, 2], filters.flat_map(filter => concat([field(filter), [qos]]))]))

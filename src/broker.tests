@@ -1,0 +1,57 @@
+// The broker's rules at its limits, which are made small here.
+import ./message { Payload }
+import ./topic { Topic }
+
+fn filter(text: Str) -> Filter { Filter.parse(text) else panic("bad filter") }
+
+fn note(name: Str, payload: Str, should_retain: Bool = false) -> Frozen<Message> {
+  subject = Topic.parse(name) else panic("bad topic")
+  Frozen.of(Message { topic: subject, payload: copy payload.bytes, should_retain })
+}
+
+// Takes the client's output, as if it was then sent.
+fn Broker.drain(edit self, client: ClientId) -> List<Outgoing> {
+  batch = @take_output(client)
+  expect @take_output(client) == []
+  batch
+}
+
+fn Broker.watch(edit self, client: ClientId, text: Str) {
+  expect @connect(client)
+  @subscribe(client, 1, [filter(text)])
+  _ = @drain(client)
+}
+
+test "a client that falls too far behind is closed, and the others miss nothing" {
+  news = note("t", "x".repeat(100))
+  var hub = Broker(Limits { max_backlog: 2 * Outgoing.publish(news).weight() })
+  for client in ["slow", "quick"] { hub.watch(client, "t") }
+  for count in 1..=4 {
+    expect hub.publish(news)
+    expect hub.drain("quick") == [:publish(news)]
+    expect hub.is_closing("slow") == (count > 2)
+  }
+
+  expect hub.drain("slow") == [:publish(news), :publish(news)]
+}
+
+test "a retained message that doesn't fit is refused whole, but topics can still change" {
+  var hub = Broker(Limits { max_retained: Size(note("a", "1").weight()) })
+  hub.watch("w", "#")
+  expect hub.publish(note("a", "1", true))
+  _ = hub.drain("w")
+  expect not hub.publish(each(note("b", "1", true), note("a", "22", true)))
+  expect hub.drain("w") == []
+  expect hub.publish(note("b", "not retained"))
+  expect hub.publish(note("a", "2", true))
+  expect hub.publish(note("a", "", true))
+  expect hub.publish(note("b", "1", true))
+}
+
+test "a filter that's refused gets no retained messages" {
+  var hub = Broker(Limits { max_filters: 1 })
+  hub.watch("w", "a")
+  expect hub.publish(note("b", "1", true))
+  hub.subscribe("w", 2, [filter("b")])
+  expect hub.drain("w") == [:subscribed(2, [false])]
+}

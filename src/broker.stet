@@ -13,6 +13,7 @@ import ./topic { Filter }
 
 pub shared port Hub = Broker {
   connect,
+  cancel_will,
   leave,
   publish,
   subscribe,
@@ -33,7 +34,7 @@ pub data Limits {
 }
 
 // A client's open connection.
-type Link { outbox: Outbox }
+type Link { outbox: Outbox, will: Frozen<Message>? }
 
 pub type Broker {
   limits: Limits,
@@ -41,6 +42,17 @@ pub type Broker {
   subscriptions: Subscriptions = Subscriptions(),
   retained: Retained,
 }
+  // No other call ends a connection or touches its will.
+  claim every method except [cancel_will, leave] {
+    every client: ClientId { keeps_will((old @links).get(client), @links.get(client)) }
+  }
+
+spec fn keeps_will(before: Link?, after: Link?) -> Bool {
+  earlier = before else return true
+  after is some(later) and later.will == earlier.will
+}
+
+spec fn Broker.will_of(self, client: ClientId) -> Frozen<Message>? { (try @links.get(client)).will }
 
 pub fn Broker.new(limits: Limits = Limits {}) -> Broker {
   Broker { limits, retained: Retained(limits.max_retained) }
@@ -56,7 +68,10 @@ pub fn changes_to(client: ClientId) -> Notify { client_changed.derive_from_text(
 
 // Returns false if another connection has this id. That one is told to end, so try again after it
 // has left.
-pub fn Broker.connect(edit self, client: ClientId) -> Bool {
+pub fn Broker.connect(edit self, client: ClientId, will: Frozen<Message>?) -> Bool {
+  claim result == not (old @links).has(client)
+  claim if result { @will_of(client) == will }
+
   if edit @links.get(client) is some(earlier) {
     if not earlier.outbox.is_closed { earlier.outbox.close() }
     return false
@@ -64,13 +79,33 @@ pub fn Broker.connect(edit self, client: ClientId) -> Bool {
 
   var output = Outbox(@limits.max_backlog, changes_to(client))
   output.push(:accepted)
-  @links[client] = Link { outbox: output }
+  @links[client] = Link { outbox: output, will }
   true
 }
 
-// Only the client's own connection calls this, as it ends.
+pub fn Broker.cancel_will(edit self, client: ClientId) {
+  claim @will_of(client) is none
+  claim every other: ClientId {
+    other == client or identical(@links.get(other), (old @links).get(other))
+  }
+
+  if edit @links.get(client) is some(link) { link.will = none }
+}
+
+// Publishes the client's will, if it still has one. Only its own connection calls this, as it ends.
 pub fn Broker.leave(edit self, client: ClientId) {
-  _ = @links.swap_remove(client)
+  claim not @links.has(client)
+  claim if (old self).will_of(client) is some(will) {
+    was_retained(old self, will, self) and every other: ClientId {
+      other == client or was_delivered(old self, will, self, other)
+    }
+  } else {
+    identical(@retained, old @retained) and every other: ClientId {
+      other == client or identical(@links.get(other), (old @links).get(other))
+    }
+  }
+
+  if @links.swap_remove(client) is some(link) and link.will is some(will) { @distribute(will) }
   @subscriptions.remove_client(client)
   changes_to(client).wake_all()
 }
@@ -78,28 +113,37 @@ pub fn Broker.leave(edit self, client: ClientId) {
 // ## Messages
 
 spec fn was_published(before: Broker, published: Frozen<Message>, after: Broker) -> Bool {
-  was_delivered(before, published, after)
-    and if published.should_retain {
-      retained.was_updated(before.retained, published, after.retained)
-    } else {
-      identical(after.retained, before.retained)
-    }
+  was_retained(before, published, after)
+    and every client: ClientId { was_delivered(before, published, after, client) }
 }
 
-// Whether each connected client that wants the message got one copy, and no other link changed.
-spec fn was_delivered(before: Broker, published: Frozen<Message>, after: Broker) -> Bool {
-  every client: ClientId {
-    if before.subscriptions.wants(client, published.topic) {
-      got_one_copy(before.links.get(client), published, after.links.get(client))
-    } else {
-      identical(after.links.get(client), before.links.get(client))
-    }
+spec fn was_retained(before: Broker, published: Frozen<Message>, after: Broker) -> Bool {
+  if published.should_retain {
+    retained.was_updated(before.retained, published, after.retained)
+  } else {
+    identical(after.retained, before.retained)
+  }
+}
+
+// Whether the client got one copy if it wants the message, and nothing otherwise.
+spec fn was_delivered(
+  before: Broker,
+  published: Frozen<Message>,
+  after: Broker,
+  client: ClientId,
+) -> Bool {
+  if before.subscriptions.wants(client, published.topic) {
+    got_one_copy(before.links.get(client), published, after.links.get(client))
+  } else {
+    identical(after.links.get(client), before.links.get(client))
   }
 }
 
 spec fn got_one_copy(before: Link?, published: Frozen<Message>, after: Link?) -> Bool {
   earlier = before else return after is none
-  after is some(later) and outbox.was_pushed(earlier.outbox, :publish(published), later.outbox)
+  after is some(later)
+    and later.will == earlier.will
+    and outbox.was_pushed(earlier.outbox, :publish(published), later.outbox)
 }
 
 // Returns false, and does nothing, if the message should be retained and there's no room for it.

@@ -17,7 +17,7 @@ fn Broker.drain(edit self, client: ClientId) -> List<Outgoing> {
 }
 
 fn Broker.watch(edit self, client: ClientId, text: Str) {
-  expect @connect(client)
+  expect @connect(client, none)
   @subscribe(client, 1, [filter(text)])
   _ = @drain(client)
 }
@@ -54,4 +54,16 @@ test "a filter that's refused gets no retained messages" {
   expect hub.publish(note("b", "1", true))
   hub.subscribe("w", 2, [filter("b")])
   expect hub.drain("w") == [:subscribed(2, [false])]
+}
+
+test "a will that doesn't fit is still delivered, and leaves nothing stale behind" {
+  var hub = Broker(Limits { max_retained: Size(note("lamp", "on").weight()) })
+  will = note("lamp", "off", true)
+  expect hub.connect("lamp", will)
+  expect hub.publish(note("lamp", "on", true))
+  hub.watch("w", "#")
+  hub.leave("lamp")
+  hub.leave("lamp")  // A cleanup may run twice.
+  expect hub.drain("w") == [:publish(will)]
+  expect hub.retained.latest(will.topic) is none
 }

@@ -235,3 +235,137 @@ test "a subscription that races with an update ends on the update, and gets it o
       or heard == concat([subscribed([0]), retain("t", "old"), publish("t", "new")])
   })
 }
+
+// ## Wills
+
+// The will says "gone" on the topic "will".
+fn connect_with_will(client: Str, keep_alive: u16 = 0, flags: u8 = 0x06) -> List<u8> {
+  wire.connect(client, flags, keep_alive, wire.field("will") + wire.field("gone"))
+}
+
+fn gone() -> List<u8> { publish("will", "gone") }
+
+// Starts a broker with two clients: "watcher", which subscribes to wills, and "lamp", which has
+// one.
+fn with_lamp(keep_alive: u16, scenario: fn()) {
+  with_broker(() => {
+    watch("watcher", ["will", "+"])
+    expect send("lamp", connect_with_will("lamp", keep_alive)) == accepted
+    scenario()
+  })
+}
+
+test "a will is published once when the connection breaks, even inside a packet" with scenarios {
+  with_lamp(2, () => {
+    _ = send("lamp", disconnect[..each(0, 1)])
+    scenarios.close("lamp")
+    expect receive("watcher") == gone()
+    wait(10s)
+    expect receive("watcher") == []
+  })
+}
+
+test "a will isn't published after a goodbye, however soon the connection closes" with scenarios {
+  with_lamp(2, () => {
+    _ = write_bytes("lamp", ping + disconnect, each(0s, 1s))
+    scenarios.close("lamp")
+    wait(10s)
+    expect receive("watcher") == []
+  })
+}
+
+test "a malformed goodbye isn't a clean one" with scenarios {
+  with_lamp(0, () => {
+    expect closes("lamp", each(wire.frame(0xE1, []), wire.frame(0xE0, [0])))
+    expect receive("watcher") == gone()
+  })
+}
+
+test "a client may be silent for one and a half times its keep-alive" with scenarios {
+  with_lamp(10, () => {
+    for _ in 0..2 {
+      wait(14.5s)
+      expect send("lamp", ping) == pong
+    }
+
+    wait(14.5s)
+    expect receive("watcher") == []
+    wait(500ms)
+    expect receive("watcher") == gone()
+    expect closes("lamp", [])
+  })
+}
+
+test "a keep-alive of 0 allows any silence" with scenarios {
+  with_lamp(0, () => {
+    wait(48h)
+    expect send("lamp", ping) == pong
+  })
+}
+
+// Leaves the broker in the middle of a write to the lamp, which isn't reading.
+fn clog_lamp() {
+  expect send("lamp", subscribe(["big/1"])) == subscribed([0])
+  _ = send("watcher", publish("big/1", List.filled(200_000, u8(1))))
+}
+
+test "a silent client's will is on time even if a write to it is stuck" with scenarios {
+  with_lamp(2, () => {
+    clog_lamp()
+    wait(4s)
+    expect receive("watcher") == gone()
+  })
+}
+
+test "a goodbye counts even if a write to the client is stuck" with scenarios {
+  with_lamp(2, () => {
+    clog_lamp()
+    _ = scenarios.write_bytes_until("lamp", disconnect, 0s, _ => true)
+    scenarios.close("lamp")
+    wait(10s)
+    expect receive("watcher") == []
+  })
+}
+
+test "a will may be retained, and any QoS is delivered as 0" with scenarios {
+  with_broker(() => {
+    expect send("lamp", connect_with_will("lamp", flags: 0x36)) == accepted
+    scenarios.close("lamp")
+    join("a")
+    expect send("a", subscribe(["#"])) == subscribed([0]) + retain("will", "gone")
+  })
+}
+
+test "a connection that's taken over has its will published before the new one speaks"
+    with scenarios {
+  with_lamp(0, () => {
+    _ = send("again", wire.connect("lamp") + publish("will", "back"))
+    expect receive("watcher") == gone() + publish("will", "back")
+  })
+}
+
+test "a goodbye counts even if the client's next connection overtakes it" with scenarios {
+  with_lamp(0, () => {
+    (reply, _) = simulate(
+      only: [],
+      () => tasks.all(
+        () => write_bytes("again", wire.connect("lamp"), 1s).bytes(),
+        () => {
+          _ = tasks.sleep(10ms)
+          send("lamp", publish("last", "words") + disconnect)
+        },
+      ),
+    )
+    expect reply == accepted
+    expect receive("watcher") == publish("last", "words")
+  })
+}
+
+test "a refused connection leaves no will, and nor does a shutdown" with scenarios {
+  with_lamp(0, () => {
+    expect closes("a", connect_with_will("", flags: 0x04), [0x20, 2, 0, 2])
+    watch("later", ["will"])
+    send_sigterm()
+    for client in ["watcher", "later"] { expect closes(client, []) }
+  })
+}

@@ -18,7 +18,12 @@ pub type Packet =
   | ping
   | disconnect
 
-pub data Connect { client_id: Text, is_clean_session: Bool, keep_alive_seconds: u16 }
+pub data Connect {
+  client_id: Text,
+  is_clean_session: Bool,
+  keep_alive_seconds: u16,
+  will: Frozen<Message>? = none,
+}
 
 pub type Invalid = malformed | too_large | unsupported_version
 
@@ -95,20 +100,26 @@ fn read_connect(edit body: Cursor) -> Connect {
   if not flags.are_valid() { fail Invalid.malformed }
   keep_alive_seconds = body.be16()
   client_id = read_text(edit body)
-  if flags.has(:will) {
-    _ = read_text(edit body)
-    _ = read_bytes(edit body)
-  }
+  will = if flags.has(:will) { read_will(edit body, flags.has(:will_retain)) } else { none }
 
   // There's no sign-in, so these only have to be well formed.
   if flags.has(:user_name) { _ = read_text(edit body) }
   if flags.has(:password) { _ = read_bytes(edit body) }
-  Connect { client_id, is_clean_session: flags.has(:clean_session), keep_alive_seconds }
+  Connect { client_id, is_clean_session: flags.has(:clean_session), keep_alive_seconds, will }
+}
+
+fn read_will(edit body: Cursor, should_retain: Bool) -> Frozen<Message> {
+  subject = read_topic(edit body)
+  new_message(subject, read_bytes(edit body), should_retain)
 }
 
 fn read_publish(edit body: Cursor, should_retain: Bool) -> Frozen<Message> {
   subject = read_topic(edit body)
-  payload = Payload.of(copy body.bytes(body.remaining())) else fail Invalid.too_large
+  new_message(subject, body.bytes(body.remaining()), should_retain)
+}
+
+fn new_message(take subject: Topic, bytes: [u8], should_retain: Bool) -> Frozen<Message> {
+  payload = Payload.of(copy bytes) else fail Invalid.too_large
   Frozen.of(Message { topic: subject, payload, should_retain })
 }
 

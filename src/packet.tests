@@ -66,6 +66,7 @@ test "a bad topic, filter, QoS or packet id is malformed" {
   bytes = each(
     wire.publish("", "x"),
     wire.publish("a/+", "x"),
+    wire.connect("a", 0x06, rest: field("a/#") + field("x")),
     wire.subscribe([]),
     wire.subscribe(["a", "a/#/b"]),
     wire.subscribe(["a"], qos: 3),

@@ -24,7 +24,12 @@ pub const options: listener.Options = listener.Options {
 }
 
 // However a connection ends, even in a panic, its Presence is dropped, and that runs the cleanup.
-unique type Presence { client: ClientId } cleanup Hub.leave(client)
+unique type Presence { client: ClientId } cleanup leave(client)
+
+fn leave(client: ClientId) {
+  if listener.is_draining() { Hub.cancel_will(client) }  // It's the broker that is going away.
+  Hub.leave(client)
+}
 
 pub fn handle_connection(edit connection: Connection) fails EndReason {
   serve(edit connection) catch e {
@@ -43,11 +48,16 @@ fn refuse(edit connection: Connection, refusal: Refusal) {
 }
 
 fn serve(edit connection: Connection) {
-  presence = sign_on(read_connect(edit connection))
+  connect = read_connect(edit connection)
+  presence = sign_on(connect)
   socket = connection.socket
   tasks.cancel_when(
     () => {
-      handle_packets(edit connection, presence.client) catch e {
+      handle_packets(
+        edit connection,
+        presence.client,
+        max_silence(connect.keep_alive_seconds),
+      ) catch e {
         finish_output(presence.client)
         fail e
       }
@@ -77,7 +87,7 @@ fn read_connect(edit connection: Connection) -> Connect {
 // If another connection has the client's id, this takes over from it [3.1.4].
 fn sign_on(connect: Connect) -> Presence {
   client = choose_id(connect)
-  if not broker.changes_to(client).wait_until(forever, () => Hub.connect(client)) {
+  if not broker.changes_to(client).wait_until(forever, () => Hub.connect(client, connect.will)) {
     fail EndReason.draining
   }
 
@@ -92,11 +102,18 @@ fn choose_id(connect: Connect) -> ClientId {
   "{uuid.v4(Random.bytes(16))}"
 }
 
-fn handle_packets(edit connection: Connection, client: ClientId) {
+// A client gets one and a half times its keep-alive, and 0 turns that off [3.1.2.10].
+fn max_silence(keep_alive_seconds: u16) -> Duration {
+  if keep_alive_seconds == 0 { forever } else { 1500ms * Int(keep_alive_seconds) }
+}
+
+fn handle_packets(edit connection: Connection, client: ClientId, timeout: Duration) {
   while not Hub.is_closing(client) {
-    next = next_packet(edit connection, client, forever, () => Hub.is_closing(client)) else break
+    next = next_packet(edit connection, client, timeout, () => Hub.is_closing(client)) else break
     if handle_packet(client, next) is :goodbye { return }
   }
+
+  if not Hub.is_closing(client) { fail EndReason.idle }
 
   // A client that says goodbye and connects again at once can overtake its own last packets.
   deadline = Clock.monotonic() + last_words_timeout
@@ -109,12 +126,22 @@ fn handle_packets(edit connection: Connection, client: ClientId) {
 type Outcome = carry_on | goodbye
 
 fn handle_packet(client: ClientId, next: Packet) -> Outcome {
+  // A goodbye, and nothing else that a client sends, cancels its will.
+  claim if next is :disconnect {
+    Hub.cancel_will(client: client) called
+  } else {
+    Hub.cancel_will never called
+  }
+
   match next {
     :publish(published) => publish(client, published)
     :subscribe(packet_id, filters) => Hub.subscribe(client, packet_id, filters)
     :unsubscribe(packet_id, filters) => Hub.unsubscribe(client, packet_id, filters)
     :ping => Hub.reply(client, :pong)
-    :disconnect => return :goodbye
+    :disconnect => {
+      Hub.cancel_will(client)
+      return :goodbye
+    }
     :connect(_) => fail Invalid.malformed
   }
 
@@ -123,10 +150,14 @@ fn handle_packet(client: ClientId, next: Packet) -> Outcome {
 
 // MQTT 3.1.1 can only refuse a message by closing the connection.
 fn publish(client: ClientId, published: Frozen<Message>) {
-  if not Hub.publish(published) {
-    Log.line("closing {client}: there's no room to retain its message")
-    fail EndReason.full
-  }
+  if not Hub.publish(published) { dismiss(client, "there's no room to retain its message") }
+}
+
+// Ends the connection, but only after reading what has arrived, in case that has a goodbye.
+fn dismiss(client: ClientId, why: Literal) {
+  if Hub.is_closing(client) { return }
+  Log.line("closing the connection of {client}: {why}")
+  Hub.close(client)
 }
 
 fn finish_output(client: ClientId) {

@@ -31,6 +31,7 @@ pub data Limits {
   max_backlog: Size = 128 << 20,  // the weight that one client may fall behind by
   max_retained: Size = 64 << 20,  // the weight of all retained messages, which fits in a backlog
   max_filters: Size = 1_000,      // for one client
+  max_kept_sessions: Size = 100_000,
 }
 
 // A client's open connection.
@@ -40,6 +41,7 @@ pub type Broker {
   limits: Limits,
   links: Map<ClientId, Link> = Map(),
   subscriptions: Subscriptions = Subscriptions(),
+  kept_sessions: Set<ClientId> = Set(),  // the clients whose sessions outlive their connections
   retained: Retained,
 }
   // No other call ends a connection or touches its will.
@@ -66,21 +68,40 @@ pub fn changes_to(client: ClientId) -> Notify { client_changed.derive_from_text(
 
 // ## Coming and going
 
-// Returns false if another connection has this id. That one is told to end, so try again after it
+// `in_use` means that another connection has the id. That one is told to end, so try again once it
 // has left.
-pub fn Broker.connect(edit self, client: ClientId, will: Frozen<Message>?) -> Bool {
-  claim result == not (old @links).has(client)
-  claim if result { @will_of(client) == will }
+pub type Admission = accepted | in_use | too_many_sessions
+
+pub fn Broker.connect(
+  edit self,
+  client: ClientId,
+  is_clean_session: Bool,
+  will: Frozen<Message>?,
+) -> Admission {
+  claim if result is :accepted { not (old @links).has(client) and @will_of(client) == will }
+  claim if result is :accepted and is_clean_session { @subscriptions.count(client) == 0 }
+  claim if result is :too_many_sessions { identical(self, old self) }
+
+  is_resumed = not is_clean_session and @kept_sessions.has(client)
+  if not is_clean_session and not is_resumed and @kept_sessions.size >= @limits.max_kept_sessions {
+    return :too_many_sessions
+  }
 
   if edit @links.get(client) is some(earlier) {
     if not earlier.outbox.is_closed { earlier.outbox.close() }
-    return false
+    return :in_use
   }
 
+  if is_clean_session { @end_session(client) } else { @kept_sessions.add(client) }
   var output = Outbox(@limits.max_backlog, changes_to(client))
-  output.push(:accepted)
+  output.push(:accepted(is_resumed))
   @links[client] = Link { outbox: output, will }
-  true
+  :accepted
+}
+
+fn Broker.end_session(edit self, client: ClientId) {
+  @kept_sessions.swap_remove(client)
+  @subscriptions.remove_client(client)
 }
 
 pub fn Broker.cancel_will(edit self, client: ClientId) {
@@ -106,7 +127,7 @@ pub fn Broker.leave(edit self, client: ClientId) {
   }
 
   if @links.swap_remove(client) is some(link) and link.will is some(will) { @distribute(will) }
-  @subscriptions.remove_client(client)
+  if not @kept_sessions.has(client) { @end_session(client) }
   changes_to(client).wake_all()
 }
 

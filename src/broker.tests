@@ -17,7 +17,7 @@ fn Broker.drain(edit self, client: ClientId) -> List<Outgoing> {
 }
 
 fn Broker.watch(edit self, client: ClientId, text: Str) {
-  expect @connect(client, none)
+  expect @connect(client, true, none) == :accepted
   @subscribe(client, 1, [filter(text)])
   _ = @drain(client)
 }
@@ -59,11 +59,24 @@ test "a filter that's refused gets no retained messages" {
 test "a will that doesn't fit is still delivered, and leaves nothing stale behind" {
   var hub = Broker(Limits { max_retained: Size(note("lamp", "on").weight()) })
   will = note("lamp", "off", true)
-  expect hub.connect("lamp", will)
+  expect hub.connect("lamp", true, will) == :accepted
   expect hub.publish(note("lamp", "on", true))
   hub.watch("w", "#")
   hub.leave("lamp")
   hub.leave("lamp")  // A cleanup may run twice.
   expect hub.drain("w") == [:publish(will)]
   expect hub.retained.latest(will.topic) is none
+}
+
+test "with no room for another session, the others still resume and nobody is thrown out" {
+  var hub = Broker(Limits { max_kept_sessions: 1 })
+  expect hub.connect("a", false, none) == :accepted
+  hub.leave("a")
+  expect hub.connect("b", true, none) == :accepted
+  expect hub.connect("b", false, none) == :too_many_sessions
+  expect not hub.is_closing("b")
+  expect hub.connect("a", false, none) == :accepted
+  hub.leave("a")
+  expect hub.connect("a", true, none) == :accepted
+  expect hub.connect("c", false, none) == :accepted
 }

@@ -369,3 +369,36 @@ test "a refused connection leaves no will, and nor does a shutdown" with scenari
     for client in ["watcher", "later"] { expect closes(client, []) }
   })
 }
+
+// ## Sessions
+
+test "a kept session has its filters when it resumes, but not the messages it missed"
+    with scenarios {
+  with_broker(() => {
+    expect send("a", wire.connect("a", 0x00) + subscribe(["t"])) == accepted + subscribed([0])
+    expect closes("a", disconnect)
+    expect send("b", wire.connect("b") + retain("t", "missed")) == accepted
+    expect send("again", wire.connect("a", 0x00)) == wire.resumed
+    _ = send("b", publish("t", "heard"))
+    expect receive("again") == publish("t", "heard")
+  })
+}
+
+test "a clean session discards a kept one, and isn't kept itself" with scenarios {
+  with_broker(() => {
+    expect send("1", wire.connect("a", 0x00) + subscribe(["t"])) == accepted + subscribed([0])
+    expect send("2", concat([wire.connect("a"), publish("t", ""), subscribe(["t"])]))
+      == accepted + subscribed([0])
+    expect send("3", wire.connect("a", 0x00) + publish("t", "")) == accepted
+  })
+}
+
+test "a will belongs to its connection, and not to the session" with scenarios {
+  with_broker(() => {
+    watch("watcher", ["will"])
+    expect closes("1", connect_with_will("lamp", flags: 0x04) + disconnect, accepted)
+    expect send("2", wire.connect("lamp", 0x00)) == wire.resumed
+    scenarios.close("2")
+    expect receive("watcher") == []
+  })
+}

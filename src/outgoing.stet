@@ -7,7 +7,7 @@ import ./message { Message }
 const base_weight = 64
 
 pub type Outgoing =
-  | accepted
+  | accepted(is_resumed: Bool)
   | refused(Refusal)
   | publish(Frozen<Message>)
   | replay(Frozen<Message>)  // a retained message, for a new subscription
@@ -19,12 +19,13 @@ pub type Outgoing =
 pub table Refusal     | code: u8 {
   unsupported_version | 1
   bad_client_id       | 2
+  unavailable         | 3
 }
 
 // Appends the packet, all but its payload. That may be large, so it can be sent without a copy.
 pub fn Outgoing.write_head(self, edit out: List<u8>) {
   match self {
-    :accepted => out.extend([0x20, 2, 0, 0])
+    :accepted(is_resumed) => out.extend([0x20, 2, if is_resumed { 1 } else { 0 }, 0])
     :refused(refusal) => out.extend([0x20, 2, 0, refusal.code])
     :publish(published) => write_publish_head(edit out, 0x30, published.value)
     :replay(published) => write_publish_head(edit out, 0x31, published.value)
@@ -73,6 +74,6 @@ pub fn Outgoing.weight(self) -> Size {
   match self {
     :publish(published) | :replay(published) => base_weight + published.weight()
     :subscribed(_, were_granted) => base_weight + were_granted.size
-    :accepted | :refused(_) | :unsubscribed(_) | :pong => base_weight
+    :accepted(_) | :refused(_) | :unsubscribed(_) | :pong => base_weight
   }
 }

@@ -87,11 +87,18 @@ fn read_connect(edit connection: Connection) -> Connect {
 // If another connection has the client's id, this takes over from it [3.1.4].
 fn sign_on(connect: Connect) -> Presence {
   client = choose_id(connect)
-  if not broker.changes_to(client).wait_until(forever, () => Hub.connect(client, connect.will)) {
-    fail EndReason.draining
+  loop {
+    match Hub.connect(client, connect.is_clean_session, connect.will) {
+      :accepted => return Presence { client }
+      :too_many_sessions => fail Refusal.unavailable
+      :in_use => {
+        // Another newcomer may get in first, and then that one has to be told to end too.
+        if not broker.changes_to(client).wait_until(forever, () => not Hub.is_closing(client)) {
+          fail EndReason.draining
+        }
+      }
+    }
   }
-
-  Presence { client }
 }
 
 // A client with no id is given one, unless it asks for a session that it could never resume.

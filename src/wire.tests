@@ -1,6 +1,7 @@
 // Builds packets for the tests. It follows the standard, and shares nothing with the broker's code.
 
 pub const accepted: List<u8> = [0x20, 2, 0, 0]
+pub const resumed: List<u8> = [0x20, 2, 1, 0]
 pub const ping: List<u8> = [0xC0, 0]
 pub const pong: List<u8> = [0xD0, 0]
 pub const disconnect: List<u8> = [0xE0, 0]

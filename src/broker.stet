@@ -16,6 +16,8 @@ pub shared port Hub = Broker {
   cancel_will,
   leave,
   publish,
+  publish_once,
+  release,
   subscribe,
   unsubscribe,
   reply,
@@ -42,6 +44,7 @@ pub type Broker {
   links: Map<ClientId, Link> = Map(),
   subscriptions: Subscriptions = Subscriptions(),
   kept_sessions: Set<ClientId> = Set(),  // the clients whose sessions outlive their connections
+  unreleased: Map<ClientId, Set<u16>> = Map(),  // the packet ids of QoS 2 messages under way
   retained: Retained,
 }
   // No other call ends a connection or touches its will.
@@ -102,6 +105,7 @@ pub fn Broker.connect(
 fn Broker.end_session(edit self, client: ClientId) {
   @kept_sessions.swap_remove(client)
   @subscriptions.remove_client(client)
+  _ = @unreleased.swap_remove(client)
 }
 
 pub fn Broker.cancel_will(edit self, client: ClientId) {
@@ -177,6 +181,36 @@ pub fn Broker.publish(edit self, published: Frozen<Message>) -> Bool {
   true
 }
 
+fn Broker.is_unreleased(self, client: ClientId, packet_id: u16) -> Bool {
+  @unreleased.get(client) is some(ids) and ids.has(packet_id)
+}
+
+// Like `publish`, for QoS 2. Until its packet id is released, the message is taken for a repeat if
+// it comes again [4.3.3].
+pub fn Broker.publish_once(
+  edit self,
+  client: ClientId,
+  packet_id: u16,
+  published: Frozen<Message>,
+) -> Bool {
+  claim result == @is_unreleased(client, packet_id)
+  claim if result and not (old self).is_unreleased(client, packet_id) {
+    was_published(old self, published, self)
+  } else {
+    identical(self, old self)
+  }
+
+  if @is_unreleased(client, packet_id) { return true }
+  if not @publish(published) { return false }
+  @unreleased.get_or_insert(client, Set()).add(packet_id)
+  true
+}
+
+pub fn Broker.release(edit self, client: ClientId, packet_id: u16) {
+  if edit @unreleased.get(client) is some(ids) { ids.swap_remove(packet_id) }
+  @reply(client, :acknowledged(:pubcomp, packet_id))
+}
+
 fn Broker.distribute(edit self, published: Frozen<Message>) {
   claim was_published(old self, published, self)
 
@@ -229,7 +263,7 @@ fn replays(found: [Frozen<Message>]) -> List<Outgoing> { found.map(kept => Outgo
 
 pub fn Broker.unsubscribe(edit self, client: ClientId, packet_id: u16, filters: [Filter]) {
   for filter in filters { @subscriptions.remove(client, filter) }
-  @reply(client, :unsubscribed(packet_id))
+  @reply(client, :acknowledged(:unsuback, packet_id))
 }
 
 // ## Output

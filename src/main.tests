@@ -402,3 +402,36 @@ test "a will belongs to its connection, and not to the session" with scenarios {
     expect receive("watcher") == []
   })
 }
+
+// ## Publishing at QoS 1 and 2
+
+// A PUBLISH to "t" with packet id 7.
+fn publish_with_id(first_byte: u8, payload: Str) -> List<u8> {
+  wire.frame(first_byte, concat([wire.field("t"), [0, 7], payload]))
+}
+
+test "a QoS 1 message is acknowledged, and delivered at QoS 0" with scenarios {
+  with_broker(() => {
+    watch("a", ["t"])
+    join("b")
+    expect send("b", publish_with_id(each(0x33, 0x3B), "x")) == [0x40, 2, 0, 7]
+    expect send("a", subscribe(["t"]))
+      == concat([publish("t", "x"), subscribed([0]), retain("t", "x")])
+  })
+}
+
+test "a QoS 2 message that's sent again is delivered once, even after a reconnect" with scenarios {
+  with_broker(() => {
+    watch("a", ["t"])
+    pubrec: List<u8> = [0x50, 2, 0, 7]
+    expect send("1", wire.connect("b", 0x00) + publish_with_id(0x34, "x")) == accepted + pubrec
+    expect send("2", wire.connect("b", 0x00) + publish_with_id(0x3C, "x")) == wire.resumed + pubrec
+    expect send("2", [0x62, 2, 0, 7]) == [0x70, 2, 0, 7]
+    expect receive("a") == publish("t", "x")
+
+    // The id is free once it's released, and again in a new session.
+    expect send("2", publish_with_id(0x34, "y")) == pubrec
+    expect send("3", wire.connect("b") + publish_with_id(0x34, "z")) == accepted + pubrec
+    expect receive("a") == publish("t", "y") + publish("t", "z")
+  })
+}

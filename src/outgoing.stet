@@ -12,8 +12,16 @@ pub type Outgoing =
   | publish(Frozen<Message>)
   | replay(Frozen<Message>)  // a retained message, for a new subscription
   | subscribed(packet_id: u16, were_granted: List<Bool>)
-  | unsubscribed(packet_id: u16)
+  | acknowledged(kind: Acknowledgment, packet_id: u16)
   | pong
+
+// The packets that hold just a packet id, by their names in the standard.
+pub table Acknowledgment | first_byte: u8 {
+  puback                 | 0x40
+  pubrec                 | 0x50
+  pubcomp                | 0x70
+  unsuback               | 0xB0
+}
 
 // Why a CONNECT is refused, with the CONNACK's return code [3.2.2.3].
 pub table Refusal     | code: u8 {
@@ -36,8 +44,8 @@ pub fn Outgoing.write_head(self, edit out: List<u8>) {
         out.push(if was_granted { 0 } else { 0x80 })
       }
     }
-    :unsubscribed(packet_id) => {
-      write_fixed_header(edit out, 0xB0, 2)
+    :acknowledged(kind, packet_id) => {
+      write_fixed_header(edit out, kind.first_byte, 2)
       out.put_be16(packet_id)
     }
     :pong => out.extend([0xD0, 0])
@@ -74,6 +82,6 @@ pub fn Outgoing.weight(self) -> Size {
   match self {
     :publish(published) | :replay(published) => base_weight + published.weight()
     :subscribed(_, were_granted) => base_weight + were_granted.size
-    :accepted(_) | :refused(_) | :unsubscribed(_) | :pong => base_weight
+    :accepted(_) | :refused(_) | :acknowledged(_, _) | :pong => base_weight
   }
 }

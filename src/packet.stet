@@ -12,7 +12,8 @@ const supported_level = 4
 
 pub type Packet =
   | connect(Connect)
-  | publish(Frozen<Message>)
+  | publish(published: Frozen<Message>, qos: Qos)
+  | release(packet_id: u16)
   | subscribe(packet_id: u16, filters: List<Filter>)
   | unsubscribe(packet_id: u16, filters: List<Filter>)
   | ping
@@ -24,6 +25,9 @@ pub data Connect {
   keep_alive_seconds: u16,
   will: Frozen<Message>? = none,
 }
+
+// How a message gets from its sender to the broker [4.3]. From there on it's always at most once.
+pub type Qos = at_most_once | at_least_once(packet_id: u16) | exactly_once(packet_id: u16)
 
 pub type Invalid = malformed | too_large | unsupported_version
 
@@ -59,7 +63,8 @@ pub fn parse(frame: Frame) -> Packet fails Invalid {
 fn read_packet(first_byte: u8, edit body: Cursor) -> Packet {
   match first_byte {
     0x10 => :connect(read_connect(edit body))
-    0x30 | 0x31 => :publish(read_publish(edit body, should_retain: first_byte == 0x31))
+    0x30..=0x3F => read_publish(first_byte & 0x0F, edit body)
+    0x62 => :release(read_packet_id(edit body))
     0x82 => :subscribe(read_packet_id(edit body), read_filters(edit body, has_qos: true))
     0xA2 => :unsubscribe(read_packet_id(edit body), read_filters(edit body, has_qos: false))
     0xC0 => :ping
@@ -113,9 +118,17 @@ fn read_will(edit body: Cursor, should_retain: Bool) -> Frozen<Message> {
   new_message(subject, read_bytes(edit body), should_retain)
 }
 
-fn read_publish(edit body: Cursor, should_retain: Bool) -> Frozen<Message> {
+// From the highest, the flags are DUP, two bits of QoS, and RETAIN. QoS 0 can't have DUP [3.3.1].
+fn read_publish(flags: u8, edit body: Cursor) -> Packet {
   subject = read_topic(edit body)
-  new_message(subject, body.bytes(body.remaining()), should_retain)
+  qos: Qos = match flags >> 1 {
+    0b000 => :at_most_once
+    0b001 | 0b101 => :at_least_once(read_packet_id(edit body))
+    0b010 | 0b110 => :exactly_once(read_packet_id(edit body))
+    else => fail Invalid.malformed
+  }
+
+  :publish(new_message(subject, body.bytes(body.remaining()), should_retain: (flags & 1) != 0), qos)
 }
 
 fn new_message(take subject: Topic, bytes: [u8], should_retain: Bool) -> Frozen<Message> {

@@ -67,6 +67,10 @@ test "a bad topic, filter, QoS or packet id is malformed" {
     wire.publish("", "x"),
     wire.publish("a/+", "x"),
     wire.connect("a", 0x06, rest: field("a/#") + field("x")),
+    frame(0x36, concat([field("a"), [0, 1]])),
+    frame(0x38, field("a")),
+    frame(0x32, concat([field("a"), [0, 0]])),
+    frame(0x60, [0, 1]),
     wire.subscribe([]),
     wire.subscribe(["a", "a/#/b"]),
     wire.subscribe(["a"], qos: 3),

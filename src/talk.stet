@@ -5,7 +5,7 @@ import server/listener { Connection, EndReason }
 import ./broker { Hub }
 import ./message { Message }
 import ./outgoing { Outgoing, Refusal }
-import ./packet { Connect, Invalid, Packet }
+import ./packet { Connect, Invalid, Packet, Qos }
 import ./subscriptions { ClientId }
 import ./writer
 
@@ -141,7 +141,8 @@ fn handle_packet(client: ClientId, next: Packet) -> Outcome {
   }
 
   match next {
-    :publish(published) => publish(client, published)
+    :publish(published, qos) => publish(client, published, qos)
+    :release(packet_id) => Hub.release(client, packet_id)
     :subscribe(packet_id, filters) => Hub.subscribe(client, packet_id, filters)
     :unsubscribe(packet_id, filters) => Hub.unsubscribe(client, packet_id, filters)
     :ping => Hub.reply(client, :pong)
@@ -156,8 +157,22 @@ fn handle_packet(client: ClientId, next: Packet) -> Outcome {
 }
 
 // MQTT 3.1.1 can only refuse a message by closing the connection.
-fn publish(client: ClientId, published: Frozen<Message>) {
-  if not Hub.publish(published) { dismiss(client, "there's no room to retain its message") }
+fn publish(client: ClientId, published: Frozen<Message>, qos: Qos) {
+  was_taken = if qos is :exactly_once(packet_id) {
+    Hub.publish_once(client, packet_id, published)
+  } else {
+    Hub.publish(published)
+  }
+
+  if not was_taken {
+    return dismiss(client, "there's no room to retain its message")
+  }
+
+  match qos {
+    :at_most_once => {}
+    :at_least_once(packet_id) => Hub.reply(client, :acknowledged(:puback, packet_id))
+    :exactly_once(packet_id) => Hub.reply(client, :acknowledged(:pubrec, packet_id))
+  }
 }
 
 // Ends the connection, but only after reading what has arrived, in case that has a goodbye.

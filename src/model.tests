@@ -1,0 +1,171 @@
+// Compares the broker with a slow, plain one that's written from SPEC.md and the standard. The
+// model calls none of the broker's code, and they're compared by the bytes that clients are sent.
+import ./broker { Broker }
+import ./message { Message }
+import ./topic { Filter, Topic }
+import ./wire
+
+// There are few of each, so that steps often concern the same ones.
+type Client = ann | bob | cat
+type Payload = empty | on | off
+
+table Name | text: Str {
+  a        | "a"
+  a_slash  | "a/"
+  a_b      | "a/b"
+  b_b      | "b/b"
+  deep     | "a/b/c/d/e/f"
+  deep_too | "a/b/c/d/e/g"
+  system   | "$a/b"
+}
+
+table Pattern | text: Str {
+  everything  | "#"
+  one         | "+"
+  a           | "a"
+  a_b         | "a/b"
+  a_one       | "a/+"
+  a_all       | "a/#"
+  one_b       | "+/b"
+  one_b_all   | "+/b/#"
+  deep        | "a/b/c/d/e/f"
+  deep_one    | "a/b/c/d/e/+"
+  system_all  | "$a/#"
+}
+
+data Note { name: Name, payload: Payload, should_retain: Bool }
+
+fn Note.bytes(self) -> List<u8> {
+  if @payload is :empty { [] } else { copy @payload.name.bytes }
+}
+
+type Action =
+  | publish(Note)
+  | subscribe(Pattern, Pattern)
+  | unsubscribe(Pattern)
+  | say_goodbye
+  | vanish
+
+// A client that isn't connected first connects, with these settings.
+data Step { client: Client, is_clean: Bool, will: Note?, action: Action }
+
+// ## The model
+
+fn is_match(pattern: Pattern, name: Name) -> Bool {
+  if name.text.starts_with("$") and not pattern.text.starts_with("$") { return false }
+  levels_match(pattern.text.split('/').list(), name.text.split('/').list())
+}
+
+fn levels_match(wanted: [Str], levels: [Str]) -> Bool {
+  if wanted.first() == "#" { return true }
+  if wanted.is_empty() or levels.is_empty() { return wanted.size == levels.size }
+  (wanted[0] == "+" or wanted[0] == levels[0]) and levels_match(wanted[1..], levels[1..])
+}
+
+data Member {
+  is_connected: Bool = false,
+  is_kept: Bool = false,
+  will: Note? = none,
+  patterns: List<Pattern> = [],
+  inbox: List<List<u8>> = [],
+}
+
+data Model { members: List<Member> = List.filled(3, Member {}), retained: List<Note> = [] }
+
+fn Model.publish(edit self, note: Note) {
+  for edit member in @members {
+    if member.is_connected and member.patterns.any(pattern => is_match(pattern, note.name)) {
+      member.inbox.push(wire.publish(note.name.text, note.bytes()))
+    }
+  }
+
+  if note.should_retain {
+    @retained.retain(kept => kept.name != note.name)
+    if note.payload is not :empty { @retained.push(note) }
+  }
+}
+
+fn Model.apply(edit self, step: Step) {
+  edit member = @members[Int(step.client)]
+  if not member.is_connected {
+    is_resumed = member.is_kept and not step.is_clean
+    if not is_resumed { member.patterns = [] }
+    member.inbox.push(if is_resumed { wire.resumed } else { wire.accepted })
+    member.is_connected = true
+    member.is_kept = not step.is_clean
+    member.will = step.will
+  }
+
+  match step.action {
+    :publish(note) => @publish(note)
+    :subscribe(first, second) => {
+      member.patterns.extend([first, second])
+      member.inbox.push(wire.subscribed([0, 0]))
+      for note in @retained {
+        if is_match(first, note.name) or is_match(second, note.name) {
+          member.inbox.push(wire.retain(note.name.text, note.bytes()))
+        }
+      }
+    }
+    :unsubscribe(pattern) => {
+      member.patterns.retain(other => other != pattern)
+      member.inbox.push(wire.unsubscribed)
+    }
+    :say_goodbye => member.is_connected = false
+    :vanish => {
+      member.is_connected = false
+      if member.will is some(will) { @publish(will) }
+    }
+  }
+}
+
+// ## The real broker
+
+fn Note.message(self) -> Frozen<Message> {
+  subject = Topic.parse(@name.text) else panic("bad topic")
+  Frozen.of(Message { topic: subject, payload: @bytes(), should_retain: @should_retain })
+}
+
+fn Pattern.filter(self) -> Filter { Filter.parse(@text) else panic("bad filter") }
+
+fn apply(edit hub: Broker, step: Step, is_connected: Bool) {
+  client: Text = step.client.name
+  if not is_connected {
+    expect hub.connect(client, step.is_clean, step.will?.message()) == :accepted
+  }
+
+  match step.action {
+    :publish(note) => expect hub.publish(note.message())
+    :subscribe(first, second) => hub.subscribe(client, 258, [first.filter(), second.filter()])
+    :unsubscribe(pattern) => hub.unsubscribe(client, 258, [pattern.filter()])
+    :say_goodbye => {
+      hub.cancel_will(client)
+      hub.leave(client)
+    }
+    :vanish => hub.leave(client)
+  }
+}
+
+fn packets_for(edit hub: Broker, client: Client) -> List<List<u8>> {
+  hub.take_output(client.name).map(item => {
+    var bytes = List<u8>()
+    item.write_head(edit bytes)
+    concat([bytes, item.payload()])
+  })
+}
+
+test "the broker sends each client what a plain model does" (steps: List<Step>) {
+  var hub = Broker(), model = Model {}
+  for step in steps {
+    apply(edit hub, step, model.members[Int(step.client)].is_connected)
+    model.apply(step)
+    for client in Client.all {
+      edit member = model.members[Int(client)]
+      inbox = replace(edit member.inbox, [])
+
+      // Retained messages may come in any order.
+      expect packets_for(edit hub, client).sorted()
+        == if member.is_connected { inbox.sorted() } else { [] }
+    }
+  }
+}

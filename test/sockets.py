@@ -1,0 +1,182 @@
+#!/usr/bin/env python3
+"""Tries the built broker on what a simulation can't show: real sockets, and the largest sizes."""
+import contextlib
+import os
+import socket
+import struct
+import subprocess
+import threading
+import time
+
+PORT = int(os.environ["PORT"])
+MIB = 1 << 20
+PING, PONG, DISCONNECT = b"\xc0\x00", b"\xd0\x00", b"\xe0\x00"
+
+
+def frame(first_byte, body):
+    head, left = [first_byte], len(body)
+    while left > 127:
+        head.append(128 + left % 128)
+        left //= 128
+    return bytes(head + [left]) + body
+
+
+def field(text):
+    return struct.pack(">H", len(text)) + text.encode()
+
+
+def publish(topic, payload=b"", retain=False):
+    return frame(0x30 + retain, field(topic) + payload)
+
+
+class Client:
+    def __init__(self, name, filters=(), will=False, keep_alive=0):
+        self.socket = socket.create_connection(("127.0.0.1", PORT), timeout=30)
+        self.input = self.socket.makefile("rb")
+        header = field("MQTT") + struct.pack(">BBH", 4, 0x06 if will else 0x02, keep_alive)
+        self.send(frame(0x10, header + field(name) + (field("will") + field(name) if will else b"")))
+        self.expect(b"\x20\x02\x00\x00")
+        if filters:
+            self.subscribe(filters)
+
+    def send(self, data):
+        self.socket.sendall(data)
+
+    def expect(self, data):
+        got = self.input.read(len(data))
+        assert got == data, f"expected {len(data)} bytes, {data[:40]}, and got {len(got)}, {got[:40]}"
+
+    def subscribe(self, filters):
+        self.send(frame(0x82, b"\x00\x01" + b"".join(field(each) + b"\x00" for each in filters)))
+        self.expect(frame(0x90, b"\x00\x01" + bytes(len(filters))))
+
+    def sync(self):
+        """Checks that the broker has handled all that was sent, and has nothing else to say."""
+        self.send(PING)
+        self.expect(PONG)
+
+    def expect_end(self):
+        """Returns how many bytes came before the broker closed the connection."""
+        count = 0
+        with contextlib.suppress(ConnectionResetError):
+            while chunk := self.input.read1(MIB):
+                count += len(chunk)
+        return count
+
+    def close(self):
+        self.input.close()
+        self.socket.close()
+
+
+@contextlib.contextmanager
+def broker(**settings):
+    command = [os.environ["PROGRAM"], "--listen", f"127.0.0.1:{PORT}"]
+    process = subprocess.Popen(command, stdout=subprocess.PIPE, env={**os.environ, **settings})
+    try:
+        assert process.stdout.readline().startswith(b"listening"), "the broker didn't start"
+        yield process
+        process.terminate()
+        assert process.wait(20) == 0, "the broker didn't stop cleanly"
+    finally:
+        process.kill()
+        process.wait()
+
+
+def check_goodbye_before_reset():
+    """Closing with unread input resets a connection, which mustn't hide the goodbye before that."""
+    with broker():
+        watcher, sender = Client("watcher", ["will"]), Client("sender")
+        for n in range(100):
+            lamp = Client(f"lamp{n}", ["news"], will=True)
+            sender.send(publish("news", bytes(1000)) * (1 + 100 * n))
+            lamp.input.peek(1)
+            lamp.send(DISCONNECT)
+            lamp.close()
+        sender.sync()
+        Client("vanished", will=True).close()
+        watcher.expect(publish("will", b"vanished"))
+        time.sleep(1.5)
+        watcher.sync()
+
+
+def check_goodbye_before_reconnect():
+    with broker():
+        watcher = Client("watcher", ["will"])
+        for _ in range(50):
+            lamp = Client("lamp", will=True)
+            lamp.send(publish("news", bytes(20)) * 1000 + DISCONNECT)
+            lamp.close()
+        Client("lamp").sync()
+        watcher.sync()
+
+
+def check_keep_alive():
+    with broker():
+        watcher = Client("watcher", ["will"])
+        start = time.monotonic()
+        silent = Client("silent", will=True, keep_alive=1)
+        watcher.expect(publish("will", b"silent"))
+        assert time.monotonic() - start >= 1.5
+        assert silent.expect_end() == 0
+
+
+def check_largest_packet():
+    with broker():
+        topic = "/".join(["x" * 326] * 200).ljust(65_535, "x")
+        largest = publish(topic, os.urandom(16 * MIB - 2 - len(topic)))
+        readers = [Client(f"reader{n}", [topic]) for n in range(10)]
+        sender = Client("sender")
+        sender.send(largest)
+        for reader in readers:
+            reader.expect(largest)
+        sender.send(b"\x30\x81\x80\x80\x08")
+        assert sender.expect_end() == 0
+
+
+def check_stuck_reader():
+    with broker():
+        stuck, reader = Client("stuck", ["news"], will=True), Client("reader", ["news"])
+        watcher, sender = Client("watcher", ["will"]), Client("sender")
+        news = publish("news", bytes(MIB))
+        for _ in range(160):
+            sender.send(news)
+            reader.expect(news)
+        watcher.expect(publish("will", b"stuck"))
+        assert stuck.expect_end() < 160 * MIB
+
+
+def check_full_retained_store():
+    with broker():
+        sender, kept = Client("sender"), 0
+        messages = [publish(f"t/{n:06}", bytes(100), retain=True) for n in range(300_000)]
+        with contextlib.suppress(OSError):
+            sender.send(b"".join(messages))
+        assert sender.expect_end() == 0
+        reader = Client("reader", ["#"] + [f"+/{n}/+" for n in range(999)])
+        reader.send(PING)
+        while reader.input.peek(1)[0] != PONG[0]:
+            reader.expect(messages[kept])
+            kept += 1
+        assert 150_000 < kept < len(messages), kept
+
+
+def check_many_clients():
+    with broker():
+        devices = [Client(f"device{n}", ["all", f"device/{n}/#"]) for n in range(500)]
+        dashboard = Client("dashboard", ["status/#", "status/+"])
+        stream = b"".join(publish("status/1", b"%d" % n) for n in range(200_000))
+        sending = threading.Thread(target=devices[0].send, args=[stream + publish("all")])
+        sending.start()
+        dashboard.expect(stream)
+        sending.join()
+        for device in devices:
+            device.expect(publish("all"))
+            device.sync()
+
+
+if __name__ == "__main__":
+    for name, check in list(globals().items()):
+        if name.startswith("check_"):
+            began = time.monotonic()
+            check()
+            print(f"{name}: {time.monotonic() - began:.1f} s", flush=True)

@@ -11,8 +11,15 @@ pub type Topic { pub readonly name: Text, pub readonly levels: List<Text> }
 
 pub type Level = exact(Text) | one_level  // `one_level` is written `+`.
 
-// An open-ended filter has a `#` after its `levels`.
-pub type Filter { pub readonly levels: List<Level>, pub readonly is_open_ended: Bool }
+// An open-ended filter has a `#` after its `levels`. `prefix` repeats the levels before the first
+// wildcard, as a key to look things up by.
+pub type Filter {
+  pub readonly levels: List<Level>,
+  pub readonly is_open_ended: Bool,
+  pub readonly prefix: List<Text>,
+}
+  claim @prefix.size <= @levels.size
+  claim every at in 0..@prefix.size { @levels[at] is :exact(name) and name == @prefix[at] }
 
 // Returns none unless a message may be published to `name`.
 pub fn Topic.parse(name: Str) -> Topic? {
@@ -30,7 +37,7 @@ pub fn Filter.parse(text: Str) -> Filter? {
   if is_open_ended { _ = names.pop() }
   if names.any(name => name != "+" and has_wildcard(name)) { return none }
   levels = names.map(name => if name == "+" { Level.one_level } else { Level.exact(name) })
-  Filter { levels, is_open_ended }
+  Filter { levels, is_open_ended, prefix: names[..names.find("+") else names.size] }
 }
 
 fn has_wildcard(text: Str) -> Bool { text.has('+') or text.has('#') }

@@ -5,21 +5,23 @@ import ./message { Message }
 import ./topic { Filter, Topic }
 
 pub type Retained {
-  messages: Map<Topic, Frozen<Message>> = Map(),
+  messages: Map<List<Text>, Frozen<Message>> = Map(),
   weight: Int = 0,
   max_weight: Size,
 }
-  claim every subject, kept in @messages { kept.topic == subject and not kept.payload.is_empty() }
+  claim every levels, kept in @messages {
+    kept.topic.levels == levels and not kept.payload.is_empty()
+  }
   claim @weight == @messages.values().sum(kept => kept.weight())
   claim 0 <= @weight <= @max_weight
 
 pub fn Retained.new(max_weight: Size) -> Retained { Retained { max_weight } }
 
-pub fn Retained.latest(self, subject: Topic) -> Frozen<Message>? { @messages.get(subject) }
+pub fn Retained.latest(self, subject: Topic) -> Frozen<Message>? { @messages.get(subject.levels) }
 
 // The message that it would replace makes room, and one with no payload needs none.
 pub fn Retained.has_room_for(self, published: Message) -> Bool {
-  freed = @messages.get(published.topic)?.weight() else 0
+  freed = @messages.get(published.topic.levels)?.weight() else 0
   published.payload.is_empty() or @weight - freed + published.weight() <= @max_weight
 }
 
@@ -27,7 +29,7 @@ pub fn Retained.has_room_for(self, published: Message) -> Bool {
 // earlier one is out of date either way.
 pub spec fn was_updated(before: Retained, published: Frozen<Message>, after: Retained) -> Bool {
   every subject: Topic {
-    if subject != published.topic {
+    if subject.levels != published.topic.levels {
       after.latest(subject) == before.latest(subject)
     } else if not published.payload.is_empty() and before.has_room_for(published.value) {
       after.latest(subject) == published
@@ -41,9 +43,9 @@ pub fn Retained.update(edit self, published: Frozen<Message>) {
   claim was_updated(old self, published, self)
 
   is_kept = not published.payload.is_empty() and @has_room_for(published.value)
-  if @messages.swap_remove(published.topic) is some(earlier) { @weight -= earlier.weight() }
+  if @messages.swap_remove(published.topic.levels) is some(earlier) { @weight -= earlier.weight() }
   if is_kept {
-    @messages[published.topic] = published
+    @messages[published.topic.levels] = published
     @weight += published.weight()
   }
 }
@@ -53,15 +55,15 @@ pub spec fn Retained.is_replay(self, filters: [Filter], found: [Frozen<Message>]
   (every kept in found {
     @latest(kept.topic) == kept and is_wanted(filters, kept.topic)
   })
-    and (every subject, kept in @messages {
-      if is_wanted(filters, subject) { found.has(kept) }
+    and (every _, kept in @messages {
+      if is_wanted(filters, kept.topic) { found.has(kept) }
     })
     and has_distinct_topics(found)
 }
 
 spec fn has_distinct_topics(found: [Frozen<Message>]) -> Bool {
   every at in 0..found.size {
-    every before in 0..at { found[before].topic != found[at].topic }
+    every before in 0..at { found[before].topic.levels != found[at].topic.levels }
   }
 }
 
@@ -72,12 +74,44 @@ spec fn is_wanted(filters: [Filter], subject: Topic) -> Bool {
 pub fn Retained.matching(self, filters: [Filter]) -> List<Frozen<Message>> {
   claim @is_replay(filters, result)
 
+  if filters.all(filter => filter.is_exact()) { @look_up(filters) } else { @search(filters) }
+}
+
+fn Retained.look_up(self, filters: [Filter]) -> List<Frozen<Message>> {
+  proved require every filter in filters { filter.is_exact() }
+  claim @is_replay(filters, result)
+
+  keys = Set.of(filters.map(filter => filter.prefix))
   var found = List<Frozen<Message>>()
-  for subject, kept in @messages {
-    invariant every earlier in found { not _rest.has(earlier.topic) }
+  for levels in keys {
+    invariant every kept in found {
+      @latest(kept.topic) == kept
+        and keys.has(kept.topic.levels)
+        and not _rest.has(kept.topic.levels)
+    }
+
+    invariant every key, kept in @messages {
+      if keys.has(key) and not _rest.has(key) { found.has(kept) }
+    }
+
     invariant has_distinct_topics(found)
 
-    if filters.any(filter => filter.matches(subject)) { found.push(kept) }
+    if @messages.get(levels) is some(kept) { found.push(kept) }
+  }
+
+  found
+}
+
+fn Retained.search(self, filters: [Filter]) -> List<Frozen<Message>> {
+  claim @is_replay(filters, result)
+
+  distinct = Set.of(filters)  // Each is tried on every topic, and only distinct ones have a quota.
+  var found = List<Frozen<Message>>()
+  for _, kept in @messages {
+    invariant every earlier in found { not _rest.has(earlier.topic.levels) }
+    invariant has_distinct_topics(found)
+
+    if distinct.any(filter => filter.matches(kept.topic)) { found.push(kept) }
   }
 
   found

@@ -76,3 +76,12 @@ pub fn Filter.matches(self, topic: Topic) -> Bool {
 
   @levels.first() is some(:exact(_)) or not topic.levels[0].starts_with("$")
 }
+
+// Whether it has no wildcards, so that it matches only the topic whose levels are its `prefix`.
+pub fn Filter.is_exact(self) -> Bool {
+  claim if result {
+    every topic: Topic { is_match(self, topic) == (topic.levels == @prefix) }
+  }
+
+  @prefix.size == @levels.size and not @is_open_ended
+}

@@ -26,6 +26,7 @@ pub shared port Hub = Broker {
   has_output,
   take_output,
   is_flushed,
+  clients_behind_by,
 }
 
 // A weight is roughly a number of bytes in memory.
@@ -292,4 +293,8 @@ pub fn Broker.take_output(edit self, client: ClientId) -> List<Outgoing> {
 
 pub fn Broker.is_flushed(self, client: ClientId) -> Bool {
   @links.get(client) is some(link) and link.outbox.backlog() == 0
+}
+
+pub fn Broker.clients_behind_by(self, weight: Int) -> List<ClientId> {
+  @links.filter_map((client, link) => if link.outbox.backlog() > weight { client } else { none })
 }

@@ -3,6 +3,7 @@ import tasks
 import uuid
 import server/listener { Connection, EndReason }
 import ./broker { Hub }
+import ./memory
 import ./message { Message }
 import ./outgoing { Outgoing, Refusal }
 import ./packet { Connect, Invalid, Packet, Qos }
@@ -19,7 +20,7 @@ const last_words_timeout = 2s
 
 pub const options: listener.Options = listener.Options {
   files_per_connection: 0,
-  memory_per_connection: 64 << 10,
+  memory_per_connection: memory.per_connection,
   shutdown_timeout: 4s,
 }
 
@@ -87,6 +88,8 @@ fn read_connect(edit connection: Connection) -> Connect {
 // If another connection has the client's id, this takes over from it [3.1.4].
 fn sign_on(connect: Connect) -> Presence {
   client = choose_id(connect)
+  may_leave_data = not connect.is_clean_session or (connect.will?.should_retain else false)
+  if may_leave_data and not memory.make_room(client) { fail Refusal.unavailable }
   loop {
     match Hub.connect(client, connect.is_clean_session, connect.will) {
       :accepted => return Presence { client }
@@ -143,7 +146,13 @@ fn handle_packet(client: ClientId, next: Packet) -> Outcome {
   match next {
     :publish(published, qos) => publish(client, published, qos)
     :release(packet_id) => Hub.release(client, packet_id)
-    :subscribe(packet_id, filters) => Hub.subscribe(client, packet_id, filters)
+    :subscribe(packet_id, filters) => {
+      if memory.make_room(client) {
+        Hub.subscribe(client, packet_id, filters)
+      } else {
+        Hub.reply(client, :subscribed(packet_id, List.filled(filters.size, false)))
+      }
+    }
     :unsubscribe(packet_id, filters) => Hub.unsubscribe(client, packet_id, filters)
     :ping => Hub.reply(client, :pong)
     :disconnect => {
@@ -158,6 +167,12 @@ fn handle_packet(client: ClientId, next: Packet) -> Outcome {
 
 // MQTT 3.1.1 can only refuse a message by closing the connection.
 fn publish(client: ClientId, published: Frozen<Message>, qos: Qos) {
+  // Even with no room to spare, messages pass through and retained ones can be cleared.
+  has_room = memory.make_room(client)
+  if not has_room and published.should_retain and not published.payload.is_empty() {
+    return dismiss(client, "there's no memory to retain its message")
+  }
+
   was_taken = if qos is :exactly_once(packet_id) {
     Hub.publish_once(client, packet_id, published)
   } else {

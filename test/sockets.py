@@ -160,6 +160,37 @@ def check_full_retained_store():
         assert 150_000 < kept < len(messages), kept
 
 
+def check_backlogs_fill_memory():
+    with broker(STET_MEMORY="100M"):
+        stuck = [Client(f"stuck{n}", [f"news/{n}"]) for n in range(4)]
+        reader, sender = Client("reader", ["news/+"]), Client("sender")
+        for n in range(300):
+            news = publish(f"news/{n % 4}", bytes(MIB))
+            sender.send(news)
+            reader.expect(news)
+        for client in stuck:
+            assert client.expect_end() < 75 * MIB
+
+
+def check_kept_data_fills_memory():
+    with broker(STET_MEMORY="64M"):
+        reader, sender, hoarder = Client("reader", ["news"]), Client("sender"), Client("hoarder")
+        with contextlib.suppress(OSError):
+            for n in range(6_000):
+                hoarder.send(publish(f"kept/{n}", bytes(10_000), retain=True))
+        assert hoarder.expect_end() == 0
+        sender.send(frame(0x82, b"\x00\x01" + field("more") + b"\x00"))
+        sender.expect(b"\x90\x03\x00\x01\x80")
+        with socket.create_connection(("127.0.0.1", PORT), timeout=30) as keeper:
+            keeper.sendall(frame(0x10, field("MQTT") + b"\x04\x00\x00\x00" + field("keeper")))
+            assert keeper.recv(4) == b"\x20\x02\x00\x03"
+        sender.send(publish("news", b"still here"))
+        reader.expect(publish("news", b"still here"))
+        sender.send(b"".join(publish(f"kept/{n}", retain=True) for n in range(6_000)))
+        sender.send(publish("news", b"room again", retain=True))
+        reader.expect(publish("news", b"room again"))
+
+
 def check_many_clients():
     with broker():
         devices = [Client(f"device{n}", ["all", f"device/{n}/#"]) for n in range(500)]

@@ -5,7 +5,7 @@ must only panic explicitly
 
 import tasks { Notify }
 import ./message { Message }
-import ./outbox { Outbox }
+import ./outbox { Ending, Outbox }
 import ./outgoing { Outgoing }
 import ./retained { Retained }
 import ./subscriptions { ClientId, Subscriptions }
@@ -22,6 +22,7 @@ pub shared port Hub = Broker {
   unsubscribe,
   reply,
   close,
+  ending,
   is_closing,
   has_output,
   take_output,
@@ -92,7 +93,7 @@ pub fn Broker.connect(
   }
 
   if edit @links.get(client) is some(earlier) {
-    if not earlier.outbox.is_closed { earlier.outbox.close() }
+    earlier.outbox.close(:replaced)
     return :in_use
   }
 
@@ -241,7 +242,7 @@ pub fn Broker.subscribe(edit self, client: ClientId, packet_id: u16, filters: [F
   claim if (old @links).get(client) is some(before) and @links.get(client) is some(after) {
     granted = filters.filter(filter => @subscriptions.has(client, filter))
     answer = filters.map(filter => @subscriptions.has(client, filter))
-    after.outbox.is_closed
+    after.outbox.is_closed()
       or after.outbox.waiting
         == before.outbox.waiting
           + [:subscribed(packet_id, answer)]
@@ -274,12 +275,14 @@ pub fn Broker.reply(edit self, client: ClientId, item: Outgoing) {
 }
 
 // Stops adding to the client's output, and tells its connection to end.
-pub fn Broker.close(edit self, client: ClientId) {
-  if edit @links.get(client) is some(link) { link.outbox.close() }
+pub fn Broker.close(edit self, client: ClientId, ending: Ending) {
+  if edit @links.get(client) is some(link) { link.outbox.close(ending) }
 }
 
+pub fn Broker.ending(self, client: ClientId) -> Ending? { (try @links.get(client)).outbox.ending }
+
 pub fn Broker.is_closing(self, client: ClientId) -> Bool {
-  @links.get(client) is some(link) and link.outbox.is_closed
+  @links.get(client) is some(link) and link.outbox.is_closed()
 }
 
 pub fn Broker.has_output(self, client: ClientId) -> Bool {

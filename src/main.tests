@@ -435,3 +435,18 @@ test "a QoS 2 message that's sent again is delivered once, even after a reconnec
     expect receive("a") == publish("t", "y") + publish("t", "z")
   })
 }
+
+// ## The log
+
+test "the log says why the broker closed a connection" with scenarios {
+  with_broker(() => {
+    since = checkpoint()
+    for name in ["1", "2"] { expect send(name, wire.connect("twin")) == accepted }
+    expect closes("3", wire.connect("rude") + publish("#", ""), accepted)
+    expect send("4", wire.connect("quiet", keep_alive: 1)) == accepted
+    wait(2s)
+    expect since.was_logged("twin: another connection has taken its id")
+    expect since.was_logged("rude: it sent a packet that breaks the protocol")
+    expect since.was_logged("quiet: it was silent for too long")
+  })
+}

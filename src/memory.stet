@@ -21,7 +21,7 @@ pub fn make_room(client: ClientId) -> Bool {
     laggards = Hub.clients_behind_by(per_connection)
     if laggards.is_empty() or waited > max_wait or Hub.is_closing(client) { return false }
     if waited > time_to_catch_up {
-      for laggard in laggards { Hub.close(laggard) }
+      for laggard in laggards { Hub.close(laggard, :too_far_behind) }
     }
 
     if tasks.sleep(check_interval) is not :woke { return false }

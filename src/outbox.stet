@@ -4,10 +4,19 @@ must only panic explicitly
 import tasks { Notify }
 import ./outgoing { Outgoing }
 
+// Why an outbox was closed.
+pub table Ending    | explanation: Literal {
+  finished          | "it has nothing more to say"
+  replaced          | "another connection has taken its id"
+  too_far_behind    | "it has fallen too far behind"
+  write_failed      | "a write to it failed"
+  no_room_to_retain | "there's no room to retain its message"
+}
+
 // Once an outbox is closed it takes nothing more, and its connection is about to end.
 pub type Outbox {
   pub readonly waiting: List<Outgoing> = [],
-  pub readonly is_closed: Bool = false,
+  pub readonly ending: Ending? = none,
   pub readonly max_backlog: Size,
   waiting_weight: Size = 0,
   sending_weight: Size = 0,  // of the batch that was taken last
@@ -17,42 +26,47 @@ pub type Outbox {
 
 pub fn Outbox.new(max_backlog: Size, changed: Notify) -> Outbox { Outbox { max_backlog, changed } }
 
+pub fn Outbox.is_closed(self) -> Bool { @ending is not none }
+
 // The weight of all that hasn't been sent yet.
 pub fn Outbox.backlog(self) -> Int { @waiting_weight + @sending_weight }
 
 // Whether `after` is `before` with one copy of `item` at its end. If there was no room, it has to
 // be closed instead, so that a client never carries on past a gap.
 pub spec fn was_pushed(before: Outbox, item: Outgoing, after: Outbox) -> Bool {
-  if before.is_closed or before.backlog() + item.weight() > before.max_backlog {
-    after.is_closed and after.waiting == before.waiting
+  if before.is_closed() or before.backlog() + item.weight() > before.max_backlog {
+    after.is_closed() and after.waiting == before.waiting
   } else {
-    not after.is_closed and after.waiting == before.waiting + [item]
+    not after.is_closed() and after.waiting == before.waiting + [item]
   }
 }
 
 pub fn Outbox.push(edit self, item: Outgoing) {
   claim was_pushed(old self, item, self)
 
-  if @is_closed { return }
+  if @is_closed() { return }
   weight = item.weight()
-  if @backlog() + weight > @max_backlog { return @close() }
+  if @backlog() + weight > @max_backlog { return @close(:too_far_behind) }
   if @waiting.is_empty() { @changed.wake_all() }
   @waiting.push(item)
   @waiting_weight += weight
 }
 
 pub fn Outbox.push_all(edit self, items: [Outgoing]) {
-  claim @is_closed or (not old @is_closed and @waiting == old @waiting + items)
+  claim @is_closed() or (not (old self).is_closed() and @waiting == old @waiting + items)
 
   for at, item in items {
-    invariant @is_closed or (not old @is_closed and @waiting == old @waiting + items[..at])
+    invariant @is_closed()
+      or (not (old self).is_closed() and @waiting == old @waiting + items[..at])
 
     @push(item)
   }
 }
 
-pub fn Outbox.close(edit self) {
-  @is_closed = true
+// Only the first reason is kept.
+pub fn Outbox.close(edit self, ending: Ending) {
+  if @is_closed() { return }
+  @ending = ending
   @changed.wake_all()
 }
 
@@ -61,6 +75,6 @@ pub fn Outbox.take_batch(edit self) -> List<Outgoing> {
   claim result == old @waiting and @waiting.is_empty()
 
   @sending_weight = replace(edit @waiting_weight, 0)
-  if @is_closed { @changed.wake_all() }  // The connection is waiting for its backlog to go.
+  if @is_closed() { @changed.wake_all() }  // The connection is waiting for its backlog to go.
   replace(edit @waiting, [])
 }

@@ -29,7 +29,11 @@ pub data Connect {
 // How a message gets from its sender to the broker [4.3]. From there on it's always at most once.
 pub type Qos = at_most_once | at_least_once(packet_id: u16) | exactly_once(packet_id: u16)
 
-pub type Invalid = malformed | too_large | unsupported_version
+pub table Invalid     | explanation: Literal {
+  malformed           | "it sent a packet that breaks the protocol"
+  too_large           | "it sent a packet that's too large"
+  unsupported_version | "it speaks another version of MQTT"
+}
 
 // One packet whose fields haven't been read yet. `size` is how much of the input it takes up.
 pub data Frame { first_byte: u8, body: [u8], size: Size }

@@ -59,6 +59,7 @@ fn serve(edit connection: Connection) {
         presence.client,
         max_silence(connect.keep_alive_seconds),
       ) catch e {
+        if e is Invalid(reason) { log_ending(presence.client, reason.explanation) }
         finish_output(presence.client)
         fail e
       }
@@ -123,9 +124,21 @@ fn handle_packets(edit connection: Connection, client: ClientId, timeout: Durati
     if handle_packet(client, next) is :goodbye { return }
   }
 
-  if not Hub.is_closing(client) { fail EndReason.idle }
+  ending = Hub.ending(client) else {
+    log_ending(client, "it was silent for too long")
+    fail EndReason.idle
+  }
 
-  // A client that says goodbye and connects again at once can overtake its own last packets.
+  log_ending(client, ending.explanation)
+  handle_last_words(edit connection, client)
+}
+
+fn log_ending(client: ClientId, why: Literal) {
+  Log.line("closing the connection of {client}: {why}")
+}
+
+// A goodbye may be on its way still, as when a client connects again at once and overtakes it.
+fn handle_last_words(edit connection: Connection, client: ClientId) {
   deadline = Clock.monotonic() + last_words_timeout
   while Clock.monotonic() < deadline {
     next = next_packet(edit connection, client, last_words_pause, () => false) else break
@@ -170,7 +183,7 @@ fn publish(client: ClientId, published: Frozen<Message>, qos: Qos) {
   // Even with no room to spare, messages pass through and retained ones can be cleared.
   has_room = memory.make_room(client)
   if not has_room and published.should_retain and not published.payload.is_empty() {
-    return dismiss(client, "there's no memory to retain its message")
+    return Hub.close(client, :no_room_to_retain)
   }
 
   was_taken = if qos is :exactly_once(packet_id) {
@@ -179,9 +192,7 @@ fn publish(client: ClientId, published: Frozen<Message>, qos: Qos) {
     Hub.publish(published)
   }
 
-  if not was_taken {
-    return dismiss(client, "there's no room to retain its message")
-  }
+  if not was_taken { return Hub.close(client, :no_room_to_retain) }
 
   match qos {
     :at_most_once => {}
@@ -190,15 +201,8 @@ fn publish(client: ClientId, published: Frozen<Message>, qos: Qos) {
   }
 }
 
-// Ends the connection, but only after reading what has arrived, in case that has a goodbye.
-fn dismiss(client: ClientId, why: Literal) {
-  if Hub.is_closing(client) { return }
-  Log.line("closing the connection of {client}: {why}")
-  Hub.close(client)
-}
-
 fn finish_output(client: ClientId) {
-  Hub.close(client)
+  Hub.close(client, :finished)
   _ = broker.changes_to(client).wait_until(flush_timeout, () => Hub.is_flushed(client))
 }
 

@@ -22,7 +22,7 @@ pub fn send_output(socket: net.ConnId, client: ClientId) {
     } else if not is_broken {
       send_batch(socket, batch) catch Broken(_) {
         is_broken = true
-        Hub.close(client)
+        Hub.close(client, :write_failed)
       }
     }
   }

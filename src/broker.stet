@@ -54,6 +54,11 @@ pub type Broker {
     every client: ClientId { keeps_will((old @links).get(client), @links.get(client)) }
   }
 
+  // Only publishing changes what's retained.
+  claim every pub method except [publish, publish_once, leave] {
+    identical(@retained, old @retained)
+  }
+
 spec fn keeps_will(before: Link?, after: Link?) -> Bool {
   earlier = before else return true
   after is some(later) and later.will == earlier.will
@@ -238,32 +243,49 @@ pub fn Broker.subscribe(edit self, client: ClientId, packet_id: u16, filters: [F
     @subscriptions.has(client, filter) or @subscriptions.count(client) >= @limits.max_filters
   }
 
-  // The client is sent a SUBACK and then the retained messages, unless they overflow its outbox.
+  claim changes_only(old @subscriptions, client, filters, @subscriptions)
   claim if (old @links).get(client) is some(before) and @links.get(client) is some(after) {
-    granted = filters.filter(filter => @subscriptions.has(client, filter))
-    answer = filters.map(filter => @subscriptions.has(client, filter))
-    after.outbox.is_closed()
-      or after.outbox.waiting
-        == before.outbox.waiting
-          + [:subscribed(packet_id, answer)]
-          + replays(@retained.matching(granted))
+    outbox.were_pushed(before.outbox, @answer_subscribe(client, packet_id, filters), after.outbox)
   }
 
   for filter in filters {
     if @subscriptions.count(client) < @limits.max_filters { @subscriptions.add(client, filter) }
   }
 
-  edit link = @links.get(client) else return
-  granted = filters.filter(filter => @subscriptions.has(client, filter))
-  link.outbox.push(
-    :subscribed(packet_id, filters.map(filter => @subscriptions.has(client, filter)))
-  )
-  link.outbox.push_all(replays(@retained.matching(granted)))
+  answer = @answer_subscribe(client, packet_id, filters)
+  if edit @links.get(client) is some(link) { link.outbox.push_all(answer) }
 }
 
-fn replays(found: [Frozen<Message>]) -> List<Outgoing> { found.map(kept => Outgoing.replay(kept)) }
+// A SUBACK, and then the retained messages that the granted filters match.
+fn Broker.answer_subscribe(
+  self,
+  client: ClientId,
+  packet_id: u16,
+  filters: [Filter],
+) -> List<Outgoing> {
+  were_granted = filters.map(filter => @subscriptions.has(client, filter))
+  found = @retained.matching(filters.filter(filter => @subscriptions.has(client, filter)))
+  [Outgoing.subscribed(packet_id, were_granted)] + found.map(kept => Outgoing.replay(kept))
+}
+
+// Whether every subscription is as it was, apart from the client's with these filters.
+spec fn changes_only(
+  before: Subscriptions,
+  client: ClientId,
+  filters: [Filter],
+  after: Subscriptions,
+) -> Bool {
+  every who: ClientId {
+    every what: Filter {
+      (who == client and filters.has(what)) or after.has(who, what) == before.has(who, what)
+    }
+  }
+}
 
 pub fn Broker.unsubscribe(edit self, client: ClientId, packet_id: u16, filters: [Filter]) {
+  claim every filter in filters { not @subscriptions.has(client, filter) }
+  claim changes_only(old @subscriptions, client, filters, @subscriptions)
+
   for filter in filters { @subscriptions.remove(client, filter) }
   @reply(client, :acknowledged(:unsuback, packet_id))
 }

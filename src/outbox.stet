@@ -52,12 +52,21 @@ pub fn Outbox.push(edit self, item: Outgoing) {
   @waiting_weight += weight
 }
 
+// Whether `after` is `before` with all of `items` at its end, or is closed if they don't fit.
+pub spec fn were_pushed(before: Outbox, items: [Outgoing], after: Outbox) -> Bool {
+  backlog = before.backlog() + items.sum(item => item.weight())
+  if before.is_closed() or backlog > before.max_backlog {
+    after.is_closed()
+  } else {
+    not after.is_closed() and after.waiting == before.waiting + items and after.backlog() == backlog
+  }
+}
+
 pub fn Outbox.push_all(edit self, items: [Outgoing]) {
-  claim @is_closed() or (not (old self).is_closed() and @waiting == old @waiting + items)
+  claim were_pushed(old self, items, self)
 
   for at, item in items {
-    invariant @is_closed()
-      or (not (old self).is_closed() and @waiting == old @waiting + items[..at])
+    invariant were_pushed(old self, items[..at], self) and @max_backlog == old @max_backlog
 
     @push(item)
   }

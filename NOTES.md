@@ -12,3 +12,17 @@
 4. My will is never published after I've said a clean goodbye.
 5. If my connection breaks, or I stay silent too long, my will is published once.
 6. A client that sends nonsense or stops reading can't crash the broker or hold me up.
+
+## Other rules that a user would notice
+- Every subscription is granted at QoS 0, and everything is delivered at QoS 0. A message that's published at QoS 1 or 2 is still acknowledged.
+- A client that connects without "clean session" keeps its filters until it connects with it, or the broker restarts. Messages aren't kept for it while it's away.
+- Subscribing again with the same filter sends its retained messages again. They come after the SUBACK, in no set order.
+- A client with an empty id is given a random one, if it asks for a clean session.
+- A client has 10 seconds to send its CONNECT. After that it has to send a whole packet within one and a half times its keep-alive, unless that's 0, and may not pause for a minute inside a packet.
+- A packet that breaks the protocol closes the connection. MQTT 3.1 and 5 get CONNACK code 1.
+- A new connection with an id that's in use ends the old one, whose will is published before the new one is accepted.
+- When a connection is replaced, falls behind or has a message refused, it's still read until it pauses for 50 ms, for 2 seconds at most. A goodbye in that time counts as clean, and a later one isn't seen.
+- A client that the broker closes for any reason has its will published, except that a shutdown publishes no wills.
+- A retained will that there's no room for is still delivered, and clears its topic's retained message.
+- Clients may publish to topics that begin with `$`. The broker publishes nothing there itself.
+- When memory is short, publishers wait, and clients that are still over 64 KiB behind after a second are closed. If it stays short, the broker refuses subscriptions, retained messages, and connections that ask for a kept session or a retained will. A connection whose packet there's no memory to read is reset.

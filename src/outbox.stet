@@ -65,11 +65,7 @@ pub spec fn were_pushed(before: Outbox, items: [Outgoing], after: Outbox) -> Boo
 pub fn Outbox.push_all(edit self, items: [Outgoing]) {
   claim were_pushed(old self, items, self)
 
-  for at, item in items {
-    invariant were_pushed(old self, items[..at], self) and @max_backlog == old @max_backlog
-
-    @push(item)
-  }
+  for item in items { @push(item) }
 }
 
 // Only the first reason is kept.

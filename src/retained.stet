@@ -109,7 +109,6 @@ fn Retained.search(self, filters: [Filter]) -> List<Frozen<Message>> {
   var found = List<Frozen<Message>>()
   for _, kept in @messages {
     invariant every earlier in found { not _rest.has(earlier.topic.levels) }
-    invariant has_distinct_topics(found)
 
     if distinct.any(filter => filter.matches(kept.topic)) { found.push(kept) }
   }

@@ -9,7 +9,7 @@ import ./outbox { Ending, Outbox }
 import ./outgoing { Outgoing }
 import ./retained { Retained }
 import ./subscriptions { ClientId, Subscriptions }
-import ./topic { Filter }
+import ./topic { Filter, Topic }
 
 pub shared port Hub = Broker {
   connect,
@@ -248,6 +248,14 @@ pub fn Broker.subscribe(edit self, client: ClientId, packet_id: u16, filters: [F
     outbox.were_pushed(before.outbox, @answer_subscribe(client, packet_id, filters), after.outbox)
   }
 
+  // A client that stays connected is sent just the right answer, however that was worked out.
+  claim if (old @links).get(client) is some(before)
+      and @links.get(client) is some(after)
+      and not after.outbox.is_closed() {
+    before.outbox.waiting.is_prefix_of(after.outbox.waiting)
+      and @is_answer(client, packet_id, filters, after.outbox.waiting[before.outbox.waiting.size..])
+  }
+
   for filter in filters {
     if @subscriptions.count(client) < @limits.max_filters { @subscriptions.add(client, filter) }
   }
@@ -256,13 +264,45 @@ pub fn Broker.subscribe(edit self, client: ClientId, packet_id: u16, filters: [F
   if edit @links.get(client) is some(link) { link.outbox.push_all(answer) }
 }
 
-// A SUBACK, and then the retained messages that the granted filters match.
+// Whether `answer` is a SUBACK that says which filters the client has, and then the latest retained
+// message of each topic that one of those matches, once, and nothing else.
+spec fn Broker.is_answer(
+  self,
+  client: ClientId,
+  packet_id: u16,
+  filters: [Filter],
+  answer: [Outgoing],
+) -> Bool {
+  answer.first() is some(:subscribed(id, were_granted))
+    and id == packet_id
+    and were_granted == filters.map(filter => @subscriptions.has(client, filter))
+    and (every at in 1..answer.size {
+      answer[at] is :replay(kept)
+        and @retained.latest(kept.topic) == kept
+        and @is_asked_for(client, filters, kept.topic)
+        and every before in 1..at { answer[before] != answer[at] }
+    })
+    and every subject: Topic {
+      if @retained.latest(subject) is some(kept) and @is_asked_for(client, filters, subject) {
+        answer.has(:replay(kept))
+      }
+    }
+}
+
+spec fn Broker.is_asked_for(self, client: ClientId, filters: [Filter], subject: Topic) -> Bool {
+  any filter in filters {
+    @subscriptions.has(client, filter) and topic.is_match(filter, subject)
+  }
+}
+
 fn Broker.answer_subscribe(
   self,
   client: ClientId,
   packet_id: u16,
   filters: [Filter],
 ) -> List<Outgoing> {
+  claim @is_answer(client, packet_id, filters, result)
+
   were_granted = filters.map(filter => @subscriptions.has(client, filter))
   found = @retained.matching(filters.filter(filter => @subscriptions.has(client, filter)))
   [Outgoing.subscribed(packet_id, were_granted)] + found.map(kept => Outgoing.replay(kept))

@@ -1,6 +1,5 @@
 // The broker's rules at its limits, which are made small here.
 import ./message { Payload }
-import ./topic { Topic }
 
 fn filter(text: Str) -> Filter { Filter.parse(text) else panic("bad filter") }
 

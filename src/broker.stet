@@ -59,12 +59,49 @@ pub type Broker {
     identical(@retained, old @retained)
   }
 
+  // No other call changes anyone's filters, and these change only their own client's.
+  claim every method except [connect, end_session, leave, subscribe, unsubscribe] {
+    identical(@subscriptions, old @subscriptions)
+  }
+
+  claim every method except [connect, end_session, leave] {
+    identical(@kept_sessions, old @kept_sessions)
+  }
+
+  claim every method except [connect, end_session, leave, publish_once, release] {
+    identical(@unreleased, old @unreleased)
+  }
+
+  claim every method { @limits == old @limits }
+
 spec fn keeps_will(before: Link?, after: Link?) -> Bool {
   earlier = before else return true
   after is some(later) and later.will == earlier.will
 }
 
 spec fn Broker.will_of(self, client: ClientId) -> Frozen<Message>? { (try @links.get(client)).will }
+
+// Whether every other client's queue, will and session are as they were.
+spec fn leaves_others_alone(before: Broker, client: ClientId, after: Broker) -> Bool {
+  every other: ClientId {
+    other == client
+      or (identical(after.links.get(other), before.links.get(other))
+        and keeps_session(before, other, after))
+  }
+}
+
+// Whether the client has the same filters, and the same QoS 2 messages under way.
+spec fn keeps_session(before: Broker, client: ClientId, after: Broker) -> Bool {
+  after.kept_sessions.has(client) == before.kept_sessions.has(client)
+    and identical(after.unreleased.get(client), before.unreleased.get(client))
+    and every filter: Filter {
+      after.subscriptions.has(client, filter) == before.subscriptions.has(client, filter)
+    }
+}
+
+spec fn Broker.has_empty_session(self, client: ClientId) -> Bool {
+  not @unreleased.has(client) and every filter: Filter { not @subscriptions.has(client, filter) }
+}
 
 pub fn Broker.new(limits: Limits = Limits {}) -> Broker {
   Broker { limits, retained: Retained(limits.max_retained) }
@@ -91,6 +128,15 @@ pub fn Broker.connect(
   claim if result is :accepted { not (old @links).has(client) and @will_of(client) == will }
   claim if result is :accepted and is_clean_session { @subscriptions.count(client) == 0 }
   claim if result is :too_many_sessions { identical(self, old self) }
+  claim leaves_others_alone(old self, client, self)
+
+  // A session is resumed whole, or else it begins empty.
+  spec resumes = not is_clean_session and (old @kept_sessions).has(client)
+  claim if result is :accepted and not resumes {
+    @has_empty_session(client) and @kept_sessions.has(client) == not is_clean_session
+  } else {
+    keeps_session(old self, client, self)
+  }
 
   is_resumed = not is_clean_session and @kept_sessions.has(client)
   if not is_clean_session and not is_resumed and @kept_sessions.size >= @limits.max_kept_sessions {
@@ -102,7 +148,8 @@ pub fn Broker.connect(
     return :in_use
   }
 
-  if is_clean_session { @end_session(client) } else { @kept_sessions.add(client) }
+  if not is_resumed { @end_session(client) }
+  if not is_clean_session { @kept_sessions.add(client) }
   var output = Outbox(@limits.max_backlog, changes_to(client))
   output.push(:accepted(is_resumed))
   @links[client] = Link { outbox: output, will }
@@ -110,6 +157,9 @@ pub fn Broker.connect(
 }
 
 fn Broker.end_session(edit self, client: ClientId) {
+  claim @has_empty_session(client) and not @kept_sessions.has(client)
+  claim leaves_others_alone(old self, client, self)
+
   @kept_sessions.swap_remove(client)
   @subscriptions.remove_client(client)
   _ = @unreleased.swap_remove(client)
@@ -117,9 +167,7 @@ fn Broker.end_session(edit self, client: ClientId) {
 
 pub fn Broker.cancel_will(edit self, client: ClientId) {
   claim @will_of(client) is none
-  claim every other: ClientId {
-    other == client or identical(@links.get(other), (old @links).get(other))
-  }
+  claim leaves_others_alone(old self, client, self)
 
   if edit @links.get(client) is some(link) { link.will = none }
 }
@@ -134,6 +182,14 @@ pub fn Broker.leave(edit self, client: ClientId) {
   } else {
     identical(@retained, old @retained) and every other: ClientId {
       other == client or identical(@links.get(other), (old @links).get(other))
+    }
+  }
+
+  claim every who: ClientId {
+    if who == client and not (old @kept_sessions).has(client) {
+      @has_empty_session(client) and not @kept_sessions.has(client)
+    } else {
+      keeps_session(old self, who, self)
     }
   }
 
@@ -192,6 +248,16 @@ fn Broker.is_unreleased(self, client: ClientId, packet_id: u16) -> Bool {
   @unreleased.get(client) is some(ids) and ids.has(packet_id)
 }
 
+// Whether every QoS 2 message is as far along as it was, apart from this one.
+spec fn changes_only_id(before: Broker, client: ClientId, packet_id: u16, after: Broker) -> Bool {
+  every who: ClientId {
+    every id: u16 {
+      (who == client and id == packet_id)
+        or after.is_unreleased(who, id) == before.is_unreleased(who, id)
+    }
+  }
+}
+
 // Like `publish`, for QoS 2. Until its packet id is released, the message is taken for a repeat if
 // it comes again [4.3.3].
 pub fn Broker.publish_once(
@@ -207,6 +273,8 @@ pub fn Broker.publish_once(
     identical(self, old self)
   }
 
+  claim changes_only_id(old self, client, packet_id, self)
+
   if @is_unreleased(client, packet_id) { return true }
   if not @publish(published) { return false }
   @unreleased.get_or_insert(client, Set()).add(packet_id)
@@ -214,6 +282,9 @@ pub fn Broker.publish_once(
 }
 
 pub fn Broker.release(edit self, client: ClientId, packet_id: u16) {
+  claim not @is_unreleased(client, packet_id) and changes_only_id(old self, client, packet_id, self)
+  claim leaves_others_alone(old self, client, self)
+
   if edit @unreleased.get(client) is some(ids) { ids.swap_remove(packet_id) }
   @reply(client, :acknowledged(:pubcomp, packet_id))
 }
@@ -243,7 +314,12 @@ pub fn Broker.subscribe(edit self, client: ClientId, packet_id: u16, filters: [F
     @subscriptions.has(client, filter) or @subscriptions.count(client) >= @limits.max_filters
   }
 
+  claim every filter in filters {
+    if (old @subscriptions).has(client, filter) { @subscriptions.has(client, filter) }
+  }
+
   claim changes_only(old @subscriptions, client, filters, @subscriptions)
+  claim leaves_others_alone(old self, client, self)
   claim if (old @links).get(client) is some(before) and @links.get(client) is some(after) {
     outbox.were_pushed(before.outbox, @answer_subscribe(client, packet_id, filters), after.outbox)
   }
@@ -325,6 +401,7 @@ spec fn changes_only(
 pub fn Broker.unsubscribe(edit self, client: ClientId, packet_id: u16, filters: [Filter]) {
   claim every filter in filters { not @subscriptions.has(client, filter) }
   claim changes_only(old @subscriptions, client, filters, @subscriptions)
+  claim leaves_others_alone(old self, client, self)
 
   for filter in filters { @subscriptions.remove(client, filter) }
   @reply(client, :acknowledged(:unsuback, packet_id))
@@ -333,11 +410,15 @@ pub fn Broker.unsubscribe(edit self, client: ClientId, packet_id: u16, filters: 
 // ## Output
 
 pub fn Broker.reply(edit self, client: ClientId, item: Outgoing) {
+  claim leaves_others_alone(old self, client, self)
+
   if edit @links.get(client) is some(link) { link.outbox.push(item) }
 }
 
 // Stops adding to the client's output, and tells its connection to end.
 pub fn Broker.close(edit self, client: ClientId, ending: Ending) {
+  claim leaves_others_alone(old self, client, self)
+
   if edit @links.get(client) is some(link) { link.outbox.close(ending) }
 }
 
@@ -352,6 +433,8 @@ pub fn Broker.has_output(self, client: ClientId) -> Bool {
 }
 
 pub fn Broker.take_output(edit self, client: ClientId) -> List<Outgoing> {
+  claim leaves_others_alone(old self, client, self)
+
   edit link = @links.get(client) else return []
   link.outbox.take_batch()
 }

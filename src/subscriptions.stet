@@ -44,6 +44,13 @@ pub spec fn Subscriptions.wants(self, client: ClientId, subject: Topic) -> Bool 
     and any filter in filters { topic.is_match(filter, subject) }
 }
 
+// Delivery is claimed in terms of `wants`, and changes in terms of `has`. This joins the two.
+pub proof fn wants_what_it_has(subscriptions: Subscriptions, client: ClientId, subject: Topic) {
+  claim subscriptions.wants(client, subject) == any filter: Filter {
+    subscriptions.has(client, filter) and topic.is_match(filter, subject)
+  }
+}
+
 pub fn Subscriptions.subscribers(self, subject: Topic) -> Set<ClientId> {
   claim every client: ClientId { result.has(client) == @wants(client, subject) }
 

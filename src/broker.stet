@@ -49,6 +49,9 @@ pub type Broker {
   unreleased: Map<ClientId, Set<u16>> = Map(),  // the packet ids of QoS 2 messages under way
   retained: Retained,
 }
+  claim every _, link in @links { link.outbox.max_backlog == @limits.max_backlog }
+  claim @retained.max_weight == @limits.max_retained
+
   // No other call ends a connection or touches its will.
   claim every method except [cancel_will, leave] {
     every client: ClientId { keeps_will((old @links).get(client), @links.get(client)) }
@@ -64,12 +67,20 @@ pub type Broker {
     identical(@subscriptions, old @subscriptions)
   }
 
+  // The same goes for kept sessions, and for QoS 2 messages under way.
   claim every method except [connect, end_session, leave] {
     identical(@kept_sessions, old @kept_sessions)
   }
 
   claim every method except [connect, end_session, leave, publish_once, release] {
     identical(@unreleased, old @unreleased)
+  }
+
+  // Only `connect` adds a connection.
+  claim every method except [connect] {
+    every client: ClientId {
+      if @links.has(client) { (old @links).has(client) }
+    }
   }
 
   claim every method { @limits == old @limits }
@@ -104,6 +115,9 @@ spec fn Broker.has_empty_session(self, client: ClientId) -> Bool {
 }
 
 pub fn Broker.new(limits: Limits = Limits {}) -> Broker {
+  claim result.limits == limits and result.links.is_empty() and result.kept_sessions.is_empty()
+  claim every subject: Topic { result.retained.latest(subject) is none }
+
   Broker { limits, retained: Retained(limits.max_retained) }
 }
 
@@ -125,13 +139,26 @@ pub fn Broker.connect(
   is_clean_session: Bool,
   will: Frozen<Message>?,
 ) -> Admission {
+  spec resumes = not is_clean_session and (old @kept_sessions).has(client)
+  spec is_full = old @kept_sessions.size >= old @limits.max_kept_sessions
+  claim (result is :too_many_sessions) == (not is_clean_session and not resumes and is_full)
   claim if result is :accepted { not (old @links).has(client) and @will_of(client) == will }
   claim if result is :accepted and is_clean_session { @subscriptions.count(client) == 0 }
   claim if result is :too_many_sessions { identical(self, old self) }
+  claim if result is :in_use {
+    @links.has(client) and was_closed((old @links).get(client), :replaced, @links.get(client))
+  }
+
   claim leaves_others_alone(old self, client, self)
 
+  // A new connection is sent its CONNACK, and nothing that was meant for an earlier one.
+  claim if result is :accepted and Outgoing.accepted(resumes).weight() <= @limits.max_backlog {
+    @links.get(client) is some(link)
+      and link.outbox.waiting == [:accepted(resumes)]
+      and not link.outbox.is_closed()
+  }
+
   // A session is resumed whole, or else it begins empty.
-  spec resumes = not is_clean_session and (old @kept_sessions).has(client)
   claim if result is :accepted and not resumes {
     @has_empty_session(client) and @kept_sessions.has(client) == not is_clean_session
   } else {
@@ -167,6 +194,7 @@ fn Broker.end_session(edit self, client: ClientId) {
 
 pub fn Broker.cancel_will(edit self, client: ClientId) {
   claim @will_of(client) is none
+  claim identical(@links.get(client)?.outbox, (old @links).get(client)?.outbox)
   claim leaves_others_alone(old self, client, self)
 
   if edit @links.get(client) is some(link) { link.will = none }
@@ -221,17 +249,17 @@ spec fn was_delivered(
   client: ClientId,
 ) -> Bool {
   if before.subscriptions.wants(client, published.topic) {
-    got_one_copy(before.links.get(client), published, after.links.get(client))
+    got_one_copy(before.links.get(client), :publish(published), after.links.get(client))
   } else {
     identical(after.links.get(client), before.links.get(client))
   }
 }
 
-spec fn got_one_copy(before: Link?, published: Frozen<Message>, after: Link?) -> Bool {
+spec fn got_one_copy(before: Link?, item: Outgoing, after: Link?) -> Bool {
   earlier = before else return after is none
   after is some(later)
     and later.will == earlier.will
-    and outbox.was_pushed(earlier.outbox, :publish(published), later.outbox)
+    and outbox.was_pushed(earlier.outbox, item, later.outbox)
 }
 
 // Returns false, and does nothing, if the message should be retained and there's no room for it.
@@ -283,6 +311,11 @@ pub fn Broker.publish_once(
 
 pub fn Broker.release(edit self, client: ClientId, packet_id: u16) {
   claim not @is_unreleased(client, packet_id) and changes_only_id(old self, client, packet_id, self)
+  claim got_one_copy(
+    (old @links).get(client),
+    :acknowledged(:pubcomp, packet_id),
+    @links.get(client),
+  )
   claim leaves_others_alone(old self, client, self)
 
   if edit @unreleased.get(client) is some(ids) { ids.swap_remove(packet_id) }
@@ -297,7 +330,7 @@ fn Broker.distribute(edit self, published: Frozen<Message>) {
   for receiver in receivers {
     invariant every client: ClientId {
       if receivers.has(client) and not _rest.has(client) {
-        got_one_copy((old @links).get(client), published, @links.get(client))
+        got_one_copy((old @links).get(client), :publish(published), @links.get(client))
       } else {
         identical(@links.get(client), (old @links).get(client))
       }
@@ -401,6 +434,11 @@ spec fn changes_only(
 pub fn Broker.unsubscribe(edit self, client: ClientId, packet_id: u16, filters: [Filter]) {
   claim every filter in filters { not @subscriptions.has(client, filter) }
   claim changes_only(old @subscriptions, client, filters, @subscriptions)
+  claim got_one_copy(
+    (old @links).get(client),
+    :acknowledged(:unsuback, packet_id),
+    @links.get(client),
+  )
   claim leaves_others_alone(old self, client, self)
 
   for filter in filters { @subscriptions.remove(client, filter) }
@@ -410,13 +448,20 @@ pub fn Broker.unsubscribe(edit self, client: ClientId, packet_id: u16, filters: 
 // ## Output
 
 pub fn Broker.reply(edit self, client: ClientId, item: Outgoing) {
+  claim got_one_copy((old @links).get(client), item, @links.get(client))
   claim leaves_others_alone(old self, client, self)
 
   if edit @links.get(client) is some(link) { link.outbox.push(item) }
 }
 
+spec fn was_closed(before: Link?, ending: Ending, after: Link?) -> Bool {
+  earlier = before else return after is none
+  after is some(later) and outbox.was_closed(earlier.outbox, ending, later.outbox)
+}
+
 // Stops adding to the client's output, and tells its connection to end.
 pub fn Broker.close(edit self, client: ClientId, ending: Ending) {
+  claim was_closed((old @links).get(client), ending, @links.get(client))
   claim leaves_others_alone(old self, client, self)
 
   if edit @links.get(client) is some(link) { link.outbox.close(ending) }
@@ -433,6 +478,12 @@ pub fn Broker.has_output(self, client: ClientId) -> Bool {
 }
 
 pub fn Broker.take_output(edit self, client: ClientId) -> List<Outgoing> {
+  claim if (old @links).get(client) is some(before) {
+    @links.get(client) is some(after) and outbox.was_taken(before.outbox, result, after.outbox)
+  } else {
+    result.is_empty()
+  }
+
   claim leaves_others_alone(old self, client, self)
 
   edit link = @links.get(client) else return []
@@ -444,5 +495,9 @@ pub fn Broker.is_flushed(self, client: ClientId) -> Bool {
 }
 
 pub fn Broker.clients_behind_by(self, weight: Int) -> List<ClientId> {
+  claim every client: ClientId {
+    result.has(client) == (@links.get(client) is some(link) and link.outbox.backlog() > weight)
+  }
+
   @links.filter_map((client, link) => if link.outbox.backlog() > weight { client } else { none })
 }

@@ -22,14 +22,23 @@ pub type Outbox {
   sending_weight: Size = 0,  // of the batch that was taken last
   changed: Notify,
 }
+  claim @waiting_weight == @waiting.sum(item => item.weight())
   claim @waiting_weight + @sending_weight <= @max_backlog
+  claim every method { @max_backlog == old @max_backlog }
+  claim every method {
+    if old @ending is some(first) { @ending == first }
+  }
 
 pub fn Outbox.new(max_backlog: Size, changed: Notify) -> Outbox { Outbox { max_backlog, changed } }
 
 pub fn Outbox.is_closed(self) -> Bool { @ending is not none }
 
 // The weight of all that hasn't been sent yet.
-pub fn Outbox.backlog(self) -> Int { @waiting_weight + @sending_weight }
+pub fn Outbox.backlog(self) -> Int {
+  claim result == @waiting.sum(item => item.weight()) + @sending_weight
+
+  @waiting_weight + @sending_weight
+}
 
 // Whether `after` is `before` with one copy of `item` at its end. If there was no room, it has to
 // be closed instead, so that a client never carries on past a gap.
@@ -37,7 +46,9 @@ pub spec fn was_pushed(before: Outbox, item: Outgoing, after: Outbox) -> Bool {
   if before.is_closed() or before.backlog() + item.weight() > before.max_backlog {
     after.is_closed() and after.waiting == before.waiting
   } else {
-    not after.is_closed() and after.waiting == before.waiting + [item]
+    not after.is_closed()
+      and after.waiting == before.waiting + [item]
+      and after.backlog() == before.backlog() + item.weight()
   }
 }
 
@@ -68,18 +79,32 @@ pub fn Outbox.push_all(edit self, items: [Outgoing]) {
   for item in items { @push(item) }
 }
 
-// Only the first reason is kept.
+// Whether `after` is `before`, but closed. Only the first reason is kept.
+pub spec fn was_closed(before: Outbox, ending: Ending, after: Outbox) -> Bool {
+  after.ending == (before.ending else ending) and after.waiting == before.waiting
+}
+
 pub fn Outbox.close(edit self, ending: Ending) {
+  claim was_closed(old self, ending, self)
+
   if @is_closed() { return }
   @ending = ending
   @changed.wake_all()
 }
 
+// Whether `batch` is all that was waiting, and is now the whole backlog.
+pub spec fn was_taken(before: Outbox, batch: [Outgoing], after: Outbox) -> Bool {
+  batch == before.waiting
+    and after.waiting.is_empty()
+    and after.backlog() == batch.sum(item => item.weight())
+    and after.ending == before.ending
+}
+
 // Takes all that's waiting. It stays in the backlog until the next call, which means it was sent.
 pub fn Outbox.take_batch(edit self) -> List<Outgoing> {
-  claim result == old @waiting and @waiting.is_empty()
+  claim was_taken(old self, result, self)
 
-  @sending_weight = replace(edit @waiting_weight, 0)
   if @is_closed() { @changed.wake_all() }  // The connection is waiting for its backlog to go.
+  @sending_weight = replace(edit @waiting_weight, 0)
   replace(edit @waiting, [])
 }

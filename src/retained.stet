@@ -7,7 +7,7 @@ import ./topic { Filter, Topic }
 pub type Retained {
   messages: Map<List<Text>, Frozen<Message>> = Map(),
   weight: Int = 0,
-  max_weight: Size,
+  pub readonly max_weight: Size,
 }
   claim every levels, kept in @messages {
     kept.topic.levels == levels and not kept.payload.is_empty()
@@ -19,8 +19,16 @@ pub fn Retained.new(max_weight: Size) -> Retained { Retained { max_weight } }
 
 pub fn Retained.latest(self, subject: Topic) -> Frozen<Message>? { @messages.get(subject.levels) }
 
+spec fn Retained.weight_apart_from(self, subject: Topic) -> Int {
+  @messages.values().sum(kept => kept.weight()) - (@latest(subject)?.weight() else 0)
+}
+
 // The message that it would replace makes room, and one with no payload needs none.
 pub fn Retained.has_room_for(self, published: Message) -> Bool {
+  claim result
+    == (published.payload.is_empty()
+      or @weight_apart_from(published.topic) + published.weight() <= @max_weight)
+
   freed = @messages.get(published.topic.levels)?.weight() else 0
   published.payload.is_empty() or @weight - freed + published.weight() <= @max_weight
 }

@@ -267,9 +267,13 @@ pub fn Broker.publish(edit self, published: Frozen<Message>) -> Bool {
   claim result == (not published.should_retain or (old @retained).has_room_for(published.value))
   claim if result { was_published(old self, published, self) } else { identical(self, old self) }
 
-  if published.should_retain and not @retained.has_room_for(published.value) { return false }
+  if not @can_take(published.value) { return false }
   @distribute(published)
   true
+}
+
+fn Broker.can_take(self, published: Message) -> Bool {
+  not published.should_retain or @retained.has_room_for(published)
 }
 
 fn Broker.is_unreleased(self, client: ClientId, packet_id: u16) -> Bool {
@@ -295,6 +299,8 @@ pub fn Broker.publish_once(
   published: Frozen<Message>,
 ) -> Bool {
   claim result == @is_unreleased(client, packet_id)
+  claim result
+    == ((old self).is_unreleased(client, packet_id) or (old self).can_take(published.value))
   claim if result and not (old self).is_unreleased(client, packet_id) {
     was_published(old self, published, self)
   } else {
@@ -304,7 +310,8 @@ pub fn Broker.publish_once(
   claim changes_only_id(old self, client, packet_id, self)
 
   if @is_unreleased(client, packet_id) { return true }
-  if not @publish(published) { return false }
+  if not @can_take(published.value) { return false }
+  @distribute(published)
   @unreleased.get_or_insert(client, Set()).add(packet_id)
   true
 }

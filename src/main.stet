@@ -5,7 +5,7 @@ import cli
 import net
 import tasks
 import server/listener
-import ./broker { Broker, Hub }
+import ./broker { Broker, Hub, Limits }
 import ./talk
 
 data Options is cli.Cli {
@@ -13,9 +13,11 @@ data Options is cli.Cli {
 }
 
 // The exit code is 2 for a bad option, and 1 for any other failure.
-fn main() {
+fn main() { run_broker(Limits {}) }
+
+fn run_broker(limits: Limits) {
   Options { listen: address } = cli.read<Options>("broker")
-  with Hub = Broker.new() {
+  with Hub = Broker.new(limits) {
     has_listened = listener.serve(
       address.host,
       address.port,

@@ -436,6 +436,65 @@ test "a QoS 2 message that's sent again is delivered once, even after a reconnec
   })
 }
 
+// ## At the limits, which are made small here
+
+fn with_limits(limits: Limits, scenario: fn()) {
+  scenarios.run(
+    () => {
+      run_broker(limits)
+      0
+    },
+    settings: ["--listen", "127.0.0.1:8090"],
+    scenario,
+  )
+}
+
+test "a retained message that's refused isn't acknowledged, delivered or kept" with scenarios {
+  with_limits(Limits { max_retained: 1_000 }, () => {
+    watch("watcher", ["#"])
+    expect send("lamp", connect_with_will("lamp") + retain("t", "on")) == accepted
+    large = "x".repeat(1_000)
+    refused = each(retain("t", large), publish_with_id(0x33, large), publish_with_id(0x35, large))
+    expect closes("lamp", ping + refused, pong)
+    expect receive("watcher") == publish("t", "on") + gone()
+    expect send("watcher", subscribe(["t"])) == subscribed([0]) + retain("t", "on")
+  })
+}
+
+test "a QoS 2 message that was refused isn't taken for a repeat when it comes again"
+    with scenarios {
+  with_limits(Limits { max_retained: 1_000 }, () => {
+    watch("watcher", ["t"])
+    payload = "x".repeat(500)
+    _ = send("watcher", retain("other", payload))
+    expect closes("1", wire.connect("b", 0x00) + publish_with_id(0x35, payload), accepted)
+    _ = send("watcher", retain("other", ""))
+    expect send("2", wire.connect("b", 0x00) + publish_with_id(0x3D, payload))
+      == wire.resumed + [0x50, 2, 0, 7]
+    expect receive("watcher") == publish("t", payload)
+  })
+}
+
+test "a session that there's no room for is refused, and leaves no will" with scenarios {
+  with_limits(Limits { max_kept_sessions: 1 }, () => {
+    watch("watcher", ["will"])
+    expect send("a", wire.connect("a", 0x00)) == accepted
+    expect closes("b", connect_with_will("b", flags: 0x04), [0x20, 2, 0, 3])
+    expect receive("watcher") == []
+  })
+}
+
+test "a client that falls too far behind is dropped, and has its will published" with scenarios {
+  with_limits(Limits { max_backlog: 100_000 }, () => {
+    watch("a", ["t", "will"])
+    expect send("lamp", connect_with_will("lamp") + subscribe(["t"])) == accepted + subscribed([0])
+    large = publish("t", List.filled(40_000, u8(1)))
+    for _ in 0..4 { expect send("a", large) == large }
+    wait(2s)
+    expect send("a", large) == gone() + large
+  })
+}
+
 // ## The log
 
 test "the log says why the broker closed a connection" with scenarios {

@@ -156,6 +156,36 @@ fn handle_packet(client: ClientId, next: Packet) -> Outcome {
     Hub.cancel_will never called
   }
 
+  claim fails == (next is :connect(_))
+  claim if succeeds { (result is :goodbye) == (next is :disconnect) }
+
+  // Each request is passed on once, as it came, and in its own client's name.
+  claim before publish(sender, published, qos) {
+    sender == client and next == :publish(published, qos) and publish never called
+  }
+
+  claim before Hub.subscribe(who, packet_id, filters) {
+    who == client
+      and next is :subscribe(id, asked)
+      and id == packet_id
+      and asked == filters
+      and Hub.subscribe never called
+  }
+
+  claim before Hub.unsubscribe(who, packet_id, filters) {
+    who == client and next is :unsubscribe(id, asked) and id == packet_id and asked == filters
+  }
+
+  claim before Hub.release(who, packet_id) { who == client and next == :release(packet_id) }
+  claim match next {
+    :publish(_, _) => publish called
+    :subscribe(_, _) => Hub.subscribe called or memory.make_room returned false
+    :unsubscribe(_, _) => Hub.unsubscribe called
+    :release(_) => Hub.release called
+    :ping => Hub.reply(client, :pong) called
+    :connect(_) | :disconnect => true
+  }
+
   match next {
     :publish(published, qos) => publish(client, published, qos)
     :release(packet_id) => Hub.release(client, packet_id)
@@ -178,8 +208,38 @@ fn handle_packet(client: ClientId, next: Packet) -> Outcome {
   :carry_on
 }
 
+spec fn hub_took_it() -> Bool { Hub.publish returned true or Hub.publish_once returned true }
+
+spec fn receipt_for(qos: Qos) -> Outgoing? {
+  match qos {
+    :at_most_once => none
+    :at_least_once(packet_id) => :acknowledged(:puback, packet_id)
+    :exactly_once(packet_id) => :acknowledged(:pubrec, packet_id)
+  }
+}
+
 // MQTT 3.1.1 can only refuse a message by closing the connection.
 fn publish(client: ClientId, published: Frozen<Message>, qos: Qos) {
+  // The message is offered to the hub once, as it came.
+  claim before Hub.publish(offered) { offered == published and qos is not :exactly_once(_) }
+  claim before Hub.publish_once(sender, packet_id, offered) {
+    sender == client and offered == published and qos == :exactly_once(packet_id)
+  }
+
+  claim Hub.publish.calls.size <= 1 and Hub.publish_once.calls.size <= 1
+
+  // It's acknowledged only if the hub took it. If not, its sender's connection is closed, and only
+  // a lack of memory for a retained message keeps the hub from being asked.
+  claim before Hub.reply(to, item) { hub_took_it() and to == client and item == receipt_for(qos) }
+  claim not hub_took_it() or qos is :at_most_once or Hub.reply called
+  claim hub_took_it() or Hub.close(client, :no_room_to_retain) called
+  claim before Hub.close(_, ending) { ending is not :no_room_to_retain or not hub_took_it() }
+  claim Hub.publish called
+    or Hub.publish_once called
+    or (memory.make_room returned false
+      and published.should_retain
+      and not published.payload.is_empty())
+
   // Even with no room to spare, messages pass through and retained ones can be cleared.
   has_room = memory.make_room(client)
   if not has_room and published.should_retain and not published.payload.is_empty() {

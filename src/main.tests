@@ -296,6 +296,43 @@ test "a client may be silent for one and a half times its keep-alive" with scena
   })
 }
 
+test "a long keep-alive runs out on time, even for a client that's being sent messages"
+    with scenarios {
+  keep_alive = each(u16(40), 60)
+  with_lamp(keep_alive, () => {
+    expect send("lamp", subscribe(["news/1"])) == subscribed([0])
+    start = checkpoint().at
+    while send("watcher", publish("news/1", "x")) == [] {
+      _ = receive("lamp")
+      wait(2s)
+    }
+
+    expect 0 <= checkpoint().at - start - 1500 * Int(keep_alive) < 2500
+  })
+}
+
+test "part of a packet doesn't renew the keep-alive" with scenarios {
+  with_lamp(2, () => {
+    for byte in publish("t", "never finished")[..3] {
+      expect send("lamp", [byte]) == []
+      expect receive("watcher") == []
+      wait(900ms)
+    }
+
+    expect receive("watcher") == gone()
+  })
+}
+
+test "a pause inside a packet may last a minute, even with no keep-alive" with scenarios {
+  with_lamp(0, () => {
+    _ = send("lamp", ping[..1])
+    wait(59s)
+    expect receive("watcher") == []
+    wait(1s)
+    expect receive("watcher") == gone()
+  })
+}
+
 test "a keep-alive of 0 allows any silence" with scenarios {
   with_lamp(0, () => {
     wait(48h)

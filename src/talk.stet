@@ -22,6 +22,11 @@ pub const options: listener.Options = listener.Options {
   files_per_connection: 0,
   memory_per_connection: memory.per_connection,
   shutdown_timeout: 4s,
+
+  // The keep-alive decides how long a client may be silent. The listener would stretch any wait
+  // that's as long as its own idle timeout, for as long as the client is still being sent messages.
+  idle_timeout: forever,
+  read_timeout: 60s,  // for a pause inside a packet
 }
 
 // However a connection ends, even in a panic, its Presence is dropped, and that runs the cleanup.

@@ -1,5 +1,6 @@
 // These tests run the real main on a simulated network and clock, so a wait takes no time and a
 // race can be repeated.
+import net
 import tasks
 import server/scenarios { checkpoint, send_sigterm, wait, write_bytes }
 import ./wire { accepted, disconnect, ping, pong, publish, retain, subscribe, subscribed }
@@ -404,6 +405,98 @@ test "a refused connection leaves no will, and nor does a shutdown" with scenari
     watch("later", ["will"])
     send_sigterm()
     for client in ["watcher", "later"] { expect closes(client, []) }
+  })
+}
+
+// ## Last words
+
+// Each of a scene's own writes takes 100 ms, which is longer than a pause. So these tests use plain
+// sockets.
+fn dial(hello: [u8]) -> net.Conn {
+  socket = net.connect("127.0.0.1", 8090) catch _ { panic("the broker isn't listening") }
+  send_after(0s, socket, hello)
+  var reply = List<u8>()
+  _ = Net.read(socket, edit reply, accepted.size)
+  expect reply == accepted
+  socket
+}
+
+// The broker may have closed the connection by then.
+fn send_after(pause: Duration, socket: net.Conn, bytes: [u8]) {
+  _ = tasks.sleep(pause)
+  _ = Net.write(socket, bytes)
+}
+
+// Connects a lamp that has a will, and takes over its id while it's `talking`. Returns how long the
+// new connection had to wait, which the simulation makes a millisecond or two longer.
+fn take_over_lamp(talking: concurrent fn(net.Conn)) -> Duration {
+  watch("watcher", ["will", "last"])
+  lamp = dial(connect_with_will("lamp"))
+  start = Clock.monotonic()
+  (waited, _) = tasks.all(
+    () => {
+      _again = dial(wire.connect("lamp"))
+      Clock.monotonic() - start
+    },
+    () => talking(lamp),
+  )
+  waited
+}
+
+test "a replaced connection that keeps talking loses its id after two seconds" with scenarios {
+  with_broker(() => {
+    waited = take_over_lamp(lamp => {
+      for _ in 0..60 { send_after(45ms, lamp, ping) }
+    })
+
+    expect 2000ms <= waited < 2005ms
+    expect receive("watcher") == gone()
+  })
+}
+
+test "a replaced connection that keeps talking has two seconds to say goodbye" with scenarios {
+  with_broker(() => {
+    waited = take_over_lamp(lamp => {
+      for _ in 0..43 { send_after(45ms, lamp, ping) }
+      send_after(45ms, lamp, disconnect)
+    })
+
+    expect 1980ms <= waited < 1985ms
+    expect receive("watcher") == []
+  })
+}
+
+test "a replaced connection that pauses for 50 ms is ended, even inside a packet" with scenarios {
+  with_broker(() => {
+    sent = each(0, 1)
+    waited = take_over_lamp(lamp => {
+      send_after(0s, lamp, disconnect[..sent])
+      send_after(55ms, lamp, disconnect[sent..])
+    })
+
+    expect 50ms <= waited < 55ms
+    expect receive("watcher") == gone()
+  })
+}
+
+test "a packet that arrives slowly isn't taken for a pause" with scenarios {
+  with_broker(() => {
+    _ = take_over_lamp(lamp => {
+      for byte in publish("last", "words") + disconnect { send_after(45ms, lamp, [byte]) }
+    })
+
+    expect receive("watcher") == publish("last", "words")
+  })
+}
+
+test "a goodbye counts after a message that was refused" with scenarios {
+  with_limits(Limits { max_retained: 0 }, () => {
+    watch("watcher", ["#"])
+    lamp = dial(connect_with_will("lamp"))
+    send_after(0s, lamp, retain("t", "on"))
+    send_after(45ms, lamp, disconnect)
+    wait(10s)
+    expect receive("watcher") == []
   })
 }
 

@@ -125,7 +125,7 @@ fn max_silence(keep_alive_seconds: u16) -> Duration {
 
 fn handle_packets(edit connection: Connection, client: ClientId, timeout: Duration) {
   while not Hub.is_closing(client) {
-    next = next_packet(edit connection, client, timeout, () => Hub.is_closing(client)) else break
+    next = next_packet(edit connection, client, timeout) else break
     if handle_packet(client, next) is :goodbye { return }
   }
 
@@ -146,9 +146,17 @@ fn log_ending(client: ClientId, why: Literal) {
 fn handle_last_words(edit connection: Connection, client: ClientId) {
   deadline = Clock.monotonic() + last_words_timeout
   while Clock.monotonic() < deadline {
-    next = next_packet(edit connection, client, last_words_pause, () => false) else break
+    timeout = min(last_words_pause, deadline - Clock.monotonic())
+    if not has_more_input(edit connection, client, timeout) { return }
+    next = take_packet(edit connection) else continue
     if handle_packet(client, next) is :goodbye { return }
   }
+}
+
+// Part of a packet counts as input too, but only once.
+fn has_more_input(edit connection: Connection, client: ClientId, timeout: Duration) -> Bool {
+  connection.mark_idle()
+  connection.wait_for_more_input_or(broker.changes_to(client), timeout, () => false) is :input
 }
 
 type Outcome = carry_on | goodbye
@@ -271,18 +279,14 @@ fn finish_output(client: ClientId) {
   _ = broker.changes_to(client).wait_until(flush_timeout, () => Hub.is_flushed(client))
 }
 
-// Returns none if the time runs out, or `should_stop` is true, before a whole packet has arrived.
-fn next_packet(
-  edit connection: Connection,
-  client: ClientId,
-  timeout: Duration,
-  should_stop: concurrent nonblocking fn() -> Bool,
-) -> Packet? {
+// Returns none if the time runs out, or it's told to end, before a whole packet has arrived.
+fn next_packet(edit connection: Connection, client: ClientId, timeout: Duration) -> Packet? {
   connection.mark_idle()
   changes = broker.changes_to(client)
   deadline = Clock.monotonic() + timeout
   loop {
-    event = connection.wait_for_more_input_or(changes, deadline - Clock.monotonic(), should_stop)
+    time_left = deadline - Clock.monotonic()
+    event = connection.wait_for_more_input_or(changes, time_left, () => Hub.is_closing(client))
     if event is not :input { return none }
     if take_packet(edit connection) is some(next) { return next }
   }

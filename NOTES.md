@@ -21,7 +21,7 @@
 - A client has 10 seconds to send its CONNECT. After that it has to send a whole packet within one and a half times its keep-alive, unless that's 0, and may not pause for a minute inside a packet.
 - A packet that breaks the protocol closes the connection. MQTT 3.1 and 5 get CONNACK code 1.
 - A new connection with an id that's in use ends the old one, whose will is published before the new one is accepted.
-- When a connection is replaced, falls behind or has a message refused, it's still read until it pauses for 50 ms, for 2 seconds at most. A goodbye in that time counts as clean, and a later one isn't seen.
+- When a connection is replaced, falls behind or has a message refused, it's still read until it pauses for 50 ms, for 2 seconds at most. A goodbye that arrives in that time counts as clean, and a later one isn't seen. Packets that there was no time to handle are dropped, and the broker looks through 16 MiB of them for a goodbye.
 - A client that the broker closes for any reason has its will published, except that a shutdown publishes no wills.
 - A retained will that there's no room for is still delivered, and clears its topic's retained message.
 - Clients may publish to topics that begin with `$`. The broker publishes nothing there itself.

@@ -17,6 +17,7 @@ const flush_timeout = 1s  // How long a connection that's ending has to take its
 // A connection that's told to end is still read until it pauses, or for a short time at most.
 const last_words_pause = 50ms
 const last_words_timeout = 2s
+const max_skipped = 16 << 20  // More bytes than a socket usually holds, but an end to a flood.
 
 pub const options: listener.Options = listener.Options {
   files_per_connection: 0,
@@ -150,6 +151,21 @@ fn handle_last_words(edit connection: Connection, client: ClientId) {
     if not has_more_input(edit connection, client, timeout) { return }
     next = take_packet(edit connection) else continue
     if handle_packet(client, next) is :goodbye { return }
+  }
+
+  skip_to_goodbye(edit connection, client)
+}
+
+// On a busy broker, the time can run out before it gets to a goodbye that arrived long ago. This
+// looks for one without waiting, and drops the packets on the way.
+fn skip_to_goodbye(edit connection: Connection, client: ClientId) {
+  var skipped = 0
+  while skipped < max_skipped and has_more_input(edit connection, client, 0s) {
+    unread = connection.buffered_size()
+    next = take_packet(edit connection) else continue
+    if next is :connect(_) { fail Invalid.malformed }
+    if next is :disconnect and handle_packet(client, next) is :goodbye { return }
+    skipped += unread - connection.buffered_size()
   }
 }
 

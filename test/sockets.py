@@ -110,6 +110,34 @@ def check_goodbye_before_reconnect():
         watcher.sync()
 
 
+def check_goodbye_behind_slow_work():
+    """The goodbye arrives at once, but the messages before it take longer than the broker allows."""
+    with broker():
+        watcher = Client("watcher", ["will"])
+        filters = [f"+/{n}" for n in range(1000)]
+        idlers = [Client(f"idler{n}", filters) for n in range(300)]
+        lamp = Client("lamp", will=True)
+        lamp.send(publish("a/b") * 8000 + DISCONNECT)
+        lamp.close()
+        Client("lamp").sync()
+        watcher.sync()
+        idlers[0].sync()
+
+
+def check_flood_loses_its_id():
+    with broker():
+        watcher, lamp = Client("watcher", ["will"]), Client("lamp", will=True)
+
+        def flood():
+            with contextlib.suppress(OSError):
+                while True:
+                    lamp.send(publish("news", bytes(20)) * 10_000)
+
+        threading.Thread(target=flood, daemon=True).start()
+        Client("lamp").sync()
+        watcher.expect(publish("will", b"lamp"))
+
+
 def check_keep_alive():
     with broker():
         watcher = Client("watcher", ["will"])

@@ -7,6 +7,14 @@ import tasks
 import server/listener
 import ./broker { Broker, Hub, Limits }
 import ./talk
+import ./writer
+
+// Each of these has one way in, whose claims say when it may be used.
+claim never uses Hub.cancel_will except [talk.handle_packet, talk.leave]
+claim never uses Hub.leave except [talk.leave]
+claim never uses Hub.publish except [talk.publish]
+claim never uses Hub.publish_once except [talk.publish]
+claim never uses Hub.take_output except [writer.send_output]
 
 data Options is cli.Cli {
   listen: net.Address,  // where clients connect, such as 127.0.0.1:1883

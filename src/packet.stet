@@ -40,6 +40,10 @@ pub data Frame { first_byte: u8, body: [u8], size: Size }
 
 // Returns the frame that the input begins with, or none if more of it has to arrive [2.2].
 pub fn first_frame(input: [u8]) -> Frame? fails Invalid {
+  claim if input.starts_with([0xE0, 0]) {
+    succeeds and result is some(frame) and frame.first_byte == 0xE0 and frame.body.is_empty()
+  }
+
   var body_size = 0, place_value = 1
   for at in 1..=max_length_bytes {
     byte = try input.get(at)
@@ -57,6 +61,8 @@ pub fn first_frame(input: [u8]) -> Frame? fails Invalid {
 }
 
 pub fn parse(frame: Frame) -> Packet fails Invalid {
+  claim (succeeds and result is :disconnect) == (frame.first_byte == 0xE0 and frame.body.is_empty())
+
   var body = cursor.new(frame.body)
   packet = read_packet(frame.first_byte, edit body) catch cursor.Error(_) { fail :malformed }
   if not body.is_at_end() { fail :malformed }

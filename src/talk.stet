@@ -34,6 +34,9 @@ pub const options: listener.Options = listener.Options {
 unique type Presence { client: ClientId } cleanup leave(client)
 
 fn leave(client: ClientId) {
+  claim before Hub.cancel_will(who) { who == client and listener.is_draining returned true }
+  claim Hub.leave(client) called
+
   if listener.is_draining() { Hub.cancel_will(client) }  // It's the broker that is going away.
   Hub.leave(client)
 }
@@ -55,6 +58,17 @@ fn refuse(edit connection: Connection, refusal: Refusal) {
 }
 
 fn serve(edit connection: Connection) {
+  // The hub gets the will that the client gave, and hears of the end of each connection it
+  // accepted.
+  claim before Hub.connect(_, is_clean_session, will) {
+    last read_connect returned connect
+      and will == connect.will
+      and is_clean_session == connect.is_clean_session
+  }
+
+  claim after Hub.connect(client, _, _) returned :accepted { Hub.leave(client) called }
+  claim before handle_packets(_, client, _) { Hub.connect(client: client) returned :accepted }
+
   connect = read_connect(edit connection)
   presence = sign_on(connect)
   socket = connection.socket
@@ -125,6 +139,18 @@ fn max_silence(keep_alive_seconds: u16) -> Duration {
 }
 
 fn handle_packets(edit connection: Connection, client: ClientId, timeout: Duration) {
+  // Once a goodbye has been read, at whatever stage, the will is canceled. Nothing else cancels it.
+  claim after take_packet(_) returned some(:disconnect) { Hub.cancel_will(client) called }
+  claim before Hub.cancel_will(who) {
+    who == client and last take_packet returned some(:disconnect)
+  }
+
+  claim never uses Hub.leave
+
+  claim before handle_packet(who, next) {
+    who == client and last take_packet returned some(taken) and identical(taken, next)
+  }
+
   while not Hub.is_closing(client) {
     next = next_packet(edit connection, client, timeout) else break
     if handle_packet(client, next) is :goodbye { return }
@@ -310,6 +336,10 @@ fn next_packet(edit connection: Connection, client: ClientId, timeout: Duration)
 
 // Consumes the next packet, if all of it has arrived.
 fn take_packet(edit connection: Connection) -> Packet? {
+  claim if (old connection).buffered().starts_with([0xE0, 0]) {
+    succeeds and result is some(:disconnect)
+  }
+
   frame = try packet.first_frame(connection.buffered())
   (next, size) = (packet.parse(frame), frame.size)
   connection.skip(size)

@@ -8,6 +8,7 @@ const level_weight = 48
 // `name` is the levels as they were written, with slashes between them.
 pub type Topic { pub readonly name: Text, pub readonly levels: List<Text> }
   where name.size <= 65_535 and 1 <= levels.size <= max_levels
+  claim @levels == @name.parts('/')
 
 pub type Level = exact(Text) | one_level  // `one_level` is written `+`.
 
@@ -23,6 +24,13 @@ pub type Filter {
 
 // Returns none unless a message may be published to `name`.
 pub fn Topic.parse(name: Str) -> Topic? {
+  claim (result is not none)
+    == (1 <= name.size <= 65_535
+      and not name.has('+')
+      and not name.has('#')
+      and name.parts('/').size <= max_levels)
+  claim if result is some(topic) { topic.name == name }
+
   if name.size > 65_535 or has_wildcard(name) { return none }
   Topic { name, levels: try split_levels(name) }
 }
@@ -30,8 +38,33 @@ pub fn Topic.parse(name: Str) -> Topic? {
 // Roughly how many bytes of memory it takes up.
 pub fn Topic.weight(self) -> Int { 2 * @name.size + level_weight * @levels.size }
 
-// Returns none unless each wildcard fills a whole level, and only the last level is a `#`.
+// Whether each wildcard fills a whole level, and only the last level is a `#`.
+spec fn are_wildcards_in_place(parts: [[u8]]) -> Bool {
+  every at, part in parts {
+    (not part.has('+') or part == "+")
+      and (not part.has('#') or (part == "#" and at == parts.size - 1))
+  }
+}
+
+// Whether the filter is the one that `text` spells.
+pub spec fn Filter.is_spelled(self, text: [u8]) -> Bool {
+  parts = text.parts('/')
+  @is_open_ended == (parts.last() == "#")
+    and parts.size == @levels.size + (if @is_open_ended { 1 } else { 0 })
+    and every at, level in @levels {
+      match level {
+        :one_level => parts[at] == "+"
+        :exact(name) => parts[at] == name and name != "+"
+      }
+    }
+}
+
 pub fn Filter.parse(text: Str) -> Filter? {
+  spec parts = text.parts('/')
+  claim (result is not none)
+    == (not text.is_empty() and parts.size <= max_levels and are_wildcards_in_place(parts))
+  claim if result is some(filter) { filter.is_spelled(text) }
+
   var names = try split_levels(text)
   is_open_ended = names.last() == "#"
   if is_open_ended { _ = names.pop() }
@@ -43,6 +76,9 @@ pub fn Filter.parse(text: Str) -> Filter? {
 fn has_wildcard(text: Str) -> Bool { text.has('+') or text.has('#') }
 
 fn split_levels(text: Str) -> List<Text>? {
+  claim (result is none) == (text.is_empty() or text.parts('/').size > max_levels)
+  claim if result is some(levels) { levels == text.parts('/') }
+
   if text.is_empty() { return none }
   var levels = List<Text>()
   for level in text.split('/') {

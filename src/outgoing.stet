@@ -1,6 +1,7 @@
 // The packets that the broker sends. Numbers in brackets are sections of the MQTT 3.1.1 standard.
 must only panic explicitly
 
+import leb128
 import ./message { Message }
 
 // What a packet weighs in an outbox, apart from what it holds.
@@ -30,8 +31,36 @@ pub table Refusal     | code: u8 {
   unavailable         | 3
 }
 
+// A whole packet. Its body's size is written as in LEB128 [2.2.3].
+pub spec fn framed(first_byte: u8, body: [u8]) -> [u8] {
+  [first_byte] + leb128.encoding(body.size) + body
+}
+
+// A text or some bytes, after their size [1.5.3].
+pub spec fn field(bytes: [u8]) -> [u8] { big_endian_bytes(bytes.size, 2) + bytes }
+
+// The bytes that the standard gives for the packet.
+pub spec fn Outgoing.encoding(self) -> [u8] {
+  match self {
+    :accepted(is_resumed) => framed(0x20, [if is_resumed { 1 } else { 0 }, 0])
+    :refused(refusal) => framed(0x20, [0, refusal.code])
+    :publish(published) => framed(0x30, field(published.topic.name) + published.payload)
+    :replay(published) => framed(0x31, field(published.topic.name) + published.payload)
+    :subscribed(packet_id, were_granted) =>
+      framed(0x90, big_endian_bytes(packet_id, 2) + were_granted.map(return_code))
+    :acknowledged(kind, packet_id) => framed(kind.first_byte, big_endian_bytes(packet_id, 2))
+    :pong => framed(0xD0, [])
+  }
+}
+
+spec fn return_code(was_granted: Bool) -> u8 {
+  if was_granted { 0 } else { 0x80 }
+}
+
 // Appends the packet, all but its payload. That may be large, so it can be sent without a copy.
 pub fn Outgoing.write_head(self, edit out: List<u8>) {
+  claim out + @payload() == old out + @encoding()
+
   match self {
     :accepted(is_resumed) => out.extend([0x20, 2, if is_resumed { 1 } else { 0 }, 0])
     :refused(refusal) => out.extend([0x20, 2, 0, refusal.code])
@@ -66,10 +95,13 @@ fn write_publish_head(edit out: List<u8>, first_byte: u8, published: Message) {
 // The size has seven bits in each byte, lowest first [2.2.3].
 fn write_fixed_header(edit out: List<u8>, first_byte: u8, body_size: Int) {
   require body_size >= 0
+  claim out == old out + [first_byte] + leb128.encoding(body_size)
 
   out.push(first_byte)
   var left = body_size
   while left >= 0x80 {
+    invariant out + leb128.encoding(left) == old out + [first_byte] + leb128.encoding(body_size)
+
     out.push(u8(0x80 + left % 0x80))
     left /= 0x80
   }

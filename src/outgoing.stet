@@ -37,15 +37,15 @@ pub spec fn framed(first_byte: u8, body: [u8]) -> [u8] {
 }
 
 // A text or some bytes, after their size [1.5.3].
-pub spec fn field(bytes: [u8]) -> [u8] { big_endian_bytes(bytes.size, 2) + bytes }
+pub spec fn sized(bytes: [u8]) -> [u8] { big_endian_bytes(bytes.size, 2) + bytes }
 
 // The bytes that the standard gives for the packet.
 pub spec fn Outgoing.encoding(self) -> [u8] {
   match self {
     :accepted(is_resumed) => framed(0x20, [if is_resumed { 1 } else { 0 }, 0])
     :refused(refusal) => framed(0x20, [0, refusal.code])
-    :publish(published) => framed(0x30, field(published.topic.name) + published.payload)
-    :replay(published) => framed(0x31, field(published.topic.name) + published.payload)
+    :publish(published) => framed(0x30, sized(published.topic.name) + published.payload)
+    :replay(published) => framed(0x31, sized(published.topic.name) + published.payload)
     :subscribed(packet_id, were_granted) =>
       framed(0x90, big_endian_bytes(packet_id, 2) + were_granted.map(return_code))
     :acknowledged(kind, packet_id) => framed(kind.first_byte, big_endian_bytes(packet_id, 2))

@@ -3,6 +3,7 @@ must only panic explicitly
 
 import cursor { Cursor }
 import ./message { Message, Payload }
+import ./outgoing { framed, sized }
 import ./topic { Filter, Topic }
 
 const max_body_size = message.max_payload_size
@@ -44,6 +45,18 @@ pub fn first_frame(input: [u8]) -> Frame? fails Invalid {
     succeeds and result is some(frame) and frame.first_byte == 0xE0 and frame.body.is_empty()
   }
 
+  claim every first_byte: u8 {
+    every body: Payload {
+      if input.starts_with(framed(first_byte, body)) {
+        succeeds
+          and result is some(frame)
+          and frame.first_byte == first_byte
+          and frame.body == body
+          and frame.size == framed(first_byte, body).size
+      }
+    }
+  }
+
   var body_size = 0, place_value = 1
   for at in 1..=max_length_bytes {
     byte = try input.get(at)
@@ -60,8 +73,75 @@ pub fn first_frame(input: [u8]) -> Frame? fails Invalid {
   fail :malformed
 }
 
+// Whether the packet says what these bytes do.
+spec fn is_spelled(packet: Packet, first_byte: u8, body: [u8]) -> Bool {
+  match packet {
+    :connect(connect) => first_byte == 0x10 and connect.is_spelled(body)
+    :publish(published, qos) =>
+      first_byte / 16 == 3 and is_publish(published.value, qos, first_byte % 16, body)
+    :release(id) => first_byte == 0x62 and body == big_endian_bytes(id, 2)
+    :subscribe(id, filters) => first_byte == 0x82
+      and body.starts_with(big_endian_bytes(id, 2))
+      and are_listed(filters, body[2..], true)
+    :unsubscribe(id, filters) => first_byte == 0xA2
+      and body.starts_with(big_endian_bytes(id, 2))
+      and are_listed(filters, body[2..], false)
+    :ping => first_byte == 0xC0 and body.is_empty()
+    :disconnect => first_byte == 0xE0 and body.is_empty()
+  }
+}
+
+// What follows the will isn't used.
+spec fn Connect.is_spelled(self, body: [u8]) -> Bool {
+  flags = body.get(7) else return false
+  head = sized("MQTT") + [4, flags] + big_endian_bytes(@keep_alive_seconds, 2) + sized(@client_id)
+  @is_clean_session == ((flags & 0x02) != 0)
+    and if @will is some(will) {
+      (flags & 0x04) != 0
+        and will.should_retain == ((flags & 0x20) != 0)
+        and body.starts_with(head + sized(will.topic.name) + sized(will.payload))
+    } else {
+      (flags & 0x04) == 0 and body.starts_with(head)
+    }
+}
+
+spec fn is_publish(published: Message, qos: Qos, flags: Int, body: [u8]) -> Bool {
+  name = sized(published.topic.name)
+  published.should_retain == (flags % 2 == 1) and match qos {
+    :at_most_once => flags / 2 == 0 and body == name + published.payload
+    :at_least_once(id) =>
+      flags / 2 % 4 == 1 and body == name + big_endian_bytes(id, 2) + published.payload
+    :exactly_once(id) =>
+      flags / 2 % 4 == 2 and body == name + big_endian_bytes(id, 2) + published.payload
+  }
+}
+
+// The texts that follow one another in `bytes`, each with a byte after it if `has_qos`.
+spec fn texts_in(bytes: [u8], has_qos: Bool) -> [[u8]] {
+  size = bytes.be16(0) else return []
+  next = 2 + Int(size) + (if has_qos { 1 } else { 0 })
+  if next > bytes.size { [] } else { [bytes[2..2 + Int(size)]] + texts_in(bytes[next..], has_qos) }
+}
+
+spec fn are_listed(filters: [Filter], bytes: [u8], has_qos: Bool) -> Bool {
+  texts = texts_in(bytes, has_qos)
+  filters.size == texts.size and every at, filter in filters { filter.is_spelled(texts[at]) }
+}
+
 pub fn parse(frame: Frame) -> Packet fails Invalid {
   claim (succeeds and result is :disconnect) == (frame.first_byte == 0xE0 and frame.body.is_empty())
+  claim if succeeds { is_spelled(result, frame.first_byte, frame.body) }
+
+  // No PUBLISH at QoS 0 is refused if its topic is allowed.
+  claim every name: Text {
+    if frame.first_byte is 0x30 | 0x31
+        and frame.body.starts_with(sized(name))
+        and frame.body.size <= max_body_size
+        and not name.has(0)
+        and Topic.parse(name) is not none {
+      succeeds
+    }
+  }
 
   var body = cursor.new(frame.body)
   packet = read_packet(frame.first_byte, edit body) catch cursor.Error(_) { fail :malformed }
@@ -106,6 +186,8 @@ fn ConnectFlags.are_valid(self) -> Bool {
 }
 
 fn read_connect(edit body: Cursor) -> Connect {
+  claim if succeeds { result.is_spelled(old body.rest) }
+
   protocol = read_text(edit body)
   if protocol == "MQIsdp" { fail Invalid.unsupported_version }  // This is MQTT 3.1's name.
   if protocol != "MQTT" { fail Invalid.malformed }
@@ -124,12 +206,22 @@ fn read_connect(edit body: Cursor) -> Connect {
 }
 
 fn read_will(edit body: Cursor, should_retain: Bool) -> Frozen<Message> {
+  claim if succeeds {
+    result.should_retain == should_retain
+      and old body.rest == sized(result.topic.name) + sized(result.payload) + body.rest
+  }
+
   subject = read_topic(edit body)
   new_message(subject, read_bytes(edit body), should_retain)
 }
 
 // From the highest, the flags are DUP, two bits of QoS, and RETAIN. QoS 0 can't have DUP [3.3.1].
 fn read_publish(flags: u8, edit body: Cursor) -> Packet {
+  require flags < 16
+  claim if succeeds {
+    result is :publish(published, qos) and is_publish(published.value, qos, flags, old body.rest)
+  }
+
   subject = read_topic(edit body)
   qos: Qos = match flags >> 1 {
     0b000 => :at_most_once
@@ -149,8 +241,14 @@ fn new_message(take subject: Topic, bytes: [u8], should_retain: Bool) -> Frozen<
 // There has to be at least one. The QoS that a client asks for makes no difference, since all
 // delivery is at QoS 0.
 fn read_filters(edit body: Cursor, has_qos: Bool) -> List<Filter> {
+  claim if succeeds { are_listed(result, old body.rest, has_qos) }
+
+  spec texts = texts_in(body.rest, has_qos)
   var filters = List<Filter>()
   loop {
+    invariant filters.size <= texts.size and texts[filters.size..] == texts_in(body.rest, has_qos)
+    invariant every at, filter in filters { filter.is_spelled(texts[at]) }
+
     if filters.size == max_filters { fail Invalid.too_large }
     filters.push(Filter.parse(read_text(edit body)) else fail Invalid.malformed)
     if has_qos and body.u8() > 2 { fail Invalid.malformed }
@@ -169,12 +267,20 @@ fn read_packet_id(edit body: Cursor) -> u16 {
 }
 
 fn read_bytes(edit body: Cursor) -> List<u8> {
+  claim if succeeds {
+    result.size <= 65_535 and old body.rest == sized(result) + body.rest
+  }
+
   size = body.be16()
   body.bytes(size)
 }
 
 // Text is UTF-8 with no null character [1.5.3].
 fn read_text(edit body: Cursor) -> Text {
+  claim if succeeds {
+    result.size <= 65_535 and old body.rest == sized(result) + body.rest
+  }
+
   bytes = read_bytes(edit body)
   if bytes.has(0) { fail Invalid.malformed }
   bytes.into_text() else fail Invalid.malformed

@@ -147,6 +147,9 @@ fn handle_packets(edit connection: Connection, client: ClientId, timeout: Durati
 
   claim never uses Hub.leave
 
+  // Until the connection is told to end, each packet that's read is handled once, before the next.
+  claim before next_packet(_, _, _) { handle_packet.calls.size == next_packet.calls.size }
+  claim after next_packet(_, _, _) returned some(_) { handle_packet called }
   claim before handle_packet(who, next) {
     who == client and last take_packet returned some(taken) and identical(taken, next)
   }
@@ -171,6 +174,8 @@ fn log_ending(client: ClientId, why: Literal) {
 
 // A goodbye may be on its way still, as when a client connects again at once and overtakes it.
 fn handle_last_words(edit connection: Connection, client: ClientId) {
+  claim after take_packet(_) returned some(:disconnect) { Hub.cancel_will(client) called }
+
   deadline = Clock.monotonic() + last_words_timeout
   while Clock.monotonic() < deadline {
     timeout = min(last_words_pause, deadline - Clock.monotonic())
@@ -185,6 +190,8 @@ fn handle_last_words(edit connection: Connection, client: ClientId) {
 // On a busy broker, the time can run out before it gets to a goodbye that arrived long ago. This
 // looks for one without waiting, and drops the packets on the way.
 fn skip_to_goodbye(edit connection: Connection, client: ClientId) {
+  claim after take_packet(_) returned some(:disconnect) { Hub.cancel_will(client) called }
+
   var skipped = 0
   while skipped < max_skipped and has_more_input(edit connection, client, 0s) {
     unread = connection.buffered_size()
@@ -323,6 +330,13 @@ fn finish_output(client: ClientId) {
 
 // Returns none if the time runs out, or it's told to end, before a whole packet has arrived.
 fn next_packet(edit connection: Connection, client: ClientId, timeout: Duration) -> Packet? {
+  claim before take_packet(_) { take_packet never returned some(_) }
+  claim if succeeds and result is some(next) {
+    last take_packet returned some(taken) and identical(taken, next)
+  } else {
+    take_packet never returned some(_)
+  }
+
   connection.mark_idle()
   changes = broker.changes_to(client)
   deadline = Clock.monotonic() + timeout
@@ -338,6 +352,17 @@ fn next_packet(edit connection: Connection, client: ClientId, timeout: Duration)
 fn take_packet(edit connection: Connection) -> Packet? {
   claim if (old connection).buffered().starts_with([0xE0, 0]) {
     succeeds and result is some(:disconnect)
+  }
+
+  spec input = (old connection).buffered()
+  claim if succeeds and result is some(next) {
+    packet.first_frame(input) is some(frame)
+      and identical(next, packet.parse(frame))
+      and connection.buffered() == input[frame.size..]
+  }
+
+  claim if succeeds and result is none {
+    packet.first_frame(input) is none and connection.buffered() == input
   }
 
   frame = try packet.first_frame(connection.buffered())

@@ -200,6 +200,37 @@ test "a client that stops reading holds nobody up, and is dropped after a minute
   })
 }
 
+// Which packet to send, and which of its bytes to change to what.
+data Damage { packet: u8, at: u8, byte: u8 }
+
+test "whatever a client sends, the others are served at once" (
+  is_connected: Bool,
+  damages: [Damage; 3],
+  noise: List<u8>,
+) with scenarios {
+  set_time_limit(120s)
+  with_broker(() => {
+    watch("a", ["$private"])
+    if is_connected { join("rude") }
+    packets = [
+      connect_with_will("rude"),
+      retain("t", "x"),
+      publish_with_id(0x34, "x"),
+      subscribe(["t/#", "+"]),
+      wire.unsubscribe(["+"]),
+    ]
+    damaged = damages.flat_map(damage => {
+      var bytes = copy packets[Int(damage.packet) % packets.size]
+      bytes[Int(damage.at) % bytes.size] = damage.byte
+      bytes
+    })
+
+    _ = send("rude", damaged + noise)
+    expect send("a", publish("$private", "x")) == publish("$private", "x")
+    join("newcomer")
+  })
+}
+
 // ## Retained messages
 
 test "a new subscription gets just the latest retained message of each topic" with scenarios {
@@ -396,6 +427,32 @@ test "a goodbye counts even if the client's next connection overtakes it" with s
     )
     expect reply == accepted
     expect receive("watcher") == publish("last", "words")
+  })
+}
+
+test "of the clients that go at once, just those that said no goodbye leave a will" with scenarios {
+  with_broker(() => {
+    watch("watcher", ["+/will"])
+    names = ["polite", "vanishes", "rude", "replaced", "silent"]
+    for name in names {
+      will = wire.field("{name}/will") + wire.field("")
+      expect send(name, wire.connect(name, 0x06, 2, will)) == accepted
+    }
+
+    simulate(only: [], () => {
+      _ = tasks.map(names, name => match name {
+        "polite" => expect closes(name, ping + disconnect, pong)
+        "vanishes" => scenarios.close(name)
+        "rude" => expect closes(name, [0xF0, 0] + disconnect)
+        "replaced" => expect write_bytes("again", wire.connect(name), 1s).bytes() == accepted
+        else => {}
+      })
+    })
+
+    wait(10s)
+    heard = receive("watcher")
+    wills = names[1..].map(name => publish("{name}/will", ""))
+    expect wills.all(will => heard.contains(will)) and heard.size == wills.sum(will => will.size)
   })
 }
 

@@ -1,6 +1,8 @@
 // Compares the broker with a slow, plain one that's written from SPEC.md and the standard. The
 // model calls none of the broker's code, and they're compared by the bytes that clients are sent.
+import server/scenarios
 import ./broker { Broker }
+import ./main
 import ./message { Message }
 import ./topic { Filter, Topic }
 import ./wire
@@ -168,4 +170,78 @@ test "the broker sends each client what a plain model does" (steps: List<Step>) 
         == if member.is_connected { inbox.sorted() } else { [] }
     }
   }
+}
+
+// ## The whole program
+
+type FewSteps = List<Step> where it.size <= 20
+
+fn Note.packet(self) -> List<u8> {
+  if @should_retain {
+    wire.retain(@name.text, @bytes())
+  } else {
+    wire.publish(@name.text, @bytes())
+  }
+}
+
+fn Step.connect_packet(self) -> List<u8> {
+  flags: u8 = if @is_clean { 0x02 } else { 0x00 }
+  will = @will else return wire.connect(@client.name, flags)
+  wire.connect(
+    @client.name,
+    flags | (if will.should_retain { 0x24 } else { 0x04 }),
+    rest: wire.field(will.name.text) + wire.field(will.bytes()),
+  )
+}
+
+fn Action.packet(self) -> List<u8> {
+  match self {
+    :publish(note) => note.packet()
+    :subscribe(first, second) => wire.subscribe([first.text, second.text])
+    :unsubscribe(pattern) => wire.unsubscribe([pattern.text])
+    :say_goodbye => wire.disconnect
+    :vanish => []
+  }
+}
+
+// Sends bytes, and returns the packets that arrive. They're all short, so a size takes one byte.
+fn exchange(client: Client, bytes: [u8]) -> List<List<u8>> {
+  arrived = scenarios.write_bytes(client.name, bytes, 100ms).bytes()
+  var packets = List<List<u8>>(), at = 0
+  while at < arrived.size {
+    end = at + 2 + Int(arrived[at + 1])
+    packets.push(arrived[at..end])
+    at = end
+  }
+
+  packets
+}
+
+// Retained messages may come in any order, but after their SUBACK.
+fn with_replays_sorted(packets: [List<u8>]) -> List<List<u8>> {
+  first_replay = packets.find_where(packet => packet[0] == 0x31) else packets.size
+  packets[..first_replay].map(packet => packet) + packets[first_replay..].sorted()
+}
+
+test "each connection is sent what the plain model says" (steps: FewSteps) with scenarios {
+  set_time_limit(120s)
+  scenarios.run(main.main, settings: ["--listen", "127.0.0.1:8090"], () => {
+    var model = Model {}
+    for step in steps {
+      is_connected = model.members[Int(step.client)].is_connected
+      hello = if is_connected { [] } else { step.connect_packet() }
+      reply = exchange(step.client, hello + step.action.packet())
+      if step.action is :say_goodbye | :vanish { scenarios.close(step.client.name) }
+      model.apply(step)
+      for client in Client.all {
+        edit member = model.members[Int(client)]
+        inbox = replace(edit member.inbox, [])
+        if client == step.client {
+          expect with_replays_sorted(reply) == with_replays_sorted(inbox)
+        } else if member.is_connected {
+          expect exchange(client, []) == inbox
+        }
+      }
+    }
+  })
 }

@@ -6,11 +6,20 @@ import net
 import tasks
 import server/listener
 import ./broker { Broker, Hub, Limits }
+import ./memory
 import ./talk
 import ./writer
 
-// Each of these has one way in, whose claims say when it may be used.
+// These are the only ways to each of these calls, so new code can't go around their claims.
 claim never uses Hub.cancel_will except [talk.handle_packet, talk.leave]
+
+claim never uses Hub.close except [
+  memory.make_room,
+  talk.finish_output,
+  talk.publish,
+  writer.send_output,
+]
+
 claim never uses Hub.leave except [talk.leave]
 claim never uses Hub.publish except [talk.publish]
 claim never uses Hub.publish_once except [talk.publish]

@@ -147,6 +147,15 @@ test "payloads of any size and content arrive whole and in order" with scenarios
   })
 }
 
+// No claim can say that the writer is woken.
+test "a lone message of any size arrives with nothing to push it" (size: u16) with scenarios {
+  with_broker(() => {
+    watch("a", ["t"])
+    lone = publish("t", List.filled(size, u8(1)))
+    expect send("a", lone) == lone
+  })
+}
+
 test "unsubscribing removes just the filter that's named" with scenarios {
   with_broker(() => {
     watch("a", ["x/#", "x/1"])

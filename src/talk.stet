@@ -58,10 +58,10 @@ fn refuse(edit connection: Connection, refusal: Refusal) {
 }
 
 fn serve(edit connection: Connection) {
-  // The hub gets the will that the client gave, and hears of the end of each connection it
-  // accepted.
-  claim before Hub.connect(_, is_clean_session, will) {
+  // The hub gets the client's own id and will, and hears of the end of each connection it accepts.
+  claim before Hub.connect(client, is_clean_session, will) {
     last read_connect returned connect
+      and (client == connect.client_id or connect.client_id.is_empty())
       and will == connect.will
       and is_clean_session == connect.is_clean_session
   }
@@ -127,6 +127,10 @@ fn sign_on(connect: Connect) -> Presence {
 
 // A client with no id is given one, unless it asks for a session that it could never resume.
 fn choose_id(connect: Connect) -> ClientId {
+  claim if 0 < connect.client_id.size <= max_client_id_size {
+    succeeds and result == connect.client_id
+  }
+
   if connect.client_id.size > max_client_id_size { fail Refusal.bad_client_id }
   if not connect.client_id.is_empty() { return connect.client_id }
   if not connect.is_clean_session { fail Refusal.bad_client_id }
@@ -238,6 +242,10 @@ fn handle_packet(client: ClientId, next: Packet) -> Outcome {
     who == client and next is :unsubscribe(id, asked) and id == packet_id and asked == filters
   }
 
+  claim before Hub.reply(who, item) {
+    who == client and item is not :publish(_) | :replay(_)
+  } except [Hub.release, Hub.unsubscribe]
+
   claim before Hub.release(who, packet_id) { who == client and next == :release(packet_id) }
   claim match next {
     :publish(_, _) => publish called
@@ -295,7 +303,10 @@ fn publish(client: ClientId, published: Frozen<Message>, qos: Qos) {
   claim before Hub.reply(to, item) { hub_took_it() and to == client and item == receipt_for(qos) }
   claim not hub_took_it() or qos is :at_most_once or Hub.reply called
   claim hub_took_it() or Hub.close(client, :no_room_to_retain) called
-  claim before Hub.close(_, ending) { ending is not :no_room_to_retain or not hub_took_it() }
+  claim before Hub.close(who, ending) {
+    ending is :too_far_behind or (who == client and not hub_took_it())
+  }
+
   claim Hub.publish called
     or Hub.publish_once called
     or (memory.make_room returned false

@@ -118,6 +118,11 @@ fn Retained.search(self, filters: [Filter]) -> List<Frozen<Message>> {
   for _, kept in @messages {
     invariant every earlier in found { not _rest.has(earlier.topic.levels) }
 
+    // Without this, the prover's search only sometimes finds the proof.
+    invariant every key, seen in @messages {
+      if not _rest.has(key) and is_wanted(filters, seen.topic) { found.has(seen) }
+    }
+
     if distinct.any(filter => filter.matches(kept.topic)) { found.push(kept) }
   }
 

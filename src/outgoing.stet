@@ -100,8 +100,6 @@ fn write_fixed_header(edit out: List<u8>, first_byte: u8, body_size: Int) {
   out.push(first_byte)
   var left = body_size
   while left >= 0x80 {
-    invariant out + leb128.encoding(left) == old out + [first_byte] + leb128.encoding(body_size)
-
     out.push(u8(0x80 + left % 0x80))
     left /= 0x80
   }

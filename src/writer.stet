@@ -18,6 +18,8 @@ spec fn is_up_to_date() -> Bool {
 
 // Runs until it's canceled. After a write fails, it discards the output.
 pub fn send_output(socket: net.ConnId, client: ClientId) {
+  claim never uses Net.write except [send_batch]
+
   // Each batch is sent once, before the next is taken, and nothing is sent after a failure.
   claim before Hub.take_output(who) { who == client and (send_batch failed _ or is_up_to_date()) }
   claim before send_batch(_, batch) {

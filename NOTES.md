@@ -2,6 +2,7 @@
 
 ## Open questions about the spec
 - **One SUBSCRIBE with overlapping filters.** The standard would send a retained message once for each filter that matches it, and SPEC.md says that a client gets one copy. SPEC.md wins: one copy for each SUBSCRIBE packet.
+- **How late may a goodbye be?** SPEC.md says that a will is never published after a clean goodbye, but a connection that's been replaced can't keep its id forever. So it gets the two seconds that are described below, and a goodbye that's still on its way after that doesn't count.
 - **Should retained messages outlive a restart?** SPEC.md doesn't ask for it, so everything is kept in memory.
 - **Who may connect?** SPEC.md has no sign-in, so anyone who can reach the port may use any client id and any topic. A user name and a password are accepted and ignored.
 
@@ -14,15 +15,15 @@
 6. A client that sends nonsense or stops reading can't crash the broker or hold me up.
 
 ## Other rules that a user would notice
-- Every subscription is granted at QoS 0, and everything is delivered at QoS 0. A message that's published at QoS 1 or 2 is still acknowledged.
+- Every subscription is granted at QoS 0, and everything is delivered at QoS 0. A message that's published at QoS 1 or 2 is still acknowledged, unless it's refused.
 - A client that connects without "clean session" keeps its filters until it connects with it, or the broker restarts. Messages aren't kept for it while it's away.
 - Subscribing again with the same filter sends its retained messages again. They come after the SUBACK, in no set order.
 - A client with an empty id is given a random one, if it asks for a clean session.
-- A client has 10 seconds to send its CONNECT. After that it has to send a whole packet within one and a half times its keep-alive, unless that's 0, and may not pause for a minute inside a packet.
+- A client has 10 seconds to send its CONNECT. After that it has to send a whole packet within one and a half times its keep-alive, unless that's 0, and may not pause for a minute inside a packet. Being sent messages doesn't give it longer.
 - A packet that breaks the protocol closes the connection. MQTT 3.1 and 5 get CONNACK code 1.
 - A new connection with an id that's in use ends the old one, whose will is published before the new one is accepted.
 - When a connection is replaced, falls behind or has a message refused, it's still read until it pauses for 50 ms, for 2 seconds at most. A goodbye that arrives in that time counts as clean, and a later one isn't seen. Packets that there was no time to handle are dropped, and the broker looks through 16 MiB of them for a goodbye.
-- A client that the broker closes for any reason has its will published, except that a shutdown publishes no wills.
+- A client that the broker closes for any reason has its will published, except that a shutdown publishes no wills. The will waits for up to a second while the client is sent its last output.
 - A retained will that there's no room for is still delivered, and clears its topic's retained message.
 - Clients may publish to topics that begin with `$`. The broker publishes nothing there itself.
 - When memory is short, publishers wait, and clients that are still over 64 KiB behind after a second are closed. If it stays short, the broker refuses subscriptions, retained messages, and connections that ask for a kept session or a retained will. A connection whose packet there's no memory to read is reset.

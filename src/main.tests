@@ -147,7 +147,7 @@ test "payloads of any size and content arrive whole and in order" with scenarios
   })
 }
 
-// No claim can say that the writer is woken.
+// The claims say when the writer is called on to wake, but not that it does.
 test "a lone message of any size arrives with nothing to push it" (size: u16) with scenarios {
   with_broker(() => {
     watch("a", ["t"])

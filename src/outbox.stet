@@ -40,6 +40,9 @@ pub fn Outbox.backlog(self) -> Int {
   @waiting_weight + @sending_weight
 }
 
+// Claims can name this, but not `wake_all`.
+fn Outbox.wake(self) { @changed.wake_all() }
+
 // Whether `after` is `before` with one copy of `item` at its end. If there was no room, it has to
 // be closed instead, so that a client never carries on past a gap.
 pub spec fn was_pushed(before: Outbox, item: Outgoing, after: Outbox) -> Bool {
@@ -54,11 +57,12 @@ pub spec fn was_pushed(before: Outbox, item: Outgoing, after: Outbox) -> Bool {
 
 pub fn Outbox.push(edit self, item: Outgoing) {
   claim was_pushed(old self, item, self)
+  claim if old @waiting.is_empty() and not @waiting.is_empty() { Outbox.wake called }
 
   if @is_closed() { return }
   weight = item.weight()
   if @backlog() + weight > @max_backlog { return @close(:too_far_behind) }
-  if @waiting.is_empty() { @changed.wake_all() }
+  if @waiting.is_empty() { @wake() }
   @waiting.push(item)
   @waiting_weight += weight
 }
@@ -86,10 +90,11 @@ pub spec fn was_closed(before: Outbox, ending: Ending, after: Outbox) -> Bool {
 
 pub fn Outbox.close(edit self, ending: Ending) {
   claim was_closed(old self, ending, self)
+  claim if old @ending is none { Outbox.wake called }
 
   if @is_closed() { return }
   @ending = ending
-  @changed.wake_all()
+  @wake()
 }
 
 // Whether `batch` is all that was waiting, and is now the whole backlog.
@@ -104,7 +109,7 @@ pub spec fn was_taken(before: Outbox, batch: [Outgoing], after: Outbox) -> Bool 
 pub fn Outbox.take_batch(edit self) -> List<Outgoing> {
   claim was_taken(old self, result, self)
 
-  if @is_closed() { @changed.wake_all() }  // The connection is waiting for its backlog to go.
+  if @is_closed() { @wake() }  // The connection is waiting for its backlog to go.
   @sending_weight = replace(edit @waiting_weight, 0)
   replace(edit @waiting, [])
 }

@@ -50,6 +50,14 @@ class Client:
         self.send(frame(0x82, b"\x00\x01" + b"".join(field(each) + b"\x00" for each in filters)))
         self.expect(frame(0x90, b"\x00\x01" + bytes(len(filters))))
 
+    def unsubscribe(self, filters):
+        self.send(frame(0xA2, b"\x00\x01" + b"".join(map(field, filters))))
+        self.expect(b"\xb0\x02\x00\x01")
+
+    def publish(self, topics, retain=False):
+        self.send(b"".join(publish(topic, b"1", retain) for topic in topics))
+        self.sync()
+
     def sync(self):
         """Checks that the broker has handled all that was sent, and has nothing else to say."""
         self.send(PING)
@@ -80,6 +88,20 @@ def broker(**settings):
     finally:
         process.kill()
         process.wait()
+
+
+def cost(process, action):
+    """The seconds of processor time that the broker spends on the action. It has only one core, so
+    that's how long the other clients wait, and a busy machine doesn't add to it."""
+
+    def used():
+        with open(f"/proc/{process.pid}/stat") as stat:
+            ticks = stat.read().rpartition(")")[2].split()[11:13]
+        return sum(map(int, ticks)) / os.sysconf("SC_CLK_TCK")
+
+    before = used()
+    action()
+    return used() - before
 
 
 def check_goodbye_before_reset():
@@ -186,6 +208,27 @@ def check_full_retained_store():
             reader.expect(messages[kept])
             kept += 1
         assert 150_000 < kept < len(messages), kept
+
+
+def check_publish_past_deep_filters():
+    with broker() as process:
+        filters = ["a/" * (n % 199) + "+/" + "a/" * (198 - n % 199) + f"{n}" for n in range(1000)]
+        clients = [Client(f"client{n}", filters) for n in range(10)]
+        assert cost(process, lambda: clients[0].publish(["a/" * 199 + "b"])) < 0.3
+
+
+def check_unsubscribe_from_deep_filters():
+    with broker() as process:
+        client = Client("client", ["a/" * 199 + f"{n}" for n in range(1000)])
+        assert cost(process, lambda: client.unsubscribe(["a/" * 199 + "b"] * 5000)) < 0.8
+
+
+def check_subscribe_on_deep_retained_topics():
+    with broker() as process:
+        client = Client("client")
+        client.publish(["a/" * 20 + f"{n}" for n in range(50_000)], retain=True)
+        filters = ["+/" + "a/" * 19 + f"x{n}" for n in range(1000)]
+        assert cost(process, lambda: client.subscribe(filters)) < 0.5
 
 
 def check_backlogs_fill_memory():

@@ -5,29 +5,58 @@ import ./topic { Filter, Topic }
 
 pub type ClientId = Text
 
-// `by_prefix` lets a message skip the clients that have no filter for its part of the topic tree.
+// `by_prefix` lets a message skip the filters for other parts of the topic tree, and try each of
+// the rest once, however many clients have it.
 pub type Subscriptions { filters: Map<ClientId, Set<Filter>> = Map(), by_prefix: Index = Map() }
-  claim every client, filters in @filters {
-    every filter in filters { is_listed(@by_prefix, filter.prefix, client) }
-  }
-
-type Index = Map<List<Text>, Set<ClientId>>
-
-spec fn is_listed(index: Index, prefix: [Text], client: ClientId) -> Bool {
-  index.get(prefix) is some(clients) and clients.has(client)
-}
-
-fn unlist(edit index: Index, prefix: [Text], client: ClientId) {
-  claim every key: List<Text> {
-    every who: ClientId {
-      is_listed(index, key, who)
-        == (is_listed(old index, key, who) and not (who == client and key == prefix))
+  claim every client: ClientId {
+    every filter: Filter {
+      is_listed(@by_prefix, filter, client)
+        == (@filters.get(client) is some(own) and own.has(filter))
     }
   }
 
-  edit clients = index.get(prefix) else return
+  claim is_filed_by_prefix(@by_prefix)
+
+type Index = Map<List<Text>, Map<Filter, Set<ClientId>>>
+
+spec fn is_filed_by_prefix(index: Index) -> Bool {
+  every prefix, listed in index {
+    every filter, _ in listed { filter.prefix == prefix }
+  }
+}
+
+spec fn is_listed(index: Index, filter: Filter, client: ClientId) -> Bool {
+  index.get(filter.prefix) is some(listed)
+    and listed.get(filter) is some(clients)
+    and clients.has(client)
+}
+
+fn list(edit index: Index, filter: Filter, client: ClientId) {
+  claim if is_filed_by_prefix(old index) { is_filed_by_prefix(index) }
+  claim every what: Filter {
+    every who: ClientId {
+      is_listed(index, what, who)
+        == (is_listed(old index, what, who) or (who == client and what == filter))
+    }
+  }
+
+  index.get_or_insert(filter.prefix, Map()).get_or_insert(filter, Set()).add(client)
+}
+
+fn unlist(edit index: Index, filter: Filter, client: ClientId) {
+  claim if is_filed_by_prefix(old index) { is_filed_by_prefix(index) }
+  claim every what: Filter {
+    every who: ClientId {
+      is_listed(index, what, who)
+        == (is_listed(old index, what, who) and not (who == client and what == filter))
+    }
+  }
+
+  edit listed = index.get(filter.prefix) else return
+  edit clients = listed.get(filter) else return
   clients.swap_remove(client)
-  if clients.is_empty() { _ = index.swap_remove(prefix) }
+  if clients.is_empty() { _ = listed.swap_remove(filter) }
+  if listed.is_empty() { _ = index.swap_remove(filter.prefix) }
 }
 
 pub fn Subscriptions.new() -> Subscriptions { Subscriptions {} }
@@ -69,20 +98,28 @@ pub fn Subscriptions.subscribers(self, subject: Topic) -> Set<ClientId> {
   clients
 }
 
-// Adds the subscribers that are listed under the topic's first `size` levels.
+// Adds the subscribers whose filters have the topic's first `size` levels as their prefix.
 fn Subscriptions.add_subscribers(self, edit clients: Set<ClientId>, subject: Topic, size: Size) {
   require size <= subject.levels.size
-  claim every client: ClientId {
-    clients.has(client)
-      == ((old clients).has(client)
-        or (is_listed(@by_prefix, subject.levels[..size], client) and @wants(client, subject)))
+  claim every client in old clients { clients.has(client) }
+  claim every client in clients { (old clients).has(client) or @wants(client, subject) }
+  claim every client, filters in @filters {
+    every filter in filters {
+      if topic.is_match(filter, subject) and filter.prefix.size == size { clients.has(client) }
+    }
   }
 
   listed = @by_prefix.get(subject.levels[..size]) else return
-  for client in listed {
-    if @filters.get(client) is some(filters) and filters.any(filter => filter.matches(subject)) {
-      clients.add(client)
+  for filter, subscribers in listed {
+    invariant every client, filters in @filters {
+      every own in filters {
+        if topic.is_match(own, subject) and listed.has(own) and not _rest.has(own) {
+          clients.has(client)
+        }
+      }
     }
+
+    if filter.matches(subject) { clients.add_all(subscribers) }
   }
 }
 
@@ -94,7 +131,7 @@ pub fn Subscriptions.add(edit self, client: ClientId, filter: Filter) {
   }
 
   @filters.get_or_insert(client, Set()).add(filter)
-  @by_prefix.get_or_insert(filter.prefix, Set()).add(client)
+  list(edit @by_prefix, filter, client)
 }
 
 pub fn Subscriptions.remove(edit self, client: ClientId, filter: Filter) {
@@ -106,9 +143,7 @@ pub fn Subscriptions.remove(edit self, client: ClientId, filter: Filter) {
 
   edit filters = @filters.get(client) else return
   filters.swap_remove(filter)
-  if not filters.any(other => other.prefix == filter.prefix) {
-    unlist(edit @by_prefix, filter.prefix, client)
-  }
+  unlist(edit @by_prefix, filter, client)
 }
 
 pub fn Subscriptions.remove_client(edit self, client: ClientId) {
@@ -121,5 +156,14 @@ pub fn Subscriptions.remove_client(edit self, client: ClientId) {
   claim @count(client) == 0
 
   filters = @filters.swap_remove(client) else return
-  for filter in filters { unlist(edit @by_prefix, filter.prefix, client) }
+  for filter in filters {
+    invariant every who: ClientId {
+      every what: Filter {
+        is_listed(@by_prefix, what, who)
+          == (is_listed(old @by_prefix, what, who) and (who != client or _rest.has(what)))
+      }
+    }
+
+    unlist(edit @by_prefix, filter, client)
+  }
 }

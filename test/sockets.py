@@ -136,8 +136,7 @@ def check_goodbye_behind_slow_work():
     """The goodbye arrives at once, but the messages before it take longer than the broker allows."""
     with broker():
         watcher = Client("watcher", ["will"])
-        filters = [f"+/{n}" for n in range(1000)]
-        idlers = [Client(f"idler{n}", filters) for n in range(300)]
+        idlers = [Client(f"idler{n}", [f"+/{n}-{k}" for k in range(1000)]) for n in range(300)]
         lamp = Client("lamp", will=True)
         lamp.send(publish("a/b") * 8000 + DISCONNECT)
         lamp.close()

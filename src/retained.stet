@@ -2,7 +2,10 @@
 must only panic explicitly
 
 import ./message { Message }
+import ./sieve { Sieve }
 import ./topic { Filter, Topic }
+
+const few_filters = 16  // Up to this many, trying each in turn is quicker than a Sieve.
 
 pub type Retained {
   messages: Map<List<Text>, Frozen<Message>> = Map(),
@@ -113,7 +116,8 @@ fn Retained.look_up(self, filters: [Filter]) -> List<Frozen<Message>> {
 fn Retained.search(self, filters: [Filter]) -> List<Frozen<Message>> {
   claim @is_replay(filters, result)
 
-  distinct = Set.of(filters)  // Each is tried on every topic, and only distinct ones have a quota.
+  distinct = Set.of(filters).keys()  // Only distinct ones have a quota.
+  sifter = if distinct.size > few_filters { Sieve(distinct) } else { none }
   var found = List<Frozen<Message>>()
   for _, kept in @messages {
     invariant every earlier in found { not _rest.has(earlier.topic.levels) }
@@ -123,7 +127,8 @@ fn Retained.search(self, filters: [Filter]) -> List<Frozen<Message>> {
       if not _rest.has(key) and is_wanted(filters, seen.topic) { found.has(seen) }
     }
 
-    if distinct.any(filter => filter.matches(kept.topic)) { found.push(kept) }
+    is_match = sifter?.matches(kept.topic) else distinct.any(filter => filter.matches(kept.topic))
+    if is_match { found.push(kept) }
   }
 
   found

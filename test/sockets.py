@@ -30,10 +30,11 @@ def publish(topic, payload=b"", retain=False):
 
 
 class Client:
-    def __init__(self, name, filters=(), will=False, keep_alive=0):
+    def __init__(self, name, filters=(), will=False, keep_alive=0, kept=False):
         self.socket = socket.create_connection(("127.0.0.1", PORT), timeout=30)
         self.input = self.socket.makefile("rb")
-        header = field("MQTT") + struct.pack(">BBH", 4, 0x06 if will else 0x02, keep_alive)
+        flags = (0x04 if will else 0) | (0 if kept else 0x02)
+        header = field("MQTT") + struct.pack(">BBH", 4, flags, keep_alive)
         self.send(frame(0x10, header + field(name) + (field("will") + field(name) if will else b"")))
         self.expect(b"\x20\x02\x00\x00")
         if filters:
@@ -70,6 +71,11 @@ class Client:
             while chunk := self.input.read1(MIB):
                 count += len(chunk)
         return count
+
+    def leave(self):
+        self.send(DISCONNECT)
+        self.expect_end()
+        self.close()
 
     def close(self):
         self.input.close()
@@ -228,6 +234,14 @@ def check_subscribe_on_deep_retained_topics():
         client.publish(["a/" * 20 + f"{n}" for n in range(50_000)], retain=True)
         filters = ["+/" + "a/" * 19 + f"x{n}" for n in range(1000)]
         assert cost(process, lambda: client.subscribe(filters)) < 0.5
+
+
+def check_publish_past_abandoned_sessions():
+    with broker() as process:
+        for n in range(3000):
+            Client(f"dashboard{n}", ["#"], kept=True).leave()
+        sender = Client("sender")
+        assert cost(process, lambda: sender.publish(["news"] * 10_000)) < 0.2
 
 
 def check_backlogs_fill_memory():

@@ -7,7 +7,7 @@ import itertools
 import sys
 
 sys.dont_write_bytecode = True
-from sockets import DISCONNECT, Client, broker, cost
+from sockets import Client, broker, cost
 
 LEAST = 0.1  # seconds, since processor time is counted in ticks
 DEPTHS = [3, 20, 199]
@@ -37,15 +37,11 @@ def with_many_filters(process, depth, wildcards):
     def join():
         clients.extend(Client(name, list(filters(depth, wildcards, name))) for name in "abcd")
 
-    def leave():
-        clients[1].send(DISCONNECT)
-        clients[1].expect_end()
-
     clients, unknown = [], list(filters(depth, wildcards, "nobody"))
     return cost(process, join), {
         "PUBLISH": lambda: clients[0].publish([topic(depth, "news")]),
         "UNSUBSCRIBE": lambda: clients[0].unsubscribe(unknown * 2),
-        "DISCONNECT": leave,
+        "DISCONNECT": lambda: clients[1].leave(),
         "CONNECT": lambda: Client("c").sync(),
     }
 

@@ -52,6 +52,11 @@ pub type Broker {
   claim every _, link in @links { link.outbox.max_backlog == @limits.max_backlog }
   claim @retained.max_weight == @limits.max_retained
 
+  // A client that's away costs a message nothing.
+  claim every client: ClientId {
+    if @subscriptions.is_in_index(client) { @links.has(client) }
+  }
+
   // No other call ends a connection or touches its will.
   claim every method except [cancel_will, leave] {
     every client: ClientId { keeps_will((old @links).get(client), @links.get(client)) }

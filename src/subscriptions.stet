@@ -65,6 +65,11 @@ pub fn Subscriptions.has(self, client: ClientId, filter: Filter) -> Bool {
   @filters.get(client) is some(filters) and filters.has(filter)
 }
 
+// Whether finding a message's subscribers can come across the client.
+pub spec fn Subscriptions.is_in_index(self, client: ClientId) -> Bool {
+  any filter: Filter { is_listed(@by_prefix, filter, client) }
+}
+
 pub fn Subscriptions.count(self, client: ClientId) -> Size { @filters.get(client)?.size else 0 }
 
 // Whether any of the client's filters matches the topic.

@@ -51,6 +51,7 @@ pub type Broker {
 }
   claim every _, link in @links { link.outbox.max_backlog == @limits.max_backlog }
   claim @retained.max_weight == @limits.max_retained
+  claim every client: ClientId { @subscriptions.present.has(client) == @links.has(client) }
 
   // A client that's away costs a message nothing.
   claim every client: ClientId {
@@ -185,6 +186,7 @@ pub fn Broker.connect(
   var output = Outbox(@limits.max_backlog, changes_to(client))
   output.push(:accepted(is_resumed))
   @links[client] = Link { outbox: output, will }
+  @subscriptions.arrive(client)
   :accepted
 }
 
@@ -226,6 +228,7 @@ pub fn Broker.leave(edit self, client: ClientId) {
     }
   }
 
+  @subscriptions.depart(client)
   if @links.swap_remove(client) is some(link) and link.will is some(will) { @distribute(will) }
   if not @kept_sessions.has(client) { @end_session(client) }
   changes_to(client).wake_all()

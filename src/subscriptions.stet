@@ -6,15 +6,21 @@ import ./topic { Filter, Topic }
 pub type ClientId = Text
 
 // `by_prefix` lets a message skip the filters for other parts of the topic tree, and try each of
-// the rest once, however many clients have it.
-pub type Subscriptions { filters: Map<ClientId, Set<Filter>> = Map(), by_prefix: Index = Map() }
+// the rest once, however many clients have it. It lists only the clients that are present.
+pub type Subscriptions {
+  filters: Map<ClientId, Set<Filter>> = Map(),
+  pub readonly present: Set<ClientId> = Set(),
+  by_prefix: Index = Map(),
+}
   claim every client: ClientId {
     every filter: Filter {
       is_listed(@by_prefix, filter, client)
-        == (@filters.get(client) is some(own) and own.has(filter))
+        == (@present.has(client) and @filters.get(client) is some(own) and own.has(filter))
     }
   }
 
+  claim every method except [arrive, depart] { identical(@present, old @present) }
+  claim every method except [add, remove, remove_client] { identical(@filters, old @filters) }
   claim is_filed_by_prefix(@by_prefix)
 
 type Index = Map<List<Text>, Map<Filter, Set<ClientId>>>
@@ -59,6 +65,50 @@ fn unlist(edit index: Index, filter: Filter, client: ClientId) {
   if listed.is_empty() { _ = index.swap_remove(filter.prefix) }
 }
 
+fn list_all(edit index: Index, filters: Set<Filter>, client: ClientId) {
+  claim if is_filed_by_prefix(old index) { is_filed_by_prefix(index) }
+  claim every what: Filter {
+    every who: ClientId {
+      is_listed(index, what, who)
+        == (is_listed(old index, what, who) or (who == client and filters.has(what)))
+    }
+  }
+
+  for filter in filters {
+    invariant every what: Filter {
+      every who: ClientId {
+        is_listed(index, what, who)
+          == (is_listed(old index, what, who)
+            or (who == client and filters.has(what) and not _rest.has(what)))
+      }
+    }
+
+    list(edit index, filter, client)
+  }
+}
+
+fn unlist_all(edit index: Index, filters: Set<Filter>, client: ClientId) {
+  claim if is_filed_by_prefix(old index) { is_filed_by_prefix(index) }
+  claim every what: Filter {
+    every who: ClientId {
+      is_listed(index, what, who)
+        == (is_listed(old index, what, who) and not (who == client and filters.has(what)))
+    }
+  }
+
+  for filter in filters {
+    invariant every what: Filter {
+      every who: ClientId {
+        is_listed(index, what, who)
+          == (is_listed(old index, what, who)
+            and not (who == client and filters.has(what) and not _rest.has(what)))
+      }
+    }
+
+    unlist(edit index, filter, client)
+  }
+}
+
 pub fn Subscriptions.new() -> Subscriptions { Subscriptions {} }
 
 pub fn Subscriptions.has(self, client: ClientId, filter: Filter) -> Bool {
@@ -86,14 +136,18 @@ pub proof fn wants_what_it_has(subscriptions: Subscriptions, client: ClientId, s
 }
 
 pub fn Subscriptions.subscribers(self, subject: Topic) -> Set<ClientId> {
-  claim every client: ClientId { result.has(client) == @wants(client, subject) }
+  claim every client: ClientId {
+    result.has(client) == (@present.has(client) and @wants(client, subject))
+  }
 
   var clients = Set<ClientId>()
   for size in 0..subject.levels.size + 1 {
-    invariant every client in clients { @wants(client, subject) }
+    invariant every client in clients { @present.has(client) and @wants(client, subject) }
     invariant every client, filters in @filters {
       every filter in filters {
-        if topic.is_match(filter, subject) and filter.prefix.size < size { clients.has(client) }
+        if @present.has(client) and topic.is_match(filter, subject) and filter.prefix.size < size {
+          clients.has(client)
+        }
       }
     }
 
@@ -107,10 +161,15 @@ pub fn Subscriptions.subscribers(self, subject: Topic) -> Set<ClientId> {
 fn Subscriptions.add_subscribers(self, edit clients: Set<ClientId>, subject: Topic, size: Size) {
   require size <= subject.levels.size
   claim every client in old clients { clients.has(client) }
-  claim every client in clients { (old clients).has(client) or @wants(client, subject) }
+  claim every client in clients {
+    (old clients).has(client) or (@present.has(client) and @wants(client, subject))
+  }
+
   claim every client, filters in @filters {
     every filter in filters {
-      if topic.is_match(filter, subject) and filter.prefix.size == size { clients.has(client) }
+      if @present.has(client) and topic.is_match(filter, subject) and filter.prefix.size == size {
+        clients.has(client)
+      }
     }
   }
 
@@ -118,7 +177,10 @@ fn Subscriptions.add_subscribers(self, edit clients: Set<ClientId>, subject: Top
   for filter, subscribers in listed {
     invariant every client, filters in @filters {
       every own in filters {
-        if topic.is_match(own, subject) and listed.has(own) and not _rest.has(own) {
+        if @present.has(client)
+            and topic.is_match(own, subject)
+            and listed.has(own)
+            and not _rest.has(own) {
           clients.has(client)
         }
       }
@@ -136,7 +198,7 @@ pub fn Subscriptions.add(edit self, client: ClientId, filter: Filter) {
   }
 
   @filters.get_or_insert(client, Set()).add(filter)
-  list(edit @by_prefix, filter, client)
+  if @present.has(client) { list(edit @by_prefix, filter, client) }
 }
 
 pub fn Subscriptions.remove(edit self, client: ClientId, filter: Filter) {
@@ -160,15 +222,24 @@ pub fn Subscriptions.remove_client(edit self, client: ClientId) {
 
   claim @count(client) == 0
 
-  filters = @filters.swap_remove(client) else return
-  for filter in filters {
-    invariant every who: ClientId {
-      every what: Filter {
-        is_listed(@by_prefix, what, who)
-          == (is_listed(old @by_prefix, what, who) and (who != client or _rest.has(what)))
-      }
-    }
+  if @filters.swap_remove(client) is some(filters) { unlist_all(edit @by_prefix, filters, client) }
+}
 
-    unlist(edit @by_prefix, filter, client)
+pub fn Subscriptions.arrive(edit self, client: ClientId) {
+  claim every who: ClientId {
+    @present.has(who) == ((old @present).has(who) or who == client)
   }
+
+  @present.add(client)
+  if @filters.get(client) is some(filters) { list_all(edit @by_prefix, filters, client) }
+}
+
+// The client keeps its filters, but no message is tried on them until it arrives again.
+pub fn Subscriptions.depart(edit self, client: ClientId) {
+  claim every who: ClientId {
+    @present.has(who) == ((old @present).has(who) and who != client)
+  }
+
+  @present.swap_remove(client)
+  if @filters.get(client) is some(filters) { unlist_all(edit @by_prefix, filters, client) }
 }

@@ -30,13 +30,13 @@ def publish(topic, payload=b"", retain=False):
 
 
 class Client:
-    def __init__(self, name, filters=(), will=False, keep_alive=0, kept=False):
+    def __init__(self, name, filters=(), will=False, keep_alive=0, kept=False, resumes=False):
         self.socket = socket.create_connection(("127.0.0.1", PORT), timeout=30)
         self.input = self.socket.makefile("rb")
-        flags = (0x04 if will else 0) | (0 if kept else 0x02)
+        flags = (0x04 if will else 0) | (0 if kept or resumes else 0x02)
         header = field("MQTT") + struct.pack(">BBH", 4, flags, keep_alive)
         self.send(frame(0x10, header + field(name) + (field("will") + field(name) if will else b"")))
-        self.expect(b"\x20\x02\x00\x00")
+        self.expect(bytes([0x20, 2, resumes, 0]))
         if filters:
             self.subscribe(filters)
 

@@ -35,14 +35,16 @@ def filters(depth, wildcards, owner):
 
 def with_many_filters(process, depth, wildcards):
     def join():
-        clients.extend(Client(name, list(filters(depth, wildcards, name))) for name in "abcd")
+        for name in "abcd":
+            clients.append(Client(name, list(filters(depth, wildcards, name)), kept=True))
 
     clients, unknown = [], list(filters(depth, wildcards, "nobody"))
     return cost(process, join), {
         "PUBLISH": lambda: clients[0].publish([topic(depth, "news")]),
         "UNSUBSCRIBE": lambda: clients[0].unsubscribe(unknown * 2),
         "DISCONNECT": lambda: clients[1].leave(),
-        "CONNECT": lambda: Client("c").sync(),
+        "CONNECT that resumes": lambda: clients.append(Client("b", resumes=True)),
+        "CONNECT that takes over": lambda: Client("c").sync(),
     }
 
 

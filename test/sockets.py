@@ -47,9 +47,9 @@ class Client:
         got = self.input.read(len(data))
         assert got == data, f"expected {len(data)} bytes, {data[:40]}, and got {len(got)}, {got[:40]}"
 
-    def subscribe(self, filters):
+    def subscribe(self, filters, code=0):
         self.send(frame(0x82, b"\x00\x01" + b"".join(field(each) + b"\x00" for each in filters)))
-        self.expect(frame(0x90, b"\x00\x01" + bytes(len(filters))))
+        self.expect(frame(0x90, b"\x00\x01" + bytes([code] * len(filters))))
 
     def unsubscribe(self, filters):
         self.send(frame(0xA2, b"\x00\x01" + b"".join(map(field, filters))))
@@ -273,6 +273,36 @@ def check_kept_data_fills_memory():
         sender.send(b"".join(publish(f"kept/{n}", retain=True) for n in range(6_000)))
         sender.send(publish("news", b"room again", retain=True))
         reader.expect(publish("news", b"room again"))
+
+
+def check_filters_that_would_overfill_memory():
+    with broker(STET_MEMORY="128M"):
+        client = Client("client")
+        client.subscribe([("x" * 70 + "/") * 199 + f"{n}" for n in range(1000)], code=0x80)
+        client.subscribe(["news"])
+
+
+def check_backlogs_that_grow_together():
+    with broker(STET_MEMORY="100M"):
+        stuck, sender = [Client(f"stuck{n}", ["news"]) for n in range(420)], Client("sender")
+        sender.send(publish("news", bytes(MIB)) * 5)  # This fills their sockets.
+        sender.sync()
+        time.sleep(0.5)
+        sender.publish(["news"] * 20_000)
+        for client in stuck:
+            client.close()
+
+
+def check_unreleased_messages_fill_memory():
+    with broker(STET_MEMORY="64M"):
+        messages = b"".join(frame(0x34, field("t") + struct.pack(">H", n)) for n in range(1, 65_536))
+        for hoarder in [Client(f"hoarder{n}", kept=True) for n in range(60)]:
+            with contextlib.suppress(OSError):
+                hoarder.send(messages + DISCONNECT)
+            hoarder.expect_end()
+        newcomer = Client("newcomer")
+        newcomer.send(frame(0x34, field("t") + b"\x00\x07"))
+        newcomer.expect(b"\x50\x02\x00\x07")
 
 
 def check_many_clients():

@@ -1,0 +1,94 @@
+#!/usr/bin/env python3
+"""Fills the broker's memory in each way that clients can. Whichever it is, the broker has to stay
+within its limit, and go on serving a client that asks for nothing to be kept.
+"""
+import contextlib
+import functools
+import itertools
+import socket
+import struct
+import sys
+import time
+
+sys.dont_write_bytecode = True
+from sockets import DISCONNECT, MIB, PORT, Client, broker, field, frame, publish
+
+
+def filters(make, _limit):
+    for n, hoarder in enumerate([Client(f"hoarder{n}", kept=True) for n in range(8)]):
+        body = b"".join(field(make(f"{n}-{k}")) + b"\x00" for k in range(1000))
+        with contextlib.suppress(OSError):  # There may be no memory to read the packet.
+            hoarder.send(frame(0x82, b"\x00\x01" + body) + DISCONNECT)
+        hoarder.expect_end()
+
+
+def unreleased_messages(limit):
+    messages = b"".join(frame(0x34, field("t") + struct.pack(">H", n)) for n in range(1, 65_536))
+    for hoarder in [Client(f"hoarder{n}", kept=True) for n in range(limit)]:
+        with contextlib.suppress(OSError):
+            hoarder.send(messages + DISCONNECT)
+        hoarder.expect_end()
+
+
+def wills(limit):
+    """Each connection is accepted or refused, and none is just reset."""
+    hoarders = []
+    for n in range(5 * limit):
+        hoarder = socket.create_connection(("127.0.0.1", PORT), timeout=30)
+        header = field("MQTT") + b"\x04\x06\x00\x00" + field(f"hoarder{n}")
+        hoarder.sendall(frame(0x10, header + field("x" * 65_535) * 2))
+        assert hoarder.recv(4) in (b"\x20\x02\x00\x00", b"\x20\x02\x00\x03")
+        hoarders.append(hoarder)
+    return hoarders
+
+
+def backlogs(per_mib, limit):
+    stuck = [Client(f"stuck{n}", ["backlog"]) for n in range(int(per_mib * limit))]
+    sender = Client("sender")
+    sender.send(publish("backlog", bytes(MIB)) * 5)  # This fills their sockets.
+    sender.sync()
+    time.sleep(0.2)
+    sender.publish(["backlog"] * 20_000)
+
+
+def replays(limit):
+    """However full the store is, a subscription is either refused or sent all of it."""
+    kept = b""
+    for batch in itertools.count():
+        messages = b"".join(publish(f"t/{batch}-{n}", b"1", True) for n in range(50 * limit))
+        kept += messages
+        client = Client("client")
+        client.send(messages + frame(0x82, b"\x00\x01" + field("t/#") + b"\x00"))
+        client.expect(b"\x90\x03\x00\x01")
+        if client.input.read(1) == b"\x80":
+            assert batch > 20, "it's refused while there's plenty of room"
+            return
+        client.expect(kept)
+        client.leave()
+
+
+WAYS = {
+    "filters with many levels": functools.partial(filters, lambda name: "/" * 199 + name),
+    "filters with long levels": functools.partial(filters, lambda name: name + "x" * 12_000),
+    "filters with both": functools.partial(filters, lambda name: ("x" * 50 + "/") * 199 + name),
+    "filters with nothing in common": functools.partial(filters, lambda name: f"{name}/" * 199 + "#"),
+    "unreleased messages": unreleased_messages,
+    "wills": wills,
+    **{f"{n} backlogs a MiB": functools.partial(backlogs, n) for n in [2.2, 3.6, 4.4]},
+    "replays": replays,
+}
+
+failures = []
+for (name, fill), limit in itertools.product(WAYS.items(), [64, 100]):
+    try:
+        with broker(STET_MEMORY=f"{limit}M") as process:
+            bystander = Client("bystander", ["news"])
+            _still_open = fill(limit)
+            Client("newcomer").send(publish("news", bytes(100_000)))
+            bystander.expect(publish("news", bytes(100_000)))
+            with open(f"/proc/{process.pid}/status") as status:
+                peak = next(int(line.split()[1]) for line in status if line.startswith("VmHWM"))
+            assert peak <= limit << 10, f"it used {peak >> 10} MiB"
+    except (AssertionError, OSError) as error:
+        failures.append(f"{name}, in {limit} MiB: {error!r:.100}")
+assert not failures, "\n".join(["", *failures])

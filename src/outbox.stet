@@ -20,6 +20,7 @@ pub type Outbox {
   pub readonly max_backlog: Size,
   waiting_weight: Size = 0,
   sending_weight: Size = 0,  // of the batch that was taken last
+  spare_slots: Size = 0,     // in `waiting`
   changed: Notify,
 }
   claim @waiting_weight == @waiting.sum(item => item.weight())
@@ -63,8 +64,20 @@ pub fn Outbox.push(edit self, item: Outgoing) {
   weight = item.weight()
   if @backlog() + weight > @max_backlog { return @close(:too_far_behind) }
   if @waiting.is_empty() { @wake() }
+  @take_slot()
   @waiting.push(item)
   @waiting_weight += weight
+}
+
+// One message can make every outbox grow in the same step. If they all doubled, as a list does by
+// itself, memory could go from having room to being over its limit.
+fn Outbox.take_slot(edit self) {
+  if @spare_slots == 0 {
+    @spare_slots = 8 + @waiting.size / 16
+    @waiting.reserve_exact(@spare_slots)
+  }
+
+  @spare_slots -= 1
 }
 
 // Whether `after` is `before` with all of `items` at its end, or is closed if they don't fit.
@@ -111,5 +124,6 @@ pub fn Outbox.take_batch(edit self) -> List<Outgoing> {
 
   if @is_closed() { @wake() }  // The connection is waiting for its backlog to go.
   @sending_weight = replace(edit @waiting_weight, 0)
+  @spare_slots = 0
   replace(edit @waiting, [])
 }

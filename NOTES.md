@@ -27,3 +27,4 @@
 - A retained will that there's no room for is still delivered, and clears its topic's retained message.
 - Clients may publish to topics that begin with `$`. The broker publishes nothing there itself.
 - When memory is short, publishers wait, and clients that are still over 64 KiB behind after a second are closed. If it stays short, the broker refuses subscriptions, retained messages, and connections that ask for a kept session or a retained will. A connection whose packet there's no memory to read is reset.
+- A SUBSCRIBE's filters are all refused unless there's memory for the most that it could need. With a wildcard, that includes queuing every retained message.

@@ -28,6 +28,7 @@ pub shared port Hub = Broker {
   take_output,
   is_flushed,
   clients_behind_by,
+  retained_count,
 }
 
 // A weight is roughly a number of bytes in memory.
@@ -279,6 +280,8 @@ pub fn Broker.publish(edit self, published: Frozen<Message>) -> Bool {
   @distribute(published)
   true
 }
+
+pub fn Broker.retained_count(self) -> Size { @retained.count() }
 
 fn Broker.can_take(self, published: Message) -> Bool {
   not published.should_retain or @retained.has_room_for(published)

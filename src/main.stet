@@ -23,6 +23,7 @@ claim never uses Hub.close except [
 claim never uses Hub.leave except [talk.leave]
 claim never uses Hub.publish except [talk.publish]
 claim never uses Hub.publish_once except [talk.publish]
+claim never uses Hub.subscribe except [talk.handle_packet]
 claim never uses Hub.take_output except [writer.send_output]
 
 data Options is cli.Cli {

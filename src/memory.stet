@@ -1,11 +1,18 @@
 // Keeps the broker within the process's memory limit, which may be lower than its quotas add up to.
+import runtime { Reservation }
 import tasks
 import server/config
 import ./broker { Hub }
 import ./subscriptions { ClientId }
+import ./topic { Filter }
 
 // What a connection is expected to use. When memory is short, no client may stay further behind.
 pub const per_connection = 64 << 10
+
+// A filter is copied into the session and the index, and again to search the retained messages.
+const filter_copies = 8
+const level_weight = 48
+const replay_weight = 128  // what it takes to find a retained message, list it and queue it
 
 const check_interval = 20ms
 const time_to_catch_up = 1s
@@ -14,6 +21,8 @@ const max_wait = 5s
 // Holds the client back while backlogs fill the memory, and closes the connections that don't catch
 // up in that time. Returns whether there's room for more data.
 pub fn make_room(client: ClientId) -> Bool {
+  claim result == (last config.has_memory_for_growth returned true)
+
   if config.has_memory_for_growth() { return true }
   start = Clock.monotonic()
   while not config.has_memory_for_growth() {
@@ -28,4 +37,27 @@ pub fn make_room(client: ClientId) -> Bool {
   }
 
   true
+}
+
+// Subscribing is one step that can't be stopped, and can take far more memory than its packet did.
+// So this sets aside the most that it could need. Keep the result until that step is over.
+pub fn reserve_to_subscribe(client: ClientId, filters: [Filter]) -> Reservation? {
+  claim (result is none)
+    == (last config.has_memory_for_growth returned false or runtime.reserve returned none)
+
+  if not make_room(client) { return none }
+  replays = if filters.all(filter => filter.is_exact()) {
+    filters.size
+  } else {
+    Hub.retained_count()
+  }
+
+  weight = filter_copies * filters.sum(filter_weight) + replay_weight * replays
+  if config.has_memory_for_growth(weight) { runtime.reserve(weight) } else { none }
+}
+
+// Roughly how many bytes of memory it takes up, if its `prefix` repeats every level.
+fn filter_weight(filter: Filter) -> Int {
+  names = filter.levels.sum(level => if level is :exact(name) { name.size } else { 0 })
+  2 * (names + level_weight * (filter.levels.size + 1))
 }

@@ -20,6 +20,8 @@ pub type Retained {
 
 pub fn Retained.new(max_weight: Size) -> Retained { Retained { max_weight } }
 
+pub fn Retained.count(self) -> Size { @messages.size }
+
 pub fn Retained.latest(self, subject: Topic) -> Frozen<Message>? { @messages.get(subject.levels) }
 
 spec fn Retained.weight_apart_from(self, subject: Topic) -> Int {

@@ -236,6 +236,7 @@ fn handle_packet(client: ClientId, next: Packet) -> Outcome {
       and id == packet_id
       and asked == filters
       and Hub.subscribe never called
+      and memory.reserve_to_subscribe(filters: filters) returned some(_)
   }
 
   claim before Hub.unsubscribe(who, packet_id, filters) {
@@ -249,7 +250,7 @@ fn handle_packet(client: ClientId, next: Packet) -> Outcome {
   claim before Hub.release(who, packet_id) { who == client and next == :release(packet_id) }
   claim match next {
     :publish(_, _) => publish called
-    :subscribe(_, _) => Hub.subscribe called or memory.make_room returned false
+    :subscribe(_, _) => Hub.subscribe called or memory.reserve_to_subscribe returned none
     :unsubscribe(_, _) => Hub.unsubscribe called
     :release(_) => Hub.release called
     :ping => Hub.reply(client, :pong) called
@@ -260,7 +261,7 @@ fn handle_packet(client: ClientId, next: Packet) -> Outcome {
     :publish(published, qos) => publish(client, published, qos)
     :release(packet_id) => Hub.release(client, packet_id)
     :subscribe(packet_id, filters) => {
-      if memory.make_room(client) {
+      if memory.reserve_to_subscribe(client, filters) is some(_room) {
         Hub.subscribe(client, packet_id, filters)
       } else {
         Hub.reply(client, :subscribed(packet_id, List.filled(filters.size, false)))

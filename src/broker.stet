@@ -29,6 +29,7 @@ pub shared port Hub = Broker {
   is_flushed,
   clients_behind_by,
   retained_count,
+  unreleased_count,
 }
 
 // A weight is roughly a number of bytes in memory.
@@ -289,6 +290,10 @@ fn Broker.can_take(self, published: Message) -> Bool {
 
 fn Broker.is_unreleased(self, client: ClientId, packet_id: u16) -> Bool {
   @unreleased.get(client) is some(ids) and ids.has(packet_id)
+}
+
+pub fn Broker.unreleased_count(self, client: ClientId) -> Size {
+  @unreleased.get(client)?.size else 0
 }
 
 // Whether every QoS 2 message is as far along as it was, apart from this one.

@@ -1,6 +1,7 @@
 // These tests run the real main on a simulated network and clock, so a wait takes no time and a
 // race can be repeated.
 import net
+import runtime
 import tasks
 import server/scenarios { checkpoint, send_sigterm, wait, write_bytes }
 import ./wire { accepted, disconnect, ping, pong, publish, retain, subscribe, subscribed }
@@ -688,6 +689,28 @@ test "a client that falls too far behind is dropped, and has its will published"
     for _ in 0..4 { expect send("a", large) == large }
     wait(2s)
     expect send("a", large) == gone() + large
+  })
+}
+
+// ## When memory is short
+
+test "a client may still have 1,000 QoS 2 messages under way, and no more" with scenarios {
+  with_broker(() => {
+    join("a")
+    runtime.simulate_memory_shortage(true)
+    ids = List.filled_by(1_001, n => u16(n + 1).be_bytes())
+    messages = ids.flat_map(id => wire.frame(0x34, concat([wire.field("t"), id])))
+    expect closes("a", messages, ids[..1_000].flat_map(id => wire.frame(0x50, id)))
+  })
+}
+
+test "a client may still leave a small will, but not a large one" with scenarios {
+  with_broker(() => {
+    runtime.simulate_memory_shortage(true)
+    will = wire.field("will") + wire.field("x".repeat(16_000))
+    expect send("a", wire.connect("a", 0x06, rest: will)) == accepted
+    large = wire.field("will") + wire.field("x".repeat(17_000))
+    expect closes("b", wire.connect("b", 0x06, rest: large), [0x20, 2, 0, 3])
   })
 }
 

@@ -9,6 +9,10 @@ import ./topic { Filter }
 // What a connection is expected to use. When memory is short, no client may stay further behind.
 pub const per_connection = 64 << 10
 
+// These fit in that, so a connection may have them even when memory is short.
+pub const small_will_weight = 16 << 10
+pub const few_unreleased = 1_000  // QoS 2 messages under way
+
 // A filter is copied into the session and the index, and again to search the retained messages.
 const filter_copies = 8
 const level_weight = 48

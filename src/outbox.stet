@@ -5,12 +5,12 @@ import tasks { Notify }
 import ./outgoing { Outgoing }
 
 // Why an outbox was closed.
-pub table Ending    | explanation: Literal {
-  finished          | "it has nothing more to say"
-  replaced          | "another connection has taken its id"
-  too_far_behind    | "it has fallen too far behind"
-  write_failed      | "a write to it failed"
-  no_room_to_retain | "there's no room to retain its message"
+pub table Ending | explanation: Literal {
+  finished       | "it has nothing more to say"
+  replaced       | "another connection has taken its id"
+  too_far_behind | "it has fallen too far behind"
+  write_failed   | "a write to it failed"
+  no_room        | "there's no room for its message"
 }
 
 // Once an outbox is closed it takes nothing more, and its connection is about to end.

@@ -109,8 +109,7 @@ fn read_connect(edit connection: Connection) -> Connect {
 // If another connection has the client's id, this takes over from it [3.1.4].
 fn sign_on(connect: Connect) -> Presence {
   client = choose_id(connect)
-  may_leave_data = not connect.is_clean_session or (connect.will?.should_retain else false)
-  if may_leave_data and not memory.make_room(client) { fail Refusal.unavailable }
+  if needs_room(connect) and not memory.make_room(client) { fail Refusal.unavailable }
   loop {
     match Hub.connect(client, connect.is_clean_session, connect.will) {
       :accepted => return Presence { client }
@@ -123,6 +122,13 @@ fn sign_on(connect: Connect) -> Presence {
       }
     }
   }
+}
+
+// Whether it may leave data behind, or hold more than a connection is expected to.
+fn needs_room(connect: Connect) -> Bool {
+  not connect.is_clean_session
+    or (connect.will is some(will)
+      and (will.should_retain or will.weight() > memory.small_will_weight))
 }
 
 // A client with no id is given one, unless it asks for a session that it could never resume.
@@ -300,10 +306,10 @@ fn publish(client: ClientId, published: Frozen<Message>, qos: Qos) {
   claim Hub.publish.calls.size <= 1 and Hub.publish_once.calls.size <= 1
 
   // It's acknowledged only if the hub took it. If not, its sender's connection is closed, and only
-  // a lack of memory for a retained message keeps the hub from being asked.
+  // a lack of memory for what it would leave behind keeps the hub from being asked.
   claim before Hub.reply(to, item) { hub_took_it() and to == client and item == receipt_for(qos) }
   claim not hub_took_it() or qos is :at_most_once or Hub.reply called
-  claim hub_took_it() or Hub.close(client, :no_room_to_retain) called
+  claim hub_took_it() or Hub.close(client, :no_room) called
   claim before Hub.close(who, ending) {
     ending is :too_far_behind or (who == client and not hub_took_it())
   }
@@ -311,13 +317,19 @@ fn publish(client: ClientId, published: Frozen<Message>, qos: Qos) {
   claim Hub.publish called
     or Hub.publish_once called
     or (memory.make_room returned false
-      and published.should_retain
-      and not published.payload.is_empty())
+      and ((published.should_retain and not published.payload.is_empty())
+        or (qos is :exactly_once(_) and has_many_unreleased returned true)))
+
+  claim before Hub.publish_once(_, _, _) {
+    memory.make_room returned true or has_many_unreleased(client) returned false
+  }
 
   // Even with no room to spare, messages pass through and retained ones can be cleared.
-  has_room = memory.make_room(client)
-  if not has_room and published.should_retain and not published.payload.is_empty() {
-    return Hub.close(client, :no_room_to_retain)
+  if not memory.make_room(client) {
+    is_kept = published.should_retain and not published.payload.is_empty()
+    if is_kept or (qos is :exactly_once(_) and has_many_unreleased(client)) {
+      return Hub.close(client, :no_room)
+    }
   }
 
   was_taken = if qos is :exactly_once(packet_id) {
@@ -326,13 +338,17 @@ fn publish(client: ClientId, published: Frozen<Message>, qos: Qos) {
     Hub.publish(published)
   }
 
-  if not was_taken { return Hub.close(client, :no_room_to_retain) }
+  if not was_taken { return Hub.close(client, :no_room) }
 
   match qos {
     :at_most_once => {}
     :at_least_once(packet_id) => Hub.reply(client, :acknowledged(:puback, packet_id))
     :exactly_once(packet_id) => Hub.reply(client, :acknowledged(:pubrec, packet_id))
   }
+}
+
+fn has_many_unreleased(client: ClientId) -> Bool {
+  Hub.unreleased_count(client) >= memory.few_unreleased
 }
 
 fn finish_output(client: ClientId) {

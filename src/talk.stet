@@ -66,6 +66,7 @@ fn serve(edit connection: Connection) {
       and is_clean_session == connect.is_clean_session
   }
 
+  claim before Hub.connect(_, _, will) { will is none or memory.make_room called }
   claim after Hub.connect(client, _, _) returned :accepted { Hub.leave(client) called }
   claim before handle_packets(_, client, _) { Hub.connect(client: client) returned :accepted }
 
@@ -230,6 +231,9 @@ fn handle_packet(client: ClientId, next: Packet) -> Outcome {
 
   claim fails == (next is :connect(_))
   claim if succeeds { (result is :goodbye) == (next is :disconnect) }
+
+  // Any other packet can add to a queue, so it has to wait its turn when memory is short.
+  claim next is :disconnect | :connect(_) or memory.make_room called
 
   // Each request is passed on once, as it came, and in its own client's name.
   claim before publish(sender, published, qos) {

@@ -2,16 +2,20 @@
 """Fills the broker's memory in each way that clients can. Whichever it is, the broker has to stay
 within its limit, and go on serving a client that asks for nothing to be kept.
 """
+import concurrent.futures
 import contextlib
 import functools
 import itertools
+import os
 import socket
 import struct
+import subprocess
 import sys
+import tempfile
 import time
 
 sys.dont_write_bytecode = True
-from sockets import DISCONNECT, MIB, PORT, Client, broker, field, frame, publish
+from sockets import DISCONNECT, MIB, PING, PORT, Client, broker, field, frame, publish
 
 
 def filters(make, _limit):
@@ -51,6 +55,28 @@ def backlogs(per_mib, limit):
     sender.publish(["backlog"] * 20_000)
 
 
+def unread_replies(request, _limit):
+    stuck = [Client(f"stuck{n}") for n in range(2)]
+
+    def flood(client):
+        with contextlib.suppress(OSError):
+            client.send(request * 3_000_000)
+
+    with concurrent.futures.ThreadPoolExecutor() as pool:
+        pool.map(flood, stuck)
+    time.sleep(1)
+    return stuck
+
+
+def unread_wills(limit):
+    stuck, sender = [Client(f"stuck{n}", ["will"]) for n in range(4 * limit)], Client("sender")
+    sender.send(publish("will", bytes(MIB)) * 5)  # This fills their sockets.
+    sender.sync()
+    for n in range(9000):
+        Client(f"lamp{n}", will=True).close()
+    return stuck
+
+
 def replays(limit):
     """However full the store is, a subscription is either refused or sent all of it."""
     kept = b""
@@ -75,13 +101,24 @@ WAYS = {
     "unreleased messages": unreleased_messages,
     "wills": wills,
     **{f"{n} backlogs a MiB": functools.partial(backlogs, n) for n in [2.2, 3.6, 4.4]},
+    "unread PINGRESPs": functools.partial(unread_replies, PING),
+    "unread PUBCOMPs": functools.partial(unread_replies, frame(0x62, b"\x00\x01")),
+    "unread UNSUBACKs": functools.partial(unread_replies, frame(0xA2, b"\x00\x01" + field("t"))),
+    "unread wills": unread_wills,
     "replays": replays,
 }
 
-failures = []
-for (name, fill), limit in itertools.product(WAYS.items(), [64, 100]):
+if len(sys.argv) == 1:  # Each limit gets a process and a port of its own, to save time.
+    runs = [
+        subprocess.Popen([sys.executable, __file__, limit], env={**os.environ, "PORT": f"{PORT + n}"})
+        for n, limit in enumerate(["64", "100"])
+    ]
+    sys.exit(any([run.wait() for run in runs]))
+
+limit, failures = int(sys.argv[1]), []
+for name, fill in WAYS.items():
     try:
-        with broker(STET_MEMORY=f"{limit}M") as process:
+        with tempfile.TemporaryFile() as log, broker(log, STET_MEMORY=f"{limit}M") as process:
             bystander = Client("bystander", ["news"])
             _still_open = fill(limit)
             Client("newcomer").send(publish("news", bytes(100_000)))
@@ -89,6 +126,10 @@ for (name, fill), limit in itertools.product(WAYS.items(), [64, 100]):
             with open(f"/proc/{process.pid}/status") as status:
                 peak = next(int(line.split()[1]) for line in status if line.startswith("VmHWM"))
             assert peak <= limit << 10, f"it used {peak >> 10} MiB"
+
+            # At the limit, the runtime stops whichever connection happens to need memory next.
+            log.seek(0)
+            assert name.startswith("filters") or b"task stopped" not in log.read(), "it hit the limit"
     except (AssertionError, OSError) as error:
         failures.append(f"{name}, in {limit} MiB: {error!r:.100}")
 assert not failures, "\n".join(["", *failures])

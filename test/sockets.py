@@ -83,9 +83,10 @@ class Client:
 
 
 @contextlib.contextmanager
-def broker(**settings):
+def broker(log=None, **settings):
     command = [os.environ["PROGRAM"], "--listen", f"127.0.0.1:{PORT}"]
-    process = subprocess.Popen(command, stdout=subprocess.PIPE, env={**os.environ, **settings})
+    environment = {**os.environ, **settings}
+    process = subprocess.Popen(command, stdout=subprocess.PIPE, stderr=log, env=environment)
     try:
         assert process.stdout.readline().startswith(b"listening"), "the broker didn't start"
         yield process

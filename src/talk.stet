@@ -66,7 +66,7 @@ fn serve(edit connection: Connection) {
       and is_clean_session == connect.is_clean_session
   }
 
-  claim before Hub.connect(_, _, will) { will is none or memory.make_room called }
+  claim before Hub.connect(_, _, _) { memory.make_room called }
   claim after Hub.connect(client, _, _) returned :accepted { Hub.leave(client) called }
   claim before handle_packets(_, client, _) { Hub.connect(client: client) returned :accepted }
 
@@ -110,7 +110,8 @@ fn read_connect(edit connection: Connection) -> Connect {
 // If another connection has the client's id, this takes over from it [3.1.4].
 fn sign_on(connect: Connect) -> Presence {
   client = choose_id(connect)
-  if needs_room(connect) and not memory.make_room(client) { fail Refusal.unavailable }
+  has_room = memory.make_room(client)
+  if not has_room and needs_room(connect) { fail Refusal.unavailable }
   loop {
     match Hub.connect(client, connect.is_clean_session, connect.will) {
       :accepted => return Presence { client }
@@ -266,6 +267,9 @@ fn handle_packet(client: ClientId, next: Packet) -> Outcome {
     :ping => Hub.reply(client, :pong) called
     :connect(_) | :disconnect => true
   }
+
+  // These are answered even if there's no room, once the clients that lag have been dealt with.
+  if next is :release(_) | :unsubscribe(_, _) | :ping { _ = memory.make_room(client) }
 
   match next {
     :publish(published, qos) => publish(client, published, qos)

@@ -162,7 +162,7 @@ pub fn Broker.connect(
   // A new connection is sent its CONNACK, and nothing that was meant for an earlier one.
   claim if result is :accepted and Outgoing.accepted(resumes).weight() <= @limits.max_backlog {
     @links.get(client) is some(link)
-      and link.outbox.waiting == [:accepted(resumes)]
+      and link.outbox.waiting() == [:accepted(resumes)]
       and not link.outbox.is_closed()
   }
 
@@ -384,8 +384,13 @@ pub fn Broker.subscribe(edit self, client: ClientId, packet_id: u16, filters: [F
   claim if (old @links).get(client) is some(before)
       and @links.get(client) is some(after)
       and not after.outbox.is_closed() {
-    before.outbox.waiting.is_prefix_of(after.outbox.waiting)
-      and @is_answer(client, packet_id, filters, after.outbox.waiting[before.outbox.waiting.size..])
+    before.outbox.waiting().is_prefix_of(after.outbox.waiting())
+      and @is_answer(
+        client,
+        packet_id,
+        filters,
+        after.outbox.waiting()[before.outbox.waiting().size..],
+      )
   }
 
   for filter in filters {
@@ -497,7 +502,7 @@ pub fn Broker.is_closing(self, client: ClientId) -> Bool {
 }
 
 pub fn Broker.has_output(self, client: ClientId) -> Bool {
-  @links.get(client) is some(link) and not link.outbox.waiting.is_empty()
+  @links.get(client) is some(link) and not link.outbox.is_empty()
 }
 
 pub fn Broker.take_output(edit self, client: ClientId) -> List<Outgoing> {

@@ -22,25 +22,28 @@ const check_interval = 20ms
 const time_to_catch_up = 1s
 const max_wait = 5s
 
-// Holds the client back while backlogs fill the memory, and closes the connections that don't catch
-// up in that time. Returns whether there's room for more data.
+// If memory is short, this holds the client back until each one that lags has caught up, or has
+// been closed for not doing so in time. Returns whether there's room for more data.
 pub fn make_room(client: ClientId) -> Bool {
   claim result == (last config.has_memory_for_growth returned true)
 
   if config.has_memory_for_growth() { return true }
   start = Clock.monotonic()
-  while not config.has_memory_for_growth() {
+
+  // The wait goes on even if some memory is freed, or the laggards' time would keep starting again.
+  var laggards = Set.of(Hub.clients_behind_by(per_connection))
+  while not laggards.is_empty() and not Hub.is_closing(client) {
     waited = Clock.monotonic() - start
-    laggards = Hub.clients_behind_by(per_connection)
-    if laggards.is_empty() or waited > max_wait or Hub.is_closing(client) { return false }
+    if waited > max_wait { break }
     if waited > time_to_catch_up {
       for laggard in laggards { Hub.close(laggard, :too_far_behind) }
     }
 
-    if tasks.sleep(check_interval) is not :woke { return false }
+    if tasks.sleep(check_interval) is not :woke { break }
+    laggards = laggards.intersection(Set.of(Hub.clients_behind_by(per_connection)))
   }
 
-  true
+  config.has_memory_for_growth()
 }
 
 // Subscribing is one step that can't be stopped, and can take far more memory than its packet did.

@@ -13,17 +13,24 @@ pub table Ending | explanation: Literal {
   no_room        | "there's no room for its message"
 }
 
+// A backlog is kept in small batches. As one list, it would need as much memory again each time
+// that it grew or was handed to the writer, and one message can make every outbox grow in the same
+// step.
+const max_batch_size = 512
+
 // Once an outbox is closed it takes nothing more, and its connection is about to end.
 pub type Outbox {
-  pub readonly waiting: List<Outgoing> = [],
+  full_batches: List<List<Outgoing>> = [],
+  last_batch: List<Outgoing> = [],
   pub readonly ending: Ending? = none,
   pub readonly max_backlog: Size,
   waiting_weight: Size = 0,
   sending_weight: Size = 0,  // of the batch that was taken last
-  spare_slots: Size = 0,     // in `waiting`
   changed: Notify,
 }
-  claim @waiting_weight == @waiting.sum(item => item.weight())
+  claim every batch in @full_batches { batch.size == max_batch_size }
+  claim @last_batch.size < max_batch_size
+  claim @waiting_weight == joined(@full_batches, @last_batch).sum(item => item.weight())
   claim @waiting_weight + @sending_weight <= @max_backlog
   claim every method { @max_backlog == old @max_backlog }
   claim every method {
@@ -32,11 +39,33 @@ pub type Outbox {
 
 pub fn Outbox.new(max_backlog: Size, changed: Notify) -> Outbox { Outbox { max_backlog, changed } }
 
+// What the writer hasn't taken yet, in order.
+pub spec fn Outbox.waiting(self) -> [Outgoing] { joined(@full_batches, @last_batch) }
+
+spec fn joined(batches: [List<Outgoing>], last: [Outgoing]) -> [Outgoing] {
+  batches.flat_map(batch => batch) + last
+}
+
+proof fn first_comes_first(batches: [List<Outgoing>], last: [Outgoing]) {
+  claim batches.is_empty() or joined(batches, last) == batches[0] + joined(batches[1..], last)
+
+  if not batches.is_empty() {
+    prove batches == [batches[0]] + batches[1..]
+    flat_map_join([batches[0]], batches[1..], batch => batch)
+  }
+}
+
+pub fn Outbox.is_empty(self) -> Bool {
+  claim result == @waiting().is_empty()
+
+  @full_batches.is_empty() and @last_batch.is_empty()
+}
+
 pub fn Outbox.is_closed(self) -> Bool { @ending is not none }
 
 // The weight of all that hasn't been sent yet.
 pub fn Outbox.backlog(self) -> Int {
-  claim result == @waiting.sum(item => item.weight()) + @sending_weight
+  claim result == @waiting().sum(item => item.weight()) + @sending_weight
 
   @waiting_weight + @sending_weight
 }
@@ -48,36 +77,25 @@ fn Outbox.wake(self) { @changed.wake_all() }
 // be closed instead, so that a client never carries on past a gap.
 pub spec fn was_pushed(before: Outbox, item: Outgoing, after: Outbox) -> Bool {
   if before.is_closed() or before.backlog() + item.weight() > before.max_backlog {
-    after.is_closed() and after.waiting == before.waiting
+    after.is_closed() and after.waiting() == before.waiting()
   } else {
     not after.is_closed()
-      and after.waiting == before.waiting + [item]
+      and after.waiting() == before.waiting() + [item]
       and after.backlog() == before.backlog() + item.weight()
   }
 }
 
 pub fn Outbox.push(edit self, item: Outgoing) {
   claim was_pushed(old self, item, self)
-  claim if old @waiting.is_empty() and not @waiting.is_empty() { Outbox.wake called }
+  claim if (old self).waiting().is_empty() and not @waiting().is_empty() { Outbox.wake called }
 
   if @is_closed() { return }
   weight = item.weight()
   if @backlog() + weight > @max_backlog { return @close(:too_far_behind) }
-  if @waiting.is_empty() { @wake() }
-  @take_slot()
-  @waiting.push(item)
+  if @is_empty() { @wake() }
+  @last_batch.push(item)
+  if @last_batch.size == max_batch_size { @full_batches.push(replace(edit @last_batch, [])) }
   @waiting_weight += weight
-}
-
-// One message can make every outbox grow in the same step. If they all doubled, as a list does by
-// itself, memory could go from having room to being over its limit.
-fn Outbox.take_slot(edit self) {
-  if @spare_slots == 0 {
-    @spare_slots = 8 + @waiting.size / 16
-    @waiting.reserve_exact(@spare_slots)
-  }
-
-  @spare_slots -= 1
 }
 
 // Whether `after` is `before` with all of `items` at its end, or is closed if they don't fit.
@@ -86,7 +104,9 @@ pub spec fn were_pushed(before: Outbox, items: [Outgoing], after: Outbox) -> Boo
   if before.is_closed() or backlog > before.max_backlog {
     after.is_closed()
   } else {
-    not after.is_closed() and after.waiting == before.waiting + items and after.backlog() == backlog
+    not after.is_closed()
+      and after.waiting() == before.waiting() + items
+      and after.backlog() == backlog
   }
 }
 
@@ -98,7 +118,7 @@ pub fn Outbox.push_all(edit self, items: [Outgoing]) {
 
 // Whether `after` is `before`, but closed. Only the first reason is kept.
 pub spec fn was_closed(before: Outbox, ending: Ending, after: Outbox) -> Bool {
-  after.ending == (before.ending else ending) and after.waiting == before.waiting
+  after.ending == (before.ending else ending) and after.waiting() == before.waiting()
 }
 
 pub fn Outbox.close(edit self, ending: Ending) {
@@ -110,20 +130,30 @@ pub fn Outbox.close(edit self, ending: Ending) {
   @wake()
 }
 
-// Whether `batch` is all that was waiting, and is now the whole backlog.
+// Whether `batch` is the first of what was waiting, and the batch before it has left the backlog.
 pub spec fn was_taken(before: Outbox, batch: [Outgoing], after: Outbox) -> Bool {
-  batch == before.waiting
-    and after.waiting.is_empty()
-    and after.backlog() == batch.sum(item => item.weight())
+  batch + after.waiting() == before.waiting()
+    and batch.size == min(before.waiting().size, max_batch_size)
+    and after.backlog() == before.waiting().sum(item => item.weight())
     and after.ending == before.ending
 }
 
-// Takes all that's waiting. It stays in the backlog until the next call, which means it was sent.
+// The batch stays in the backlog until the next call, which means it was sent.
 pub fn Outbox.take_batch(edit self) -> List<Outgoing> {
   claim was_taken(old self, result, self)
 
   if @is_closed() { @wake() }  // The connection is waiting for its backlog to go.
-  @sending_weight = replace(edit @waiting_weight, 0)
-  @spare_slots = 0
-  replace(edit @waiting, [])
+  spec before = @waiting()
+  proof first_comes_first(@full_batches, @last_batch)
+  batch = if @full_batches.is_empty() {
+    replace(edit @last_batch, [])
+  } else {
+    @full_batches.remove(0)
+  }
+
+  prove before == batch + joined(@full_batches, @last_batch)
+  prove 0 <= batch.sum(item => item.weight()) <= @waiting_weight
+  @sending_weight = batch.sum(item => item.weight())
+  @waiting_weight -= @sending_weight
+  batch
 }

@@ -21,3 +21,17 @@ test "a batch takes up room until it has been sent" {
   outbox.push(:pong)
   expect outbox.is_closed() == not was_sent
 }
+
+test "a long backlog comes out in order, and makes room as it's sent" {
+  items = List.filled_by(each(511, 512, 513, 1_500), n => Outgoing.acknowledged(:puback, u16(n)))
+  var outbox = Outbox(1 << 20, Notify.new()), sent = 0
+  outbox.push_all(items)
+  while not outbox.is_empty() {
+    batch = outbox.take_batch()
+    expect batch == items[sent..].first_items(512)
+    expect outbox.backlog() == items[sent..].sum(item => item.weight())
+    sent += batch.size
+  }
+
+  expect sent == items.size
+}

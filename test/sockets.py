@@ -294,6 +294,22 @@ def check_backlogs_that_grow_together():
             client.close()
 
 
+def check_slow_reader_does_not_set_the_pace():
+    """It frees a little memory now and then, which mustn't earn it more time to catch up."""
+    with broker(STET_MEMORY="64M"):
+        slow, watcher = Client("slow", ["news"], will=True), Client("watcher", ["will"])
+        sender = Client("sender")
+
+        def read_slowly():
+            with contextlib.suppress(OSError):
+                while slow.socket.recv(50_000):
+                    time.sleep(0.05)
+
+        threading.Thread(target=read_slowly, daemon=True).start()
+        sender.send(publish("news", bytes(100)) * 400_000)
+        watcher.expect(publish("will", b"slow"))
+
+
 def check_unreleased_messages_fill_memory():
     with broker(STET_MEMORY="64M"):
         messages = b"".join(frame(0x34, field("t") + struct.pack(">H", n)) for n in range(1, 65_536))

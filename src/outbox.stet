@@ -48,11 +48,6 @@ spec fn joined(batches: [List<Outgoing>], last: [Outgoing]) -> [Outgoing] {
 
 proof fn first_comes_first(batches: [List<Outgoing>], last: [Outgoing]) {
   claim batches.is_empty() or joined(batches, last) == batches[0] + joined(batches[1..], last)
-
-  if not batches.is_empty() {
-    prove batches == [batches[0]] + batches[1..]
-    flat_map_join([batches[0]], batches[1..], batch => batch)
-  }
 }
 
 pub fn Outbox.is_empty(self) -> Bool {

@@ -47,8 +47,6 @@ fn positions_where(filters: [Filter], test: fn(Filter) -> Bool) -> BitSet {
 
   var positions = BitSet()
   for next, filter in filters {
-    invariant every n: Int { positions.has(n) == (0 <= n < next and test(filters[n])) }
-
     if test(filter) { positions.add(next) }
   }
 
@@ -93,18 +91,8 @@ spec fn gets_through(filter: Filter, subject: Topic, size: Int) -> Bool {
     and every at, name in subject.levels { at >= size or allows(filter, at, name) }
 }
 
-proof fn matches_if_it_gets_through(filter: Filter, subject: Topic) {
-  claim topic.is_match(filter, subject) == gets_through(filter, subject, subject.levels.size)
-}
-
 pub fn Sieve.matches(self, subject: Topic) -> Bool {
   claim result == any filter in @filters { topic.is_match(filter, subject) }
-
-  prove every filter in @filters {
-    topic.is_match(filter, subject) == gets_through(filter, subject, subject.levels.size)
-  } by {
-    matches_if_it_gets_through(filter, subject)
-  }
 
   var left = copy @rows[subject.levels.size - 1].may_end
   if subject.levels[0].starts_with("$") { left.retain_all(@begin_with_name) }

@@ -1,17 +1,12 @@
 # Notes
 
 ## Open questions about the spec
-- **One SUBSCRIBE with overlapping filters.** The standard would send a retained message once for each filter that matches it, and SPEC.md says that a client gets one copy. SPEC.md wins: one copy for each SUBSCRIBE packet.
 - **Should a burst slow its publishers, or drop a subscriber?** Publishers don't wait for a subscriber, so that one which stops reading holds nobody up (rule 6). But if hundreds of clients send faster than the broker can write, as when 500 each send 2,000 messages at once, even a subscriber that reads at full speed can pass the limit on its queue and be closed (rule 1). So can one that sends two overlapping wildcard SUBSCRIBEs at once, when over about 200,000 messages are retained. The alternative is to make senders wait for a while, which any client that stops reading could then cause.
-- **How late may a goodbye be?** SPEC.md says that a will is never published after a clean goodbye, but a connection that's been replaced can't keep its id forever. So it's read until it pauses for 50 ms, for two seconds at most, and a goodbye that's still on its way after that doesn't count. One lost TCP packet can take longer than that. A longer pause would slow every reconnect over a dead connection.
-- **Should sessions expire, and clients have quotas?** SPEC.md has neither. So one client can use up the sessions, the retained store or the memory until a restart, and others are then refused. Clients that pick a new id each time, without "clean session", do that by accident. Filters have no total limit either, and very many that begin with a wildcard slow every message.
-- **Should retained messages outlive a restart?** SPEC.md doesn't ask for it, so everything is kept in memory.
-- **Who may connect?** SPEC.md has no sign-in, so anyone who can reach the port may use any client id and any topic. A user name and a password are accepted and ignored.
 
 ## Rules that must always hold
 1. I get one copy of each message that I subscribed to, however many of my filters match, in the order of publishing.
 2. I never get a message that none of my filters matches.
-3. When I subscribe, I get exactly the latest retained message of each matching topic.
+3. When I subscribe, I get exactly the latest retained message of each matching topic. A SUBSCRIBE gets one copy, however many of its filters match.
 4. My will is never published after I've said a clean goodbye.
 5. If my connection breaks, or I stay silent too long, my will is published once.
 6. A client that sends nonsense or stops reading can't crash the broker or hold me up.
@@ -20,11 +15,12 @@
 - Every subscription is granted at QoS 0, and everything is delivered at QoS 0. A message that's published at QoS 1 or 2 is still acknowledged, unless it's refused.
 - A client that connects without "clean session" keeps its filters until it connects with it, or the broker restarts. Messages aren't kept for it while it's away.
 - Subscribing again with the same filter sends its retained messages again. They come after the SUBACK, in no set order.
+- A user name and a password are accepted and ignored.
 - A client with an empty id is given a random one, if it asks for a clean session.
 - A client has 10 seconds to send its CONNECT. After that it has to send a whole packet within one and a half times its keep-alive, unless that's 0, and may not pause for a minute inside a packet. Being sent messages doesn't give it longer.
 - A packet that breaks the protocol closes the connection. MQTT 3.1 and 5 get CONNACK code 1.
 - A new connection with an id that's in use ends the old one, whose will is published before the new one is accepted. Of those that arrive together, any may be the one that keeps the id.
-- When a connection is replaced, falls behind or has a message refused, it's still read until it pauses for 50 ms, for 2 seconds at most. A goodbye that arrives in that time counts as clean, and a later one isn't seen. Packets that there was no time to handle are dropped, and the broker looks through 16 MiB of them for a goodbye.
+- When the time for reading a connection that's told to end runs out, the packets that there was no time to handle are dropped, and the broker looks through 16 MiB of them for a goodbye.
 - A client that the broker closes for any reason has its will published, except that a shutdown publishes no wills. The will waits for up to a second while the client is sent its last output.
 - A retained will that there's no room for is still delivered, and clears its topic's retained message.
 - Clients may publish to topics that begin with `$`. The broker publishes nothing there itself.

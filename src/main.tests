@@ -2,6 +2,7 @@
 // race can be repeated.
 import net
 import runtime
+import sim
 import tasks
 import server/scenarios { checkpoint, send_sigterm, wait, write_bytes }
 import ./wire { accepted, disconnect, ping, pong, publish, retain, subscribe, subscribed }
@@ -689,6 +690,113 @@ test "a client that falls too far behind is dropped, and has its will published"
     for _ in 0..4 { expect send("a", large) == large }
     wait(2s)
     expect send("a", large) == gone() + large
+  })
+}
+
+// ## Bursts
+
+// As with the real limits, the largest message that these tests send is an eighth of a backlog.
+const small_limits = Limits { max_backlog: 64_000, max_retained: 32_000 }
+
+// Subscribes to a filter that has no retained messages.
+fn dial_and_watch(hello: [u8], filter: Str) -> net.Conn {
+  socket = dial(hello)
+  send_after(0s, socket, subscribe([filter]))
+  var reply = List<u8>()
+  _ = Net.read(socket, edit reply, 100)
+  expect reply == subscribed([0])
+  socket
+}
+
+// Reads as fast as it's written to, until it's closed or nothing has come for five seconds.
+fn read_all(socket: net.Conn) -> List<u8> {
+  var heard = List<u8>()
+  while tasks.limit_waits(5s, () => Net.read(socket, edit heard, 1 << 20)) is :ok(_) {}
+  heard
+}
+
+// What a device does as soon as it has sent its messages.
+type Parting = stays | says_goodbye | vanishes | says_goodbye_and_returns
+
+table Delivery  | first_byte: u8 {
+  at_most_once  | 0x30
+  at_least_once | 0x32
+  exactly_once  | 0x34
+}
+
+table PayloadSize | bytes: Size {
+  small           | 20
+  medium          | 900
+  large           | 7_500
+}
+
+type Few = u8 where it <= 16
+data Burst { devices: Few, messages: Few, size: PayloadSize, delivery: Delivery, parting: Parting }
+
+// Each device has a topic of its own. Its will is like one more message.
+fn Burst.topic(self, device: Int) -> Text { "fleet/{device.zero_pad(2)}" }
+fn Burst.payload(self, number: Int) -> List<u8> { List.filled(@size.bytes, u8(number)) }
+
+fn Burst.hello(self, device: Int) -> List<u8> {
+  will = wire.field(@topic(device)) + wire.field(@payload(@messages))
+  wire.connect(@topic(device), 0x06, rest: will)
+}
+
+fn Burst.send_from(self, device: Int, socket: net.Conn) {
+  packets = List.filled_by(@messages, number => {
+    packet_id: List<u8> = if @delivery is :at_most_once { [] } else { [1, u8(number)] }
+    body = concat([wire.field(@topic(device)), packet_id, @payload(number)])
+    wire.frame(@delivery.first_byte, body)
+  })
+
+  send_after(0s, socket, packets.join([]))
+  match @parting {
+    :stays => {}
+    :says_goodbye => send_after(0s, socket, disconnect)
+    :vanishes => Net.shutdown(socket)
+    :says_goodbye_and_returns => {
+      send_after(0s, socket, disconnect)
+      _again = dial(wire.connect(@topic(device)))
+    }
+  }
+}
+
+// Has all the devices send at once. A dashboard has to hear each one's messages, once and in order.
+fn Burst.expect_to_be_heard(self) {
+  dashboard = dial_and_watch(wire.connect("dashboard"), "fleet/#")
+  devices = List.filled_by(@devices, device => dial(@hello(device)))
+  (heard, _) = tasks.all(
+    () => read_all(dashboard),
+    () => tasks.each_index(devices.size, device => @send_from(device, devices[device])),
+  )
+
+  count = Int(@messages) + (if @parting is :vanishes { 1 } else { 0 })
+  size = publish(@topic(0), @payload(0)).size
+  expect heard.size == devices.size * count * size
+  for device in 0..devices.size {
+    own = heard.chunks(size).filter(packet => packet.contains(@topic(device)))
+    expect own.size == count
+    for number, packet in own { expect packet == publish(@topic(device), @payload(number)) }
+  }
+
+  send_after(0s, dashboard, ping)
+  expect read_all(dashboard) == pong
+}
+
+test "a subscriber that keeps reading hears all of any burst" (burst: Burst) with scenarios {
+  set_time_limit(120s)
+  with_limits(small_limits, () => burst.expect_to_be_heard())
+}
+
+test "a subscriber that keeps reading hears all of a burst of wills" with scenarios {
+  with_limits(small_limits, () => {
+    Burst {
+      devices: 16,
+      messages: 0,
+      size: :large,
+      delivery: :at_most_once,
+      parting: :vanishes,
+    }.expect_to_be_heard()
   })
 }
 

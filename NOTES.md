@@ -1,15 +1,15 @@
 # Notes
 
 ## Open questions about the spec
-- **Should a burst slow its publishers, or drop a subscriber?** Publishers don't wait for a subscriber, so that one which stops reading holds nobody up (rule 6). But if hundreds of clients send faster than the broker can write, as when 500 each send 2,000 messages at once, even a subscriber that reads at full speed can pass the limit on its queue and be closed (rule 1). So can one that sends two overlapping wildcard SUBSCRIBEs at once, when over about 200,000 messages are retained. The alternative is to make senders wait for a while, which any client that stops reading could then cause.
+- **Does time that's held back count toward a replaced connection's two seconds?** A sender that's slowed has to lose nothing, and a connection that's told to end is read for two seconds at most. A device that sends a burst and reconnects at once meets both rules. Losing nothing wins: for its next 16 MiB, that time doesn't count, so the new connection may wait longer for its CONNACK.
 
 ## Rules that must always hold
-1. I get one copy of each message that I subscribed to, however many of my filters match, in the order of publishing.
+1. I get one copy of each message that I subscribed to, however many of my filters match, in the order of publishing. If I read as fast as I'm written to, that holds however large the burst.
 2. I never get a message that none of my filters matches.
 3. When I subscribe, I get exactly the latest retained message of each matching topic. A SUBSCRIBE gets one copy, however many of its filters match.
 4. My will is never published after I've said a clean goodbye.
 5. If my connection breaks, or I stay silent too long, my will is published once.
-6. A client that sends nonsense or stops reading can't crash the broker or hold me up.
+6. A client that sends nonsense can't crash the broker or hold me up. One that stops reading or reads slowly can't crash it, make me go at its pace, or cause my will to be published.
 
 ## Other rules that a user would notice
 - Every subscription is granted at QoS 0, and everything is delivered at QoS 0. A message that's published at QoS 1 or 2 is still acknowledged, unless it's refused.
@@ -21,7 +21,7 @@
 - A packet that breaks the protocol closes the connection. MQTT 3.1 and 5 get CONNACK code 1.
 - A new connection with an id that's in use ends the old one, whose will is published before the new one is accepted. Of those that arrive together, any may be the one that keeps the id.
 - When the time for reading a connection that's told to end runs out, the packets that there was no time to handle are dropped, and the broker looks through 16 MiB of them for a goodbye.
-- A client that the broker closes for any reason has its will published, except that a shutdown publishes no wills. The will waits for up to a second while the client is sent its last output.
+- A client that the broker closes for any reason has its will published, except that a shutdown publishes no wills. The will waits for up to a second while the client is sent its last output, and then, like any message, for subscribers that are behind.
 - A retained will that there's no room for is still delivered, and clears its topic's retained message.
 - Clients may publish to topics that begin with `$`. The broker publishes nothing there itself.
 - When memory is short, each packet but a DISCONNECT waits for the clients that are behind, for 5 seconds at most, and those that are still over 64 KiB behind after a second are closed. If it stays short, the broker refuses subscriptions, retained messages, QoS 2 messages from a client that has 1,000 under way, and connections that ask for a kept session, a retained will or a will of over 16 KiB. A connection whose packet there's no memory to read is reset.

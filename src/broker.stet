@@ -7,6 +7,7 @@ import tasks { Notify }
 import ./message { Message }
 import ./outbox { Ending, Outbox }
 import ./outgoing { Outgoing }
+import ./patience { Patience }
 import ./retained { Retained }
 import ./subscriptions { ClientId, Subscriptions }
 import ./topic { Filter, Topic }
@@ -28,6 +29,11 @@ pub shared port Hub = Broker {
   take_output,
   is_flushed,
   clients_behind_by,
+  is_filling,
+  is_full,
+  full_subscriber,
+  report_slow_write,
+  will_topic,
   retained_count,
   unreleased_count,
 }
@@ -50,10 +56,15 @@ pub type Broker {
   kept_sessions: Set<ClientId> = Set(),  // the clients whose sessions outlive their connections
   unreleased: Map<ClientId, Set<u16>> = Map(),  // the packet ids of QoS 2 messages under way
   retained: Retained,
+  maybe_full: Set<ClientId> = Set(),  // While it's empty, no message has to look for a full outbox.
+  patience: Patience = Patience(),
 }
   claim every _, link in @links { link.outbox.max_backlog == @limits.max_backlog }
   claim @retained.max_weight == @limits.max_retained
   claim every client: ClientId { @subscriptions.present.has(client) == @links.has(client) }
+  claim every client, link in @links {
+    if link.outbox.is_full() { @maybe_full.has(client) }
+  }
 
   // A client that's away costs a message nothing.
   claim every client: ClientId {
@@ -131,8 +142,8 @@ pub fn Broker.new(limits: Limits = Limits {}) -> Broker {
 
 const client_changed = Notify.new()
 
-// This is woken when the client has output, when its outbox is closed or flushed, and when it
-// leaves.
+// This is woken when the client has output, when its outbox is closed, flushed, filling or no
+// longer full, and when it leaves.
 pub fn changes_to(client: ClientId) -> Notify { client_changed.derive_from_text(client) }
 
 // ## Coming and going
@@ -209,6 +220,12 @@ pub fn Broker.cancel_will(edit self, client: ClientId) {
   if edit @links.get(client) is some(link) { link.will = none }
 }
 
+pub fn Broker.will_topic(self, client: ClientId) -> Topic? {
+  claim result == @will_of(client)?.topic
+
+  (try @links.get(client)).will?.topic
+}
+
 // Publishes the client's will, if it still has one. Only its own connection calls this, as it ends.
 pub fn Broker.leave(edit self, client: ClientId) {
   claim not @links.has(client)
@@ -232,6 +249,7 @@ pub fn Broker.leave(edit self, client: ClientId) {
 
   @subscriptions.depart(client)
   if @links.swap_remove(client) is some(link) and link.will is some(will) { @distribute(will) }
+  @maybe_full.swap_remove(client)
   if not @kept_sessions.has(client) { @end_session(client) }
   changes_to(client).wake_all()
 }
@@ -359,7 +377,9 @@ fn Broker.distribute(edit self, published: Frozen<Message>) {
       }
     }
 
-    if edit @links.get(receiver) is some(link) { link.outbox.push(:publish(published)) }
+    edit link = @links.get(receiver) else continue
+    link.outbox.forward(published)
+    if link.outbox.is_full() { @maybe_full.add(receiver) }
   }
 }
 
@@ -515,7 +535,9 @@ pub fn Broker.take_output(edit self, client: ClientId) -> List<Outgoing> {
   claim leaves_others_alone(old self, client, self)
 
   edit link = @links.get(client) else return []
-  link.outbox.take_batch()
+  batch = link.outbox.take_batch()
+  if not link.outbox.is_full() { @maybe_full.swap_remove(client) }
+  batch
 }
 
 pub fn Broker.is_flushed(self, client: ClientId) -> Bool {
@@ -528,4 +550,58 @@ pub fn Broker.clients_behind_by(self, weight: Int) -> List<ClientId> {
   }
 
   @links.filter_map((client, link) => if link.outbox.backlog() > weight { client } else { none })
+}
+
+// ## Pacing
+
+pub fn Broker.is_filling(self, client: ClientId) -> Bool {
+  @links.get(client) is some(link) and link.outbox.is_filling()
+}
+
+pub fn Broker.is_full(self, client: ClientId) -> Bool {
+  @links.get(client) is some(link) and link.outbox.is_full()
+}
+
+// One of the clients that a message to the topic has to wait for.
+pub fn Broker.full_subscriber(self, subject: Topic) -> ClientId? {
+  claim if result is some(client) {
+    @is_full(client) and @subscriptions.wants(client, subject)
+  } else {
+    every client: ClientId {
+      not (@is_full(client) and @subscriptions.wants(client, subject))
+    }
+  }
+
+  if @maybe_full.is_empty() { return none }
+  for client in @subscriptions.subscribers(subject) {
+    if @is_full(client) { return client }
+  }
+
+  none
+}
+
+// The client was too slow between these times. Once that has used up the patience, its senders go
+// on without it, and it's closed if it reaches the limit on its backlog.
+pub fn Broker.report_slow_write(
+  edit self,
+  client: ClientId,
+  start: MonotonicTime,
+  end: MonotonicTime,
+) {
+  claim keeps_output((old @links).get(client), @links.get(client))
+  claim leaves_others_alone(old self, client, self)
+
+  edit link = @links.get(client) else return
+  if link.outbox.is_filling() and not @patience.spend(start, end) {
+    link.outbox.excuse()
+    @maybe_full.swap_remove(client)
+  }
+}
+
+spec fn keeps_output(before: Link?, after: Link?) -> Bool {
+  earlier = before else return after is none
+  after is some(later)
+    and later.outbox.waiting() == earlier.outbox.waiting()
+    and later.outbox.backlog() == earlier.outbox.backlog()
+    and later.outbox.ending == earlier.outbox.ending
 }

@@ -16,6 +16,7 @@ claim never uses Hub.cancel_will except [talk.handle_packet, talk.leave]
 claim never uses Hub.close except [
   memory.make_room,
   talk.finish_output,
+  talk.leave,
   talk.publish,
   writer.send_output,
 ]
@@ -23,6 +24,7 @@ claim never uses Hub.close except [
 claim never uses Hub.leave except [talk.leave]
 claim never uses Hub.publish except [talk.publish]
 claim never uses Hub.publish_once except [talk.publish]
+claim never uses Hub.report_slow_write except [writer.send_output]
 claim never uses Hub.subscribe except [talk.handle_packet]
 claim never uses Hub.take_output except [writer.send_output]
 

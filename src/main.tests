@@ -687,7 +687,7 @@ test "a client that falls too far behind is dropped, and has its will published"
     watch("a", ["t", "will"])
     expect send("lamp", connect_with_will("lamp") + subscribe(["t"])) == accepted + subscribed([0])
     large = publish("t", List.filled(40_000, u8(1)))
-    for _ in 0..4 { expect send("a", large) == large }
+    for _ in 0..4 { expect write_bytes("a", large, 2s).bytes() == large }
     wait(2s)
     expect send("a", large) == gone() + large
   })
@@ -797,6 +797,123 @@ test "a subscriber that keeps reading hears all of a burst of wills" with scenar
       delivery: :at_most_once,
       parting: :vanishes,
     }.expect_to_be_heard()
+  })
+}
+
+// A message that's more than enough to make a subscriber's senders wait.
+fn filler() -> List<u8> { publish("fleet/00", List.filled(7_500, u8(1))) }
+
+// Sends `count` of those, and returns how long it took for the broker to handle them.
+fn time_burst(device: net.Conn, count: Int) -> Duration {
+  start = Clock.monotonic()
+  send_after(0s, device, List.filled(count, filler()).join([]) + ping)
+  var reply = List<u8>()
+  _ = Net.read(device, edit reply, 100)
+  expect reply == pong
+  Clock.monotonic() - start
+}
+
+// One of them joins before each `spacing` messages, and they all read `sip` bytes every 20 ms.
+test "however many subscribers are too slow, they cost a sender under two seconds in all" (
+  count: Few,
+  spacing: Few,
+  sip: u8,
+) with scenarios {
+  set_time_limit(120s)
+  with_limits(small_limits, () => {
+    sim.set_max_delay(0ms)
+    watch("watcher", ["will"])
+    dashboard = dial_and_watch(wire.connect("dashboard"), "fleet/#")
+    device = dial(wire.connect("device"))
+    var laggards = List<net.Conn>(), waited = 0s
+    (_, heard) = tasks.all(
+      () => {
+        for n in 0..count {
+          laggards.push(dial_and_watch(connect_with_will("laggard {n}"), "fleet/#"))
+          waited += tasks.cancel_when(
+            () => time_burst(device, spacing),
+            () => read_slowly(laggards, sip),
+          )
+        }
+
+        waited += tasks.cancel_when(() => time_burst(device, 30), () => read_slowly(laggards, sip))
+      },
+      () => read_all(dashboard),
+    )
+    expect waited < 2s
+    expect heard.size == (Int(count) * Int(spacing) + 30) * filler().size
+    expect receive("watcher") == List.filled(count, gone()).join([])
+  })
+}
+
+// Runs until it's canceled.
+fn read_slowly(sockets: [net.Conn], sip: u8) {
+  var heard = List<u8>()
+  while tasks.sleep(20ms) is :woke {
+    for socket in sockets { _ = Net.read_some(socket, edit heard, sip) }
+  }
+}
+
+test "a subscriber may pause in a burst, and again in another a minute later" with scenarios {
+  with_limits(small_limits, () => {
+    dashboard = dial_and_watch(wire.connect("dashboard"), "fleet/#")
+    device = dial(wire.connect("device"))
+    for _ in 0..2 {
+      (_, heard) = tasks.all(
+        () => time_burst(device, 30),
+        () => {
+          _ = tasks.sleep(1.4s)
+          read_all(dashboard)
+        },
+      )
+
+      expect heard.size == 30 * filler().size
+      _ = tasks.sleep(1m)
+    }
+  })
+}
+
+test "only a subscriber's own senders wait for it" with scenarios {
+  with_limits(small_limits, () => {
+    watch("other", ["t"])
+    stuck = dial_and_watch(wire.connect("stuck"), "fleet/#")
+    device = dial(wire.connect("device"))
+    (waited, _) = tasks.all(
+      () => time_burst(device, 30),
+      () => {
+        send_after(200ms, stuck, publish("t", "from the subscriber"))
+        expect receive("other") == publish("t", "from the subscriber")
+        expect send("other", publish("t", "x") + ping) == publish("t", "x") + pong
+        join("newcomer")
+      },
+    )
+
+    expect waited > 1.4s
+  })
+}
+
+test "the time that a sender is held back doesn't count against its keep-alive" with scenarios {
+  with_limits(small_limits, () => {
+    watch("watcher", ["will"])
+    _stuck = dial_and_watch(wire.connect("stuck"), "fleet/#")
+    device = dial(connect_with_will("device", keep_alive: 1))
+    expect time_burst(device, 30) > 1.4s
+    send_after(1.4s, device, disconnect)
+    wait(10s)
+    expect receive("watcher") == []
+  })
+}
+
+test "a replaced connection that's held back past its two seconds loses nothing" with scenarios {
+  with_limits(small_limits, () => {
+    _stuck = dial_and_watch(wire.connect("stuck"), "fleet/#")
+    _ = take_over_lamp(lamp => {
+      for _ in 0..30 { send_after(45ms, lamp, ping) }
+      burst = List.filled(15, filler()).join([])
+      send_after(0s, lamp, concat([burst, publish("last", "words"), disconnect]))
+    })
+
+    expect receive("watcher") == publish("last", "words")
   })
 }
 

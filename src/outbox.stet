@@ -1,7 +1,9 @@
-// What one connection has yet to be sent. Adding to it never waits, so a slow client delays nobody.
+// What one connection has yet to be sent. Adding to it never waits. Senders wait beforehand, while
+// it's full (pace.stet).
 must only panic explicitly
 
 import tasks { Notify }
+import ./message { Message }
 import ./outgoing { Outgoing }
 
 // Why an outbox was closed.
@@ -27,6 +29,10 @@ pub type Outbox {
   waiting_weight: Size = 0,
   sending_weight: Size = 0,  // of the batch that was taken last
   changed: Notify,
+
+  // The weight of the messages that were forwarded since it was last empty or excused, until it's
+  // full. The client's own replies and retained messages don't count, so nobody waits for those.
+  pub readonly inflow: Size = 0,
 }
   claim every batch in @full_batches { batch.size == max_batch_size }
   claim @last_batch.size < max_batch_size
@@ -65,6 +71,21 @@ pub fn Outbox.backlog(self) -> Int {
   @waiting_weight + @sending_weight
 }
 
+// Senders wait while it's full. That leaves most of the backlog for when they've stopped waiting.
+pub fn Outbox.is_full(self) -> Bool { not @is_closed() and @inflow > @max_backlog / 16 }
+
+// Its writer is timed from half full, so that it can be excused before anyone has to wait.
+pub fn Outbox.is_filling(self) -> Bool { not @is_closed() and @inflow > @max_backlog / 32 }
+
+// Lets senders go on, as if it was empty.
+pub fn Outbox.excuse(edit self) {
+  claim identical(self, Outbox { ..old self, inflow: 0 })
+  claim if (old self).is_full() { Outbox.wake called }
+
+  if @is_full() { @wake() }
+  @inflow = 0
+}
+
 // Claims can name this, but not `wake_all`.
 fn Outbox.wake(self) { @changed.wake_all() }
 
@@ -81,7 +102,7 @@ pub spec fn was_pushed(before: Outbox, item: Outgoing, after: Outbox) -> Bool {
 }
 
 pub fn Outbox.push(edit self, item: Outgoing) {
-  claim was_pushed(old self, item, self)
+  claim was_pushed(old self, item, self) and @inflow == old @inflow
   claim if (old self).waiting().is_empty() and not @waiting().is_empty() { Outbox.wake called }
 
   if @is_closed() { return }
@@ -91,6 +112,20 @@ pub fn Outbox.push(edit self, item: Outgoing) {
   @last_batch.push(item)
   if @last_batch.size == max_batch_size { @full_batches.push(replace(edit @last_batch, [])) }
   @waiting_weight += weight
+}
+
+// Pushes a message from a sender.
+pub fn Outbox.forward(edit self, published: Frozen<Message>) {
+  claim was_pushed(old self, :publish(published), self)
+  claim @is_closed() or @is_full() or @inflow == old @inflow + Outgoing.publish(published).weight()
+  claim if @is_filling() and not (old self).is_filling() { Outbox.wake called }
+
+  item = Outgoing.publish(published)
+  @push(item)
+  if @is_closed() or @is_full() { return }
+  was_filling = @is_filling()
+  @inflow += item.weight()
+  if @is_filling() and not was_filling { @wake() }
 }
 
 // Whether `after` is `before` with all of `items` at its end, or is closed if they don't fit.
@@ -106,7 +141,7 @@ pub spec fn were_pushed(before: Outbox, items: [Outgoing], after: Outbox) -> Boo
 }
 
 pub fn Outbox.push_all(edit self, items: [Outgoing]) {
-  claim were_pushed(old self, items, self)
+  claim were_pushed(old self, items, self) and @inflow == old @inflow
 
   for item in items { @push(item) }
 }
@@ -136,7 +171,10 @@ pub spec fn was_taken(before: Outbox, batch: [Outgoing], after: Outbox) -> Bool 
 // The batch stays in the backlog until the next call, which means it was sent.
 pub fn Outbox.take_batch(edit self) -> List<Outgoing> {
   claim was_taken(old self, result, self)
+  claim @inflow == if result.is_empty() { 0 } else { old @inflow }
+  claim if (old self).is_full() and not @is_full() { Outbox.wake called }
 
+  if @is_empty() { @excuse() }
   if @is_closed() { @wake() }  // The connection is waiting for its backlog to go.
   spec before = @waiting()
   proof first_comes_first(@full_batches, @last_batch)

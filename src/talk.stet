@@ -6,6 +6,7 @@ import ./broker { Hub }
 import ./memory
 import ./message { Message }
 import ./outgoing { Outgoing, Refusal }
+import ./pace
 import ./packet { Connect, Invalid, Packet, Qos }
 import ./subscriptions { ClientId }
 import ./writer
@@ -17,7 +18,7 @@ const flush_timeout = 1s  // How long a connection that's ending has to take its
 // A connection that's told to end is still read until it pauses, or for a short time at most.
 const last_words_pause = 50ms
 const last_words_timeout = 2s
-const max_skipped = 16 << 20  // More bytes than a socket usually holds, but an end to a flood.
+const max_in_flight = 16 << 20  // More bytes than a socket usually holds, but an end to a flood.
 
 pub const options: listener.Options = listener.Options {
   files_per_connection: 0,
@@ -36,8 +37,13 @@ unique type Presence { client: ClientId } cleanup leave(client)
 fn leave(client: ClientId) {
   claim before Hub.cancel_will(who) { who == client and listener.is_draining returned true }
   claim Hub.leave(client) called
+  claim before Hub.leave(_) {
+    Hub.will_topic(client) returned none or pace.wait_for_subscribers called
+  }
 
   if listener.is_draining() { Hub.cancel_will(client) }  // It's the broker that is going away.
+  Hub.close(client, :finished)  // After a panic it's still open, and has no writer to wait for.
+  if Hub.will_topic(client) is some(subject) { _ = pace.wait_for_subscribers(subject) }
   Hub.leave(client)
 }
 
@@ -167,6 +173,8 @@ fn handle_packets(edit connection: Connection, client: ClientId, timeout: Durati
   }
 
   while not Hub.is_closing(client) {
+    invariant take_packet never returned some(:disconnect)
+
     next = next_packet(edit connection, client, timeout) else break
     if handle_packet(client, next) is :goodbye { return }
   }
@@ -177,6 +185,7 @@ fn handle_packets(edit connection: Connection, client: ClientId, timeout: Durati
   }
 
   log_ending(client, ending.explanation)
+  prove take_packet never returned some(:disconnect)
   handle_last_words(edit connection, client)
 }
 
@@ -189,10 +198,18 @@ fn handle_last_words(edit connection: Connection, client: ClientId) {
   claim after take_packet(_) returned some(:disconnect) { Hub.cancel_will(client) called }
 
   deadline = Clock.monotonic() + last_words_timeout
-  while Clock.monotonic() < deadline {
-    timeout = min(last_words_pause, deadline - Clock.monotonic())
-    if not has_more_input(edit connection, client, timeout) { return }
+  var held = 0s, taken = 0
+  loop {
+    invariant take_packet never returned some(:disconnect)
+
+    // Being held back mustn't cost it what it had already sent, nor let it flood for longer.
+    time_left = deadline - Clock.monotonic() + (if taken < max_in_flight { held } else { 0s })
+    if time_left <= 0s { break }
+    if not has_more_input(edit connection, client, min(last_words_pause, time_left)) { return }
+    unread = connection.buffered_size()
     next = take_packet(edit connection) else continue
+    taken += unread - connection.buffered_size()
+    if next is :publish(published, _) { held += pace.wait_for_subscribers(published.topic) }
     if handle_packet(client, next) is :goodbye { return }
   }
 
@@ -205,7 +222,7 @@ fn skip_to_goodbye(edit connection: Connection, client: ClientId) {
   claim after take_packet(_) returned some(:disconnect) { Hub.cancel_will(client) called }
 
   var skipped = 0
-  while skipped < max_skipped and has_more_input(edit connection, client, 0s) {
+  while skipped < max_in_flight and has_more_input(edit connection, client, 0s) {
     unread = connection.buffered_size()
     next = take_packet(edit connection) else continue
     if next is :connect(_) { fail Invalid.malformed }
@@ -332,6 +349,11 @@ fn publish(client: ClientId, published: Frozen<Message>, qos: Qos) {
     memory.make_room returned true or has_many_unreleased(client) returned false
   }
 
+  // It waits until its subscribers have room.
+  claim before Hub.publish(_) { pace.wait_for_subscribers(published.topic) called }
+  claim before Hub.publish_once(_, _, _) { pace.wait_for_subscribers(published.topic) called }
+  claim before memory.make_room(_) { pace.wait_for_subscribers never called }
+
   // Even with no room to spare, messages pass through and retained ones can be cleared.
   if not memory.make_room(client) {
     is_kept = published.should_retain and not published.payload.is_empty()
@@ -340,6 +362,7 @@ fn publish(client: ClientId, published: Frozen<Message>, qos: Qos) {
     }
   }
 
+  _ = pace.wait_for_subscribers(published.topic)
   was_taken = if qos is :exactly_once(packet_id) {
     Hub.publish_once(client, packet_id, published)
   } else {

@@ -1,0 +1,26 @@
+// Slows senders to the pace at which their subscribers can be written to. No wait lasts long for a
+// subscriber that's too slow, since its writer reports that, and its outbox is then excused.
+import ./broker { Hub }
+import ./subscriptions { ClientId }
+import ./topic { Topic }
+
+// Waits until every subscriber to the topic has room for another message, and returns how long that
+// took. Publish before waiting for anything else, or other senders may use up the room.
+pub fn wait_for_subscribers(subject: Topic) -> Duration {
+  claim (last Hub.full_subscriber(asked) returned none and asked == subject)
+    or wait_for_room returned false
+
+  var held = 0s
+  while Hub.full_subscriber(subject) is some(subscriber) {
+    start = Clock.monotonic()
+    if not wait_for_room(subscriber) { break }
+    held += Clock.monotonic() - start
+  }
+
+  held
+}
+
+// Returns false if it's canceled.
+fn wait_for_room(subscriber: ClientId) -> Bool {
+  broker.changes_to(subscriber).wait_until(forever, () => not Hub.is_full(subscriber))
+}

@@ -1,11 +1,13 @@
 #!/usr/bin/env python3
 """Sends the broker far more at once than a client's queue can hold, on real sockets."""
 import concurrent.futures
+import contextlib
 import sys
+import threading
 import time
 
 sys.dont_write_bytecode = True
-from sockets import Client, broker, publish
+from sockets import DISCONNECT, MIB, Client, broker, publish
 
 pool = concurrent.futures.ThreadPoolExecutor(64)
 
@@ -54,6 +56,106 @@ def check_500_devices():
 def check_2000_devices():
     with broker():
         burst(1, 2000)
+
+
+@contextlib.contextmanager
+def repeating(*actions):
+    """Does each action again and again, in a thread of its own, until its connection is closed."""
+
+    def repeat(action):
+        with contextlib.suppress(OSError):
+            while not done.is_set():
+                action()
+
+    done = threading.Event()
+    threads = [pool.submit(repeat, action) for action in actions]
+    try:
+        yield
+    finally:
+        done.set()
+    for thread in threads:
+        thread.result()
+
+
+def busy_time(process):
+    """The seconds for which the broker has been running, or ready to run on a busy machine."""
+    with open(f"/proc/{process.pid}/schedstat") as stat:
+        return sum(map(int, stat.read().split()[:2])) / 1e9
+
+
+def check_goodbyes_and_pings():
+    def ping():
+        start = time.monotonic()
+        pinger.sync()
+        waits.append(time.monotonic() - start)
+        time.sleep(0.1)
+
+    with broker():
+        watcher, pinger, waits = Client("watcher", ["will"]), Client("pinger"), []
+        with repeating(ping):
+            burst(3, 500, DISCONNECT, will=True, keep_alive=1)
+        watcher.sync()
+        assert max(waits) < 1.5, max(waits)
+
+
+def with_twenty_laggards(sip):
+    """They join during a burst from one device, and read `sip` bytes every 50 ms."""
+
+    def read_slowly():
+        for laggard in laggards if sip else []:
+            with contextlib.suppress(OSError):
+                laggard.socket.recv(sip)
+        time.sleep(0.05)
+
+    with broker() as process:
+        watcher, dashboard = Client("watcher", ["will"]), Client("dashboard", ["fleet/#"])
+        device, laggards = Client("device"), []
+        stream, step = readings(0, 1_000_000), 10_000 * READING_SIZE
+        with repeating(read_slowly):
+            start, busy_before = time.monotonic(), busy_time(process)
+            heard = pool.submit(read, dashboard, len(stream))
+            for n in range(20):
+                device.send(stream[n * step : (n + 1) * step])
+                laggards.append(Client(f"laggard{n:02}", ["fleet/#"], will=True))
+            device.send(stream[20 * step :])
+            assert heard.result() == stream
+            idle = time.monotonic() - start - (busy_time(process) - busy_before)
+
+            # That includes waiting for this script. src/main.tests has the exact limit.
+            assert idle < 3, f"the broker waited for {idle:.1f} s"
+
+            wills = [publish("will", b"laggard%02d" % n) for n in range(20)]
+            assert sorted(read(watcher, len(will)) for will in wills) == wills
+        watcher.sync()
+
+
+def check_laggards_that_never_read():
+    with_twenty_laggards(sip=0)
+
+
+def check_laggards_that_read_slowly():
+    with_twenty_laggards(sip=5_000)
+
+
+def check_busy_broker_with_no_patience_left():
+    """The dashboard's writer gets its turn late, which mustn't be taken for reading slowly."""
+    with broker():
+        _stuck, sender = Client("stuck", ["news"]), Client("sender")
+        sender.send(publish("news", bytes(MIB)) * 60)
+        sender.sync()
+        noise = publish("noise") * 1_000
+        flooders = [Client(f"flooder{n}") for n in range(30)]
+        with repeating(*[lambda each=each: (each.send(noise), each.sync()) for each in flooders]):
+            burst(1, 500)
+
+
+def check_largest_messages():
+    with broker():
+        dashboard, largest = Client("dashboard", ["t"]), publish("t", bytes(16 * MIB - 3))
+        for device in [Client(f"device{n}") for n in range(20)]:
+            pool.submit(device.send, largest)
+        for _ in range(20):
+            dashboard.expect(largest)
 
 
 for name, check in list(globals().items()):

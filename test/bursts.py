@@ -7,7 +7,7 @@ import threading
 import time
 
 sys.dont_write_bytecode = True
-from sockets import DISCONNECT, MIB, Client, broker, publish
+from sockets import DISCONNECT, MIB, Client, broker, field, frame, publish
 
 pool = concurrent.futures.ThreadPoolExecutor(64)
 
@@ -156,6 +156,19 @@ def check_largest_messages():
             pool.submit(device.send, largest)
         for _ in range(20):
             dashboard.expect(largest)
+
+
+def check_three_subscribes():
+    with broker():
+        topics = [f"site/{n // 100}/dev/{n % 100}" for n in range(150_000)]
+        kept = b"".join(publish(topic, b"21.5", retain=True) for topic in topics)
+        client = Client("dashboard")
+        client.send(kept)
+        ids = [b"\x00\x01", b"\x00\x02", b"\x00\x03"]
+        client.send(b"".join(frame(0x82, each + field("site/#") + b"\x00") for each in ids))
+        answers = b"".join(frame(0x90, each + b"\x00") + kept for each in ids)
+        assert read(client, len(answers)) == answers
+        client.sync()
 
 
 for name, check in list(globals().items()):

@@ -917,6 +917,40 @@ test "a replaced connection that's held back past its two seconds loses nothing"
   })
 }
 
+// Fills the retained store with small messages, and returns what a subscriber is sent of it.
+fn fill_store(client: Str) -> List<u8> {
+  kept = List.filled_by(130, n => retain("site/{n.zero_pad(3)}", "1")).join([])
+  expect send(client, wire.connect(client) + kept) == accepted
+  kept
+}
+
+// What a client can ask to be sent.
+type Request = everything_retained | nothing_retained | pong | small_echo | large_echo
+
+type FewRequests = List<Request> where it.size <= 30
+
+test "a client that keeps reading is sent all that it asks for at once" (requests: FewRequests)
+    with scenarios {
+  set_time_limit(120s)
+  with_limits(small_limits, () => {
+    kept = fill_store("loader")
+    dashboard = dial_and_watch(wire.connect("dashboard"), "fleet/#")
+    exchanges = requests.map(request => match request {
+      :everything_retained => (subscribe(["site/#"]), subscribed([0]) + kept)
+      :nothing_retained => (subscribe(["none"]), subscribed([0]))
+      :pong => (ping, pong)
+      :small_echo => (publish("fleet/00", "x"), publish("fleet/00", "x"))
+      :large_echo => (filler(), filler())
+    })
+
+    (heard, _) = tasks.all(
+      () => read_all(dashboard),
+      () => send_after(0s, dashboard, exchanges.flat_map(exchange => exchange.0) + ping),
+    )
+    expect heard == exchanges.flat_map(exchange => exchange.1) + pong
+  })
+}
+
 // ## When memory is short
 
 test "a client may still have 1,000 QoS 2 messages under way, and no more" with scenarios {

@@ -33,6 +33,8 @@ pub shared port Hub = Broker {
   is_full,
   full_subscriber,
   report_slow_write,
+  is_crowded,
+  report_stuck,
   will_topic,
   retained_count,
   unreleased_count,
@@ -143,7 +145,7 @@ pub fn Broker.new(limits: Limits = Limits {}) -> Broker {
 const client_changed = Notify.new()
 
 // This is woken when the client has output, when its outbox is closed, flushed, filling or no
-// longer full, and when it leaves.
+// longer full or crowded, and when it leaves.
 pub fn changes_to(client: ClientId) -> Notify { client_changed.derive_from_text(client) }
 
 // ## Coming and going
@@ -596,6 +598,17 @@ pub fn Broker.report_slow_write(
     link.outbox.excuse()
     @maybe_full.swap_remove(client)
   }
+}
+
+pub fn Broker.is_crowded(self, client: ClientId) -> Bool {
+  @links.get(client) is some(link) and link.outbox.is_crowded()
+}
+
+pub fn Broker.report_stuck(edit self, client: ClientId) {
+  claim not @is_crowded(client) and keeps_output((old @links).get(client), @links.get(client))
+  claim leaves_others_alone(old self, client, self)
+
+  if edit @links.get(client) is some(link) { link.outbox.mark_stuck() }
 }
 
 spec fn keeps_output(before: Link?, after: Link?) -> Bool {

@@ -25,6 +25,7 @@ claim never uses Hub.leave except [talk.leave]
 claim never uses Hub.publish except [talk.publish]
 claim never uses Hub.publish_once except [talk.publish]
 claim never uses Hub.report_slow_write except [writer.send_output]
+claim never uses Hub.report_stuck except [writer.send_output]
 claim never uses Hub.subscribe except [talk.handle_packet]
 claim never uses Hub.take_output except [writer.send_output]
 

@@ -951,6 +951,37 @@ test "a client that keeps reading is sent all that it asks for at once" (request
   })
 }
 
+test "a client that subscribes and never reads holds nobody up, and is closed" with scenarios {
+  with_limits(small_limits, () => {
+    _ = fill_store("loader")
+    watch("watcher", ["will"])
+    lamp = dial(connect_with_will("lamp"))
+    send_after(0s, lamp, List.filled(100, subscribe(["site/#"])).join([]))
+    _ = tasks.sleep(1s)
+    expect send("loader", publish("site/news", "x") + ping) == pong
+    expect receive("watcher") == []
+    wait(3s)
+    expect receive("watcher") == gone()
+  })
+}
+
+// Its second SUBSCRIBE waits for longer than its keep-alive, or than a pause in a packet, may last.
+test "a client that reads its retained messages slowly is sent them all" with scenarios {
+  with_limits(Limits { max_backlog: 4 << 20 }, () => {
+    kept = List.filled_by(150, n => retain("site/{n}", List.filled(20_000, u8(1)))).join([])
+    dashboard = dial(wire.connect("dashboard", keep_alive: 10))
+    send_after(0s, dashboard, concat([kept, subscribe(["site/#"]), subscribe(["#"]), ping[..1]]))
+    var heard = List<u8>()
+    while heard.size < kept.size and Net.read(dashboard, edit heard, 20_000) is :ok(_) {
+      _ = tasks.sleep(450ms)
+    }
+
+    send_after(0s, dashboard, ping[1..])
+    expect heard + read_all(dashboard)
+      == concat([subscribed([0]), kept, subscribed([0]), kept, pong])
+  })
+}
+
 // ## When memory is short
 
 test "a client may still have 1,000 QoS 2 messages under way, and no more" with scenarios {

@@ -29,15 +29,19 @@ pub type Outbox {
   waiting_weight: Size = 0,
   sending_weight: Size = 0,  // of the batch that was taken last
   changed: Notify,
+  waiting_messages: Size = 0,  // how many of the items that wait came from senders
 
-  // The weight of the messages that were forwarded since it was last empty or excused, until it's
-  // full. The client's own replies and retained messages don't count, so nobody waits for those.
+  // The weight of the messages that were forwarded since it last held none or was excused, until
+  // it's full. The client's own replies and retained messages don't count, so nobody waits for
+  // those.
   pub readonly inflow: Size = 0,
+  is_stuck: Bool = false,  // whether the client has stopped reading the batch that was taken last
 }
   claim every batch in @full_batches { batch.size == max_batch_size }
   claim @last_batch.size < max_batch_size
   claim @waiting_weight == joined(@full_batches, @last_batch).sum(item => item.weight())
   claim @waiting_weight + @sending_weight <= @max_backlog
+  claim @waiting_messages == joined(@full_batches, @last_batch).count(item => item is :publish(_))
   claim every method { @max_backlog == old @max_backlog }
   claim every method {
     if old @ending is some(first) { @ending == first }
@@ -77,6 +81,20 @@ pub fn Outbox.is_full(self) -> Bool { not @is_closed() and @inflow > @max_backlo
 // Its writer is timed from half full, so that it can be excused before anyone has to wait.
 pub fn Outbox.is_filling(self) -> Bool { not @is_closed() and @inflow > @max_backlog / 32 }
 
+// Whether the client's next SUBSCRIBE has to wait. An eighth of the backlog leaves room for all the
+// retained messages, and for what senders can add. A client that's stuck isn't waited for.
+pub fn Outbox.is_crowded(self) -> Bool {
+  not @is_closed() and not @is_stuck and @backlog() > @max_backlog / 8
+}
+
+pub fn Outbox.mark_stuck(edit self) {
+  claim identical(self, Outbox { ..old self, is_stuck: true })
+  claim if (old self).is_crowded() { Outbox.wake called }
+
+  if @is_crowded() { @wake() }
+  @is_stuck = true
+}
+
 // Lets senders go on, as if it was empty.
 pub fn Outbox.excuse(edit self) {
   claim identical(self, Outbox { ..old self, inflow: 0 })
@@ -112,6 +130,7 @@ pub fn Outbox.push(edit self, item: Outgoing) {
   @last_batch.push(item)
   if @last_batch.size == max_batch_size { @full_batches.push(replace(edit @last_batch, [])) }
   @waiting_weight += weight
+  if item is :publish(_) { @waiting_messages += 1 }
 }
 
 // Pushes a message from a sender.
@@ -171,10 +190,17 @@ pub spec fn was_taken(before: Outbox, batch: [Outgoing], after: Outbox) -> Bool 
 // The batch stays in the backlog until the next call, which means it was sent.
 pub fn Outbox.take_batch(edit self) -> List<Outgoing> {
   claim was_taken(old self, result, self)
-  claim @inflow == if result.is_empty() { 0 } else { old @inflow }
-  claim if (old self).is_full() and not @is_full() { Outbox.wake called }
 
-  if @is_empty() { @excuse() }
+  // Senders go on once their messages have been sent, whatever the client has asked for since.
+  claim @inflow
+    == if (old self).waiting().any(item => item is :publish(_)) { old @inflow } else { 0 }
+  claim if (old self).is_full() and not @is_full() { Outbox.wake called }
+  claim if (old self).is_crowded() and not @is_crowded() { Outbox.wake called }
+  claim not @is_stuck
+
+  was_crowded = @is_crowded()
+  @is_stuck = false
+  if @waiting_messages == 0 { @excuse() }
   if @is_closed() { @wake() }  // The connection is waiting for its backlog to go.
   spec before = @waiting()
   proof first_comes_first(@full_batches, @last_batch)
@@ -188,5 +214,7 @@ pub fn Outbox.take_batch(edit self) -> List<Outgoing> {
   prove 0 <= batch.sum(item => item.weight()) <= @waiting_weight
   @sending_weight = batch.sum(item => item.weight())
   @waiting_weight -= @sending_weight
+  @waiting_messages -= batch.count(item => item is :publish(_))
+  if was_crowded and not @is_crowded() { @wake() }
   batch
 }

@@ -1,3 +1,5 @@
+import ./topic { Topic }
+
 fn outbox_for_two_pongs() -> Outbox { Outbox(2 * Outgoing.pong.weight(), Notify.new()) }
 
 test "an outbox that overflows is closed, and stays so when there's room again" {
@@ -34,4 +36,16 @@ test "a long backlog comes out in order, and makes room as it's sent" {
   }
 
   expect sent == items.size
+}
+
+test "a client can't keep its senders waiting by asking for more" {
+  subject = Topic.parse("t") else panic("bad topic")
+  published = Frozen.of(Message { topic: subject, payload: [], should_retain: false })
+  var outbox = Outbox(1 << 20, Notify.new())
+  while not outbox.is_full() { outbox.forward(published) }
+  for _ in 0..2_000 { outbox.push(:replay(published)) }
+  _ = outbox.take_batch()
+  expect outbox.is_full()
+  _ = outbox.take_batch()
+  expect not outbox.is_full() and not outbox.is_empty()
 }

@@ -24,3 +24,8 @@ pub fn wait_for_subscribers(subject: Topic) -> Duration {
 fn wait_for_room(subscriber: ClientId) -> Bool {
   broker.changes_to(subscriber).wait_until(forever, () => not Hub.is_full(subscriber))
 }
+
+// A SUBSCRIBE can queue half of a backlog in one step, so the client's earlier output goes first.
+pub fn wait_to_subscribe(client: ClientId) {
+  _ = broker.changes_to(client).wait_until(forever, () => not Hub.is_crowded(client))
+}

@@ -264,6 +264,7 @@ fn handle_packet(client: ClientId, next: Packet) -> Outcome {
       and id == packet_id
       and asked == filters
       and Hub.subscribe never called
+      and pace.wait_to_subscribe(client) called
       and memory.reserve_to_subscribe(filters: filters) returned some(_)
   }
 
@@ -292,6 +293,7 @@ fn handle_packet(client: ClientId, next: Packet) -> Outcome {
     :publish(published, qos) => publish(client, published, qos)
     :release(packet_id) => Hub.release(client, packet_id)
     :subscribe(packet_id, filters) => {
+      pace.wait_to_subscribe(client)
       if memory.reserve_to_subscribe(client, filters) is some(_room) {
         Hub.subscribe(client, packet_id, filters)
       } else {

@@ -12,6 +12,7 @@ const chunk_size = 64 << 10
 
 // A client is too slow while a write to it, of a chunk or a batch at most, takes longer than this.
 const max_write_time = 5ms
+const stuck_time = 2s  // After this long, it's stuck too.
 
 data Broken {}
 
@@ -119,6 +120,7 @@ fn Writer.write_slowly(edit self, bytes: [u8]) {
     now = Clock.monotonic()
     if sent > sent_before { last_progress = now }
     if now - last_progress >= write_timeout or tasks.is_canceled() { fail Broken {} }
+    if now - start >= stuck_time { Hub.report_stuck(@client) }
     if now - start >= max_write_time {
       Hub.report_slow_write(@client, if was_filling { wait_start } else { now }, now)
     }

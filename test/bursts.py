@@ -158,17 +158,25 @@ def check_largest_messages():
             dashboard.expect(largest)
 
 
-def check_three_subscribes():
+def subscribe_three_times(wanted, topics):
     with broker():
-        topics = [f"site/{n // 100}/dev/{n % 100}" for n in range(150_000)]
         kept = b"".join(publish(topic, b"21.5", retain=True) for topic in topics)
         client = Client("dashboard")
         client.send(kept)
         ids = [b"\x00\x01", b"\x00\x02", b"\x00\x03"]
-        client.send(b"".join(frame(0x82, each + field("site/#") + b"\x00") for each in ids))
+        client.send(b"".join(frame(0x82, each + field(wanted) + b"\x00") for each in ids))
         answers = b"".join(frame(0x90, each + b"\x00") + kept for each in ids)
         assert read(client, len(answers)) == answers
         client.sync()
+
+
+def check_three_subscribes():
+    subscribe_three_times("site/#", [f"site/{n // 100}/dev/{n % 100}" for n in range(150_000)])
+
+
+def check_three_subscribes_on_a_full_store():
+    """The smallest messages weigh the most in a queue."""
+    subscribe_three_times("#", [f"{n:x}" for n in range(350_000)])
 
 
 for name, check in list(globals().items()):

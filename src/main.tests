@@ -984,6 +984,27 @@ test "a client that reads its retained messages slowly is sent them all" with sc
 
 // ## When memory is short
 
+test "a client that's behind has a second to catch up, and no more" with scenarios {
+  with_broker(() => {
+    watch("watcher", ["will"])
+    lamp = dial_and_watch(connect_with_will("lamp"), "fleet/#")
+    device = dial(wire.connect("device"))
+    _ = time_burst(device, 40)
+    runtime.simulate_memory_shortage(true)
+    pause = each(950ms, 1100ms)
+    (_, heard) = tasks.all(
+      () => time_burst(device, 1),
+      () => {
+        _ = tasks.sleep(pause)
+        read_all(lamp)
+      },
+    )
+
+    expect heard.size == (if pause < 1s { 41 } else { 40 }) * filler().size
+    expect receive("watcher") == if pause < 1s { [] } else { gone() }
+  })
+}
+
 test "a client may still have 1,000 QoS 2 messages under way, and no more" with scenarios {
   with_broker(() => {
     join("a")

@@ -179,6 +179,16 @@ def check_three_subscribes_on_a_full_store():
     subscribe_three_times("#", [f"{n:x}" for n in range(350_000)])
 
 
+def check_late_reader_with_little_memory():
+    with broker(STET_MEMORY="128M"):
+        dashboard, device = Client("dashboard", ["t"]), Client("device")
+        stream = publish("t", bytes(60_000)) * 3_000
+        pool.submit(device.send, stream)
+        time.sleep(0.5)
+        assert read(dashboard, len(stream)) == stream
+        dashboard.sync()
+
+
 for name, check in list(globals().items()):
     if name.startswith("check_"):
         began = time.monotonic()

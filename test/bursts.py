@@ -189,6 +189,20 @@ def check_late_reader_with_little_memory():
         dashboard.sync()
 
 
+def check_memory_that_is_short_now_and_then():
+    """Retained messages fill most of the memory, and the dashboard's queue takes it past the mark."""
+    with broker(STET_MEMORY="64M"):
+        dashboard, keeper = Client("dashboard", ["fleet/#"]), Client("keeper")
+        devices, stream = [Client(f"device{n}") for n in range(50)], readings(0, 60_000)
+        keeper.send(b"".join(publish(f"kept/{n}", bytes(100_000), True) for n in range(380)))
+        keeper.sync()
+        for device in devices:
+            pool.submit(device.send, stream)
+        for _ in devices:
+            read(dashboard, len(stream))
+        dashboard.sync()
+
+
 for name, check in list(globals().items()):
     if name.startswith("check_"):
         began = time.monotonic()

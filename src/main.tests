@@ -1005,6 +1005,34 @@ test "a client that's behind has a second to catch up, and no more" with scenari
   })
 }
 
+// A bystander's ping arrives while memory is short, and the burst goes on for over a second more.
+test "a subscriber that keeps up with a burst outlasts any short lack of memory" with scenarios {
+  set_time_limit(120s)
+  (start, length) = (each(10ms, 23ms), each(1ms, 5ms, 40ms))
+  with_limits(Limits { max_backlog: 4 << 20 }, () => {
+    sim.set_max_delay(0ms)
+    dashboard = dial_and_watch(wire.connect("dashboard"), "fleet/#")
+    (device, bystander) = (dial(wire.connect("device")), dial(wire.connect("bystander")))
+    var heard = List<u8>()
+    _ = tasks.all(
+      () => {
+        while tasks.limit_waits(5s, () => Net.read(dashboard, edit heard, 16_000)) is :ok(_) {
+          _ = tasks.sleep(1ms)
+        }
+      },
+      () => time_burst(device, 2_500),
+      () => {
+        _ = tasks.sleep(start)
+        runtime.simulate_memory_shortage(true)
+        send_after(0s, bystander, ping)
+        _ = tasks.sleep(length)
+        runtime.simulate_memory_shortage(false)
+      },
+    )
+    expect heard.size == 2_500 * filler().size
+  })
+}
+
 test "a client may still have 1,000 QoS 2 messages under way, and no more" with scenarios {
   with_broker(() => {
     join("a")

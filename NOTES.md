@@ -24,5 +24,5 @@
 - A client that the broker closes for any reason has its will published, except that a shutdown publishes no wills. The will waits for up to a second while the client is sent its last output, and then, like any message, for subscribers that are behind.
 - A retained will that there's no room for is still delivered, and clears its topic's retained message.
 - Clients may publish to topics that begin with `$`. The broker publishes nothing there itself.
-- When memory is short, each packet but a DISCONNECT waits for the clients that are behind, for 5 seconds at most, and those that are still over 64 KiB behind after a second are closed. If it stays short, the broker refuses subscriptions, retained messages, QoS 2 messages from a client that has 1,000 under way, and connections that ask for a kept session, a retained will or a will of over 16 KiB. A connection whose packet there's no memory to read is reset.
+- When memory is short, each packet but a DISCONNECT waits for the clients that are behind, for 5 seconds at most, and those that stay over 64 KiB behind for a second are closed. If it stays short, the broker refuses subscriptions, retained messages, QoS 2 messages from a client that has 1,000 under way, and connections that ask for a kept session, a retained will or a will of over 16 KiB. A connection whose packet there's no memory to read is reset.
 - A SUBSCRIBE's filters are all refused unless there's memory for the most that it could need. With a wildcard, that includes queuing every retained message.

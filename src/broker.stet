@@ -29,6 +29,7 @@ pub shared port Hub = Broker {
   take_output,
   is_flushed,
   clients_behind_by,
+  times_emptied,
   is_filling,
   is_full,
   full_subscriber,
@@ -552,6 +553,10 @@ pub fn Broker.clients_behind_by(self, weight: Int) -> List<ClientId> {
   }
 
   @links.filter_map((client, link) => if link.outbox.backlog() > weight { client } else { none })
+}
+
+pub fn Broker.times_emptied(self, client: ClientId) -> Int? {
+  (try @links.get(client)).outbox.times_emptied
 }
 
 // ## Pacing

@@ -31,16 +31,20 @@ pub fn make_room(client: ClientId) -> Bool {
   start = Clock.monotonic()
 
   // The wait goes on even if some memory is freed, or the laggards' time would keep starting again.
-  var laggards = Set.of(Hub.clients_behind_by(per_connection))
+  var laggards =
+    Map.of(Hub.clients_behind_by(per_connection), laggard => (laggard, Hub.times_emptied(laggard)))
   while not laggards.is_empty() and not Hub.is_closing(client) {
     waited = Clock.monotonic() - start
     if waited > max_wait { break }
     if waited > time_to_catch_up {
-      for laggard in laggards { Hub.close(laggard, :too_far_behind) }
+      for laggard, _ in laggards { Hub.close(laggard, :too_far_behind) }
     }
 
     if tasks.sleep(check_interval) is not :woke { break }
-    laggards = laggards.intersection(Set.of(Hub.clients_behind_by(per_connection)))
+
+    // If other senders go on, a client can catch up and be behind again between two checks.
+    behind = Set.of(Hub.clients_behind_by(per_connection))
+    laggards.retain((laggard, times) => behind.has(laggard) and Hub.times_emptied(laggard) == times)
   }
 
   config.has_memory_for_growth()

@@ -36,6 +36,7 @@ pub type Outbox {
   // those.
   pub readonly inflow: Size = 0,
   is_stuck: Bool = false,  // whether the client has stopped reading the batch that was taken last
+  pub readonly times_emptied: Int = 0,  // how often its writer has found all of it sent
 }
   claim every batch in @full_batches { batch.size == max_batch_size }
   claim @last_batch.size < max_batch_size
@@ -196,10 +197,11 @@ pub fn Outbox.take_batch(edit self) -> List<Outgoing> {
     == if (old self).waiting().any(item => item is :publish(_)) { old @inflow } else { 0 }
   claim if (old self).is_full() and not @is_full() { Outbox.wake called }
   claim if (old self).is_crowded() and not @is_crowded() { Outbox.wake called }
-  claim not @is_stuck
+  claim not @is_stuck and (@times_emptied != old @times_emptied) == result.is_empty()
 
   was_crowded = @is_crowded()
   @is_stuck = false
+  if @is_empty() { @times_emptied += 1 }
   if @waiting_messages == 0 { @excuse() }
   if @is_closed() { @wake() }  // The connection is waiting for its backlog to go.
   spec before = @waiting()

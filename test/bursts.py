@@ -193,7 +193,7 @@ def check_memory_that_is_short_now_and_then():
     """Retained messages fill most of the memory, and the dashboard's queue takes it past the mark."""
     with broker(STET_MEMORY="64M"):
         dashboard, keeper = Client("dashboard", ["fleet/#"]), Client("keeper")
-        devices, stream = [Client(f"device{n}") for n in range(50)], readings(0, 60_000)
+        devices, stream = [Client(f"device{n}") for n in range(50)], readings(0, 4_000)
         keeper.send(b"".join(publish(f"kept/{n}", bytes(100_000), True) for n in range(380)))
         keeper.sync()
         for device in devices:

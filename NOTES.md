@@ -10,10 +10,13 @@
 4. My will is never published after I've said a clean goodbye.
 5. If my connection breaks, or I stay silent too long, my will is published once.
 6. A client that sends nonsense can't crash the broker or hold me up. One that stops reading or reads slowly can't crash it, make me go at its pace, or cause my will to be published.
+7. A client with another id never costs me my session while I'm connected, or while some client with a kept session has been away longer.
 
 ## Other rules that a user would notice
 - Every subscription is granted at QoS 0, and everything is delivered at QoS 0. A message that's published at QoS 1 or 2 is still acknowledged, unless it's refused.
-- A client that connects without "clean session" keeps its filters until it connects with it, or the broker restarts. Messages aren't kept for it while it's away.
+- A client that connects without "clean session" keeps its filters until it connects with it, its session gives way to a newcomer's, or the broker restarts. Messages aren't kept for it while it's away.
+- A client is away from when the broker ends its connection, even if a new one with its id is waiting to take over. If its session is discarded, the log names it. It's then told that no session is present, and has no filters and no QoS 2 messages under way.
+- A connection that's refused, resumes a session or asks for a clean one discards nobody else's.
 - Subscribing again with the same filter sends its retained messages again. They come after the SUBACK, in no set order.
 - A user name and a password are accepted and ignored.
 - A client with an empty id is given a random one, if it asks for a clean session.

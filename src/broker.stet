@@ -4,6 +4,7 @@
 must only panic explicitly
 
 import tasks { Notify }
+import ./absences { Absences }
 import ./message { Message }
 import ./outbox { Ending, Outbox }
 import ./outgoing { Outgoing }
@@ -57,6 +58,7 @@ pub type Broker {
   links: Map<ClientId, Link> = Map(),
   subscriptions: Subscriptions = Subscriptions(),
   kept_sessions: Set<ClientId> = Set(),  // the clients whose sessions outlive their connections
+  away: Absences = Absences(),  // those of them that aren't connected
   unreleased: Map<ClientId, Set<u16>> = Map(),  // the packet ids of QoS 2 messages under way
   retained: Retained,
   maybe_full: Set<ClientId> = Set(),  // While it's empty, no message has to look for a full outbox.
@@ -67,6 +69,11 @@ pub type Broker {
   claim every client: ClientId { @subscriptions.present.has(client) == @links.has(client) }
   claim every client, link in @links {
     if link.outbox.is_full() { @maybe_full.has(client) }
+  }
+
+  claim @kept_sessions.size <= @limits.max_kept_sessions
+  claim every client: ClientId {
+    @away.has(client) == (@kept_sessions.has(client) and not @links.has(client))
   }
 
   // A client that's away costs a message nothing.
@@ -84,18 +91,28 @@ pub type Broker {
     identical(@retained, old @retained)
   }
 
-  // No other call changes anyone's filters, and these change only their own client's.
+  // No other call changes anyone's filters, and these change only their own client's, unless a
+  // session gives way.
   claim every method except [connect, end_session, leave, subscribe, unsubscribe] {
     identical(@subscriptions, old @subscriptions)
   }
 
   // The same goes for kept sessions, and for QoS 2 messages under way.
   claim every method except [connect, end_session, leave] {
-    identical(@kept_sessions, old @kept_sessions)
+    identical(@kept_sessions, old @kept_sessions) and identical(@away, old @away)
   }
 
   claim every method except [connect, end_session, leave, publish_once, release] {
     identical(@unreleased, old @unreleased)
+  }
+
+  // A client that stays away keeps its place in the order.
+  claim every method {
+    every client: ClientId {
+      if (old @away).has(client) and @away.has(client) {
+        @away.number_of(client) == (old @away).number_of(client)
+      }
+    }
   }
 
   // Only `connect` adds a connection.
@@ -152,8 +169,8 @@ pub fn changes_to(client: ClientId) -> Notify { client_changed.derive_from_text(
 // ## Coming and going
 
 // `in_use` means that another connection has the id. That one is told to end, so try again once it
-// has left.
-pub type Admission = accepted | in_use | too_many_sessions
+// has left. `displaced` is the client whose session was discarded to make room.
+pub type Admission = accepted(displaced: ClientId?) | in_use | too_many_sessions
 
 pub fn Broker.connect(
   edit self,
@@ -163,33 +180,50 @@ pub fn Broker.connect(
 ) -> Admission {
   spec resumes = not is_clean_session and (old @kept_sessions).has(client)
   spec is_full = old @kept_sessions.size >= old @limits.max_kept_sessions
-  claim (result is :too_many_sessions) == (not is_clean_session and not resumes and is_full)
-  claim if result is :accepted { not (old @links).has(client) and @will_of(client) == will }
-  claim if result is :accepted and is_clean_session { @subscriptions.count(client) == 0 }
+  spec needs_room = not is_clean_session and not resumes and is_full
+  claim (result is :too_many_sessions)
+    == (needs_room and every other in old @kept_sessions { (old @links).has(other) })
+  claim if result is :accepted(_) { not (old @links).has(client) and @will_of(client) == will }
+  claim if result is :accepted(_) and is_clean_session { @subscriptions.count(client) == 0 }
   claim if result is :too_many_sessions { identical(self, old self) }
   claim if result is :in_use {
     @links.has(client) and was_closed((old @links).get(client), :replaced, @links.get(client))
   }
 
-  claim leaves_others_alone(old self, client, self)
+  // One session gives way if there's no other room, and it's that of the client who left first.
+  spec loser = if result is :accepted(other) { other } else { none }
+  claim (loser is not none) == (result is :accepted(_) and needs_room)
+  claim if loser is some(other) {
+    (old @away).left_first(other) and @has_empty_session(other) and not @kept_sessions.has(other)
+  }
+
+  claim every other: ClientId {
+    other == client
+      or (identical(@links.get(other), (old @links).get(other))
+        and (other == loser or keeps_session(old self, other, self)))
+  }
+
+  // No other client costs a connected one its session.
+  claim every other, _ in old @links { keeps_session(old self, other, self) }
 
   // A new connection is sent its CONNACK, and nothing that was meant for an earlier one.
-  claim if result is :accepted and Outgoing.accepted(resumes).weight() <= @limits.max_backlog {
+  claim if result is :accepted(_) and Outgoing.accepted(resumes).weight() <= @limits.max_backlog {
     @links.get(client) is some(link)
       and link.outbox.waiting() == [:accepted(resumes)]
       and not link.outbox.is_closed()
   }
 
   // A session is resumed whole, or else it begins empty.
-  claim if result is :accepted and not resumes {
+  claim if result is :accepted(_) and not resumes {
     @has_empty_session(client) and @kept_sessions.has(client) == not is_clean_session
   } else {
     keeps_session(old self, client, self)
   }
 
   is_resumed = not is_clean_session and @kept_sessions.has(client)
+  var displaced: ClientId? = none
   if not is_clean_session and not is_resumed and @kept_sessions.size >= @limits.max_kept_sessions {
-    return :too_many_sessions
+    displaced = @away.longest() else return :too_many_sessions
   }
 
   if edit @links.get(client) is some(earlier) {
@@ -197,13 +231,15 @@ pub fn Broker.connect(
     return :in_use
   }
 
+  if displaced is some(other) { @end_session(other) }
   if not is_resumed { @end_session(client) }
   if not is_clean_session { @kept_sessions.add(client) }
   var output = Outbox(@limits.max_backlog, changes_to(client))
   output.push(:accepted(is_resumed))
   @links[client] = Link { outbox: output, will }
   @subscriptions.arrive(client)
-  :accepted
+  @away.remove(client)
+  :accepted(displaced)
 }
 
 fn Broker.end_session(edit self, client: ClientId) {
@@ -211,6 +247,7 @@ fn Broker.end_session(edit self, client: ClientId) {
   claim leaves_others_alone(old self, client, self)
 
   @kept_sessions.swap_remove(client)
+  @away.remove(client)
   @subscriptions.remove_client(client)
   _ = @unreleased.swap_remove(client)
 }
@@ -250,8 +287,14 @@ pub fn Broker.leave(edit self, client: ClientId) {
     }
   }
 
+  claim if (old @links).has(client) and @kept_sessions.has(client) { @away.left_last(client) }
+
   @subscriptions.depart(client)
-  if @links.swap_remove(client) is some(link) and link.will is some(will) { @distribute(will) }
+  if @links.swap_remove(client) is some(link) {
+    if @kept_sessions.has(client) { @away.add(client) }
+    if link.will is some(will) { @distribute(will) }
+  }
+
   @maybe_full.swap_remove(client)
   if not @kept_sessions.has(client) { @end_session(client) }
   changes_to(client).wake_all()

@@ -16,7 +16,7 @@ fn Broker.drain(edit self, client: ClientId) -> List<Outgoing> {
 }
 
 fn Broker.watch(edit self, client: ClientId, text: Str) {
-  expect @connect(client, true, none) == :accepted
+  expect @connect(client, true, none) == :accepted(none)
   @subscribe(client, 1, [filter(text)])
   _ = @drain(client)
 }
@@ -58,7 +58,7 @@ test "a filter that's refused gets no retained messages" {
 test "a will that doesn't fit is still delivered, and leaves nothing stale behind" {
   var hub = Broker(Limits { max_retained: Size(note("lamp", "on").weight()) })
   will = note("lamp", "off", true)
-  expect hub.connect("lamp", true, will) == :accepted
+  expect hub.connect("lamp", true, will) == :accepted(none)
   expect hub.publish(note("lamp", "on", true))
   hub.watch("w", "#")
   hub.leave("lamp")
@@ -67,15 +67,29 @@ test "a will that doesn't fit is still delivered, and leaves nothing stale behin
   expect hub.retained.latest(will.topic) is none
 }
 
-test "with no room for another session, the others still resume and nobody is thrown out" {
+test "with every session in use, the others still resume and nobody is thrown out" {
   var hub = Broker(Limits { max_kept_sessions: 1 })
-  expect hub.connect("a", false, none) == :accepted
-  hub.leave("a")
-  expect hub.connect("b", true, none) == :accepted
+  expect hub.connect("a", false, none) == :accepted(none)
+  expect hub.connect("b", true, none) == :accepted(none)
   expect hub.connect("b", false, none) == :too_many_sessions
   expect not hub.is_closing("b")
-  expect hub.connect("a", false, none) == :accepted
   hub.leave("a")
-  expect hub.connect("a", true, none) == :accepted
-  expect hub.connect("c", false, none) == :accepted
+  expect hub.connect("a", false, none) == :accepted(none)
+  hub.leave("a")
+  expect hub.connect("a", true, none) == :accepted(none)
+  expect hub.connect("c", false, none) == :accepted(none)
+}
+
+test "a session gives way only once the newcomer is accepted" {
+  var hub = Broker(Limits { max_kept_sessions: 2 })
+  for client in ["a", "b"] {
+    expect hub.connect(client, false, none) == :accepted(none)
+    hub.leave(client)
+  }
+
+  hub.leave("a")  // A cleanup may run twice.
+  expect hub.connect("c", true, none) == :accepted(none)
+  expect hub.connect("c", false, none) == :in_use
+  hub.leave("c")
+  expect hub.connect("c", false, none) == :accepted("a")
 }

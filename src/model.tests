@@ -1,7 +1,7 @@
 // Compares the broker with a slow, plain one that's written from SPEC.md and the standard. The
 // model calls none of the broker's code, and they're compared by the bytes that clients are sent.
 import server/scenarios
-import ./broker { Broker }
+import ./broker { Broker, Limits }
 import ./main
 import ./message { Message }
 import ./topic { Filter, Topic }
@@ -72,7 +72,28 @@ data Member {
   inbox: List<List<u8>> = [],
 }
 
-data Model { members: List<Member> = List.filled(3, Member {}), retained: List<Note> = [] }
+data Model {
+  max_kept: Int = 3,
+  members: List<Member> = List.filled(3, Member {}),
+  retained: List<Note> = [],
+  departures: List<Client> = [],  // the latest of each client's, oldest first
+}
+
+// Returns false if the client needs a new kept session, and all of those are in use.
+fn Model.make_room(edit self, step: Step) -> Bool {
+  asking = @members[Int(step.client)]
+  if asking.is_connected or asking.is_kept or step.is_clean { return true }
+  if @members.count(member => member.is_kept) < @max_kept { return true }
+  for client in @departures {
+    edit member = @members[Int(client)]
+    if member.is_kept and not member.is_connected {
+      member.is_kept = false
+      return true
+    }
+  }
+
+  false
+}
 
 fn Model.publish(edit self, note: Note) {
   for edit member in @members {
@@ -88,6 +109,11 @@ fn Model.publish(edit self, note: Note) {
 }
 
 fn Model.apply(edit self, step: Step) {
+  if step.action is :say_goodbye | :vanish {
+    @departures.retain(client => client != step.client)
+    @departures.push(step.client)
+  }
+
   edit member = @members[Int(step.client)]
   if not member.is_connected {
     is_resumed = member.is_kept and not step.is_clean
@@ -133,7 +159,7 @@ fn Pattern.filter(self) -> Filter { Filter.parse(@text) else panic("bad filter")
 fn apply(edit hub: Broker, step: Step, is_connected: Bool) {
   client: Text = step.client.name
   if not is_connected {
-    expect hub.connect(client, step.is_clean, step.will?.message()) == :accepted
+    expect hub.connect(client, step.is_clean, step.will?.message()) is :accepted(_)
   }
 
   match step.action {
@@ -157,8 +183,14 @@ fn packets_for(edit hub: Broker, client: Client) -> List<List<u8>> {
 }
 
 test "the broker sends each client what a plain model does" (steps: List<Step>) {
-  var hub = Broker(), model = Model {}
+  max_kept = each(3, 2, 1)
+  var hub = Broker(Limits { max_kept_sessions: Size(max_kept) }), model = Model { max_kept }
   for step in steps {
+    if not model.make_room(step) {
+      expect hub.connect(step.client.name, false, step.will?.message()) == :too_many_sessions
+      continue
+    }
+
     apply(edit hub, step, model.members[Int(step.client)].is_connected)
     model.apply(step)
     for client in Client.all {

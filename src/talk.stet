@@ -73,8 +73,8 @@ fn serve(edit connection: Connection) {
   }
 
   claim before Hub.connect(_, _, _) { memory.make_room called }
-  claim after Hub.connect(client, _, _) returned :accepted { Hub.leave(client) called }
-  claim before handle_packets(_, client, _) { Hub.connect(client: client) returned :accepted }
+  claim after Hub.connect(client, _, _) returned :accepted(_) { Hub.leave(client) called }
+  claim before handle_packets(_, client, _) { Hub.connect(client: client) returned :accepted(_) }
 
   connect = read_connect(edit connection)
   presence = sign_on(connect)
@@ -120,7 +120,14 @@ fn sign_on(connect: Connect) -> Presence {
   if not has_room and needs_room(connect) { fail Refusal.unavailable }
   loop {
     match Hub.connect(client, connect.is_clean_session, connect.will) {
-      :accepted => return Presence { client }
+      :accepted(displaced) => {
+        presence = Presence { client }
+        if displaced is some(other) {
+          Log.line("discarding the session of {other}: it has been away longest")
+        }
+
+        return presence
+      }
       :too_many_sessions => fail Refusal.unavailable
       :in_use => {
         // Another newcomer may get in first, and then that one has to be told to end too.

@@ -2,6 +2,7 @@
 
 ## Open questions about the spec
 - **Does time that's held back count toward a replaced connection's two seconds?** A sender that's slowed has to lose nothing, and a connection that's told to end is read for two seconds at most. A device that sends a burst and reconnects at once meets both rules. Losing nothing wins: for its next 16 MiB, that time doesn't count, so the new connection may wait longer for its CONNACK.
+- **Should a low memory limit keep more room for a burst?** Refusals for lack of memory stay as they were, and that can break rule 6. With `STET_MEMORY=128M`, twenty subscribers that had stopped reading and 500 devices sending at once took the broker to its limit, and some of the devices were reset. Keeping more room would make the refusals begin sooner.
 
 ## Rules that must always hold
 1. I get one copy of each message that I subscribed to, however many of my filters match, in the order of publishing. If I read as fast as I'm written to, that holds however large the burst.

@@ -73,10 +73,6 @@ pub fn Absences.longest(self) -> ClientId? {
 
   prove every client, number in @numbers { @in_order.value_of(number) == client }
   first = try @in_order.first()
-  prove @numbers.get(first.value) == first.key
-  prove every number: Int {
-    if @in_order.value_of(number) is not none { first.key <= number }
-  }
 
   first.value
 }

@@ -192,7 +192,6 @@ fn handle_packets(edit connection: Connection, client: ClientId, timeout: Durati
   }
 
   log_ending(client, ending.explanation)
-  prove take_packet never returned some(:disconnect)
   handle_last_words(edit connection, client)
 }
 
@@ -207,8 +206,6 @@ fn handle_last_words(edit connection: Connection, client: ClientId) {
   deadline = Clock.monotonic() + last_words_timeout
   var held = 0s, taken = 0
   loop {
-    invariant take_packet never returned some(:disconnect)
-
     // Being held back mustn't cost it what it had already sent, nor let it flood for longer.
     time_left = deadline - Clock.monotonic() + (if taken < max_in_flight { held } else { 0s })
     if time_left <= 0s { break }

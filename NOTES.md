@@ -1,17 +1,21 @@
 # Notes
 
 ## Open questions about the spec
-- **Does time that's held back count toward a replaced connection's two seconds?** A sender that's slowed has to lose nothing, and a connection that's told to end is read for two seconds at most. A device that sends a burst and reconnects at once meets both rules. Losing nothing wins: for its next 16 MiB, that time doesn't count, so the new connection may wait longer for its CONNACK.
-- **Should a low memory limit keep more room for a burst?** Refusals for lack of memory stay as they were, and that can break rule 6. With `STET_MEMORY=128M`, twenty subscribers that had stopped reading and 500 devices sending at once took the broker to its limit, and some of the devices were reset. Keeping more room would make the refusals begin sooner.
+None.
 
 ## Rules that must always hold
-1. I get one copy of each message that I subscribed to, however many of my filters match, in the order of publishing. If I read as fast as I'm written to, that holds however large the burst.
+1. I get one copy of each message that I subscribed to and may read, however many of my filters match, in the order of publishing. If I read as fast as I'm written to, that holds however large the burst.
 2. I never get a message that none of my filters matches.
-3. When I subscribe, I get exactly the latest retained message of each matching topic. A SUBSCRIBE gets one copy, however many of its filters match.
+3. When I subscribe, I get exactly the latest retained message of each matching topic that I may read. A SUBSCRIBE gets one copy, however many of its filters match.
 4. My will is never published after I've said a clean goodbye.
-5. If my connection breaks, or I stay silent too long, my will is published once.
+5. If my connection breaks, or I stay silent too long, my will is published once, if my user may write its topic at that moment.
 6. A client that sends nonsense can't crash the broker or hold me up. One that stops reading or reads slowly can't crash it, make me go at its pace, or cause my will to be published.
-7. A client with another id never costs me my session while I'm connected, or while some client with a kept session has been away longer.
+7. A client with another id or another user never costs me my session while I'm connected, or while some client with a kept session has been away longer.
+8. I'm never sent a message whose topic I couldn't read when it was queued for me, and nothing of mine is delivered, retained or cleared on a topic that I may not write.
+9. Nobody without my password can end my connection, or resume or clear my session, by using my id.
+10. A reload that leaves my user as it was never costs me my connection, my session or a message.
+
+Without `--users`, everyone may read and write every topic, and there are no passwords. Under a low memory limit, rule 6 matters more than how late refusals begin. README.md gives the case that breaks it today.
 
 ## Other rules that a user would notice
 - Every subscription is granted at QoS 0, and everything is delivered at QoS 0. A message that's published at QoS 1 or 2 is still acknowledged, unless it's refused.
@@ -19,11 +23,20 @@
 - A client is away from when the broker ends its connection, even if a new one with its id is waiting to take over. If its session is discarded, the log names it. It's then told that no session is present, and has no filters and no QoS 2 messages under way.
 - A connection that's refused, resumes a session or asks for a clean one discards nobody else's.
 - Subscribing again with the same filter sends its retained messages again. They come after the SUBACK, in no set order.
-- A user name and a password are accepted and ignored.
+- Without `--users`, a user name and a password are accepted and ignored, and SIGHUP ends the broker.
+- With it, a missing or wrong name or password gets CONNACK code 4, and then a will that the user may not write gets code 5. Both come before codes 2 and 3. A connection that's refused changes nothing, and leaves no will.
+- A password with no name breaks the protocol, so it gets no CONNACK. A missing password isn't the same as an empty one.
+- Client ids belong to a user, so two users with the same id are two clients.
+- A message that its user may not write is acknowledged and dropped, even if there would be no room for it. It waits for no subscriber. Only each connection's first is logged.
+- No sender is held back for a subscriber that may not read its message, apart from the wait below for when memory is short.
+- A reload takes effect all at once, on open connections and kept sessions too. If it removes a user or changes its hash, that user's sessions are discarded and its connections are told to end. Nothing more from those counts but a goodbye, even if a later reload puts the user back.
+- A CONNECT that's still waiting at a reload, for its id or for memory, is judged again by the new file.
+- In the users file, white space is ASCII's, and any amount of it separates the words, so a filter can't begin or end with any. A hash may be in either case. Only a comment may hold bytes that aren't UTF-8.
 - A client with an empty id is given a random one, if it asks for a clean session.
 - A client has 10 seconds to send its CONNECT. After that it has to send a whole packet within one and a half times its keep-alive, unless that's 0, and may not pause for a minute inside a packet. Being sent messages doesn't give it longer.
 - A packet that breaks the protocol closes the connection. MQTT 3.1 and 5 get CONNACK code 1.
 - A new connection with an id that's in use ends the old one, whose will is published before the new one is accepted. Of those that arrive together, any may be the one that keeps the id.
+- Time that a connection is held back doesn't count toward the two seconds that it has once it's replaced, or otherwise told to end, for its next 16 MiB. So the new connection may wait longer for its CONNACK.
 - When the time for reading a connection that's told to end runs out, the packets that there was no time to handle are dropped, and the broker looks through 16 MiB of them for a goodbye.
 - A client that the broker closes for any reason has its will published, except that a shutdown publishes no wills. The will waits for up to a second while the client is sent its last output, and then, like any message, for subscribers that are behind.
 - A retained will that there's no room for is still delivered, and clears its topic's retained message.

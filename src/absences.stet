@@ -2,7 +2,7 @@
 must only panic explicitly
 
 import sorted { SortedMap }
-import ./subscriptions { ClientId }
+import ./client_id { ClientId }
 
 // Each departure gets the next number.
 pub type Absences {

@@ -1,14 +1,15 @@
 type Client = ann | bob | cat | dan
 
 test "the longest absence is the first in a plain list" (steps: List<(Client, Bool)>) {
-  var absences = Absences(), plain = List<Text>()
+  var absences = Absences(), plain = List<ClientId>()
   for (client, is_leaving) in steps {
-    plain.retain(other => other != client.name)
+    id = ClientId { id: client.name }
+    plain.retain(other => other != id)
     if is_leaving {
-      absences.add(client.name)
-      plain.push(client.name)
+      absences.add(id)
+      plain.push(id)
     } else {
-      absences.remove(client.name)
+      absences.remove(id)
     }
 
     expect absences.longest() == plain.first()

@@ -5,12 +5,13 @@ must only panic explicitly
 
 import tasks { Notify }
 import ./absences { Absences }
+import ./client_id { ClientId }
 import ./message { Message }
 import ./outbox { Ending, Outbox }
 import ./outgoing { Outgoing }
 import ./patience { Patience }
 import ./retained { Retained }
-import ./subscriptions { ClientId, Subscriptions }
+import ./subscriptions { Subscriptions }
 import ./topic { Filter, Topic }
 
 pub shared port Hub = Broker {
@@ -164,7 +165,10 @@ const client_changed = Notify.new()
 
 // This is woken when the client has output, when its outbox is closed, flushed, filling or no
 // longer full or crowded, and when it leaves.
-pub fn changes_to(client: ClientId) -> Notify { client_changed.derive_from_text(client) }
+pub fn changes_to(client: ClientId) -> Notify {
+  by_id = client_changed.derive_from_text(client.id)
+  if client.user is some(name) { by_id.derive_from_text(name) } else { by_id }
+}
 
 // ## Coming and going
 

@@ -1,6 +1,8 @@
 // The broker's rules at its limits, which are made small here.
 import ./message { Payload }
 
+fn id(text: Str) -> ClientId { ClientId { id: text } }
+
 fn filter(text: Str) -> Filter { Filter.parse(text) else panic("bad filter") }
 
 fn note(name: Str, payload: Str, should_retain: Bool = false) -> Frozen<Message> {
@@ -24,23 +26,23 @@ fn Broker.watch(edit self, client: ClientId, text: Str) {
 test "a client that falls too far behind is closed, and the others miss nothing" {
   news = note("t", "x".repeat(100))
   var hub = Broker(Limits { max_backlog: 2 * Outgoing.publish(news).weight() })
-  for client in ["slow", "quick"] { hub.watch(client, "t") }
+  for client in ["slow", "quick"] { hub.watch(id(client), "t") }
   for count in 1..=4 {
     expect hub.publish(news)
-    expect hub.drain("quick") == [:publish(news)]
-    expect hub.is_closing("slow") == (count > 2)
+    expect hub.drain(id("quick")) == [:publish(news)]
+    expect hub.is_closing(id("slow")) == (count > 2)
   }
 
-  expect hub.drain("slow") == [:publish(news), :publish(news)]
+  expect hub.drain(id("slow")) == [:publish(news), :publish(news)]
 }
 
 test "a retained message that doesn't fit is refused whole, but topics can still change" {
   var hub = Broker(Limits { max_retained: Size(note("a", "1").weight()) })
-  hub.watch("w", "#")
+  hub.watch(id("w"), "#")
   expect hub.publish(note("a", "1", true))
-  _ = hub.drain("w")
+  _ = hub.drain(id("w"))
   expect not hub.publish(each(note("b", "1", true), note("a", "22", true)))
-  expect hub.drain("w") == []
+  expect hub.drain(id("w")) == []
   expect hub.publish(note("b", "not retained"))
   expect hub.publish(note("a", "2", true))
   expect hub.publish(note("a", "", true))
@@ -49,47 +51,47 @@ test "a retained message that doesn't fit is refused whole, but topics can still
 
 test "a filter that's refused gets no retained messages" {
   var hub = Broker(Limits { max_filters: 1 })
-  hub.watch("w", "a")
+  hub.watch(id("w"), "a")
   expect hub.publish(note("b", "1", true))
-  hub.subscribe("w", 2, [filter("b")])
-  expect hub.drain("w") == [:subscribed(2, [false])]
+  hub.subscribe(id("w"), 2, [filter("b")])
+  expect hub.drain(id("w")) == [:subscribed(2, [false])]
 }
 
 test "a will that doesn't fit is still delivered, and leaves nothing stale behind" {
   var hub = Broker(Limits { max_retained: Size(note("lamp", "on").weight()) })
   will = note("lamp", "off", true)
-  expect hub.connect("lamp", true, will) == :accepted(none)
+  expect hub.connect(id("lamp"), true, will) == :accepted(none)
   expect hub.publish(note("lamp", "on", true))
-  hub.watch("w", "#")
-  hub.leave("lamp")
-  hub.leave("lamp")  // A cleanup may run twice.
-  expect hub.drain("w") == [:publish(will)]
+  hub.watch(id("w"), "#")
+  hub.leave(id("lamp"))
+  hub.leave(id("lamp"))  // A cleanup may run twice.
+  expect hub.drain(id("w")) == [:publish(will)]
   expect hub.retained.latest(will.topic) is none
 }
 
 test "with every session in use, the others still resume and nobody is thrown out" {
   var hub = Broker(Limits { max_kept_sessions: 1 })
-  expect hub.connect("a", false, none) == :accepted(none)
-  expect hub.connect("b", true, none) == :accepted(none)
-  expect hub.connect("b", false, none) == :too_many_sessions
-  expect not hub.is_closing("b")
-  hub.leave("a")
-  expect hub.connect("a", false, none) == :accepted(none)
-  hub.leave("a")
-  expect hub.connect("a", true, none) == :accepted(none)
-  expect hub.connect("c", false, none) == :accepted(none)
+  expect hub.connect(id("a"), false, none) == :accepted(none)
+  expect hub.connect(id("b"), true, none) == :accepted(none)
+  expect hub.connect(id("b"), false, none) == :too_many_sessions
+  expect not hub.is_closing(id("b"))
+  hub.leave(id("a"))
+  expect hub.connect(id("a"), false, none) == :accepted(none)
+  hub.leave(id("a"))
+  expect hub.connect(id("a"), true, none) == :accepted(none)
+  expect hub.connect(id("c"), false, none) == :accepted(none)
 }
 
 test "a session gives way only once the newcomer is accepted" {
   var hub = Broker(Limits { max_kept_sessions: 2 })
   for client in ["a", "b"] {
-    expect hub.connect(client, false, none) == :accepted(none)
-    hub.leave(client)
+    expect hub.connect(id(client), false, none) == :accepted(none)
+    hub.leave(id(client))
   }
 
-  hub.leave("a")  // A cleanup may run twice.
-  expect hub.connect("c", true, none) == :accepted(none)
-  expect hub.connect("c", false, none) == :in_use
-  hub.leave("c")
-  expect hub.connect("c", false, none) == :accepted("a")
+  hub.leave(id("a"))  // A cleanup may run twice.
+  expect hub.connect(id("c"), true, none) == :accepted(none)
+  expect hub.connect(id("c"), false, none) == :in_use
+  hub.leave(id("c"))
+  expect hub.connect(id("c"), false, none) == :accepted(id("a"))
 }

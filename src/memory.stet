@@ -3,7 +3,7 @@ import runtime { Reservation }
 import tasks
 import server/config
 import ./broker { Hub }
-import ./subscriptions { ClientId }
+import ./client_id { ClientId }
 import ./topic { Filter }
 
 // What a connection is expected to use. When memory is short, no client may stay further behind.

@@ -2,6 +2,7 @@
 // model calls none of the broker's code, and they're compared by the bytes that clients are sent.
 import server/scenarios
 import ./broker { Broker, Limits }
+import ./client_id { ClientId }
 import ./main
 import ./message { Message }
 import ./topic { Filter, Topic }
@@ -154,10 +155,12 @@ fn Note.message(self) -> Frozen<Message> {
   Frozen.of(Message { topic: subject, payload: @bytes(), should_retain: @should_retain })
 }
 
+fn Client.id(self) -> ClientId { ClientId { id: @name } }
+
 fn Pattern.filter(self) -> Filter { Filter.parse(@text) else panic("bad filter") }
 
 fn apply(edit hub: Broker, step: Step, is_connected: Bool) {
-  client: Text = step.client.name
+  client = step.client.id()
   if not is_connected {
     expect hub.connect(client, step.is_clean, step.will?.message()) is :accepted(_)
   }
@@ -175,7 +178,7 @@ fn apply(edit hub: Broker, step: Step, is_connected: Bool) {
 }
 
 fn packets_for(edit hub: Broker, client: Client) -> List<List<u8>> {
-  hub.take_output(client.name).map(item => {
+  hub.take_output(client.id()).map(item => {
     var bytes = List<u8>()
     item.write_head(edit bytes)
     concat([bytes, item.payload()])
@@ -187,7 +190,7 @@ test "the broker sends each client what a plain model does" (steps: List<Step>) 
   var hub = Broker(Limits { max_kept_sessions: Size(max_kept) }), model = Model { max_kept }
   for step in steps {
     if not model.make_room(step) {
-      expect hub.connect(step.client.name, false, step.will?.message()) == :too_many_sessions
+      expect hub.connect(step.client.id(), false, step.will?.message()) == :too_many_sessions
       continue
     }
 

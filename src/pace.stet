@@ -1,7 +1,7 @@
 // Slows senders to the pace at which their subscribers can be written to. No wait lasts long for a
 // subscriber that's too slow, since its writer reports that, and its outbox is then excused.
 import ./broker { Hub }
-import ./subscriptions { ClientId }
+import ./client_id { ClientId }
 import ./topic { Topic }
 
 // Waits until every subscriber to the topic has room for another message, and returns how long that

@@ -1,9 +1,8 @@
 // The filters that each client has subscribed with.
 must only panic explicitly
 
+import ./client_id { ClientId }
 import ./topic { Filter, Topic }
-
-pub type ClientId = Text
 
 // `by_prefix` lets a message skip the filters for other parts of the topic tree, and try each of
 // the rest once, however many clients have it. It lists only the clients that are present.

@@ -3,12 +3,12 @@ import tasks
 import uuid
 import server/listener { Connection, EndReason }
 import ./broker { Hub }
+import ./client_id { ClientId }
 import ./memory
 import ./message { Message }
 import ./outgoing { Outgoing, Refusal }
 import ./pace
 import ./packet { Connect, Invalid, Packet, Qos }
-import ./subscriptions { ClientId }
 import ./writer
 
 const max_client_id_size = 1024
@@ -67,7 +67,7 @@ fn serve(edit connection: Connection) {
   // The hub gets the client's own id and will, and hears of the end of each connection it accepts.
   claim before Hub.connect(client, is_clean_session, will) {
     last read_connect returned connect
-      and (client == connect.client_id or connect.client_id.is_empty())
+      and (client.id == connect.client_id or connect.client_id.is_empty())
       and will == connect.will
       and is_clean_session == connect.is_clean_session
   }
@@ -115,7 +115,7 @@ fn read_connect(edit connection: Connection) -> Connect {
 
 // If another connection has the client's id, this takes over from it [3.1.4].
 fn sign_on(connect: Connect) -> Presence {
-  client = choose_id(connect)
+  client = ClientId { id: choose_id(connect) }
   has_room = memory.make_room(client)
   if not has_room and needs_room(connect) { fail Refusal.unavailable }
   loop {
@@ -123,7 +123,7 @@ fn sign_on(connect: Connect) -> Presence {
       :accepted(displaced) => {
         presence = Presence { client }
         if displaced is some(other) {
-          Log.line("discarding the session of {other}: it has been away longest")
+          Log.line("{other.named_after("discarding the session of")}: it has been away longest")
         }
 
         return presence
@@ -147,7 +147,7 @@ fn needs_room(connect: Connect) -> Bool {
 }
 
 // A client with no id is given one, unless it asks for a session that it could never resume.
-fn choose_id(connect: Connect) -> ClientId {
+fn choose_id(connect: Connect) -> Text {
   claim if 0 < connect.client_id.size <= max_client_id_size {
     succeeds and result == connect.client_id
   }
@@ -196,7 +196,7 @@ fn handle_packets(edit connection: Connection, client: ClientId, timeout: Durati
 }
 
 fn log_ending(client: ClientId, why: Literal) {
-  Log.line("closing the connection of {client}: {why}")
+  Log.line("{client.named_after("closing the connection of")}: {why}")
 }
 
 // A goodbye may be on its way still, as when a client connects again at once and overtakes it.

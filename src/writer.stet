@@ -3,8 +3,8 @@
 import net
 import tasks
 import ./broker { Hub }
+import ./client_id { ClientId }
 import ./outgoing { Outgoing }
-import ./subscriptions { ClientId }
 
 const write_timeout = 60s  // How long a client may go without reading anything that it's sent.
 const retry_interval = 1s  // A socket can have a little room, and not say so.

@@ -5,16 +5,20 @@ must only panic explicitly
 
 import tasks { Notify }
 import ./absences { Absences }
+import ./access { Access }
 import ./client_id { ClientId }
 import ./message { Message }
 import ./outbox { Ending, Outbox }
-import ./outgoing { Outgoing }
+import ./outgoing { Outgoing, Refusal }
 import ./patience { Patience }
 import ./retained { Retained }
 import ./subscriptions { Subscriptions }
 import ./topic { Filter, Topic }
+import ./users { Hash }
 
 pub shared port Hub = Broker {
+  has_users,
+  refusal,
   connect,
   cancel_will,
   leave,
@@ -56,6 +60,7 @@ type Link { outbox: Outbox, will: Frozen<Message>? }
 
 pub type Broker {
   limits: Limits,
+  access: Access,
   links: Map<ClientId, Link> = Map(),
   subscriptions: Subscriptions = Subscriptions(),
   kept_sessions: Set<ClientId> = Set(),  // the clients whose sessions outlive their connections
@@ -124,6 +129,7 @@ pub type Broker {
   }
 
   claim every method { @limits == old @limits }
+  claim every method { identical(@access, old @access) }
 
 spec fn keeps_will(before: Link?, after: Link?) -> Bool {
   earlier = before else return true
@@ -154,11 +160,12 @@ spec fn Broker.has_empty_session(self, client: ClientId) -> Bool {
   not @unreleased.has(client) and every filter: Filter { not @subscriptions.has(client, filter) }
 }
 
-pub fn Broker.new(limits: Limits = Limits {}) -> Broker {
+pub fn Broker.new(limits: Limits, take access: Access) -> Broker {
+  claim identical(result.access, access)
   claim result.limits == limits and result.links.is_empty() and result.kept_sessions.is_empty()
   claim every subject: Topic { result.retained.latest(subject) is none }
 
-  Broker { limits, retained: Retained(limits.max_retained) }
+  Broker { limits, access, retained: Retained(limits.max_retained) }
 }
 
 const client_changed = Notify.new()
@@ -172,21 +179,39 @@ pub fn changes_to(client: ClientId) -> Notify {
 
 // ## Coming and going
 
+pub fn Broker.has_users(self) -> Bool { @access is :only(_) }
+
+pub fn Broker.refusal(self, client: ClientId, password: Hash?, will: Frozen<Message>?) -> Refusal? {
+  @access.refusal(client, password, will)
+}
+
 // `in_use` means that another connection has the id. That one is told to end, so try again once it
 // has left. `displaced` is the client whose session was discarded to make room.
-pub type Admission = accepted(displaced: ClientId?) | in_use | too_many_sessions
+pub type Admission = accepted(displaced: ClientId?) | in_use | too_many_sessions | refused(Refusal)
 
 pub fn Broker.connect(
   edit self,
   client: ClientId,
+  password: Hash?,
   is_clean_session: Bool,
   will: Frozen<Message>?,
 ) -> Admission {
   spec resumes = not is_clean_session and (old @kept_sessions).has(client)
   spec is_full = old @kept_sessions.size >= old @limits.max_kept_sessions
   spec needs_room = not is_clean_session and not resumes and is_full
+
+  // Without its user's password, a client changes nothing, whatever id it gives.
+  spec has_password = (old @access).admits(client, password)
+  spec has_bad_will = will is some(last) and not (old @access).may_write(client, last.topic)
+  claim (result is :refused(_)) == (not has_password or has_bad_will)
+  claim if result is :refused(why) {
+    identical(self, old self) and why.code == if has_password { 5 } else { 4 }
+  }
+
   claim (result is :too_many_sessions)
-    == (needs_room and every other in old @kept_sessions { (old @links).has(other) })
+    == (result is not :refused(_)
+      and needs_room
+      and every other in old @kept_sessions { (old @links).has(other) })
   claim if result is :accepted(_) { not (old @links).has(client) and @will_of(client) == will }
   claim if result is :accepted(_) and is_clean_session { @subscriptions.count(client) == 0 }
   claim if result is :too_many_sessions { identical(self, old self) }
@@ -224,6 +249,7 @@ pub fn Broker.connect(
     keeps_session(old self, client, self)
   }
 
+  if @refusal(client, password, will) is some(why) { return :refused(why) }
   is_resumed = not is_clean_session and @kept_sessions.has(client)
   var displaced: ClientId? = none
   if not is_clean_session and not is_resumed and @kept_sessions.size >= @limits.max_kept_sessions {

@@ -18,14 +18,14 @@ fn Broker.drain(edit self, client: ClientId) -> List<Outgoing> {
 }
 
 fn Broker.watch(edit self, client: ClientId, text: Str) {
-  expect @connect(client, true, none) == :accepted(none)
+  expect @connect(client, none, true, none) == :accepted(none)
   @subscribe(client, 1, [filter(text)])
   _ = @drain(client)
 }
 
 test "a client that falls too far behind is closed, and the others miss nothing" {
   news = note("t", "x".repeat(100))
-  var hub = Broker(Limits { max_backlog: 2 * Outgoing.publish(news).weight() })
+  var hub = Broker(Limits { max_backlog: 2 * Outgoing.publish(news).weight() }, :open)
   for client in ["slow", "quick"] { hub.watch(id(client), "t") }
   for count in 1..=4 {
     expect hub.publish(news)
@@ -37,7 +37,7 @@ test "a client that falls too far behind is closed, and the others miss nothing"
 }
 
 test "a retained message that doesn't fit is refused whole, but topics can still change" {
-  var hub = Broker(Limits { max_retained: Size(note("a", "1").weight()) })
+  var hub = Broker(Limits { max_retained: Size(note("a", "1").weight()) }, :open)
   hub.watch(id("w"), "#")
   expect hub.publish(note("a", "1", true))
   _ = hub.drain(id("w"))
@@ -50,7 +50,7 @@ test "a retained message that doesn't fit is refused whole, but topics can still
 }
 
 test "a filter that's refused gets no retained messages" {
-  var hub = Broker(Limits { max_filters: 1 })
+  var hub = Broker(Limits { max_filters: 1 }, :open)
   hub.watch(id("w"), "a")
   expect hub.publish(note("b", "1", true))
   hub.subscribe(id("w"), 2, [filter("b")])
@@ -58,9 +58,9 @@ test "a filter that's refused gets no retained messages" {
 }
 
 test "a will that doesn't fit is still delivered, and leaves nothing stale behind" {
-  var hub = Broker(Limits { max_retained: Size(note("lamp", "on").weight()) })
+  var hub = Broker(Limits { max_retained: Size(note("lamp", "on").weight()) }, :open)
   will = note("lamp", "off", true)
-  expect hub.connect(id("lamp"), true, will) == :accepted(none)
+  expect hub.connect(id("lamp"), none, true, will) == :accepted(none)
   expect hub.publish(note("lamp", "on", true))
   hub.watch(id("w"), "#")
   hub.leave(id("lamp"))
@@ -70,28 +70,28 @@ test "a will that doesn't fit is still delivered, and leaves nothing stale behin
 }
 
 test "with every session in use, the others still resume and nobody is thrown out" {
-  var hub = Broker(Limits { max_kept_sessions: 1 })
-  expect hub.connect(id("a"), false, none) == :accepted(none)
-  expect hub.connect(id("b"), true, none) == :accepted(none)
-  expect hub.connect(id("b"), false, none) == :too_many_sessions
+  var hub = Broker(Limits { max_kept_sessions: 1 }, :open)
+  expect hub.connect(id("a"), none, false, none) == :accepted(none)
+  expect hub.connect(id("b"), none, true, none) == :accepted(none)
+  expect hub.connect(id("b"), none, false, none) == :too_many_sessions
   expect not hub.is_closing(id("b"))
   hub.leave(id("a"))
-  expect hub.connect(id("a"), false, none) == :accepted(none)
+  expect hub.connect(id("a"), none, false, none) == :accepted(none)
   hub.leave(id("a"))
-  expect hub.connect(id("a"), true, none) == :accepted(none)
-  expect hub.connect(id("c"), false, none) == :accepted(none)
+  expect hub.connect(id("a"), none, true, none) == :accepted(none)
+  expect hub.connect(id("c"), none, false, none) == :accepted(none)
 }
 
 test "a session gives way only once the newcomer is accepted" {
-  var hub = Broker(Limits { max_kept_sessions: 2 })
+  var hub = Broker(Limits { max_kept_sessions: 2 }, :open)
   for client in ["a", "b"] {
-    expect hub.connect(id(client), false, none) == :accepted(none)
+    expect hub.connect(id(client), none, false, none) == :accepted(none)
     hub.leave(id(client))
   }
 
   hub.leave(id("a"))  // A cleanup may run twice.
-  expect hub.connect(id("c"), true, none) == :accepted(none)
-  expect hub.connect(id("c"), false, none) == :in_use
+  expect hub.connect(id("c"), none, true, none) == :accepted(none)
+  expect hub.connect(id("c"), none, false, none) == :in_use
   hub.leave(id("c"))
-  expect hub.connect(id("c"), false, none) == :accepted(id("a"))
+  expect hub.connect(id("c"), none, false, none) == :accepted(id("a"))
 }

@@ -1,13 +1,15 @@
-// broker --listen HOST:PORT
+// broker --listen HOST:PORT [--users FILE]
 //
 // An MQTT 3.1.1 broker with at-most-once delivery.
 import cli
 import net
 import tasks
 import server/listener
+import ./access { Access }
 import ./broker { Broker, Hub, Limits }
 import ./memory
 import ./talk
+import ./users_file
 import ./writer
 
 // These are the only ways to each of these calls, so new code can't go around their claims.
@@ -31,14 +33,21 @@ claim never uses Hub.take_output except [writer.send_output]
 
 data Options is cli.Cli {
   listen: net.Address,  // where clients connect, such as 127.0.0.1:1883
+  users: cli.File?,     // who may sign in, and their rights. Without it, anyone may do anything
 }
 
 // The exit code is 2 for a bad option, and 1 for any other failure.
 fn main() { run_broker(Limits {}) }
 
 fn run_broker(limits: Limits) {
-  Options { listen: address } = cli.read<Options>("broker")
-  with Hub = Broker.new(limits) {
+  Options { listen: address, users } = cli.read<Options>("broker")
+  access: Access = if users is some(file) {
+    :only(users_file.load(file) else tasks.quit(1))
+  } else {
+    :open
+  }
+
+  with Hub = Broker.new(limits, access) {
     has_listened = listener.serve(
       address.host,
       address.port,

@@ -162,7 +162,7 @@ fn Pattern.filter(self) -> Filter { Filter.parse(@text) else panic("bad filter")
 fn apply(edit hub: Broker, step: Step, is_connected: Bool) {
   client = step.client.id()
   if not is_connected {
-    expect hub.connect(client, step.is_clean, step.will?.message()) is :accepted(_)
+    expect hub.connect(client, none, step.is_clean, step.will?.message()) is :accepted(_)
   }
 
   match step.action {
@@ -187,10 +187,10 @@ fn packets_for(edit hub: Broker, client: Client) -> List<List<u8>> {
 
 test "the broker sends each client what a plain model does" (steps: List<Step>) {
   max_kept = each(3, 2, 1)
-  var hub = Broker(Limits { max_kept_sessions: Size(max_kept) }), model = Model { max_kept }
+  var hub = Broker(Limits { max_kept_sessions: Size(max_kept) }, :open), model = Model { max_kept }
   for step in steps {
     if not model.make_room(step) {
-      expect hub.connect(step.client.id(), false, step.will?.message()) == :too_many_sessions
+      expect hub.connect(step.client.id(), none, false, step.will?.message()) == :too_many_sessions
       continue
     }
 

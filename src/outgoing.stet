@@ -29,6 +29,8 @@ pub table Refusal     | code: u8 {
   unsupported_version | 1
   bad_client_id       | 2
   unavailable         | 3
+  bad_credentials     | 4
+  not_authorized      | 5
 }
 
 // A whole packet. Its body's size is written as in LEB128 [2.2.3].

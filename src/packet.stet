@@ -25,6 +25,8 @@ pub data Connect {
   is_clean_session: Bool,
   keep_alive_seconds: u16,
   will: Frozen<Message>? = none,
+  user_name: Text? = none,
+  password: List<u8>? = none,
 }
 
 // How a message gets from its sender to the broker [4.3]. From there on it's always at most once.
@@ -91,17 +93,20 @@ spec fn is_spelled(packet: Packet, first_byte: u8, body: [u8]) -> Bool {
   }
 }
 
-// What follows the will isn't used.
 spec fn Connect.is_spelled(self, body: [u8]) -> Bool {
   flags = body.get(7) else return false
   head = sized("MQTT") + [4, flags] + big_endian_bytes(@keep_alive_seconds, 2) + sized(@client_id)
+  name = if @user_name is some(text) { sized(text) } else { [] }
+  password = if @password is some(bytes) { sized(bytes) } else { [] }
   @is_clean_session == ((flags & 0x02) != 0)
+    and (@user_name is not none) == ((flags & 0x80) != 0)
+    and (@password is not none) == ((flags & 0x40) != 0)
     and if @will is some(will) {
       (flags & 0x04) != 0
         and will.should_retain == ((flags & 0x20) != 0)
-        and body.starts_with(head + sized(will.topic.name) + sized(will.payload))
+        and body.starts_with(head + sized(will.topic.name) + sized(will.payload) + name + password)
     } else {
-      (flags & 0x04) == 0 and body.starts_with(head)
+      (flags & 0x04) == 0 and body.starts_with(head + name + password)
     }
 }
 
@@ -198,11 +203,16 @@ fn read_connect(edit body: Cursor) -> Connect {
   keep_alive_seconds = body.be16()
   client_id = read_text(edit body)
   will = if flags.has(:will) { read_will(edit body, flags.has(:will_retain)) } else { none }
-
-  // There's no sign-in, so these only have to be well formed.
-  if flags.has(:user_name) { _ = read_text(edit body) }
-  if flags.has(:password) { _ = read_bytes(edit body) }
-  Connect { client_id, is_clean_session: flags.has(:clean_session), keep_alive_seconds, will }
+  user_name = if flags.has(:user_name) { read_text(edit body) } else { none }
+  password = if flags.has(:password) { read_bytes(edit body) } else { none }
+  Connect {
+    client_id,
+    is_clean_session: flags.has(:clean_session),
+    keep_alive_seconds,
+    will,
+    user_name,
+    password,
+  }
 }
 
 fn read_will(edit body: Cursor, should_retain: Bool) -> Frozen<Message> {

@@ -17,10 +17,15 @@ test "a frame that's too large is refused before its body arrives" {
 expect first_frame([]) is none
 expect first_frame([0x30, 0x80, 0x80, 0x80, 0x80]) fails :malformed
 
-test "a CONNECT's fields are read, and its credentials are ignored" {
+test "a CONNECT's fields are read, with its credentials" {
   bytes = wire.connect("lamp", 0xC2, 300, field("ann") + field([0, 0xFF]))
-  expect parse_bytes(bytes)
-    == :connect(Connect { client_id: "lamp", is_clean_session: true, keep_alive_seconds: 300 })
+  expect parse_bytes(bytes) == :connect(Connect {
+    client_id: "lamp",
+    is_clean_session: true,
+    keep_alive_seconds: 300,
+    user_name: "ann",
+    password: [0, 0xFF],
+  })
 }
 
 test "a CONNECT whose flags contradict each other is malformed" {

@@ -9,6 +9,7 @@ import ./message { Message }
 import ./outgoing { Outgoing, Refusal }
 import ./pace
 import ./packet { Connect, Invalid, Packet, Qos }
+import ./users { Hash }
 import ./writer
 
 const max_client_id_size = 1024
@@ -64,16 +65,19 @@ fn refuse(edit connection: Connection, refusal: Refusal) {
 }
 
 fn serve(edit connection: Connection) {
-  // The hub gets the client's own id and will, and hears of the end of each connection it accepts.
-  claim before Hub.connect(client, is_clean_session, will) {
+  // The hub gets the client's own id, credentials and will, and hears of the end of each connection
+  // that it accepts.
+  claim before Hub.connect(client, password, is_clean_session, will) {
     last read_connect returned connect
       and (client.id == connect.client_id or connect.client_id.is_empty())
+      and (client.user == connect.user_name or Hub.has_users returned false)
+      and password == password_hash(connect)
       and will == connect.will
       and is_clean_session == connect.is_clean_session
   }
 
-  claim before Hub.connect(_, _, _) { memory.make_room called }
-  claim after Hub.connect(client, _, _) returned :accepted(_) { Hub.leave(client) called }
+  claim before Hub.connect(_, _, _, _) { memory.make_room called }
+  claim after Hub.connect(client, _, _, _) returned :accepted(_) { Hub.leave(client) called }
   claim before handle_packets(_, client, _) { Hub.connect(client: client) returned :accepted(_) }
 
   connect = read_connect(edit connection)
@@ -115,11 +119,20 @@ fn read_connect(edit connection: Connection) -> Connect {
 
 // If another connection has the client's id, this takes over from it [3.1.4].
 fn sign_on(connect: Connect) -> Presence {
-  client = ClientId { id: choose_id(connect) }
+  user = if Hub.has_users() { connect.user_name } else { none }
+  password = password_hash(connect)
+
+  // `Hub.connect` checks this too. But it comes before the other refusals, and before making room,
+  // which may close other connections.
+  if Hub.refusal(ClientId { user, id: connect.client_id }, password, connect.will) is some(why) {
+    turn_away(user, why)
+  }
+
+  client = ClientId { user, id: choose_id(connect) }
   has_room = memory.make_room(client)
   if not has_room and needs_room(connect) { fail Refusal.unavailable }
   loop {
-    match Hub.connect(client, connect.is_clean_session, connect.will) {
+    match Hub.connect(client, password, connect.is_clean_session, connect.will) {
       :accepted(displaced) => {
         presence = Presence { client }
         if displaced is some(other) {
@@ -129,6 +142,7 @@ fn sign_on(connect: Connect) -> Presence {
         return presence
       }
       :too_many_sessions => fail Refusal.unavailable
+      :refused(why) => turn_away(user, why)
       :in_use => {
         // Another newcomer may get in first, and then that one has to be told to end too.
         if not broker.changes_to(client).wait_until(forever, () => not Hub.is_closing(client)) {
@@ -137,6 +151,24 @@ fn sign_on(connect: Connect) -> Presence {
       }
     }
   }
+}
+
+fn password_hash(connect: Connect) -> Hash? { Hash.of(try connect.password) }
+
+fn turn_away(user: Text?, why: Refusal) -> never {
+  if user is some(name) {
+    reason: Literal = if why is :not_authorized {
+      "it may not write its will's topic"
+    } else {
+      "the name or the password is wrong"
+    }
+
+    Log.line("refusing user {name}: {reason}")
+  } else {
+    Log.line("refusing a client that gave no user name")
+  }
+
+  fail why
 }
 
 // Whether it may leave data behind, or hold more than a connection is expected to.

@@ -1,0 +1,179 @@
+// These run the real main with a users file, on a simulated network and clock.
+import codec
+import runtime
+import sha256
+import server/scenarios { checkpoint }
+import ./main
+import ./wire { accepted, disconnect, field, ping, pong, publish, subscribe, subscribed }
+
+const fleet = """
+  # Pumps
+  user pump1 c592df4a86933b92addc9842402ddf198c638ea9be58916ee6e3734e1e3152f8
+    read cmd/1/#
+    write fleet/1/#
+  user pump2 93915a0a4bf8f634cb1856494dd4304472ad46b9827f541f76b6761c49cc55b0
+    read cmd/2/#
+    write fleet/2/#
+
+  user dash a1159e9df3670d549d04524532629f5477ceb7deec9b45e47e8c009506ecb2c8
+    read fleet/#
+    read fleet/+/status
+    write cmd/#
+  """
+
+table Account | password: Str {
+  pump1       | "pw1"
+  pump2       | "pw2"
+  dash        | "pwd"
+}
+
+const arguments: List<Text> = ["--listen", "127.0.0.1:8090", "--users", "users"]
+
+fn with_users(file: Str, scenario: fn()) {
+  scenarios.run(main.main, autostart: false, files: [("users", file.bytes)], () => {
+    scenarios.start(arguments)
+    scenario()
+  })
+}
+
+fn hash(password: Str) -> Text { codec.hex(sha256.sha256(password)) }
+
+// Sends bytes on the named connection, and returns what arrives within a tenth of a second.
+fn send(connection: Str, bytes: [u8]) -> List<u8> {
+  scenarios.write_bytes(connection, bytes, 100ms).bytes()
+}
+
+fn receive(connection: Str) -> List<u8> { send(connection, []) }
+
+// Whether the broker answers these bytes by closing the connection, after sending just `last`.
+fn closes(connection: Str, bytes: [u8], last: [u8] = []) -> Bool {
+  reply = scenarios.write_bytes_until(connection, bytes, 500ms, _ => false)
+  scenarios.close(connection)
+  reply.is_closed() and reply.bytes() == last
+}
+
+fn is_refused(bytes: [u8], code: u8) -> Bool { closes("stranger", bytes, [0x20, 2, 0, code]) }
+
+const clean: u8 = 0x02
+const kept: u8 = 0x00
+
+// A CONNECT. If `will` is a topic, the will says "off" there.
+fn hello(name: Str, password: Str, id: Str = "p", flags: u8 = clean, will: Str = "") -> List<u8> {
+  credentials = field(name) + field(password)
+  if will.is_empty() { return wire.connect(id, flags | 0xC0, rest: credentials) }
+  wire.connect(id, flags | 0xC4, rest: concat([field(will), field("off"), credentials]))
+}
+
+// Opens a connection that has the same name as its user, and the id "p".
+fn sign_in(account: Account, flags: u8 = clean, will: Str = "") {
+  expect send(account.name, hello(account.name, account.password, "p", flags, will)) == accepted
+}
+
+// Signs in, and subscribes to a filter that brings no retained messages.
+fn watch(account: Account, filter: Str) {
+  sign_in(account)
+  expect send(account.name, subscribe([filter])) == subscribed([0])
+}
+
+// A PUBLISH with packet id 7.
+fn publish_with_id(first_byte: u8, name: Str, payload: Str) -> List<u8> {
+  wire.frame(first_byte, concat([field(name), [0, 7], payload]))
+}
+
+const pubrec: List<u8> = [0x50, 2, 0, 7]
+
+// ## Signing in
+
+test "a connection that's refused takes no id, clears no session and leaves no will"
+    with scenarios {
+  with_users(fleet, () => {
+    since = checkpoint()
+    sign_in(:pump1, kept, "fleet/1/status")
+    watch(:dash, "#")
+    will = field("fleet/2/status") + field("off")
+    expect is_refused(wire.connect("p", 0x06, rest: will), 4)
+    expect is_refused(wire.connect("p", 0x86, rest: will + field("pump1")), 4)
+    expect is_refused(hello("pump1", "pw2", will: "fleet/2/status"), 4)
+    expect is_refused(hello("nobody", "pw1", will: "fleet/2/status"), 4)
+    expect is_refused(hello("pump1", "pw1", will: "fleet/2/status"), 5)
+    expect is_refused(hello("pump1", hash("pw1")), 4)
+    expect send("pump1", ping) == pong
+    expect receive("dash") == []
+    expect send("again", hello("pump1", "pw1", flags: kept)) == wire.resumed
+    expect since.was_logged("user nobody: the name or the password is wrong")
+    expect since.was_logged("user pump1: it may not write its will's topic")
+    for secret in ["pw1", "pw2"] {
+      expect not since.was_logged(secret) and not since.was_logged(hash(secret))
+    }
+  })
+}
+
+test "codes 4 and 5 come before codes 2 and 3" with scenarios {
+  with_users(fleet, () => {
+    runtime.simulate_memory_shortage(true)
+    size = each(0, 1, 1025)
+    id = "x".repeat(size)
+    expect is_refused(hello("pump1", "pw2", id, kept, "fleet/2/status"), 4)
+    expect is_refused(hello("pump1", "pw1", id, kept, "fleet/2/status"), 5)
+    expect is_refused(hello("pump1", "pw1", id, kept), if size == 1 { 3 } else { 2 })
+  })
+}
+
+test "a missing password isn't an empty one" with scenarios {
+  with_users("user guest {hash("")}", () => {
+    expect is_refused(wire.connect("p", 0x82, rest: field("guest")), 4)
+    expect send("guest", hello("guest", "")) == accepted
+  })
+}
+
+test "two users with the same id are two clients" with scenarios {
+  with_users(fleet, () => {
+    watch(:dash, "fleet/#")
+    sign_in(:pump1, kept, "fleet/1/status")
+    expect send("pump1", subscribe(["cmd/#"])) == subscribed([0])
+    sign_in(:pump2, kept)
+    expect send("pump1", publish_with_id(0x34, "fleet/1/t", "1")) == pubrec
+    expect send("pump2", publish_with_id(0x34, "fleet/2/t", "2")) == pubrec
+    expect receive("dash") == publish("fleet/1/t", "1") + publish("fleet/2/t", "2")
+    for pump in ["pump1", "pump2"] { expect closes(pump, disconnect) }
+    expect closes("pump2", hello("pump2", "pw2") + disconnect, accepted)
+    expect send("pump1", hello("pump1", "pw1", flags: kept)) == wire.resumed
+    expect send("dash", publish("cmd/1/valve", "open")) == []
+    expect receive("pump1") == publish("cmd/1/valve", "open")
+  })
+}
+
+test "a user may have many clients, and take over from its own" with scenarios {
+  with_users(fleet, () => {
+    for id in ["a", "b"] { expect send(id, hello("pump1", "pw1", id)) == accepted }
+    for name in ["c", "d"] { expect send(name, hello("pump1", "pw1", "")) == accepted }
+    expect send("again", hello("pump1", "pw1", "a")) == accepted
+    expect closes("a", [])
+    for name in ["b", "c", "d"] { expect send(name, ping) == pong }
+  })
+}
+
+test "with no users file, credentials are ignored and everyone shares the ids" with scenarios {
+  scenarios.run(main.main, settings: ["--listen", "127.0.0.1:8090"], () => {
+    sign_in(:pump1, kept)
+    expect send("pump2", hello("pump2", "anything", flags: kept)) == wire.resumed
+    expect closes("pump1", [])
+  })
+}
+
+test "an empty file lets nobody in" with scenarios {
+  with_users("", () => expect is_refused(each(wire.connect("p"), hello("pump1", "pw1")), 4))
+}
+
+test "the broker doesn't start with a file that's bad or missing" with scenarios {
+  scenarios.run(main.main, autostart: false, () => {
+    is_missing = each(false, true)
+    if not is_missing {
+      scenarios.write_file("users", fleet.replace("cmd/1/#", "cmd/#/1"))
+    }
+
+    run = scenarios.run_command(arguments.join(" "))
+    expect run.exit_code == 1 and run.stdout == ""
+    expect run.stderr.contains(if is_missing { "no such file" } else { "line 3: the filter" })
+  })
+}

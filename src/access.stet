@@ -5,10 +5,14 @@ import ./client_id { ClientId }
 import ./message { Message }
 import ./outgoing { Refusal }
 import ./topic { Topic }
-import ./users { Hash, Users }
+import ./users { Hash, User, Users }
 
 // It's `open` if there's no users file, and then anyone may do anything.
 pub type Access = open | only(Users)
+
+fn Access.user_of(self, client: ClientId) -> read User? {
+  if self is :only(known) and client.user is some(name) { known.get(name) } else { none }
+}
 
 // Whether `password` is the hash of the password of the client's user.
 pub fn Access.admits(self, client: ClientId, password: Hash?) -> Bool {
@@ -18,14 +22,20 @@ pub fn Access.admits(self, client: ClientId, password: Hash?) -> Bool {
       client.user is some(name) and known.get(name) is some(user) and password == user.hash
   }
 
-  :only(known) = self else return true
-  given = password else return false
-  client.user is some(name) and known.get(name) is some(user) and user.hash.matches(given)
+  self is :open
+    or (@user_of(client) is some(user) and password is some(given) and user.hash.matches(given))
+}
+
+pub fn Access.may_read(self, client: ClientId, subject: Topic) -> Bool {
+  claim result == (self is :open or (@user_of(client) is some(user) and user.reads.cover(subject)))
+
+  self is :open or (@user_of(client) is some(user) and user.reads.allow(subject))
 }
 
 pub fn Access.may_write(self, client: ClientId, subject: Topic) -> Bool {
-  :only(known) = self else return true
-  client.user is some(name) and known.get(name) is some(user) and user.writes.allow(subject)
+  claim result == (self is :open or (@user_of(client) is some(user) and user.writes.cover(subject)))
+
+  self is :open or (@user_of(client) is some(user) and user.writes.allow(subject))
 }
 
 // Why the client may not connect, if it may not.

@@ -1,10 +1,12 @@
 // These run the real main with a users file, on a simulated network and clock.
 import codec
+import net
 import runtime
 import sha256
+import tasks
 import server/scenarios { checkpoint }
 import ./main
-import ./wire { accepted, disconnect, field, ping, pong, publish, subscribe, subscribed }
+import ./wire { accepted, disconnect, field, ping, pong, publish, retain, subscribe, subscribed }
 
 const fleet = """
   # Pumps
@@ -175,5 +177,71 @@ test "the broker doesn't start with a file that's bad or missing" with scenarios
     run = scenarios.run_command(arguments.join(" "))
     expect run.exit_code == 1 and run.stdout == ""
     expect run.stderr.contains(if is_missing { "no such file" } else { "line 3: the filter" })
+  })
+}
+
+// ## Reading
+
+test "any filter is granted, but brings only what the user may read" with scenarios {
+  with_users(fleet, () => {
+    sign_in(:dash)
+    expect send("dash", retain("cmd/1/valve", "open") + retain("cmd/2/valve", "shut")) == []
+    sign_in(:pump1)
+    expect send("pump1", subscribe(["#", "cmd/2/#"]))
+      == subscribed([0, 0]) + retain("cmd/1/valve", "open")
+    expect send("pump1", subscribe(["cmd/2/valve"])) == subscribed([0])
+    expect send("dash", subscribe(["#"])) == subscribed([0])
+    expect send("pump1", publish("fleet/1/status", "on")) == []
+    expect receive("dash") == publish("fleet/1/status", "on")
+  })
+}
+
+test "a will goes only to those that may read it" with scenarios {
+  with_users(fleet, () => {
+    watch(:dash, "#")
+    watch(:pump2, "#")
+    sign_in(:pump1, will: "fleet/1/status")
+    scenarios.close("pump1")
+    expect receive("dash") == publish("fleet/1/status", "off")
+    expect receive("pump2") == []
+  })
+}
+
+// Each of a scene's own writes takes 100 ms, so tests of timing use plain sockets.
+fn dial(connect: [u8]) -> net.Conn {
+  socket = net.connect("127.0.0.1", 8090) catch _ { panic("the broker isn't listening") }
+  expect ask(socket, connect) == accepted
+  socket
+}
+
+fn ask(socket: net.Conn, bytes: [u8]) -> List<u8> {
+  var reply = List<u8>()
+  _ = Net.write(socket, bytes)
+  _ = Net.read(socket, edit reply, 100)
+  reply
+}
+
+// Sends enough to put a subscriber behind, and returns how long the broker took to handle it.
+fn time_burst(sender: net.Conn, name: Str) -> Duration {
+  start = Clock.monotonic()
+  large = publish(name, List.filled(1 << 20, u8(1)))
+  for _ in 0..10 { _ = Net.write(sender, large) }
+  expect ask(sender, ping) == pong
+  Clock.monotonic() - start
+}
+
+test "a subscriber that's behind holds back only the messages that it may read" with scenarios {
+  with_users(fleet, () => {
+    watch(:pump1, "#")
+    (dash, pump2) = (dial(hello("dash", "pwd")), dial(hello("pump2", "pw2")))
+    (readable, unreadable) = tasks.all(
+      () => time_burst(dash, "cmd/1/x"),
+      () => {
+        _ = tasks.sleep(500ms)
+        time_burst(pump2, "fleet/2/t")
+      },
+    )
+
+    expect readable > 1.4s and unreadable < 100ms
   })
 }

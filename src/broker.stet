@@ -37,7 +37,7 @@ pub shared port Hub = Broker {
   clients_behind_by,
   times_emptied,
   is_filling,
-  is_full,
+  holds_up,
   full_subscriber,
   report_slow_write,
   is_crowded,
@@ -345,14 +345,18 @@ spec fn was_retained(before: Broker, published: Frozen<Message>, after: Broker) 
   }
 }
 
-// Whether the client got one copy if it wants the message, and nothing otherwise.
+spec fn Broker.is_receiver(self, client: ClientId, subject: Topic) -> Bool {
+  @subscriptions.wants(client, subject) and @access.may_read(client, subject)
+}
+
+// Whether the client got one copy if it wants the message and may read it, and nothing otherwise.
 spec fn was_delivered(
   before: Broker,
   published: Frozen<Message>,
   after: Broker,
   client: ClientId,
 ) -> Bool {
-  if before.subscriptions.wants(client, published.topic) {
+  if before.is_receiver(client, published.topic) {
     got_one_copy(before.links.get(client), :publish(published), after.links.get(client))
   } else {
     identical(after.links.get(client), before.links.get(client))
@@ -446,13 +450,16 @@ fn Broker.distribute(edit self, published: Frozen<Message>) {
   receivers = @subscriptions.subscribers(published.topic)
   for receiver in receivers {
     invariant every client: ClientId {
-      if receivers.has(client) and not _rest.has(client) {
+      if receivers.has(client)
+          and not _rest.has(client)
+          and @access.may_read(client, published.topic) {
         got_one_copy((old @links).get(client), :publish(published), @links.get(client))
       } else {
         identical(@links.get(client), (old @links).get(client))
       }
     }
 
+    if not @access.may_read(receiver, published.topic) { continue }
     edit link = @links.get(receiver) else continue
     link.outbox.forward(published)
     if link.outbox.is_full() { @maybe_full.add(receiver) }
@@ -498,7 +505,7 @@ pub fn Broker.subscribe(edit self, client: ClientId, packet_id: u16, filters: [F
 }
 
 // Whether `answer` is a SUBACK that says which filters the client has, and then the latest retained
-// message of each topic that one of those matches, once, and nothing else.
+// message of each topic that one of those matches and that it may read, once, and nothing else.
 spec fn Broker.is_answer(
   self,
   client: ClientId,
@@ -523,7 +530,7 @@ spec fn Broker.is_answer(
 }
 
 spec fn Broker.is_asked_for(self, client: ClientId, filters: [Filter], subject: Topic) -> Bool {
-  any filter in filters {
+  @access.may_read(client, subject) and any filter in filters {
     @subscriptions.has(client, filter) and topic.is_match(filter, subject)
   }
 }
@@ -537,7 +544,8 @@ fn Broker.answer_subscribe(
   claim @is_answer(client, packet_id, filters, result)
 
   were_granted = filters.map(filter => @subscriptions.has(client, filter))
-  found = @retained.matching(filters.filter(filter => @subscriptions.has(client, filter)))
+  var found = @retained.matching(filters.filter(filter => @subscriptions.has(client, filter)))
+  found.retain(kept => @access.may_read(client, kept.topic))
   [Outgoing.subscribed(packet_id, were_granted)] + found.map(kept => Outgoing.replay(kept))
 }
 
@@ -638,23 +646,26 @@ pub fn Broker.is_filling(self, client: ClientId) -> Bool {
   @links.get(client) is some(link) and link.outbox.is_filling()
 }
 
-pub fn Broker.is_full(self, client: ClientId) -> Bool {
+fn Broker.is_full(self, client: ClientId) -> Bool {
   @links.get(client) is some(link) and link.outbox.is_full()
+}
+
+// Whether a message to the topic has to wait for this subscriber.
+pub fn Broker.holds_up(self, subscriber: ClientId, subject: Topic) -> Bool {
+  @is_full(subscriber) and @access.may_read(subscriber, subject)
 }
 
 // One of the clients that a message to the topic has to wait for.
 pub fn Broker.full_subscriber(self, subject: Topic) -> ClientId? {
   claim if result is some(client) {
-    @is_full(client) and @subscriptions.wants(client, subject)
+    @is_full(client) and @is_receiver(client, subject)
   } else {
-    every client: ClientId {
-      not (@is_full(client) and @subscriptions.wants(client, subject))
-    }
+    every client: ClientId { not (@is_full(client) and @is_receiver(client, subject)) }
   }
 
   if @maybe_full.is_empty() { return none }
   for client in @subscriptions.subscribers(subject) {
-    if @is_full(client) { return client }
+    if @holds_up(client, subject) { return client }
   }
 
   none

@@ -13,7 +13,7 @@ pub fn wait_for_subscribers(subject: Topic) -> Duration {
   var held = 0s
   while Hub.full_subscriber(subject) is some(subscriber) {
     start = Clock.monotonic()
-    if not wait_for_room(subscriber) { break }
+    if not wait_for_room(subscriber, subject) { break }
     held += Clock.monotonic() - start
   }
 
@@ -21,8 +21,8 @@ pub fn wait_for_subscribers(subject: Topic) -> Duration {
 }
 
 // Returns false if it's canceled.
-fn wait_for_room(subscriber: ClientId) -> Bool {
-  broker.changes_to(subscriber).wait_until(forever, () => not Hub.is_full(subscriber))
+fn wait_for_room(subscriber: ClientId, subject: Topic) -> Bool {
+  broker.changes_to(subscriber).wait_until(forever, () => not Hub.holds_up(subscriber, subject))
 }
 
 // A SUBSCRIBE can queue half of a backlog in one step, so the client's earlier output goes first.

@@ -230,18 +230,62 @@ fn time_burst(sender: net.Conn, name: Str) -> Duration {
   Clock.monotonic() - start
 }
 
-test "a subscriber that's behind holds back only the messages that it may read" with scenarios {
-  with_users(fleet, () => {
-    watch(:pump1, "#")
-    (dash, pump2) = (dial(hello("dash", "pwd")), dial(hello("pump2", "pw2")))
-    (readable, unreadable) = tasks.all(
-      () => time_burst(dash, "cmd/1/x"),
-      () => {
-        _ = tasks.sleep(500ms)
-        time_burst(pump2, "fleet/2/t")
-      },
-    )
+// How long pump2 takes to send to a topic, while dash is held back because pump1 isn't reading.
+fn time_beside_held_sender(name: Str) -> Duration {
+  watch(:pump1, "#")
+  (dash, pump2) = (dial(hello("dash", "pwd")), dial(hello("pump2", "pw2")))
+  (held, beside) = tasks.all(
+    () => time_burst(dash, "cmd/1/x"),
+    () => {
+      _ = tasks.sleep(500ms)
+      time_burst(pump2, name)
+    },
+  )
 
-    expect readable > 1.4s and unreadable < 100ms
+  expect held > 1.4s
+  beside
+}
+
+test "a subscriber that's behind holds back only the messages that it may read" with scenarios {
+  with_users(fleet, () => expect time_beside_held_sender("fleet/2/t") < 100ms)
+}
+
+// ## Writing
+
+fn drops_logged(since: scenarios.Checkpoint) -> Int {
+  since.log_lines().count(line => line.contains("dropping a message"))
+}
+
+test "a forbidden message is acknowledged and dropped, even when memory is short" with scenarios {
+  with_users(fleet, () => {
+    since = checkpoint()
+    for account in Account.all { sign_in(account) }
+    expect send("pump2", retain("fleet/2/t", "21")) == []
+    expect send("dash", subscribe(["fleet/#"])) == subscribed([0]) + retain("fleet/2/t", "21")
+    runtime.simulate_memory_shortage(each(false, true))
+    expect send("pump1", publish_with_id(0x33, "fleet/2/t", "99")) == [0x40, 2, 0, 7]
+    expect send("pump1", publish_with_id(0x35, "fleet/2/t", "98")) == pubrec
+    expect send("pump1", retain("fleet/2/t", "") + [0x62, 2, 0, 7]) == [0x70, 2, 0, 7]
+    runtime.simulate_memory_shortage(false)
+    expect send("pump1", publish("fleet/1/t", "20")) == []
+    expect receive("dash") == publish("fleet/1/t", "20")
+    expect send("dash", subscribe(["fleet/#"])) == subscribed([0]) + retain("fleet/2/t", "21")
+    expect drops_logged(since) == 1
+    expect since.was_logged("from p (user pump1): it may not write fleet/2/t")
   })
+}
+
+test "a client's next connection has its first dropped message logged too" with scenarios {
+  with_users(fleet, () => {
+    since = checkpoint()
+    for name in ["1", "2"] {
+      _ = send(name, hello("pump1", "pw1", flags: kept) + publish("cmd/1/x", "") + publish("x", ""))
+    }
+
+    expect drops_logged(since) == 2
+  })
+}
+
+test "a forbidden message waits for no subscriber" with scenarios {
+  with_users(fleet, () => expect time_beside_held_sender("cmd/1/x") < 100ms)
 }

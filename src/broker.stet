@@ -22,8 +22,10 @@ pub shared port Hub = Broker {
   connect,
   cancel_will,
   leave,
+  may_publish,
   publish,
   publish_once,
+  note_drop,
   release,
   subscribe,
   unsubscribe,
@@ -69,6 +71,7 @@ pub type Broker {
   retained: Retained,
   maybe_full: Set<ClientId> = Set(),  // While it's empty, no message has to look for a full outbox.
   patience: Patience = Patience(),
+  had_drops: Set<ClientId> = Set(),  // the connections that have sent a forbidden message
 }
   claim every _, link in @links { link.outbox.max_backlog == @limits.max_backlog }
   claim @retained.max_weight == @limits.max_retained
@@ -290,16 +293,24 @@ pub fn Broker.cancel_will(edit self, client: ClientId) {
   if edit @links.get(client) is some(link) { link.will = none }
 }
 
-pub fn Broker.will_topic(self, client: ClientId) -> Topic? {
-  claim result == @will_of(client)?.topic
-
-  (try @links.get(client)).will?.topic
+// The will that would be published if the client left now.
+spec fn Broker.allowed_will(self, client: ClientId) -> Frozen<Message>? {
+  will = try @will_of(client)
+  if @access.may_write(client, will.topic) { will } else { none }
 }
 
-// Publishes the client's will, if it still has one. Only its own connection calls this, as it ends.
+pub fn Broker.will_topic(self, client: ClientId) -> Topic? {
+  claim result == @allowed_will(client)?.topic
+
+  will = try (try @links.get(client)).will
+  if @access.may_write(client, will.topic) { will.topic } else { none }
+}
+
+// Publishes the client's will, if it still has one and may write it. Only its own connection calls
+// this, as it ends.
 pub fn Broker.leave(edit self, client: ClientId) {
   claim not @links.has(client)
-  claim if (old self).will_of(client) is some(will) {
+  claim if (old self).allowed_will(client) is some(will) {
     was_retained(old self, will, self) and every other: ClientId {
       other == client or was_delivered(old self, will, self, other)
     }
@@ -322,10 +333,11 @@ pub fn Broker.leave(edit self, client: ClientId) {
   @subscriptions.depart(client)
   if @links.swap_remove(client) is some(link) {
     if @kept_sessions.has(client) { @away.add(client) }
-    if link.will is some(will) { @distribute(will) }
+    if link.will is some(will) and @access.may_write(client, will.topic) { @distribute(will) }
   }
 
   @maybe_full.swap_remove(client)
+  @had_drops.swap_remove(client)
   if not @kept_sessions.has(client) { @end_session(client) }
   changes_to(client).wake_all()
 }
@@ -370,21 +382,40 @@ spec fn got_one_copy(before: Link?, item: Outgoing, after: Link?) -> Bool {
     and outbox.was_pushed(earlier.outbox, item, later.outbox)
 }
 
-// Returns false, and does nothing, if the message should be retained and there's no room for it.
-pub fn Broker.publish(edit self, published: Frozen<Message>) -> Bool {
-  claim result == (not published.should_retain or (old @retained).has_room_for(published.value))
-  claim if result { was_published(old self, published, self) } else { identical(self, old self) }
-
-  if not @can_take(published.value) { return false }
-  @distribute(published)
-  true
+pub fn Broker.may_publish(self, client: ClientId, subject: Topic) -> Bool {
+  @access.may_write(client, subject)
 }
+
+// `no_room` is for a message that should be retained, and doesn't fit.
+pub type Verdict = taken | forbidden | no_room
+
+fn Broker.judge(self, client: ClientId, published: Message) -> Verdict {
+  claim (result is :forbidden) == not @access.may_write(client, published.topic)
+  claim if result is not :forbidden {
+    (result is :taken) == (not published.should_retain or @retained.has_room_for(published))
+  }
+
+  if not @may_publish(client, published.topic) { return :forbidden }
+  if published.should_retain and not @retained.has_room_for(published) { :no_room } else { :taken }
+}
+
+pub fn Broker.publish(edit self, client: ClientId, published: Frozen<Message>) -> Verdict {
+  claim result == (old self).judge(client, published.value)
+  claim if result is :taken {
+    was_published(old self, published, self)
+  } else {
+    identical(self, old self)
+  }
+
+  verdict = @judge(client, published.value)
+  if verdict is :taken { @distribute(published) }
+  verdict
+}
+
+// Returns whether this is the first of the connection's messages to be forbidden.
+pub fn Broker.note_drop(edit self, client: ClientId) -> Bool { @had_drops.add(client) }
 
 pub fn Broker.retained_count(self) -> Size { @retained.count() }
-
-fn Broker.can_take(self, published: Message) -> Bool {
-  not published.should_retain or @retained.has_room_for(published)
-}
 
 fn Broker.is_unreleased(self, client: ClientId, packet_id: u16) -> Bool {
   @unreleased.get(client) is some(ids) and ids.has(packet_id)
@@ -405,29 +436,31 @@ spec fn changes_only_id(before: Broker, client: ClientId, packet_id: u16, after:
 }
 
 // Like `publish`, for QoS 2. Until its packet id is released, the message is taken for a repeat if
-// it comes again [4.3.3].
+// it comes again [4.3.3]. So one that was forbidden stays dropped, whatever the rights are by then.
 pub fn Broker.publish_once(
   edit self,
   client: ClientId,
   packet_id: u16,
   published: Frozen<Message>,
-) -> Bool {
-  claim result == @is_unreleased(client, packet_id)
-  claim result
-    == ((old self).is_unreleased(client, packet_id) or (old self).can_take(published.value))
-  claim if result and not (old self).is_unreleased(client, packet_id) {
+) -> Verdict {
+  spec is_repeat = (old self).is_unreleased(client, packet_id)
+  claim (result is not :no_room) == @is_unreleased(client, packet_id)
+  claim result == if is_repeat { :taken } else { (old self).judge(client, published.value) }
+  claim if result is :taken and not is_repeat {
     was_published(old self, published, self)
+  } else if result is :forbidden {
+    identical(@links, old @links) and identical(@retained, old @retained)
   } else {
     identical(self, old self)
   }
 
   claim changes_only_id(old self, client, packet_id, self)
 
-  if @is_unreleased(client, packet_id) { return true }
-  if not @can_take(published.value) { return false }
-  @distribute(published)
-  @unreleased.get_or_insert(client, Set()).add(packet_id)
-  true
+  if @is_unreleased(client, packet_id) { return :taken }
+  verdict = @judge(client, published.value)
+  if verdict is :taken { @distribute(published) }
+  if verdict is not :no_room { @unreleased.get_or_insert(client, Set()).add(packet_id) }
+  verdict
 }
 
 pub fn Broker.release(edit self, client: ClientId, packet_id: u16) {

@@ -28,7 +28,7 @@ test "a client that falls too far behind is closed, and the others miss nothing"
   var hub = Broker(Limits { max_backlog: 2 * Outgoing.publish(news).weight() }, :open)
   for client in ["slow", "quick"] { hub.watch(id(client), "t") }
   for count in 1..=4 {
-    expect hub.publish(news)
+    expect hub.publish(id("sender"), news) == :taken
     expect hub.drain(id("quick")) == [:publish(news)]
     expect hub.is_closing(id("slow")) == (count > 2)
   }
@@ -39,20 +39,25 @@ test "a client that falls too far behind is closed, and the others miss nothing"
 test "a retained message that doesn't fit is refused whole, but topics can still change" {
   var hub = Broker(Limits { max_retained: Size(note("a", "1").weight()) }, :open)
   hub.watch(id("w"), "#")
-  expect hub.publish(note("a", "1", true))
+  expect hub.publish(id("sender"), note("a", "1", true)) == :taken
   _ = hub.drain(id("w"))
-  expect not hub.publish(each(note("b", "1", true), note("a", "22", true)))
+  expect hub.publish(id("sender"), each(note("b", "1", true), note("a", "22", true))) == :no_room
   expect hub.drain(id("w")) == []
-  expect hub.publish(note("b", "not retained"))
-  expect hub.publish(note("a", "2", true))
-  expect hub.publish(note("a", "", true))
-  expect hub.publish(note("b", "1", true))
+  expect hub.publish(id("sender"), note("b", "not retained")) == :taken
+  expect hub.publish(id("sender"), note("a", "2", true)) == :taken
+  expect hub.publish(id("sender"), note("a", "", true)) == :taken
+  expect hub.publish(id("sender"), note("b", "1", true)) == :taken
+}
+
+test "a retained message that's forbidden isn't refused for lack of room" {
+  var hub = Broker(Limits { max_retained: 0 }, :only(Map()))
+  expect hub.publish(id("sender"), note("a", "1", true)) == :forbidden
 }
 
 test "a filter that's refused gets no retained messages" {
   var hub = Broker(Limits { max_filters: 1 }, :open)
   hub.watch(id("w"), "a")
-  expect hub.publish(note("b", "1", true))
+  expect hub.publish(id("sender"), note("b", "1", true)) == :taken
   hub.subscribe(id("w"), 2, [filter("b")])
   expect hub.drain(id("w")) == [:subscribed(2, [false])]
 }
@@ -61,7 +66,7 @@ test "a will that doesn't fit is still delivered, and leaves nothing stale behin
   var hub = Broker(Limits { max_retained: Size(note("lamp", "on").weight()) }, :open)
   will = note("lamp", "off", true)
   expect hub.connect(id("lamp"), none, true, will) == :accepted(none)
-  expect hub.publish(note("lamp", "on", true))
+  expect hub.publish(id("sender"), note("lamp", "on", true)) == :taken
   hub.watch(id("w"), "#")
   hub.leave(id("lamp"))
   hub.leave(id("lamp"))  // A cleanup may run twice.

@@ -166,7 +166,7 @@ fn apply(edit hub: Broker, step: Step, is_connected: Bool) {
   }
 
   match step.action {
-    :publish(note) => expect hub.publish(note.message())
+    :publish(note) => expect hub.publish(client, note.message()) == :taken
     :subscribe(first, second) => hub.subscribe(client, 258, [first.filter(), second.filter()])
     :unsubscribe(pattern) => hub.unsubscribe(client, 258, [pattern.filter()])
     :say_goodbye => {

@@ -20,6 +20,13 @@ pub fn wait_for_subscribers(subject: Topic) -> Duration {
   held
 }
 
+// The same, for a client's message. One that's going to be dropped waits for nobody.
+pub fn wait_to_publish(client: ClientId, subject: Topic) -> Duration {
+  claim wait_for_subscribers(subject) called or Hub.may_publish(client, subject) returned false
+
+  if Hub.may_publish(client, subject) { wait_for_subscribers(subject) } else { 0s }
+}
+
 // Returns false if it's canceled.
 fn wait_for_room(subscriber: ClientId, subject: Topic) -> Bool {
   broker.changes_to(subscriber).wait_until(forever, () => not Hub.holds_up(subscriber, subject))

@@ -2,13 +2,14 @@
 import tasks
 import uuid
 import server/listener { Connection, EndReason }
-import ./broker { Hub }
+import ./broker { Hub, Verdict }
 import ./client_id { ClientId }
 import ./memory
 import ./message { Message }
 import ./outgoing { Outgoing, Refusal }
 import ./pace
 import ./packet { Connect, Invalid, Packet, Qos }
+import ./topic { Topic }
 import ./users { Hash }
 import ./writer
 
@@ -245,7 +246,7 @@ fn handle_last_words(edit connection: Connection, client: ClientId) {
     unread = connection.buffered_size()
     next = take_packet(edit connection) else continue
     taken += unread - connection.buffered_size()
-    if next is :publish(published, _) { held += pace.wait_for_subscribers(published.topic) }
+    if next is :publish(published, _) { held += pace.wait_to_publish(client, published.topic) }
     if handle_packet(client, next) is :goodbye { return }
   }
 
@@ -348,7 +349,11 @@ fn handle_packet(client: ClientId, next: Packet) -> Outcome {
   :carry_on
 }
 
-spec fn hub_took_it() -> Bool { Hub.publish returned true or Hub.publish_once returned true }
+spec fn is_settled() -> Bool {
+  Hub.publish returned :taken | :forbidden
+    or Hub.publish_once returned :taken | :forbidden
+    or verdict_without_memory returned :forbidden
+}
 
 spec fn receipt_for(qos: Qos) -> Outgoing? {
   match qos {
@@ -358,23 +363,27 @@ spec fn receipt_for(qos: Qos) -> Outgoing? {
   }
 }
 
-// MQTT 3.1.1 can only refuse a message by closing the connection.
+// MQTT 3.1.1 can only refuse a message by closing the connection. One that's forbidden is dropped
+// instead, and its sender can't tell.
 fn publish(client: ClientId, published: Frozen<Message>, qos: Qos) {
-  // The message is offered to the hub once, as it came.
-  claim before Hub.publish(offered) { offered == published and qos is not :exactly_once(_) }
+  // The message is offered to the hub once, as it came, and in its own client's name.
+  claim before Hub.publish(sender, offered) {
+    sender == client and offered == published and qos is not :exactly_once(_)
+  }
+
   claim before Hub.publish_once(sender, packet_id, offered) {
     sender == client and offered == published and qos == :exactly_once(packet_id)
   }
 
   claim Hub.publish.calls.size <= 1 and Hub.publish_once.calls.size <= 1
 
-  // It's acknowledged only if the hub took it. If not, its sender's connection is closed, and only
-  // a lack of memory for what it would leave behind keeps the hub from being asked.
-  claim before Hub.reply(to, item) { hub_took_it() and to == client and item == receipt_for(qos) }
-  claim not hub_took_it() or qos is :at_most_once or Hub.reply called
-  claim hub_took_it() or Hub.close(client, :no_room) called
+  // It's acknowledged only if the hub took it or forbade it. If not, its sender's connection is
+  // closed, and only a lack of memory for what it would leave behind keeps it from being offered.
+  claim before Hub.reply(to, item) { is_settled() and to == client and item == receipt_for(qos) }
+  claim not is_settled() or qos is :at_most_once or Hub.reply called
+  claim is_settled() or Hub.close(client, :no_room) called
   claim before Hub.close(who, ending) {
-    ending is :too_far_behind or (who == client and not hub_took_it())
+    ending is :too_far_behind or (who == client and not is_settled())
   }
 
   claim Hub.publish called
@@ -388,31 +397,51 @@ fn publish(client: ClientId, published: Frozen<Message>, qos: Qos) {
   }
 
   // It waits until its subscribers have room.
-  claim before Hub.publish(_) { pace.wait_for_subscribers(published.topic) called }
-  claim before Hub.publish_once(_, _, _) { pace.wait_for_subscribers(published.topic) called }
-  claim before memory.make_room(_) { pace.wait_for_subscribers never called }
+  claim before Hub.publish(_, _) { pace.wait_to_publish(client, published.topic) called }
+  claim before Hub.publish_once(_, _, _) { pace.wait_to_publish(client, published.topic) called }
+  claim before memory.make_room(_) { pace.wait_to_publish never called }
 
   // Even with no room to spare, messages pass through and retained ones can be cleared.
-  if not memory.make_room(client) {
-    is_kept = published.should_retain and not published.payload.is_empty()
-    if is_kept or (qos is :exactly_once(_) and has_many_unreleased(client)) {
-      return Hub.close(client, :no_room)
-    }
-  }
-
-  _ = pace.wait_for_subscribers(published.topic)
-  was_taken = if qos is :exactly_once(packet_id) {
-    Hub.publish_once(client, packet_id, published)
+  is_kept = published.should_retain and not published.payload.is_empty()
+  lacks_memory = not memory.make_room(client)
+    and (is_kept or (qos is :exactly_once(_) and has_many_unreleased(client)))
+  verdict = if lacks_memory {
+    verdict_without_memory(client, published.topic)
   } else {
-    Hub.publish(published)
+    offer(client, published, qos)
   }
 
-  if not was_taken { return Hub.close(client, :no_room) }
+  match verdict {
+    :taken => {}
+    :forbidden => log_first_drop(client, published.topic)
+    :no_room => return Hub.close(client, :no_room)
+  }
 
   match qos {
     :at_most_once => {}
     :at_least_once(packet_id) => Hub.reply(client, :acknowledged(:puback, packet_id))
     :exactly_once(packet_id) => Hub.reply(client, :acknowledged(:pubrec, packet_id))
+  }
+}
+
+fn offer(client: ClientId, published: Frozen<Message>, qos: Qos) -> Verdict {
+  _ = pace.wait_to_publish(client, published.topic)
+  if qos is :exactly_once(packet_id) {
+    Hub.publish_once(client, packet_id, published)
+  } else {
+    Hub.publish(client, published)
+  }
+}
+
+fn verdict_without_memory(client: ClientId, subject: Topic) -> Verdict {
+  claim (result is :forbidden) == (Hub.may_publish(client, subject) returned false)
+
+  if Hub.may_publish(client, subject) { :no_room } else { :forbidden }
+}
+
+fn log_first_drop(client: ClientId, subject: Topic) {
+  if Hub.note_drop(client) {
+    Log.line("{client.named_after("dropping a message from")}: it may not write {subject.name}")
   }
 }
 

@@ -43,3 +43,15 @@ pub fn Access.refusal(self, client: ClientId, password: Hash?, will: Frozen<Mess
   if not @admits(client, password) { return :bad_credentials }
   if will is some(last) and not @may_write(client, last.topic) { :not_authorized } else { none }
 }
+
+// Whether the client's password, whatever it was, is still good in `later`.
+pub fn Access.keeps_password(self, client: ClientId, later: Access) -> Bool {
+  claim every password: Hash? {
+    if @admits(client, password) and self is :only(_) { result == later.admits(client, password) }
+  }
+
+  later is :open
+    or (@user_of(client) is some(before)
+      and later.user_of(client) is some(after)
+      and after.hash == before.hash)
+}

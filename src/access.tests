@@ -289,3 +289,205 @@ test "a client's next connection has its first dropped message logged too" with 
 test "a forbidden message waits for no subscriber" with scenarios {
   with_users(fleet, () => expect time_beside_held_sender("cmd/1/x") < 100ms)
 }
+
+// ## Reloading
+
+fn hang_up(file: Str) { scenarios.reload_config([("users", file.bytes)]) }
+
+fn reload(file: Str) {
+  since = checkpoint()
+  hang_up(file)
+  expect scenarios.becomes_true(1s, () => since.was_logged("users reloaded"))
+}
+
+fn with_new_password() -> Text { fleet.replace(hash("pw1"), hash("new")) }
+
+test "new rights apply to open connections, and bring no retained messages" with scenarios {
+  with_users(fleet, () => {
+    watch(:pump1, "cmd/#")
+    sign_in(:dash)
+    expect send("dash", retain("cmd/2/valve", "shut")) == []
+    reload(fleet.replace("cmd/1/#", "cmd/2/#") + "\nuser pump3 {hash("pw3")}")
+    expect send("pump1", ping) == pong
+    expect send("dash", publish("cmd/1/x", "a") + publish("cmd/2/x", "b")) == []
+    expect receive("pump1") == publish("cmd/2/x", "b")
+    expect send("pump1", subscribe(["cmd/#"])) == subscribed([0]) + retain("cmd/2/valve", "shut")
+    expect send("pump3", hello("pump3", "pw3")) == accepted
+  })
+}
+
+test "a user that's removed or has a new password loses its connections and sessions"
+    with scenarios {
+  with_users(fleet, () => {
+    retained_will: u8 = 0x20
+    sign_in(:pump1, kept | retained_will, "fleet/1/status")
+    sign_in(:pump2, kept | retained_will, "fleet/2/status")
+    for n in [1, 2] {
+      expect send("pump{n}", retain("fleet/{n}/status", "on")) == []
+    }
+
+    expect closes("away", hello("pump1", "pw1", "away", kept) + disconnect, accepted)
+    _ = send("dash", hello("dash", "pwd") + subscribe(["fleet/#"]))
+    reload(with_new_password().replace("user pump2", "user another"))
+    for pump in ["pump1", "pump2"] { expect closes(pump, []) }
+    expect receive("dash") == publish("fleet/1/status", "off")
+    expect send("dash", subscribe(["fleet/2/#"]))
+      == subscribed([0]) + retain("fleet/2/status", "on")
+    expect is_refused(hello("pump1", "pw1"), 4) and is_refused(hello("pump2", "pw2"), 4)
+    for id in ["p", "away"] { expect send(id, hello("pump1", "new", id, kept)) == accepted }
+  })
+}
+
+test "a file that's bad or missing changes nothing, but an empty one removes everyone"
+    with scenarios {
+  with_users(fleet, () => {
+    sign_in(:dash)
+    since = checkpoint()
+    hang_up(fleet.cut_text("user dash").0.replace("cmd/1/#", "cmd/#/1"))
+    expect send("dash", ping) == pong
+    scenarios.remove_file("users")
+    scenarios.reload_config([])
+    expect send("dash", ping) == pong
+    expect since.was_logged("line 3") and since.was_logged("no such file")
+    expect not since.was_logged("users reloaded")
+    expect send("second", hello("dash", "pwd", "second")) == accepted
+    reload("")
+    expect closes("dash", []) and is_refused(hello("dash", "pwd"), 4)
+  })
+}
+
+test "a will is published only if its user may write it at that moment" with scenarios {
+  with_users(fleet, () => {
+    watch(:dash, "#")
+    sign_in(:pump1, will: "fleet/1/status")
+    reload(fleet.replace("write fleet/1/#", ""))
+    is_given_back = each(false, true)
+    if is_given_back { reload(fleet) }
+    scenarios.close("pump1")
+    expect receive("dash") == if is_given_back { publish("fleet/1/status", "off") } else { [] }
+  })
+}
+
+test "a QoS 2 message that was dropped stays so if it's repeated under new rights" with scenarios {
+  with_users(fleet, () => {
+    watch(:dash, "#")
+    sign_in(:pump1)
+    expect send("pump1", publish_with_id(0x34, "fleet/2/t", "x")) == pubrec
+    reload(fleet.replace("fleet/1/#", "fleet/#"))
+    expect send("pump1", publish_with_id(0x3C, "fleet/2/t", "x")) == pubrec
+    expect receive("dash") == []
+  })
+}
+
+// Sends the packet every 40 ms, which keeps a connection that's told to end being read.
+fn chatter(socket: net.Conn, bytes: [u8], count: Int) {
+  for _ in 0..count {
+    _ = tasks.sleep(40ms)
+    _ = Net.write(socket, bytes)
+  }
+}
+
+test "only a revoked connection's goodbye counts, even if its password is put back" with scenarios {
+  with_users(fleet, () => {
+    watch(:dash, "#")
+    says_goodbye = each(false, true)
+    pump = dial(hello("pump1", "pw1", "p", kept, "fleet/1/status"))
+    _ = tasks.all(
+      () => {
+        chatter(pump, ping, 25)
+        chatter(pump, retain("fleet/1/t", "late") + subscribe(["#"]), 1)
+        if says_goodbye { chatter(pump, disconnect, 1) }
+      },
+      () => {
+        reload(with_new_password())
+        reload(fleet)
+      },
+    )
+
+    scenarios.wait(1s)
+    expect receive("dash") == if says_goodbye { [] } else { publish("fleet/1/status", "off") }
+    expect send("dash", subscribe(["#"])) == subscribed([0])
+    sign_in(:pump1, kept)
+    expect send("pump1", publish("fleet/1/t", "back")) == []
+    expect receive("dash") == publish("fleet/1/t", "back")
+  })
+}
+
+test "a reload during a takeover shuts out both connections" with scenarios {
+  with_users(fleet, () => {
+    watch(:dash, "#")
+    pump = dial(hello("pump1", "pw1"))
+    (_, reply, _) = tasks.all(
+      () => {
+        chatter(pump, ping, 25)
+        chatter(pump, publish("fleet/1/t", "late"), 1)
+      },
+      () => scenarios.write_bytes("again", hello("pump1", "pw1"), 3s).bytes(),
+      () => {
+        _ = tasks.sleep(300ms)
+        reload(with_new_password())
+      },
+    )
+
+    expect reply == [0x20, 2, 0, 4]
+    expect receive("dash") == []
+  })
+}
+
+// Reloads while dash is held back by pump1, which isn't reading. Returns how long dash's burst
+// took.
+fn reload_beside_held_sender(file: Str) -> Duration {
+  watch(:pump1, "#")
+  dash = dial(hello("dash", "pwd"))
+  for _ in 0..8 {
+    _ = Net.write(dash, publish("cmd/1/x", List.filled(1 << 20, u8(1))))
+  }
+
+  start = Clock.monotonic()
+  (waited, _) = tasks.all(
+    () => {
+      _ = ask(dash, retain("cmd/1/held", "x") + ping)
+      Clock.monotonic() - start
+    },
+    () => {
+      _ = tasks.sleep(500ms)
+      reload(file)
+    },
+  )
+
+  waited
+}
+
+test "a sender goes on as soon as its subscriber may no longer read the message" with scenarios {
+  with_users(fleet, () => {
+    expect 500ms <= reload_beside_held_sender(fleet.replace("read cmd/1/#", "")) < 600ms
+  })
+}
+
+test "a message that's held back during a reload is judged by the new file" with scenarios {
+  with_users(fleet, () => {
+    file = each(fleet.replace("write cmd/#", ""), fleet.replace(hash("pwd"), hash("new")))
+    expect reload_beside_held_sender(file) > 1s
+    expect send("reader", hello("pump1", "pw1", "reader") + subscribe(["#"]))
+      == accepted + subscribed([0])
+  })
+}
+
+test "reloads that leave a user as it was cost its clients nothing" with scenarios {
+  with_users(fleet, () => {
+    watch(:dash, "#")
+    expect closes("away", hello("pump2", "pw2", "away", kept) + disconnect, accepted)
+    sign_in(:pump1)
+    reading = publish("fleet/2/t", "21")
+    _ = simulate(only: [], () => tasks.map(["a", "reload", "b"], name => {
+      if name == "reload" {
+        reload(with_new_password().replace(hash("pw2"), hash("pw2").upper_ascii()))
+      } else {
+        expect send(name, hello("pump2", "pw2", name) + reading + ping) == accepted + pong
+      }
+    }))
+
+    expect receive("dash") == reading + reading
+    expect send("away", hello("pump2", "pw2", "away", kept)) == wire.resumed
+  })
+}

@@ -14,11 +14,12 @@ import ./patience { Patience }
 import ./retained { Retained }
 import ./subscriptions { Subscriptions }
 import ./topic { Filter, Topic }
-import ./users { Hash }
+import ./users { Hash, Users }
 
 pub shared port Hub = Broker {
   has_users,
   refusal,
+  replace_users,
   connect,
   cancel_will,
   leave,
@@ -71,6 +72,7 @@ pub type Broker {
   retained: Retained,
   maybe_full: Set<ClientId> = Set(),  // While it's empty, no message has to look for a full outbox.
   patience: Patience = Patience(),
+  revoked: Set<ClientId> = Set(),    // the connections whose passwords have stopped being good
   had_drops: Set<ClientId> = Set(),  // the connections that have sent a forbidden message
 }
   claim every _, link in @links { link.outbox.max_backlog == @limits.max_backlog }
@@ -83,6 +85,11 @@ pub type Broker {
   claim @kept_sessions.size <= @limits.max_kept_sessions
   claim every client: ClientId {
     @away.has(client) == (@kept_sessions.has(client) and not @links.has(client))
+  }
+
+  // A revoked connection is queued nothing more, and nothing of its session outlives it.
+  claim every client in @revoked {
+    @links.get(client) is some(link) and link.outbox.is_closed() and not @kept_sessions.has(client)
   }
 
   // A client that's away costs a message nothing.
@@ -101,19 +108,31 @@ pub type Broker {
   }
 
   // No other call changes anyone's filters, and these change only their own client's, unless a
-  // session gives way.
-  claim every method except [connect, end_session, leave, subscribe, unsubscribe] {
-    identical(@subscriptions, old @subscriptions)
-  }
+  // session gives way or its user is revoked.
+  claim every method except [
+    connect,
+    end_session,
+    leave,
+    replace_users,
+    revoke,
+    subscribe,
+    unsubscribe,
+  ] { identical(@subscriptions, old @subscriptions) }
 
   // The same goes for kept sessions, and for QoS 2 messages under way.
-  claim every method except [connect, end_session, leave] {
+  claim every method except [connect, end_session, leave, replace_users, revoke] {
     identical(@kept_sessions, old @kept_sessions) and identical(@away, old @away)
   }
 
-  claim every method except [connect, end_session, leave, publish_once, release] {
-    identical(@unreleased, old @unreleased)
-  }
+  claim every method except [
+    connect,
+    end_session,
+    leave,
+    publish_once,
+    release,
+    replace_users,
+    revoke,
+  ] { identical(@unreleased, old @unreleased) }
 
   // A client that stays away keeps its place in the order.
   claim every method {
@@ -132,7 +151,13 @@ pub type Broker {
   }
 
   claim every method { @limits == old @limits }
-  claim every method { identical(@access, old @access) }
+  claim every method except [replace_users] { identical(@access, old @access) }
+
+  // Only a reload revokes a connection, and it then stays revoked until it leaves.
+  claim every method except [leave, replace_users, revoke] { identical(@revoked, old @revoked) }
+  claim every method {
+    every client in old @revoked { @revoked.has(client) or not @links.has(client) }
+  }
 
 spec fn keeps_will(before: Link?, after: Link?) -> Bool {
   earlier = before else return true
@@ -309,7 +334,7 @@ pub fn Broker.will_topic(self, client: ClientId) -> Topic? {
 // Publishes the client's will, if it still has one and may write it. Only its own connection calls
 // this, as it ends.
 pub fn Broker.leave(edit self, client: ClientId) {
-  claim not @links.has(client)
+  claim not @links.has(client) and every other in @revoked { (old @revoked).has(other) }
   claim if (old self).allowed_will(client) is some(will) {
     was_retained(old self, will, self) and every other: ClientId {
       other == client or was_delivered(old self, will, self, other)
@@ -337,9 +362,80 @@ pub fn Broker.leave(edit self, client: ClientId) {
   }
 
   @maybe_full.swap_remove(client)
+  @revoked.swap_remove(client)
   @had_drops.swap_remove(client)
   if not @kept_sessions.has(client) { @end_session(client) }
   changes_to(client).wake_all()
+}
+
+// ## Changing the users
+
+spec fn was_revoked(before: Broker, client: ClientId, after: Broker) -> Bool {
+  after.has_empty_session(client)
+    and not after.kept_sessions.has(client)
+    and was_closed(before.links.get(client), :revoked, after.links.get(client))
+    and after.revoked.has(client) == before.links.has(client)
+}
+
+spec fn was_spared(before: Broker, client: ClientId, after: Broker) -> Bool {
+  identical(after.links.get(client), before.links.get(client))
+    and keeps_session(before, client, after)
+    and after.revoked.has(client) == before.revoked.has(client)
+}
+
+// Rights are looked up for each message, so the new ones apply to everyone from this step on.
+pub fn Broker.replace_users(edit self, take users: Users) {
+  claim @access is :only(known) and identical(known, old users)
+  claim every client: ClientId {
+    if ((old @links).has(client) or (old @kept_sessions).has(client))
+        and not (old @access).keeps_password(client, @access) {
+      was_revoked(old self, client, self)
+    } else {
+      was_spared(old self, client, self)
+    }
+  }
+
+  earlier = replace(edit @access, :only(users))
+  var lapsed = Set<ClientId>()
+  add_lapsed(edit lapsed, @subscriptions.present, earlier, @access)
+  add_lapsed(edit lapsed, @kept_sessions, earlier, @access)
+  for client in lapsed {
+    invariant every who: ClientId {
+      if lapsed.has(who) and not _rest.has(who) {
+        was_revoked(old self, who, self)
+      } else {
+        was_spared(old self, who, self)
+      }
+    }
+
+    @revoke(client)
+  }
+
+  // A sender may be waiting for a subscriber that can't read its message any more.
+  for subscriber in @maybe_full { changes_to(subscriber).wake_all() }
+}
+
+fn add_lapsed(edit lapsed: Set<ClientId>, clients: Set<ClientId>, before: Access, after: Access) {
+  claim every client: ClientId {
+    lapsed.has(client)
+      == ((old lapsed).has(client)
+        or (clients.has(client) and not before.keeps_password(client, after)))
+  }
+
+  for client in clients {
+    if not before.keeps_password(client, after) { lapsed.add(client) }
+  }
+}
+
+// An outbox keeps only the first reason for closing it, so it can't stand in for `revoked`.
+fn Broker.revoke(edit self, client: ClientId) {
+  claim was_revoked(old self, client, self)
+  claim every other: ClientId { other == client or was_spared(old self, other, self) }
+
+  @end_session(client)
+  edit link = @links.get(client) else return
+  link.outbox.close(:revoked)
+  @revoked.add(client)
 }
 
 // ## Messages
@@ -383,14 +479,15 @@ spec fn got_one_copy(before: Link?, item: Outgoing, after: Link?) -> Bool {
 }
 
 pub fn Broker.may_publish(self, client: ClientId, subject: Topic) -> Bool {
-  @access.may_write(client, subject)
+  not @revoked.has(client) and @access.may_write(client, subject)
 }
 
 // `no_room` is for a message that should be retained, and doesn't fit.
 pub type Verdict = taken | forbidden | no_room
 
 fn Broker.judge(self, client: ClientId, published: Message) -> Verdict {
-  claim (result is :forbidden) == not @access.may_write(client, published.topic)
+  claim (result is :forbidden)
+    == (@revoked.has(client) or not @access.may_write(client, published.topic))
   claim if result is not :forbidden {
     (result is :taken) == (not published.should_retain or @retained.has_room_for(published))
   }
@@ -412,8 +509,10 @@ pub fn Broker.publish(edit self, client: ClientId, published: Frozen<Message>) -
   verdict
 }
 
-// Returns whether this is the first of the connection's messages to be forbidden.
-pub fn Broker.note_drop(edit self, client: ClientId) -> Bool { @had_drops.add(client) }
+// Returns whether this is the connection's first message to be dropped for lack of a right.
+pub fn Broker.note_drop(edit self, client: ClientId) -> Bool {
+  not @revoked.has(client) and @had_drops.add(client)
+}
 
 pub fn Broker.retained_count(self) -> Size { @retained.count() }
 

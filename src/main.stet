@@ -3,6 +3,7 @@
 // An MQTT 3.1.1 broker with at-most-once delivery.
 import cli
 import net
+import sockets { Signals }
 import tasks
 import server/listener
 import ./access { Access }
@@ -26,6 +27,7 @@ claim never uses Hub.close except [
 claim never uses Hub.leave except [talk.leave]
 claim never uses Hub.publish except [talk.publish]
 claim never uses Hub.publish_once except [talk.publish]
+claim never uses Hub.replace_users except [users_file.reload]
 claim never uses Hub.report_slow_write except [writer.send_output]
 claim never uses Hub.report_stuck except [writer.send_output]
 claim never uses Hub.subscribe except [talk.handle_packet]
@@ -55,7 +57,18 @@ fn run_broker(limits: Limits) {
       port => Console.line("listening on {address.line_with_port(port)}"),
       connection => talk.handle_connection(edit connection),
       (_, _) => {},  // MQTT 3.1.1 has no packet for a server's goodbye.
+      background: () => handle_hangups(users),
     )
     if not has_listened { tasks.quit(1) }
+  }
+}
+
+fn handle_hangups(users: cli.File?) {
+  if users is some(file) { return users_file.reload_at_each_hangup(file) }
+
+  // The runtime catches SIGHUP either way. With nothing to reload, it ends the program as usual.
+  if Reload.wait(0) is :again(_) {
+    Signals.exit_with_signal(:hup)
+    tasks.quit(1)
   }
 }

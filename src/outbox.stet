@@ -13,6 +13,7 @@ pub table Ending | explanation: Literal {
   too_far_behind | "it has fallen too far behind"
   write_failed   | "a write to it failed"
   no_room        | "there's no room for its message"
+  revoked        | "its user was removed, or has a new password"
 }
 
 // A backlog is kept in small batches. As one list, it would need as much memory again each time

@@ -1,6 +1,7 @@
-// Reads the file that `--users` names.
+// Reads the file that `--users` names, at the start and at each SIGHUP.
 import cli
 import io
+import ./broker { Hub }
 import ./users { Users }
 
 // If the file is bad or can't be read, this logs why and returns none.
@@ -9,4 +10,24 @@ pub fn load(file: cli.File) -> Users? {
     Log.line("can't use the users file: {e}")
     return none
   }
+}
+
+// Runs until it's canceled. `settings.on_reload` won't do, since it refuses a file that's empty.
+pub fn reload_at_each_hangup(file: cli.File) {
+  var handled = 0
+  while Reload.wait(handled) is :again(total) {
+    handled = total
+    reload(file)
+  }
+}
+
+fn reload(file: cli.File) {
+  claim before Hub.replace_users(given) {
+    last load returned some(loaded) and identical(given, loaded)
+  }
+
+  claim after load(_) returned some(_) { Hub.replace_users called }
+
+  Hub.replace_users(load(file) else return)
+  Log.line("users reloaded")
 }

@@ -49,6 +49,7 @@ fn run_broker(limits: Limits) {
     :open
   }
 
+  ends_at_hangup = users is none and not is_under_nohup()
   with Hub = Broker.new(limits, access) {
     has_listened = listener.serve(
       address.host,
@@ -57,18 +58,27 @@ fn run_broker(limits: Limits) {
       port => Console.line("listening on {address.line_with_port(port)}"),
       connection => talk.handle_connection(edit connection),
       (_, _) => {},  // MQTT 3.1.1 has no packet for a server's goodbye.
-      background: () => handle_hangups(users),
+      background: () => {
+        if users is some(file) { users_file.reload_at_each_hangup(file) }
+        if ends_at_hangup { end_at_hangup() }
+      },
     )
     if not has_listened { tasks.quit(1) }
   }
 }
 
-fn handle_hangups(users: cli.File?) {
-  if users is some(file) { return users_file.reload_at_each_hangup(file) }
-
-  // The runtime catches SIGHUP either way. With nothing to reload, it ends the program as usual.
+// The runtime catches SIGHUP in any program that can reload. With nothing to reload, this has it
+// end the broker as usual.
+fn end_at_hangup() {
   if Reload.wait(0) is :again(_) {
     Signals.exit_with_signal(:hup)
     tasks.quit(1)
   }
+}
+
+// `catch` leaves out a signal that was ignored when the program started.
+fn is_under_nohup() -> Bool {
+  :held(level, caught) = Signals.catch([:hup], false, 0) else return false
+  _ = Signals.release(level, false)
+  caught.is_empty()
 }

@@ -203,8 +203,9 @@ def check_memory_that_is_short_now_and_then():
         dashboard.sync()
 
 
-for name, check in list(globals().items()):
-    if name.startswith("check_"):
-        began = time.monotonic()
-        check()
-        print(f"{name}: {time.monotonic() - began:.1f} s", flush=True)
+if __name__ == "__main__":
+    for name, check in list(globals().items()):
+        if name.startswith("check_"):
+            began = time.monotonic()
+            check()
+            print(f"{name}: {time.monotonic() - began:.1f} s", flush=True)

@@ -30,12 +30,15 @@ def publish(topic, payload=b"", retain=False):
 
 
 class Client:
-    def __init__(self, name, filters=(), will=False, keep_alive=0, kept=False, resumes=False):
+    def __init__(
+        self, name, filters=(), will=False, keep_alive=0, kept=False, resumes=False, login=()
+    ):
         self.socket = socket.create_connection(("127.0.0.1", PORT), timeout=30)
         self.input = self.socket.makefile("rb")
-        flags = (0x04 if will else 0) | (0 if kept or resumes else 0x02)
+        flags = (0x04 if will else 0) | (0 if kept or resumes else 0x02) | (0xC0 if login else 0)
         header = field("MQTT") + struct.pack(">BBH", 4, flags, keep_alive)
-        self.send(frame(0x10, header + field(name) + (field("will") + field(name) if will else b"")))
+        fields = [name, *(["will", name] if will else []), *login]
+        self.send(frame(0x10, header + b"".join(map(field, fields))))
         self.expect(bytes([0x20, 2, resumes, 0]))
         if filters:
             self.subscribe(filters)
@@ -83,8 +86,9 @@ class Client:
 
 
 @contextlib.contextmanager
-def broker(log=None, **settings):
+def broker(log=None, users=None, **settings):
     command = [os.environ["PROGRAM"], "--listen", f"127.0.0.1:{PORT}"]
+    command += ["--users", users] if users else []
     environment = {**os.environ, **settings}
     process = subprocess.Popen(command, stdout=subprocess.PIPE, stderr=log, env=environment)
     try:

@@ -1,0 +1,127 @@
+#!/usr/bin/env python3
+"""Runs the built broker with a large users file, and with real files and signals."""
+import contextlib
+import hashlib
+import os
+import pathlib
+import signal
+import subprocess
+import sys
+import time
+
+sys.dont_write_bytecode = True
+from bursts import READING_SIZE, expect_in_order, pool, read, readings
+from sockets import PORT, Client, broker, cost, publish
+
+COMMAND = [os.environ["PROGRAM"], "--listen", f"127.0.0.1:{PORT}"]
+LOG = pathlib.Path("log")
+
+
+def login(name):
+    return name, f"key of {name}"
+
+
+def user(name, *rights):
+    digest = hashlib.sha256(login(name)[1].encode()).hexdigest()
+    return "\n".join([f"user {name} {digest}", *rights, ""])
+
+
+DASH = user("dash", "read fleet/#", "read fleet/+/status", "write cmd/#")
+FLEET = "".join(user(f"pump{n}", f"read cmd/{n}/#", f"write fleet/{n:04}/#") for n in range(10_000))
+
+
+def replace_file(text):
+    pathlib.Path("draft").write_text(text)
+    os.replace("draft", "users")
+
+
+@contextlib.contextmanager
+def broker_with(text, **settings):
+    replace_file(text)
+    with LOG.open("w") as log, broker(log, "users", **settings) as process:
+        yield process
+
+
+def reload(process, expected="users reloaded"):
+    before, deadline = len(LOG.read_text()), time.monotonic() + 30
+    process.send_signal(signal.SIGHUP)
+    while expected not in (logged := LOG.read_text()[before:]):
+        assert time.monotonic() < deadline and process.poll() is None, logged
+        time.sleep(0.01)
+
+
+def check_reloads_during_a_burst():
+    with broker_with(DASH + FLEET) as process:
+        streams = [readings(n, 2_000) for n in range(500)]
+        dash = Client("p", ["fleet/#"], login=login("dash"))
+        pumps = [Client("p", login=login(f"pump{n}")) for n in range(500)]
+        heard = pool.submit(read, dash, 1_000_000 * READING_SIZE)
+        for n, (pump, stream) in enumerate(zip(pumps, streams)):
+            pump.send(stream)
+            if n in (100, 250, 400):
+                reload(process)
+        expect_in_order(heard.result(), streams)
+        for client in [dash, *pumps]:
+            client.sync()
+
+
+def check_many_users_and_rights_cost_little():
+    def work():
+        dash = Client("dash", ["fleet/#"], login=login("dash"))
+        for n in range(9_500, 10_000):
+            pump = Client(f"pump{n}", login=login(f"pump{n}"))
+            topics = [f"fleet/{n}/{k}" for k in range(300)]
+            pump.publish(topics, retain=True)
+            dash.expect(b"".join(publish(topic, b"1") for topic in topics))
+        dash.subscribe(["#"])
+
+    with broker() as process:
+        plain = cost(process, work)
+    dash = user("dash", *[f"read fleet/{n:04}/#" for n in range(10_000)])
+    with broker_with(dash + FLEET) as process:
+        assert (took := cost(process, work)) < 0.2 + 2 * plain, (took, plain)
+
+
+def check_file_that_is_replaced():
+    with broker_with(DASH) as process:
+        replace_file(user("renamed"))
+        reload(process)
+        Client("p", login=login("renamed"))
+        pathlib.Path("users").write_text(user("in-place"))
+        reload(process)
+        Client("p", login=login("in-place"))
+
+
+def check_bad_file_at_the_start():
+    replace_file(user("dash", "read fleet/#", "read cmd/#/1"))
+    for file, why in [("users", b"line 3"), ("missing", b"no such file")]:
+        ran = subprocess.run(COMMAND + ["--users", file], capture_output=True, timeout=30)
+        assert ran.returncode == 1 and not ran.stdout and why in ran.stderr, ran
+
+
+def check_hangup_with_no_users_file():
+    signal.signal(signal.SIGHUP, signal.SIG_DFL)
+    with subprocess.Popen(COMMAND, stdout=subprocess.PIPE) as process:
+        try:
+            process.stdout.readline()
+            process.send_signal(signal.SIGHUP)
+            assert process.wait(20) == -signal.SIGHUP
+        finally:
+            process.kill()
+
+
+def check_hangup_under_nohup():
+    signal.signal(signal.SIGHUP, signal.SIG_IGN)
+    with broker() as process:
+        process.send_signal(signal.SIGHUP)
+        time.sleep(0.5)
+        Client("p").sync()
+    with broker_with(DASH) as process:
+        reload(process)
+
+
+for name, check in list(globals().items()):
+    if name.startswith("check_"):
+        began = time.monotonic()
+        check()
+        print(f"{name}: {time.monotonic() - began:.1f} s", flush=True)

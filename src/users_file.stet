@@ -1,12 +1,14 @@
 // Reads the file that `--users` names, at the start and at each SIGHUP.
 import cli
 import io
+import tasks
 import ./broker { Hub }
 import ./users { Users }
 
-// If the file is bad or can't be read, this logs why and returns none.
+// If the file is bad or can't be read, this logs why and returns none. The work is isolated, so
+// that a file which doesn't fit in memory is only one that can't be read.
 pub fn load(file: cli.File) -> Users? {
-  users.parse(io.read(file.path())) catch e {
+  tasks.isolated(() => users.parse(io.read(file.path()))) catch e {
     Log.line("can't use the users file: {e}")
     return none
   }

@@ -10,7 +10,7 @@ import sys
 import time
 
 sys.dont_write_bytecode = True
-from bursts import READING_SIZE, expect_in_order, pool, read, readings
+from bursts import READING_SIZE, expect_in_order, pool, read, readings, repeating
 from sockets import PORT, Client, broker, cost, publish
 
 COMMAND = [os.environ["PROGRAM"], "--listen", f"127.0.0.1:{PORT}"]
@@ -90,6 +90,44 @@ def check_file_that_is_replaced():
         pathlib.Path("users").write_text(user("in-place"))
         reload(process)
         Client("p", login=login("in-place"))
+
+
+BYSTANDER = user("bystander", "read echo", "write echo")
+
+
+@contextlib.contextmanager
+def little_memory():
+    """A bystander keeps sending itself messages, and mustn't lose any."""
+
+    def echo():
+        bystander.send(publish("echo", bytes(100_000)))
+        bystander.expect(publish("echo", bytes(100_000)))
+
+    with broker_with(BYSTANDER + DASH, STET_MEMORY="64M") as process:
+        bystander = Client("p", ["echo"], login=login("bystander"))
+        with repeating(echo):
+            yield process
+        echo()
+
+
+def check_files_that_outgrow_memory():
+    with little_memory() as process:
+        for copies in [1, 1, 2, 2, 0, 3, 0, 4, 0, 10, 50]:
+            replace_file(BYSTANDER + "".join(FLEET.replace("pump", f"{n}-") for n in range(copies)))
+            reload(process, "users reloaded" if copies < 10 else "can't use the users file")
+
+
+def check_user_that_fills_memory_is_removed():
+    with little_memory() as process:
+        hoarder = Client("p", login=login("dash"))
+        with contextlib.suppress(OSError):
+            for n in range(6_000):
+                hoarder.send(publish(f"cmd/{n}", bytes(10_000), retain=True))
+        assert hoarder.expect_end() == 0
+        hoarder = Client("p", login=login("dash"))
+        replace_file(BYSTANDER)
+        reload(process)
+        assert hoarder.expect_end() == 0
 
 
 def check_bad_file_at_the_start():

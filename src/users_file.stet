@@ -30,6 +30,16 @@ fn reload(file: cli.File) {
 
   claim after load(_) returned some(_) { Hub.replace_users called }
 
+  // A second read of one, as from `--users <(…)`, would find it empty and remove every user.
+  if is_pipe(file) {
+    return Log.line("can't use the users file: a pipe can be read only once")
+  }
+
   Hub.replace_users(load(file) else return)
   Log.line("users reloaded")
+}
+
+fn is_pipe(file: cli.File) -> Bool {
+  found = io.stat(file.path()) catch _ { return false }  // Reading it will say what's wrong.
+  found?.kind == :pipe
 }

@@ -92,6 +92,14 @@ def check_file_that_is_replaced():
         Client("p", login=login("in-place"))
 
 
+def check_pipe_is_read_only_once():
+    os.mkfifo("pipe")
+    pool.submit(pathlib.Path("pipe").write_text, DASH)
+    with LOG.open("w") as log, broker(log, "pipe") as process:
+        reload(process, "a pipe can be read only once")
+        Client("p", login=login("dash"))
+
+
 BYSTANDER = user("bystander", "read echo", "write echo")
 
 

@@ -22,9 +22,12 @@ pub fn wait_for_subscribers(subject: Topic) -> Duration {
 
 // The same, for a client's message. One that's going to be dropped waits for nobody.
 pub fn wait_to_publish(client: ClientId, subject: Topic) -> Duration {
-  claim wait_for_subscribers(subject) called or Hub.may_publish(client, subject) returned false
+  claim wait_for_subscribers(subject) called
+    or Hub.full_subscriber(subject) returned none
+    or Hub.may_publish(client, subject) returned false
 
-  if Hub.may_publish(client, subject) { wait_for_subscribers(subject) } else { 0s }
+  if Hub.full_subscriber(subject) is none or not Hub.may_publish(client, subject) { return 0s }
+  wait_for_subscribers(subject)
 }
 
 // Returns false if it's canceled.

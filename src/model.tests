@@ -1,11 +1,14 @@
 // Compares the broker with a slow, plain one that's written from SPEC.md and the standard. The
 // model calls none of the broker's code, and they're compared by the bytes that clients are sent.
+import codec
+import sha256
 import server/scenarios
 import ./broker { Broker, Limits }
 import ./client_id { ClientId }
 import ./main
 import ./message { Message }
 import ./topic { Filter, Topic }
+import ./users { Hash, Users }
 import ./wire
 
 // There are few of each, so that steps often concern the same ones.
@@ -52,6 +55,16 @@ type Action =
 // A client that isn't connected first connects, with these settings.
 data Step { client: Client, is_clean: Bool, will: Note?, action: Action }
 
+type Password = red | green
+data Account { password: Password, reads: [Pattern; 2], writes: [Pattern; 2] }
+
+// A users file. Ann and Cat are clients of the first user, and Bob of the second.
+data Accounts { first: Account?, second: Account? }
+
+fn Accounts.of(self, client: Client) -> Account? {
+  if client is :bob { @second } else { @first }
+}
+
 // ## The model
 
 fn is_match(pattern: Pattern, name: Name) -> Bool {
@@ -68,6 +81,7 @@ fn levels_match(wanted: [Str], levels: [Str]) -> Bool {
 data Member {
   is_connected: Bool = false,
   is_kept: Bool = false,
+  is_revoked: Bool = false,  // of its latest connection
   will: Note? = none,
   patterns: List<Pattern> = [],
   inbox: List<List<u8>> = [],
@@ -78,6 +92,42 @@ data Model {
   members: List<Member> = List.filled(3, Member {}),
   retained: List<Note> = [],
   departures: List<Client> = [],  // the latest of each client's, oldest first
+  accounts: Accounts? = none,
+}
+
+fn Model.may_read(self, client: Client, name: Name) -> Bool {
+  accounts = @accounts else return true
+  accounts.of(client) is some(account) and account.reads.any(right => is_match(right, name))
+}
+
+fn Model.may_write(self, client: Client, name: Name) -> Bool {
+  accounts = @accounts else return true
+  accounts.of(client) is some(account) and account.writes.any(right => is_match(right, name))
+}
+
+fn Model.drops(self, step: Step) -> Bool {
+  member = @members[Int(step.client)]
+  step.action is :publish(note)
+    and ((member.is_connected and member.is_revoked) or not @may_write(step.client, note.name))
+}
+
+fn Model.password_of(self, client: Client) -> Password? { (try @accounts).of(client)?.password }
+
+// The CONNACK's return code.
+fn Model.sign_in(self, step: Step, password: Password) -> u8 {
+  if @password_of(step.client) != password { return 4 }
+  if step.will is some(will) and not @may_write(step.client, will.name) { 5 } else { 0 }
+}
+
+fn Model.reload(edit self, accounts: Accounts) {
+  for client in Client.all {
+    if accounts.of(client)?.password == @password_of(client) { continue }
+    edit member = @members[Int(client)]
+    member.is_kept = false
+    member.is_revoked = true
+  }
+
+  @accounts = accounts
 }
 
 // Returns false if the client needs a new kept session, and all of those are in use.
@@ -97,7 +147,9 @@ fn Model.make_room(edit self, step: Step) -> Bool {
 }
 
 fn Model.publish(edit self, note: Note) {
-  for edit member in @members {
+  for client in Client.all {
+    if not @may_read(client, note.name) { continue }
+    edit member = @members[Int(client)]
     if member.is_connected and member.patterns.any(pattern => is_match(pattern, note.name)) {
       member.inbox.push(wire.publish(note.name.text, note.bytes()))
     }
@@ -115,22 +167,26 @@ fn Model.apply(edit self, step: Step) {
     @departures.push(step.client)
   }
 
+  readable = @retained.filter(note => @may_read(step.client, note.name))
   edit member = @members[Int(step.client)]
   if not member.is_connected {
     is_resumed = member.is_kept and not step.is_clean
     if not is_resumed { member.patterns = [] }
     member.inbox.push(if is_resumed { wire.resumed } else { wire.accepted })
     member.is_connected = true
+    member.is_revoked = false
     member.is_kept = not step.is_clean
     member.will = step.will
   }
 
   match step.action {
-    :publish(note) => @publish(note)
+    :publish(note) => {
+      if not @drops(step) { @publish(note) }
+    }
     :subscribe(first, second) => {
       member.patterns.extend([first, second])
       member.inbox.push(wire.subscribed([0, 0]))
-      for note in @retained {
+      for note in readable {
         if is_match(first, note.name) or is_match(second, note.name) {
           member.inbox.push(wire.retain(note.name.text, note.bytes()))
         }
@@ -143,7 +199,7 @@ fn Model.apply(edit self, step: Step) {
     :say_goodbye => member.is_connected = false
     :vanish => {
       member.is_connected = false
-      if member.will is some(will) { @publish(will) }
+      if member.will is some(will) and @may_write(step.client, will.name) { @publish(will) }
     }
   }
 }
@@ -155,18 +211,25 @@ fn Note.message(self) -> Frozen<Message> {
   Frozen.of(Message { topic: subject, payload: @bytes(), should_retain: @should_retain })
 }
 
-fn Client.id(self) -> ClientId { ClientId { id: @name } }
+fn Client.id(self) -> ClientId {
+  match self {
+    :ann => ClientId { user: "first", id: "p" }
+    :bob => ClientId { user: "second", id: "p" }
+    :cat => ClientId { user: "first", id: "q" }
+  }
+}
 
 fn Pattern.filter(self) -> Filter { Filter.parse(@text) else panic("bad filter") }
 
-fn apply(edit hub: Broker, step: Step, is_connected: Bool) {
+fn apply(edit hub: Broker, step: Step, is_connected: Bool, is_dropped: Bool = false) {
   client = step.client.id()
   if not is_connected {
     expect hub.connect(client, none, step.is_clean, step.will?.message()) is :accepted(_)
   }
 
   match step.action {
-    :publish(note) => expect hub.publish(client, note.message()) == :taken
+    :publish(note) => expect hub.publish(client, note.message())
+      == if is_dropped { :forbidden } else { :taken }
     :subscribe(first, second) => hub.subscribe(client, 258, [first.filter(), second.filter()])
     :unsubscribe(pattern) => hub.unsubscribe(client, 258, [pattern.filter()])
     :say_goodbye => {
@@ -185,6 +248,18 @@ fn packets_for(edit hub: Broker, client: Client) -> List<List<u8>> {
   })
 }
 
+fn expect_same_output(edit hub: Broker, edit model: Model) {
+  for client in Client.all {
+    edit member = model.members[Int(client)]
+    inbox = replace(edit member.inbox, [])
+    expect hub.is_closing(client.id()) == (member.is_connected and member.is_revoked)
+
+    // Retained messages may come in any order.
+    expect packets_for(edit hub, client).sorted()
+      == if member.is_connected and not member.is_revoked { inbox.sorted() } else { [] }
+  }
+}
+
 test "the broker sends each client what a plain model does" (steps: List<Step>) {
   max_kept = each(3, 2, 1)
   var hub = Broker(Limits { max_kept_sessions: Size(max_kept) }, :open), model = Model { max_kept }
@@ -196,13 +271,52 @@ test "the broker sends each client what a plain model does" (steps: List<Step>) 
 
     apply(edit hub, step, model.members[Int(step.client)].is_connected)
     model.apply(step)
-    for client in Client.all {
-      edit member = model.members[Int(client)]
-      inbox = replace(edit member.inbox, [])
+    expect_same_output(edit hub, edit model)
+  }
+}
 
-      // Retained messages may come in any order.
-      expect packets_for(edit hub, client).sorted()
-        == if member.is_connected { inbox.sorted() } else { [] }
+fn Account.lines(self, name: Str) -> Text {
+  var lines = "user {name} {codec.hex(sha256.sha256(@password.name))}\n"
+  for right in @reads { lines.add("read {right.text}\n") }
+  for right in @writes { lines.add("write {right.text}\n") }
+  lines
+}
+
+fn Accounts.users(self) -> Users {
+  users.parse("{@first?.lines("first") else ""}{@second?.lines("second") else ""}")
+}
+
+// A reload, and then what the clients do.
+data Period { accounts: Accounts, steps: List<Step> }
+
+test "with users that keep changing, the broker still does as the model does" (
+  periods: List<Period>,
+) {
+  var hub = Broker(Limits {}, :only(Map())), model = Model {}
+  for period in periods {
+    hub.replace_users(period.accounts.users())
+    model.reload(period.accounts)
+    for step in period.steps {
+      // Wrong passwords are tried even while the client is connected.
+      for password in Password.all {
+        code = model.sign_in(step, password)
+        if code == 0 and model.members[Int(step.client)].is_connected { continue }
+        answer =
+          hub.connect(step.client.id(), Hash.of(password.name), step.is_clean, step.will?.message())
+        expect if answer is :refused(why) {
+          why.code == code
+        } else {
+          code == 0 and answer == :accepted(none)
+        }
+      }
+
+      is_admitted = Password.all.any(password => model.sign_in(step, password) == 0)
+      if is_admitted or model.members[Int(step.client)].is_connected {
+        apply(edit hub, step, is_connected: true, is_dropped: model.drops(step))
+        model.apply(step)
+      }
+
+      expect_same_output(edit hub, edit model)
     }
   }
 }

@@ -102,6 +102,18 @@ pub type Broker {
     every client: ClientId { keeps_will((old @links).get(client), @links.get(client)) }
   }
 
+  // No client is ever queued a message that it may not read. talk.stet never replies with a
+  // message.
+  claim every pub method except [reply] {
+    every client: ClientId {
+      every item: Outgoing {
+        if item is :publish(sent) | :replay(sent) and is_waiting(@links.get(client), item) {
+          @access.may_read(client, sent.topic) or is_waiting((old @links).get(client), item)
+        }
+      }
+    }
+  }
+
   // Only publishing changes what's retained.
   claim every pub method except [publish, publish_once, leave] {
     identical(@retained, old @retained)
@@ -162,6 +174,10 @@ pub type Broker {
 spec fn keeps_will(before: Link?, after: Link?) -> Bool {
   earlier = before else return true
   after is some(later) and later.will == earlier.will
+}
+
+spec fn is_waiting(link: Link?, item: Outgoing) -> Bool {
+  link is some(open) and open.outbox.waiting().has(item)
 }
 
 spec fn Broker.will_of(self, client: ClientId) -> Frozen<Message>? { (try @links.get(client)).will }
@@ -356,13 +372,13 @@ pub fn Broker.leave(edit self, client: ClientId) {
   claim if (old @links).has(client) and @kept_sessions.has(client) { @away.left_last(client) }
 
   @subscriptions.depart(client)
+  @revoked.swap_remove(client)
   if @links.swap_remove(client) is some(link) {
     if @kept_sessions.has(client) { @away.add(client) }
     if link.will is some(will) and @access.may_write(client, will.topic) { @distribute(will) }
   }
 
   @maybe_full.swap_remove(client)
-  @revoked.swap_remove(client)
   @had_drops.swap_remove(client)
   if not @kept_sessions.has(client) { @end_session(client) }
   changes_to(client).wake_all()
@@ -511,6 +527,8 @@ pub fn Broker.publish(edit self, client: ClientId, published: Frozen<Message>) -
 
 // Returns whether this is the connection's first message to be dropped for lack of a right.
 pub fn Broker.note_drop(edit self, client: ClientId) -> Bool {
+  claim identical(self, Broker { ..old self, had_drops: @had_drops })
+
   not @revoked.has(client) and @had_drops.add(client)
 }
 
@@ -676,9 +694,18 @@ fn Broker.answer_subscribe(
   claim @is_answer(client, packet_id, filters, result)
 
   were_granted = filters.map(filter => @subscriptions.has(client, filter))
-  var found = @retained.matching(filters.filter(filter => @subscriptions.has(client, filter)))
-  found.retain(kept => @access.may_read(client, kept.topic))
-  [Outgoing.subscribed(packet_id, were_granted)] + found.map(kept => Outgoing.replay(kept))
+  found = @retained.matching(filters.filter(filter => @subscriptions.has(client, filter)))
+  readable = found.filter(kept => @access.may_read(client, kept.topic))
+  prove every subject: Topic {
+    if @retained.latest(subject) is some(kept) and @is_asked_for(client, filters, subject) {
+      kept.topic.levels == subject.levels
+        and found.has(kept)
+        and @access.may_read(client, kept.topic)
+        and readable.has(kept)
+    }
+  }
+
+  [Outgoing.subscribed(packet_id, were_granted)] + readable.map(kept => Outgoing.replay(kept))
 }
 
 // Whether every subscription is as it was, apart from the client's with these filters.

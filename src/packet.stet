@@ -96,18 +96,22 @@ spec fn is_spelled(packet: Packet, first_byte: u8, body: [u8]) -> Bool {
 spec fn Connect.is_spelled(self, body: [u8]) -> Bool {
   flags = body.get(7) else return false
   head = sized("MQTT") + [4, flags] + big_endian_bytes(@keep_alive_seconds, 2) + sized(@client_id)
-  name = if @user_name is some(text) { sized(text) } else { [] }
-  password = if @password is some(bytes) { sized(bytes) } else { [] }
+  tail = credential_bytes(@user_name, @password)
   @is_clean_session == ((flags & 0x02) != 0)
     and (@user_name is not none) == ((flags & 0x80) != 0)
     and (@password is not none) == ((flags & 0x40) != 0)
     and if @will is some(will) {
       (flags & 0x04) != 0
         and will.should_retain == ((flags & 0x20) != 0)
-        and body.starts_with(head + sized(will.topic.name) + sized(will.payload) + name + password)
+        and body.starts_with(head + sized(will.topic.name) + sized(will.payload) + tail)
     } else {
-      (flags & 0x04) == 0 and body.starts_with(head + name + password)
+      (flags & 0x04) == 0 and body.starts_with(head + tail)
     }
+}
+
+spec fn credential_bytes(user_name: Text?, password: List<u8>?) -> [u8] {
+  (if user_name is some(text) { sized(text) } else { [] })
+    + if password is some(bytes) { sized(bytes) } else { [] }
 }
 
 spec fn is_publish(published: Message, qos: Qos, flags: Int, body: [u8]) -> Bool {
@@ -203,8 +207,7 @@ fn read_connect(edit body: Cursor) -> Connect {
   keep_alive_seconds = body.be16()
   client_id = read_text(edit body)
   will = if flags.has(:will) { read_will(edit body, flags.has(:will_retain)) } else { none }
-  user_name = if flags.has(:user_name) { read_text(edit body) } else { none }
-  password = if flags.has(:password) { read_bytes(edit body) } else { none }
+  (user_name, password) = read_credentials(edit body, flags)
   Connect {
     client_id,
     is_clean_session: flags.has(:clean_session),
@@ -213,6 +216,16 @@ fn read_connect(edit body: Cursor) -> Connect {
     user_name,
     password,
   }
+}
+
+fn read_credentials(edit body: Cursor, flags: ConnectFlags) -> (Text?, List<u8>?) {
+  claim if succeeds {
+    old body.rest == credential_bytes(result.0, result.1) + body.rest
+  }
+
+  user_name = if flags.has(:user_name) { read_text(edit body) } else { none }
+  password = if flags.has(:password) { read_bytes(edit body) } else { none }
+  (user_name, password)
 }
 
 fn read_will(edit body: Cursor, should_retain: Bool) -> Frozen<Message> {

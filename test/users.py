@@ -11,7 +11,7 @@ import time
 
 sys.dont_write_bytecode = True
 from bursts import READING_SIZE, expect_in_order, pool, read, readings, repeating
-from sockets import PORT, Client, broker, cost, publish
+from sockets import MIB, PORT, Client, broker, cost, publish
 
 COMMAND = [os.environ["PROGRAM"], "--listen", f"127.0.0.1:{PORT}"]
 LOG = pathlib.Path("log")
@@ -80,6 +80,15 @@ def check_many_users_and_rights_cost_little():
     dash = user("dash", *[f"read fleet/{n:04}/#" for n in range(10_000)])
     with broker_with(dash + FLEET) as process:
         assert (took := cost(process, work)) < 0.2 + 2 * plain, (took, plain)
+
+
+def check_largest_credentials():
+    name, topic = "n" * (65_535 - len(login("")[1])), "t" * 65_535
+    with broker_with(user(name, f"read {topic}", f"write {topic}")):
+        client = Client("i" * 1024, [topic], login=login(name))
+        largest = publish(topic, bytes(16 * MIB - 2 - len(topic)))
+        client.send(publish("forbidden", bytes(16 * MIB - 11)) + largest)
+        client.expect(largest)
 
 
 def check_file_that_is_replaced():

@@ -1,7 +1,8 @@
 # Notes
 
 ## Open questions about the spec
-None.
+- **When memory is short, may a sender wait for a subscriber that may not read its message?** No sender is to be held back for one. But when memory is short, every packet waits for all the clients that are behind, and that's what keeps the broker within its limit (rule 6). That wait stays.
+- **Should room be kept for a reload?** One that doesn't fit in memory is logged and changes nothing, so that it costs nobody a connection (rule 10). With `STET_MEMORY=64M` and 10,000 users, a user that fills the memory can thus block the reload that would remove it.
 
 ## Rules that must always hold
 1. I get one copy of each message that I subscribed to and may read, however many of my filters match, in the order of publishing. If I read as fast as I'm written to, that holds however large the burst.

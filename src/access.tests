@@ -294,10 +294,10 @@ test "a forbidden message waits for no subscriber" with scenarios {
 
 fn hang_up(file: Str) { scenarios.reload_config([("users", file.bytes)]) }
 
-fn reload(file: Str) {
+fn reload(file: Str, timeout: Duration = 1s) {
   since = checkpoint()
   hang_up(file)
-  expect scenarios.becomes_true(1s, () => since.was_logged("users reloaded"))
+  expect scenarios.becomes_true(timeout, () => since.was_logged("users reloaded"))
 }
 
 fn with_new_password() -> Text { fleet.replace(hash("pw1"), hash("new")) }
@@ -481,7 +481,8 @@ test "reloads that leave a user as it was cost its clients nothing" with scenari
     reading = publish("fleet/2/t", "21")
     _ = simulate(only: [], () => tasks.map(["a", "reload", "b"], name => {
       if name == "reload" {
-        reload(with_new_password().replace(hash("pw2"), hash("pw2").upper_ascii()))
+        // The simulation may start the task that reads the file some seconds late.
+        reload(with_new_password().replace(hash("pw2"), hash("pw2").upper_ascii()), timeout: 1m)
       } else {
         expect send(name, hello("pump2", "pw2", name) + reading + ping) == accepted + pong
       }

@@ -44,6 +44,7 @@ fn main() { run_broker(Limits {}) }
 fn run_broker(limits: Limits) {
   Options { listen: address, users } = cli.read<Options>("broker")
   access: Access = if users is some(file) {
+    _ = Reload.wait(-1)  // From here on, no SIGHUP is missed, even under nohup.
     :only(users_file.load(file) else tasks.quit(1))
   } else {
     :open

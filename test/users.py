@@ -171,8 +171,9 @@ def check_hangup_under_nohup():
         process.send_signal(signal.SIGHUP)
         time.sleep(0.5)
         Client("p").sync()
-    with broker_with(DASH) as process:
-        reload(process)
+    for _ in range(100):  # The signal races with the broker's start.
+        with broker_with(DASH) as process:
+            reload(process)
 
 
 for name, check in list(globals().items()):

@@ -1,8 +1,7 @@
 # Notes
 
 ## Open questions about the spec
-- **When memory is short, may a sender wait for a subscriber that may not read its message?** No sender is to be held back for one. But when memory is short, every packet waits for all the clients that are behind, and that's what keeps the broker within its limit (rule 6). That wait stays.
-- **Should room be kept for a reload?** One that doesn't fit in memory is logged and changes nothing, so that it costs nobody a connection (rule 10). With `STET_MEMORY=64M` and 10,000 users, a user that fills the memory can thus block the reload that would remove it.
+None.
 
 ## Rules that must always hold
 1. I get one copy of each message that I subscribed to and may read, however many of my filters match, in the order of publishing. If I read as fast as I'm written to, that holds however large the burst.
@@ -15,6 +14,8 @@
 8. I'm never sent a message whose topic I couldn't read when it was queued for me, and nothing of mine is delivered, retained or cleared on a topic that I may not write.
 9. Nobody without my password can end my connection, or resume or clear my session, by using my id.
 10. A reload that leaves my user as it was never costs me my connection, my session or a message.
+11. With `--wills-at-stop`, if I'm subscribed to another client's will, may read it and keep reading, I get it once when a stop cuts that client off, before my own connection is closed.
+12. No client can keep the broker from exiting within 10 seconds of SIGTERM or Ctrl-C.
 
 Without `--users`, everyone may read and write every topic, and there are no passwords. Under a low memory limit, rule 6 matters more than how late refusals begin. README.md gives the case that breaks it today.
 
@@ -29,8 +30,9 @@ Without `--users`, everyone may read and write every topic, and there are no pas
 - A password with no name breaks the protocol, so it gets no CONNACK. A missing password isn't the same as an empty one.
 - Client ids belong to a user, so two users with the same id are two clients.
 - A message that its user may not write is acknowledged and dropped, even if there would be no room for it. It waits for no subscriber. Only each connection's first is logged.
-- No sender is held back for a subscriber that may not read its message, apart from the wait below for when memory is short.
+- No sender is held back for a subscriber that may not read its message, except when memory is short. Then it may be, in the wait below.
 - A reload takes effect all at once, on open connections and kept sessions too. If it removes a user or changes its hash, that user's sessions are discarded and its connections are told to end. Nothing more from those counts but a goodbye, even if a later reload puts the user back.
+- No room is kept for a reload. One that doesn't fit in memory is logged, and changes nothing.
 - A CONNECT that's still waiting at a reload, for its id or for memory, is judged again by the new file.
 - In the users file, white space is ASCII's, and any amount of it separates the words, so a filter can't begin or end with any. A hash may be in either case. Only a comment may hold bytes that aren't UTF-8.
 - A client with an empty id is given a random one, if it asks for a clean session.
@@ -39,8 +41,14 @@ Without `--users`, everyone may read and write every topic, and there are no pas
 - A new connection with an id that's in use ends the old one, whose will is published before the new one is accepted. Of those that arrive together, any may be the one that keeps the id.
 - Time that a connection is held back doesn't count toward the two seconds that it has once it's replaced, or otherwise told to end, for its next 16 MiB. So the new connection may wait longer for its CONNACK.
 - When the time for reading a connection that's told to end runs out, the packets that there was no time to handle are dropped, and the broker looks through 16 MiB of them for a goodbye.
-- A client that the broker closes for any reason has its will published, except that a shutdown publishes no wills. The will waits for up to a second while the client is sent its last output, and then, like any message, for subscribers that are behind.
+- A client that the broker closes for any reason has its will published, except that a stop publishes no wills without `--wills-at-stop`. The will waits for up to a second while the client is sent its last output, and then, like any message, for subscribers that are behind.
 - A retained will that there's no room for is still delivered, and clears its topic's retained message.
 - Clients may publish to topics that begin with `$`. The broker publishes nothing there itself.
 - When memory is short, each packet but a DISCONNECT waits for the clients that are behind, for 5 seconds at most, and those that stay over 64 KiB behind for a second are closed. If it stays short, the broker refuses subscriptions, retained messages, QoS 2 messages from a client that has 1,000 under way, and connections that ask for a kept session, a retained will or a will of over 16 KiB. A connection whose packet there's no memory to read is reset.
 - A SUBSCRIBE's filters are all refused unless there's memory for the most that it could need. With a wildcard, that includes queuing every retained message.
+
+In a stop with `--wills-at-stop`:
+- A CONNECT that hasn't been accepted by the signal is closed with no CONNACK. It takes nobody's id, and leaves no will.
+- What a client had already sent is still read, within the limits in README.md. So its messages come before its will, and its goodbye counts.
+- Nothing waits for a subscriber that's behind, and none is closed for being too far behind, unless memory is short.
+- A client that was already being closed at the signal has its will published once too. It isn't sent the others' wills.

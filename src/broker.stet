@@ -48,6 +48,13 @@ pub shared port Hub = Broker {
   will_topic,
   retained_count,
   unreleased_count,
+  has_wills_at_stop,
+  begin_stop,
+  is_stopping,
+  cut_off,
+  due_wills,
+  publish_will,
+  finish_stop,
 }
 
 // A weight is roughly a number of bytes in memory.
@@ -61,9 +68,13 @@ pub data Limits {
 // A client's open connection.
 type Link { outbox: Outbox, will: Frozen<Message>? }
 
+// A stop that publishes the wills is `off` without `--wills-at-stop`, and then it never begins.
+type Stop = off | ready | begun
+
 pub type Broker {
   limits: Limits,
   access: Access,
+  stop: Stop,
   links: Map<ClientId, Link> = Map(),
   subscriptions: Subscriptions = Subscriptions(),
   kept_sessions: Set<ClientId> = Set(),  // the clients whose sessions outlive their connections
@@ -74,8 +85,12 @@ pub type Broker {
   patience: Patience = Patience(),
   revoked: Set<ClientId> = Set(),    // the connections whose passwords have stopped being good
   had_drops: Set<ClientId> = Set(),  // the connections that have sent a forbidden message
+  unheard: Set<ClientId> = Set(),    // the connections that a stop has finished reading
 }
-  claim every _, link in @links { link.outbox.max_backlog == @limits.max_backlog }
+  claim every _, link in @links {
+    link.outbox.max_backlog == if @stop is :begun { Size.largest() } else { @limits.max_backlog }
+  }
+
   claim @retained.max_weight == @limits.max_retained
   claim every client: ClientId { @subscriptions.present.has(client) == @links.has(client) }
   claim every client, link in @links {
@@ -98,7 +113,7 @@ pub type Broker {
   }
 
   // No other call ends a connection or touches its will.
-  claim every method except [cancel_will, leave] {
+  claim every method except [cancel_will, leave, publish_will] {
     every client: ClientId { keeps_will((old @links).get(client), @links.get(client)) }
   }
 
@@ -115,7 +130,7 @@ pub type Broker {
   }
 
   // Only publishing changes what's retained.
-  claim every pub method except [publish, publish_once, leave] {
+  claim every pub method except [publish, publish_once, publish_will, leave] {
     identical(@retained, old @retained)
   }
 
@@ -163,6 +178,7 @@ pub type Broker {
   }
 
   claim every method { @limits == old @limits }
+  claim every method except [begin_stop] { @stop == old @stop }
   claim every method except [replace_users] { identical(@access, old @access) }
 
   // Only a reload revokes a connection, and it then stays revoked until it leaves.
@@ -204,18 +220,20 @@ spec fn Broker.has_empty_session(self, client: ClientId) -> Bool {
   not @unreleased.has(client) and every filter: Filter { not @subscriptions.has(client, filter) }
 }
 
-pub fn Broker.new(limits: Limits, take access: Access) -> Broker {
+pub fn Broker.new(limits: Limits, take access: Access, wills_at_stop: Bool = false) -> Broker {
   claim identical(result.access, access)
+  claim result.has_wills_at_stop() == wills_at_stop and not result.is_stopping()
   claim result.limits == limits and result.links.is_empty() and result.kept_sessions.is_empty()
   claim every subject: Topic { result.retained.latest(subject) is none }
 
-  Broker { limits, access, retained: Retained(limits.max_retained) }
+  stop: Stop = if wills_at_stop { :ready } else { :off }
+  Broker { limits, access, stop, retained: Retained(limits.max_retained) }
 }
 
 const client_changed = Notify.new()
 
 // This is woken when the client has output, when its outbox is closed, flushed, filling or no
-// longer full or crowded, and when it leaves.
+// longer full or crowded, when a stop begins, and when it leaves.
 pub fn changes_to(client: ClientId) -> Notify {
   by_id = client_changed.derive_from_text(client.id)
   if client.user is some(name) { by_id.derive_from_text(name) } else { by_id }
@@ -231,7 +249,12 @@ pub fn Broker.refusal(self, client: ClientId, password: Hash?, will: Frozen<Mess
 
 // `in_use` means that another connection has the id. That one is told to end, so try again once it
 // has left. `displaced` is the client whose session was discarded to make room.
-pub type Admission = accepted(displaced: ClientId?) | in_use | too_many_sessions | refused(Refusal)
+pub type Admission =
+  | accepted(displaced: ClientId?)
+  | in_use
+  | too_many_sessions
+  | refused(Refusal)
+  | stopping
 
 pub fn Broker.connect(
   edit self,
@@ -252,13 +275,14 @@ pub fn Broker.connect(
     identical(self, old self) and why.code == if has_password { 5 } else { 4 }
   }
 
+  claim (result is :stopping) == (result is not :refused(_) and old @stop is :begun)
   claim (result is :too_many_sessions)
-    == (result is not :refused(_)
+    == (result is not :refused(_) | :stopping
       and needs_room
       and every other in old @kept_sessions { (old @links).has(other) })
   claim if result is :accepted(_) { not (old @links).has(client) and @will_of(client) == will }
   claim if result is :accepted(_) and is_clean_session { @subscriptions.count(client) == 0 }
-  claim if result is :too_many_sessions { identical(self, old self) }
+  claim if result is :too_many_sessions | :stopping { identical(self, old self) }
   claim if result is :in_use {
     @links.has(client) and was_closed((old @links).get(client), :replaced, @links.get(client))
   }
@@ -294,6 +318,7 @@ pub fn Broker.connect(
   }
 
   if @refusal(client, password, will) is some(why) { return :refused(why) }
+  if @is_stopping() { return :stopping }
   is_resumed = not is_clean_session and @kept_sessions.has(client)
   var displaced: ClientId? = none
   if not is_clean_session and not is_resumed and @kept_sessions.size >= @limits.max_kept_sessions {
@@ -347,20 +372,23 @@ pub fn Broker.will_topic(self, client: ClientId) -> Topic? {
   if @access.may_write(client, will.topic) { will.topic } else { none }
 }
 
+// Whether the others got the client's will if it had one that it may write, and otherwise nothing.
+spec fn was_will_published(before: Broker, client: ClientId, after: Broker) -> Bool {
+  if before.allowed_will(client) is some(will) {
+    was_retained(before, will, after)
+      and every other: ClientId { other == client or was_delivered(before, will, after, other) }
+  } else {
+    identical(after.retained, before.retained) and every other: ClientId {
+      other == client or identical(after.links.get(other), before.links.get(other))
+    }
+  }
+}
+
 // Publishes the client's will, if it still has one and may write it. Only its own connection calls
 // this, as it ends.
 pub fn Broker.leave(edit self, client: ClientId) {
   claim not @links.has(client) and every other in @revoked { (old @revoked).has(other) }
-  claim if (old self).allowed_will(client) is some(will) {
-    was_retained(old self, will, self) and every other: ClientId {
-      other == client or was_delivered(old self, will, self, other)
-    }
-  } else {
-    identical(@retained, old @retained) and every other: ClientId {
-      other == client or identical(@links.get(other), (old @links).get(other))
-    }
-  }
-
+  claim was_will_published(old self, client, self)
   claim every who: ClientId {
     if who == client and not (old @kept_sessions).has(client) {
       @has_empty_session(client) and not @kept_sessions.has(client)
@@ -382,6 +410,62 @@ pub fn Broker.leave(edit self, client: ClientId) {
   @had_drops.swap_remove(client)
   if not @kept_sessions.has(client) { @end_session(client) }
   changes_to(client).wake_all()
+}
+
+// ## Publishing the wills at a stop
+
+pub fn Broker.has_wills_at_stop(self) -> Bool { @stop is not :off }
+pub fn Broker.is_stopping(self) -> Bool { @stop is :begun }
+
+// The wills are in memory already, and there's no time to pace them. So the queues lose their
+// limit, and one subscriber can't make another miss a will.
+pub fn Broker.begin_stop(edit self) {
+  claim if old @stop is :ready { @stop is :begun } else { identical(self, old self) }
+  claim every client: ClientId { keeps_output((old @links).get(client), @links.get(client)) }
+
+  if @stop is not :ready { return }
+  @stop = :begun
+  for _, edit link in @links { link.outbox.lift_limit() }
+}
+
+// No goodbye can come from the client now, so its will is due.
+pub fn Broker.cut_off(edit self, client: ClientId) { @unheard.add(client) }
+
+pub fn Broker.due_wills(self) -> List<ClientId> {
+  claim every client: ClientId {
+    result.has(client) == (@unheard.has(client) and @will_of(client) is not none)
+  }
+
+  @links.filter_map((client, link) => {
+    if link.will is not none and @unheard.has(client) { client } else { none }
+  })
+}
+
+// Publishes the will as `leave` would, but the client stays, to be sent the others.
+pub fn Broker.publish_will(edit self, client: ClientId) {
+  claim @will_of(client) is none
+  claim identical(@links.get(client)?.outbox, (old @links).get(client)?.outbox)
+  claim was_will_published(old self, client, self)
+
+  edit link = @links.get(client) else return
+  will = link.will.take() else return
+  if @access.may_write(client, will.topic) { @distribute(will, left_out: client) }
+}
+
+// Closes every outbox, unless a will has yet to be published. Returns whether it did.
+pub fn Broker.finish_stop(edit self) -> Bool {
+  claim result == every client: ClientId { (old self).will_of(client) is none }
+  claim if result {
+    every client: ClientId {
+      was_closed((old @links).get(client), :stopped, @links.get(client))
+    }
+  } else {
+    identical(self, old self)
+  }
+
+  if @links.any((_, link) => link.will is not none) { return false }
+  for _, edit link in @links { link.outbox.close(:stopped) }
+  true
 }
 
 // ## Changing the users
@@ -593,8 +677,15 @@ pub fn Broker.release(edit self, client: ClientId, packet_id: u16) {
   @reply(client, :acknowledged(:pubcomp, packet_id))
 }
 
-fn Broker.distribute(edit self, published: Frozen<Message>) {
-  claim was_published(old self, published, self)
+fn Broker.distribute(edit self, published: Frozen<Message>, left_out: ClientId? = none) {
+  claim was_retained(old self, published, self)
+  claim every client: ClientId {
+    if client == left_out {
+      identical(@links.get(client), (old @links).get(client))
+    } else {
+      was_delivered(old self, published, self, client)
+    }
+  }
 
   if published.should_retain { @retained.update(published) }
   receivers = @subscriptions.subscribers(published.topic)
@@ -602,6 +693,7 @@ fn Broker.distribute(edit self, published: Frozen<Message>) {
     invariant every client: ClientId {
       if receivers.has(client)
           and not _rest.has(client)
+          and client != left_out
           and @access.may_read(client, published.topic) {
         got_one_copy((old @links).get(client), :publish(published), @links.get(client))
       } else {
@@ -609,7 +701,7 @@ fn Broker.distribute(edit self, published: Frozen<Message>) {
       }
     }
 
-    if not @access.may_read(receiver, published.topic) { continue }
+    if receiver == left_out or not @access.may_read(receiver, published.topic) { continue }
     edit link = @links.get(receiver) else continue
     link.outbox.forward(published)
     if link.outbox.is_full() { @maybe_full.add(receiver) }

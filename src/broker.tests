@@ -100,3 +100,28 @@ test "a session gives way only once the newcomer is accepted" {
   hub.leave(id("c"))
   expect hub.connect(id("c"), none, false, none) == :accepted(id("a"))
 }
+
+test "a stop closes no queue until the last will is in it, however full it was" {
+  will = note("t", "x".repeat(100))
+  var hub = Broker(Limits { max_backlog: Outgoing.publish(will).weight() }, :open, true)
+  hub.watch(id("w"), "t")
+  for client in ["a", "b"] {
+    expect hub.connect(id(client), none, true, will) == :accepted(none)
+  }
+
+  expect hub.publish(id("a"), note("t", "on")) == :taken
+  hub.begin_stop()
+  expect hub.full_subscriber(will.topic) is none
+  expect hub.connect(id(each("w", "new")), none, true, will) == :stopping
+  for client in ["a", "b"] {
+    expect hub.due_wills() == [] and not hub.finish_stop()
+    hub.cut_off(id(client))
+    expect hub.due_wills() == [id(client)]
+    hub.publish_will(id(client))
+  }
+
+  hub.leave(id("a"))
+  expect hub.finish_stop()
+  expect hub.drain(id("w")) == [:publish(note("t", "on")), :publish(will), :publish(will)]
+  expect hub.ending(id("w")) == :stopped
+}

@@ -204,6 +204,17 @@ fn Model.apply(edit self, step: Step) {
   }
 }
 
+// Each client that's connected is sent the wills of the others.
+fn Model.stop(edit self) {
+  for client in Client.all {
+    member = copy @members[Int(client)]
+    if member.is_connected and member.will is some(will) and @may_write(client, will.name) {
+      @publish(will)
+      @members[Int(client)] = member
+    }
+  }
+}
+
 // ## The real broker
 
 fn Note.message(self) -> Frozen<Message> {
@@ -260,9 +271,19 @@ fn expect_same_output(edit hub: Broker, edit model: Model) {
   }
 }
 
+fn expect_same_stop(edit hub: Broker, edit model: Model) {
+  hub.begin_stop()
+  for client in Client.all { hub.cut_off(client.id()) }
+  for client in hub.due_wills() { hub.publish_will(client) }
+  model.stop()
+  expect_same_output(edit hub, edit model)
+  expect hub.finish_stop()
+}
+
 test "the broker sends each client what a plain model does" (steps: List<Step>) {
   max_kept = each(3, 2, 1)
-  var hub = Broker(Limits { max_kept_sessions: Size(max_kept) }, :open), model = Model { max_kept }
+  var hub = Broker(Limits { max_kept_sessions: Size(max_kept) }, :open, wills_at_stop: true)
+  var model = Model { max_kept }
   for step in steps {
     if not model.make_room(step) {
       expect hub.connect(step.client.id(), none, false, step.will?.message()) == :too_many_sessions
@@ -273,6 +294,8 @@ test "the broker sends each client what a plain model does" (steps: List<Step>) 
     model.apply(step)
     expect_same_output(edit hub, edit model)
   }
+
+  expect_same_stop(edit hub, edit model)
 }
 
 fn Account.lines(self, name: Str) -> Text {
@@ -292,7 +315,7 @@ data Period { accounts: Accounts, steps: List<Step> }
 test "with users that keep changing, the broker still does as the model does" (
   periods: List<Period>,
 ) {
-  var hub = Broker(Limits {}, :only(Map())), model = Model {}
+  var hub = Broker(Limits {}, :only(Map()), wills_at_stop: true), model = Model {}
   for period in periods {
     hub.replace_users(period.accounts.users())
     model.reload(period.accounts)
@@ -319,6 +342,8 @@ test "with users that keep changing, the broker still does as the model does" (
       expect_same_output(edit hub, edit model)
     }
   }
+
+  expect_same_stop(edit hub, edit model)
 }
 
 // ## The whole program

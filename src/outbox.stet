@@ -14,6 +14,7 @@ pub table Ending | explanation: Literal {
   write_failed   | "a write to it failed"
   no_room        | "there's no room for its message"
   revoked        | "its user was removed, or has a new password"
+  stopped        | "the broker is stopping"
 }
 
 // A backlog is kept in small batches. As one list, it would need as much memory again each time
@@ -44,7 +45,7 @@ pub type Outbox {
   claim @waiting_weight == joined(@full_batches, @last_batch).sum(item => item.weight())
   claim @waiting_weight + @sending_weight <= @max_backlog
   claim @waiting_messages == joined(@full_batches, @last_batch).count(item => item is :publish(_))
-  claim every method { @max_backlog == old @max_backlog }
+  claim every method except [lift_limit] { @max_backlog == old @max_backlog }
   claim every method {
     if old @ending is some(first) { @ending == first }
   }
@@ -104,6 +105,15 @@ pub fn Outbox.excuse(edit self) {
 
   if @is_full() { @wake() }
   @inflow = 0
+}
+
+// From now on it has room for anything, so nobody waits for it.
+pub fn Outbox.lift_limit(edit self) {
+  claim identical(self, Outbox { ..old self, max_backlog: Size.largest() })
+  claim Outbox.wake called
+
+  @max_backlog = Size.largest()
+  @wake()
 }
 
 // Claims can name this, but not `wake_all`.

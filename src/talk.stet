@@ -144,6 +144,7 @@ fn sign_on(connect: Connect) -> Presence {
       }
       :too_many_sessions => fail Refusal.unavailable
       :refused(why) => turn_away(user, why)
+      :stopping => fail EndReason.draining
       :in_use => {
         // Another newcomer may get in first, and then that one has to be told to end too.
         if not broker.changes_to(client).wait_until(forever, () => not Hub.is_closing(client)) {

@@ -31,9 +31,9 @@ table Account | password: Str {
 
 const arguments: List<Text> = ["--listen", "127.0.0.1:8090", "--users", "users"]
 
-fn with_users(file: Str, scenario: fn()) {
+fn with_users(file: Str, scenario: fn(), flags: List<Text> = []) {
   scenarios.run(main.main, autostart: false, files: [("users", file.bytes)], () => {
-    scenarios.start(arguments)
+    scenarios.start(arguments + flags)
     scenario()
   })
 }
@@ -491,4 +491,21 @@ test "reloads that leave a user as it was cost its clients nothing" with scenari
     expect receive("dash") == reading + reading
     expect send("away", hello("pump2", "pw2", "away", kept)) == wire.resumed
   })
+}
+
+// ## Stopping
+
+test "a stop sends a subscriber only the wills that it may read" with scenarios {
+  file = fleet.replace("read fleet/#", "read fleet/1/#").replace("read fleet/+/status", "")
+  with_users(
+    file,
+    () => {
+      sign_in(:pump1, will: "fleet/1/status")
+      sign_in(:pump2, will: "fleet/2/status")
+      watch(:dash, "#")
+      scenarios.send_sigterm()
+      expect closes("dash", [], publish("fleet/1/status", "off"))
+    },
+    flags: ["--wills-at-stop"],
+  )
 }

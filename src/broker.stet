@@ -34,6 +34,7 @@ pub shared port Hub = Broker {
   close,
   ending,
   is_closing,
+  is_told_to_end,
   has_output,
   take_output,
   is_flushed,
@@ -55,6 +56,7 @@ pub shared port Hub = Broker {
   due_wills,
   publish_will,
   finish_stop,
+  has_connections,
 }
 
 // A weight is roughly a number of bytes in memory.
@@ -416,6 +418,7 @@ pub fn Broker.leave(edit self, client: ClientId) {
 
 pub fn Broker.has_wills_at_stop(self) -> Bool { @stop is not :off }
 pub fn Broker.is_stopping(self) -> Bool { @stop is :begun }
+pub fn Broker.has_connections(self) -> Bool { not @links.is_empty() }
 
 // The wills are in memory already, and there's no time to pace them. So the queues lose their
 // limit, and one subscriber can't make another miss a will.
@@ -854,6 +857,11 @@ pub fn Broker.ending(self, client: ClientId) -> Ending? { (try @links.get(client
 
 pub fn Broker.is_closing(self, client: ClientId) -> Bool {
   @links.get(client) is some(link) and link.outbox.is_closed()
+}
+
+// In a stop, that's so while its outbox is still open.
+pub fn Broker.is_told_to_end(self, client: ClientId) -> Bool {
+  @is_stopping() or @is_closing(client)
 }
 
 pub fn Broker.has_output(self, client: ClientId) -> Bool {

@@ -1,4 +1,4 @@
-// broker --listen HOST:PORT [--users FILE]
+// broker --listen HOST:PORT [--users FILE] [--wills-at-stop]
 //
 // An MQTT 3.1.1 broker with at-most-once delivery.
 import cli
@@ -9,6 +9,7 @@ import server/listener
 import ./access { Access }
 import ./broker { Broker, Hub, Limits }
 import ./memory
+import ./stop
 import ./talk
 import ./users_file
 import ./writer
@@ -35,14 +36,15 @@ claim never uses Hub.take_output except [writer.send_output]
 
 data Options is cli.Cli {
   listen: net.Address,  // where clients connect, such as 127.0.0.1:1883
-  users: cli.File?,     // who may sign in, and their rights. Without it, anyone may do anything
+  users: cli.File?,  // who may sign in, and their rights. Without it, anyone may do anything
+  wills_at_stop: Bool = false,  // publish the clients' wills at SIGTERM or Ctrl-C
 }
 
 // The exit code is 2 for a bad option, and 1 for any other failure.
 fn main() { run_broker(Limits {}) }
 
 fn run_broker(limits: Limits) {
-  Options { listen: address, users } = cli.read<Options>("broker")
+  Options { listen: address, users, wills_at_stop } = cli.read<Options>("broker")
   access: Access = if users is some(file) {
     _ = Reload.wait(-1)  // From here on, no SIGHUP is missed, even under nohup.
     :only(users_file.load(file) else tasks.quit(1))
@@ -51,17 +53,28 @@ fn run_broker(limits: Limits) {
   }
 
   ends_at_hangup = users is none and not is_under_nohup()
-  with Hub = Broker.new(limits, access) {
+  var options = talk.options
+
+  // The stop's deadline is first.
+  if wills_at_stop { options.shutdown_timeout = stop.timeout + 1s }
+  with Hub = Broker.new(limits, access, wills_at_stop) {
     has_listened = listener.serve(
       address.host,
       address.port,
-      talk.options,
+      options,
       port => Console.line("listening on {address.line_with_port(port)}"),
       connection => talk.handle_connection(edit connection),
       (_, _) => {},  // MQTT 3.1.1 has no packet for a server's goodbye.
       background: () => {
-        if users is some(file) { users_file.reload_at_each_hangup(file) }
-        if ends_at_hangup { end_at_hangup() }
+        _ = tasks.all(
+          () => {
+            if users is some(file) { users_file.reload_at_each_hangup(file) }
+            if ends_at_hangup { end_at_hangup() }
+          },
+          () => {
+            if wills_at_stop { stop.run_at_signal() }
+          },
+        )
       },
     )
     if not has_listened { tasks.quit(1) }

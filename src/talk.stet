@@ -1,4 +1,5 @@
 // Handles one connection, from its CONNECT to its end.
+import net
 import tasks
 import uuid
 import server/listener { Connection, EndReason }
@@ -9,6 +10,7 @@ import ./message { Message }
 import ./outgoing { Outgoing, Refusal }
 import ./pace
 import ./packet { Connect, Invalid, Packet, Qos }
+import ./stop
 import ./topic { Topic }
 import ./users { Hash }
 import ./writer
@@ -37,19 +39,32 @@ pub const options: listener.Options = listener.Options {
 unique type Presence { client: ClientId } cleanup leave(client)
 
 fn leave(client: ClientId) {
-  claim before Hub.cancel_will(who) { who == client and listener.is_draining returned true }
+  claim before Hub.cancel_will(who) {
+    who == client and listener.is_draining returned true and Hub.has_wills_at_stop returned false
+  }
+
   claim Hub.leave(client) called
   claim before Hub.leave(_) {
     Hub.will_topic(client) returned none or pace.wait_for_subscribers called
   }
 
-  if listener.is_draining() { Hub.cancel_will(client) }  // It's the broker that is going away.
+  // It's the broker that is going away.
+  if listener.is_draining() and not Hub.has_wills_at_stop() { Hub.cancel_will(client) }
   Hub.close(client, :finished)  // After a panic it's still open, and has no writer to wait for.
   if Hub.will_topic(client) is some(subject) { _ = pace.wait_for_subscribers(subject) }
   Hub.leave(client)
 }
 
 pub fn handle_connection(edit connection: Connection) fails EndReason {
+  // At the signal the listener cancels each idle connection, even if its writer is inside a packet.
+  if Hub.has_wills_at_stop() {
+    tasks.uncanceled(forever, () => serve_or_refuse(edit connection))
+  } else {
+    serve_or_refuse(edit connection)
+  }
+}
+
+fn serve_or_refuse(edit connection: Connection) fails EndReason {
   serve(edit connection) catch e {
     match e {
       EndReason(reason) => fail reason
@@ -92,11 +107,11 @@ fn serve(edit connection: Connection) {
         max_silence(connect.keep_alive_seconds),
       ) catch e {
         if e is Invalid(reason) { log_ending(presence.client, reason.explanation) }
-        finish_output(presence.client)
+        finish_output(socket, presence.client)
         fail e
       }
 
-      finish_output(presence.client)
+      finish_output(socket, presence.client)
     },
     () => writer.send_output(socket, presence.client),
   )
@@ -213,19 +228,20 @@ fn handle_packets(edit connection: Connection, client: ClientId, timeout: Durati
     who == client and last take_packet returned some(taken) and identical(taken, next)
   }
 
-  while not Hub.is_closing(client) {
+  while not Hub.is_told_to_end(client) {
     invariant take_packet never returned some(:disconnect)
 
     next = next_packet(edit connection, client, timeout) else break
     if handle_packet(client, next) is :goodbye { return }
   }
 
-  ending = Hub.ending(client) else {
+  if Hub.ending(client) is some(ending) {
+    if ending is not :stopped { log_ending(client, ending.explanation) }
+  } else if not Hub.is_stopping() {
     log_ending(client, "it was silent for too long")
     fail EndReason.idle
   }
 
-  log_ending(client, ending.explanation)
   handle_last_words(edit connection, client)
 }
 
@@ -450,7 +466,8 @@ fn has_many_unreleased(client: ClientId) -> Bool {
   Hub.unreleased_count(client) >= memory.few_unreleased
 }
 
-fn finish_output(client: ClientId) {
+fn finish_output(socket: net.ConnId, client: ClientId) {
+  if stop.has_begun() { stop.see_out(socket, client) }
   Hub.close(client, :finished)
   _ = broker.changes_to(client).wait_until(flush_timeout, () => Hub.is_flushed(client))
 }
@@ -469,7 +486,7 @@ fn next_packet(edit connection: Connection, client: ClientId, timeout: Duration)
   deadline = Clock.monotonic() + timeout
   loop {
     time_left = deadline - Clock.monotonic()
-    event = connection.wait_for_more_input_or(changes, time_left, () => Hub.is_closing(client))
+    event = connection.wait_for_more_input_or(changes, time_left, () => Hub.is_told_to_end(client))
     if event is not :input { return none }
     if take_packet(edit connection) is some(next) { return next }
   }

@@ -1,0 +1,50 @@
+// Publishes the wills when the broker is stopped, under `--wills-at-stop`. Each connection reads
+// what its client had already sent, and is then cut off. One task publishes the wills of those that
+// have been, and the connections stay open until they've been sent the last of them.
+import net
+import tasks
+import server/listener
+import ./broker { Hub }
+import ./client_id { ClientId }
+
+pub const timeout = 9s  // This leaves a second for the process to end.
+const close_time = 1s   // for the listener to close the sockets, once every client has left
+const check_interval = 10ms
+
+// Waits for SIGTERM or Ctrl-C, carries out the stop, and ends the process.
+pub fn run_at_signal() {
+  _ = Signal.wait_for_term()
+  Hub.begin_stop()
+  tasks.limit_waits(timeout, () => {
+    while tasks.sleep(check_interval) is :woke and not Hub.finish_stop() {
+      for client in Hub.due_wills() { Hub.publish_will(client) }
+    }
+
+    while Hub.has_connections() and tasks.sleep(check_interval) is :woke {}
+
+    // The listener cancels this once it's done. It would wait longer, for half of a CONNECT.
+    _ = tasks.sleep(close_time)
+  })
+
+  tasks.quit(0)
+}
+
+// A connection can hear of the signal from the listener, before `run_at_signal` has had its turn.
+pub fn has_begun() -> Bool {
+  if listener.is_stopping() { Hub.begin_stop() }
+  Hub.is_stopping()
+}
+
+// Gives up the client's will, and waits until it has received the others, or has to end sooner.
+pub fn see_out(socket: net.ConnId, client: ClientId) {
+  Hub.cut_off(client)
+  changes = broker.changes_to(client)
+  _ = changes.wait_until(forever, () => Hub.is_closing(client))
+  if Hub.ending(client) != :stopped { return }
+  _ = changes.wait_until(forever, () => Hub.is_flushed(client))
+
+  // Once the socket is closed, a ping would reset it, and lose what the system has yet to deliver.
+  while Net.unacked_bytes(socket) > 0 and Net.peek(socket) is not :broken {
+    if tasks.sleep(10 * check_interval) is not :woke { return }
+  }
+}

@@ -1,0 +1,173 @@
+// These run the real main with `--wills-at-stop`, on a simulated network and clock.
+import server/scenarios { checkpoint }
+import ./main
+import ./wire { accepted, disconnect, field, ping, pong, publish, subscribe, subscribed }
+
+const arguments: List<Text> = ["--listen", "127.0.0.1:8090"]
+
+fn with_broker(scenario: fn()) {
+  scenarios.run(main.main, settings: arguments + ["--wills-at-stop"], scenario)
+}
+
+// A CONNECT whose will says "off" on the topic.
+fn with_will(client: Str, topic: Str, flags: u8 = 0x06) -> List<u8> {
+  wire.connect(client, flags, rest: field(topic) + field("off"))
+}
+
+fn off(topic: Str) -> List<u8> { publish(topic, "off") }
+
+// The broker may have closed the connection by then.
+fn send(socket: net.Conn, bytes: [u8], after: Duration = 0s) {
+  _ = tasks.sleep(after)
+  _ = Net.write(socket, bytes)
+}
+
+fn exchange(socket: net.Conn, bytes: [u8], expected: [u8]) {
+  send(socket, bytes)
+  var reply = List<u8>()
+  _ = Net.read(socket, edit reply, expected.size)
+  expect reply == expected
+}
+
+fn dial() -> net.Conn {
+  net.connect("127.0.0.1", 8090) catch _ { panic("the broker isn't listening") }
+}
+
+fn join(hello: [u8], filters: [Str] = []) -> net.Conn {
+  socket = dial()
+  exchange(socket, hello, accepted)
+  for filter in filters { exchange(socket, subscribe([filter]), subscribed([0])) }
+  socket
+}
+
+// All that arrives until the broker closes the connection, which it has to do cleanly.
+fn read_to_end(socket: net.Conn, after: Duration = 0s) -> List<u8> {
+  _ = tasks.sleep(after)
+  var heard = List<u8>()
+  loop {
+    outcome = Net.read(socket, edit heard, 1 << 20)
+    if outcome is :ok(_) { continue }
+    expect outcome == :closed
+    return heard
+  }
+}
+
+fn stop_within(limit: Duration) {
+  (since, start) = (checkpoint(), Clock.monotonic())
+  scenarios.send_sigterm()
+  expect since.exit_codes() == [0]
+  expect Clock.monotonic() - start < limit
+}
+
+// Whether `heard` is one of each of these different packets, in any order.
+fn is_each_of(heard: [u8], packets: [List<u8>]) -> Bool {
+  packets.all(packet => heard.contains(packet)) and heard.size == packets.sum(packet => packet.size)
+}
+
+test "a stop publishes each will once with the option, and none without" with scenarios {
+  has_option = each(true, false)
+  settings = if has_option { arguments + ["--wills-at-stop"] } else { arguments }
+  scenarios.run(main.main, settings: settings, () => {
+    others = [
+      join(with_will("a", "fleet/a/status")),
+      join(with_will("b", "fleet/b/status", flags: 0x26)),
+      join(wire.connect("c")),
+      join(wire.connect("other"), ["cmd/#"]),
+    ]
+    dash = join(wire.connect("dash"), ["fleet/#", "fleet/+/status"])
+    stop_within(1s)
+    wills = [off("fleet/a/status"), off("fleet/b/status")]
+    expect is_each_of(read_to_end(dash), wills.filter(_ => has_option))
+    for other in others { expect read_to_end(other) == [] }
+  })
+}
+
+test "clients that watch each other get the other's will, and not their own" with scenarios {
+  with_broker(() => {
+    a = join(with_will("a", "gone/a"), ["gone/#"])
+    b = join(with_will("b", "gone/b"), ["gone/#"])
+    simulate(only: [], () => stop_within(10s))
+    expect read_to_end(a) == off("gone/b")
+    expect read_to_end(b) == off("gone/a")
+  })
+}
+
+test "a broker with no clients stops at once" with scenarios { with_broker(() => stop_within(1s)) }
+
+test "a stop publishes no will for a client that has already left" with scenarios {
+  with_broker(() => {
+    dash = join(wire.connect("dash"), ["gone/#"])
+    send(join(with_will("polite", "gone/polite", flags: 0x04)), disconnect)
+    Net.close(join(with_will("a", "gone/a", flags: 0x04)))
+    exchange(dash, [], off("gone/a"))
+    stop_within(1s)
+    expect read_to_end(dash) == []
+  })
+}
+
+// More than a socket holds.
+fn bulk() -> List<u8> { publish("bulk", List.filled(200_000, u8(1))) }
+
+test "a subscriber that's behind gets its will, and one that's stuck doesn't delay the exit"
+    with scenarios {
+  with_broker(() => {
+    _stuck = join(with_will("stuck", "gone/stuck"), ["#"])
+    late = join(wire.connect("late", keep_alive: 2), ["bulk", "gone/a"])
+    a = join(with_will("a", "gone/a"))
+    exchange(a, bulk() + ping, pong)
+    dash = join(wire.connect("dash"), ["gone/#"])
+    (_, by_dash, by_late) = tasks.all(
+      () => stop_within(9.5s),
+      () => tasks.limit_waits(1s, () => read_to_end(dash)),
+      () => read_to_end(late, after: 8.5s),
+    )
+    expect is_each_of(by_dash, [off("gone/a"), off("gone/stuck")])
+    expect by_late == bulk() + off("gone/a")
+  })
+}
+
+test "a client that's partway through a packet is cut off like any other" with scenarios {
+  with_broker(() => {
+    a = join(with_will("a", "gone/a"), ["gone/#"])
+    b = join(with_will("b", "gone/b"), ["gone/#"])
+    stranger = dial()
+    send(a, disconnect[..1])
+    send(stranger, wire.connect("stranger")[..each(0, 5)])
+    scenarios.wait(1s)
+    stop_within(3s)
+    expect read_to_end(a) == off("gone/b")
+    expect read_to_end(b) == off("gone/a")
+  })
+}
+
+test "a CONNECT that ends after the signal takes no id, and leaves no will" with scenarios {
+  with_broker(() => {
+    dash = join(wire.connect("dash"), ["#"])
+    a = join(with_will("a", "gone/a"))
+    exchange(a, bulk() + ping, pong)
+    (stranger, hello) = (dial(), with_will(each("dash", "new"), "gone/stranger"))
+    send(stranger, hello[..5])
+    scenarios.wait(1s)
+    _ = tasks.all(
+      () => stop_within(5s),
+      () => {
+        send(stranger, hello[5..], after: 200ms)
+        expect read_to_end(stranger) == []
+        expect net.connect("127.0.0.1", 8090) fails _
+        expect read_to_end(dash, after: 3s) == bulk() + off("gone/a")
+      },
+    )
+  })
+}
+
+test "a will that was waiting for its client's last output at the signal is published once"
+    with scenarios {
+  with_broker(() => {
+    dash = join(wire.connect("dash"), ["gone/#"])
+    rude = join(with_will("rude", "gone/rude"), ["bulk"])
+    send(rude, bulk() + [0xF0, 0])
+    scenarios.wait(200ms)
+    stop_within(10s)
+    expect read_to_end(dash) == off("gone/rude")
+  })
+}

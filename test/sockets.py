@@ -33,11 +33,12 @@ class Client:
     def __init__(
         self, name, filters=(), will=False, keep_alive=0, kept=False, resumes=False, login=()
     ):
+        """`will` is a topic and a payload, or True for the client's name on the topic "will"."""
         self.socket = socket.create_connection(("127.0.0.1", PORT), timeout=30)
         self.input = self.socket.makefile("rb")
         flags = (0x04 if will else 0) | (0 if kept or resumes else 0x02) | (0xC0 if login else 0)
         header = field("MQTT") + struct.pack(">BBH", 4, flags, keep_alive)
-        fields = [name, *(["will", name] if will else []), *login]
+        fields = [name, *(["will", name] if will is True else will or []), *login]
         self.send(frame(0x10, header + b"".join(map(field, fields))))
         self.expect(bytes([0x20, 2, resumes, 0]))
         if filters:
@@ -86,8 +87,8 @@ class Client:
 
 
 @contextlib.contextmanager
-def broker(log=None, users=None, **settings):
-    command = [os.environ["PROGRAM"], "--listen", f"127.0.0.1:{PORT}"]
+def broker(log=None, users=None, flags=(), **settings):
+    command = [os.environ["PROGRAM"], "--listen", f"127.0.0.1:{PORT}", *flags]
     command += ["--users", users] if users else []
     environment = {**os.environ, **settings}
     process = subprocess.Popen(command, stdout=subprocess.PIPE, stderr=log, env=environment)

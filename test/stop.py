@@ -1,0 +1,101 @@
+#!/usr/bin/env python3
+"""Stops the built broker with real signals, under --wills-at-stop."""
+import contextlib
+import signal
+import sys
+import time
+
+sys.dont_write_bytecode = True
+from bursts import pool
+from sockets import MIB, PING, Client, broker, publish
+
+
+def broker_with_wills(**settings):
+    return broker(flags=["--wills-at-stop"], **settings)
+
+
+@contextlib.contextmanager
+def stopping(process, within=10, by=signal.SIGTERM):
+    process.send_signal(by)
+    code = pool.submit(process.wait, within)
+    yield
+    assert code.result() == 0
+
+
+def device(name, filters=(), says="off"):
+    return Client(name, filters, will=(f"fleet/{name}/status", says))
+
+
+def will(name, says="off"):
+    return publish(f"fleet/{name}/status", says.encode())
+
+
+def numbered(count):
+    return [f"{n:04}" for n in range(count)]
+
+
+def expect_wills(heard, names, says="off"):
+    """The names are all of one length, and sorted."""
+    size = len(will(names[0], says))
+    assert len(heard) == size * len(names), f"{len(heard) / size} of {len(names)} wills"
+    packets = sorted(heard[at : at + size] for at in range(0, len(heard), size))
+    assert packets == [will(name, says) for name in names]
+
+
+def check_idle_clients():
+    for by in [signal.SIGTERM, signal.SIGINT]:
+        with broker_with_wills() as process:
+            others = [device("a"), device("b"), Client("c"), Client("other", ["cmd/#"])]
+            dash = Client("dash", ["fleet/#", "fleet/+/status"])
+            with stopping(process, 3, by):
+                expect_wills(dash.input.read(), ["a", "b"])
+                assert [other.input.read() for other in others] == [b""] * 4
+
+
+def check_hangup_publishes_nothing():
+    signal.signal(signal.SIGHUP, signal.SIG_DFL)  # This script may be under nohup.
+    with contextlib.suppress(AssertionError), broker_with_wills() as process:
+        _a, dash = device("a"), Client("dash", ["#"])
+        process.send_signal(signal.SIGHUP)
+        heard = dash.input.read()
+    assert (heard, process.returncode) == (b"", -signal.SIGHUP)
+
+
+def check_2000_devices():
+    """The larger wills add up to more than a queue may hold at any other time."""
+    for count, says in [(2000, "off"), (2500, "x" * 65_535)]:
+        with broker_with_wills() as process:
+            first = Client("first", ["fleet/+/status"])
+            _devices = [device(name, says=says) for name in numbered(count)]
+            last = Client("last", ["fleet/+/status"])
+            with stopping(process):
+                heard = [first.input.read(), last.input.read()]
+            for each in heard:
+                expect_wills(each, numbered(count), says)
+
+
+def check_stuck_and_slow_subscribers():
+    """The slow one is still reading, and pinging, long after the last write to it."""
+    with broker_with_wills() as process:
+        _stuck, slow, a = Client("stuck", ["#"]), Client("slow", ["news", "fleet/#"]), device("a")
+        news = publish("news", bytes(MIB))
+        a.send(publish("bulk", bytes(MIB)) * 30 + news)
+        a.sync()
+        dash = Client("dash", ["fleet/#"])
+        with stopping(process):
+            assert dash.input.read() == will("a")
+            heard = b""
+            while chunk := slow.input.read(MIB // 4):
+                heard += chunk
+                time.sleep(3 if heard == chunk else 0)
+                with contextlib.suppress(OSError):
+                    slow.send(PING)
+            assert heard == news + will("a")
+
+
+if __name__ == "__main__":
+    for name, check in list(globals().items()):
+        if name.startswith("check_"):
+            began = time.monotonic()
+            check()
+            print(f"{name}: {time.monotonic() - began:.1f} s", flush=True)

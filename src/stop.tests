@@ -171,3 +171,42 @@ test "a will that was waiting for its client's last output at the signal is publ
     expect read_to_end(dash) == off("gone/rude")
   })
 }
+
+test "a client's last messages come before its will, and a goodbye on its way still counts"
+    with scenarios {
+  with_broker(() => {
+    dash = join(wire.connect("dash"), ["#"])
+    a = join(with_will("a", "gone/a"))
+    says_goodbye = each(true, false)
+    _ = tasks.all(
+      () => stop_within(3s),
+      () => {
+        for byte in publish("t", "on") { send(a, [byte], after: 30ms) }
+        if says_goodbye { send(a, disconnect, after: 30ms) }
+      },
+    )
+    expect read_to_end(dash) == publish("t", "on") + if says_goodbye { [] } else { off("gone/a") }
+  })
+}
+
+test "of the clients that go as the signal comes, just those that said no goodbye leave a will"
+    with scenarios {
+  with_broker(() => {
+    dash = join(wire.connect("dash"), ["#"])
+    polite = join(with_will("polite", "polite"))
+    vanishes = join(with_will("vanishes", "vanishes"))
+    rude = join(with_will("rude", "rude"))
+    (_replaced, again) = (join(with_will("replaced", "replaced")), dial())
+    _ = simulate(
+      only: [],
+      () => tasks.all(
+        () => stop_within(10s),
+        () => send(polite, ping + disconnect),
+        () => Net.shutdown(vanishes),
+        () => send(rude, [0xF0, 0] + disconnect),
+        () => send(again, wire.connect("replaced")),
+      ),
+    )
+    expect is_each_of(read_to_end(dash), [off("vanishes"), off("rude"), off("replaced")])
+  })
+}

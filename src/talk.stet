@@ -287,6 +287,17 @@ fn skip_to_goodbye(edit connection: Connection, client: ClientId) {
 
 // Part of a packet counts as input too, but only once.
 fn has_more_input(edit connection: Connection, client: ClientId, timeout: Duration) -> Bool {
+  wait_for_input(edit connection, client, timeout) catch :draining {
+    if not stop.has_begun() { fail EndReason.draining }
+
+    // After the signal, the listener only reads what has arrived, so the wait has to be here.
+    socket = connection.socket
+    tasks.limit_waits(timeout, () => Net.wait_for_any([socket], [])) is :ready(_)
+      and wait_for_input(edit connection, client, 0s)
+  }
+}
+
+fn wait_for_input(edit connection: Connection, client: ClientId, timeout: Duration) -> Bool {
   connection.mark_idle()
   connection.wait_for_more_input_or(broker.changes_to(client), timeout, () => false) is :input
 }
@@ -486,7 +497,13 @@ fn next_packet(edit connection: Connection, client: ClientId, timeout: Duration)
   deadline = Clock.monotonic() + timeout
   loop {
     time_left = deadline - Clock.monotonic()
-    event = connection.wait_for_more_input_or(changes, time_left, () => Hub.is_told_to_end(client))
+    event = connection.wait_for_more_input_or(changes, time_left, () => {
+      Hub.is_told_to_end(client)
+    }) catch :draining {
+      if stop.has_begun() { return none }
+      fail EndReason.draining
+    }
+
     if event is not :input { return none }
     if take_packet(edit connection) is some(next) { return next }
   }

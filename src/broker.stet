@@ -52,6 +52,8 @@ pub shared port Hub = Broker {
   has_wills_at_stop,
   begin_stop,
   is_stopping,
+  hurry,
+  is_hurried,
   cut_off,
   due_wills,
   publish_will,
@@ -71,7 +73,8 @@ pub data Limits {
 type Link { outbox: Outbox, will: Frozen<Message>? }
 
 // A stop that publishes the wills is `off` without `--wills-at-stop`, and then it never begins.
-type Stop = off | ready | begun
+// Once it's `hurried`, there's no more time for the clients' last packets.
+type Stop = off | ready | begun | hurried
 
 pub type Broker {
   limits: Limits,
@@ -90,7 +93,8 @@ pub type Broker {
   unheard: Set<ClientId> = Set(),    // the connections that a stop has finished reading
 }
   claim every _, link in @links {
-    link.outbox.max_backlog == if @stop is :begun { Size.largest() } else { @limits.max_backlog }
+    link.outbox.max_backlog
+      == if @stop is :begun | :hurried { Size.largest() } else { @limits.max_backlog }
   }
 
   claim @retained.max_weight == @limits.max_retained
@@ -180,7 +184,7 @@ pub type Broker {
   }
 
   claim every method { @limits == old @limits }
-  claim every method except [begin_stop] { @stop == old @stop }
+  claim every method except [begin_stop, hurry] { @stop == old @stop }
   claim every method except [replace_users] { identical(@access, old @access) }
 
   // Only a reload revokes a connection, and it then stays revoked until it leaves.
@@ -277,7 +281,7 @@ pub fn Broker.connect(
     identical(self, old self) and why.code == if has_password { 5 } else { 4 }
   }
 
-  claim (result is :stopping) == (result is not :refused(_) and old @stop is :begun)
+  claim (result is :stopping) == (result is not :refused(_) and (old self).is_stopping())
   claim (result is :too_many_sessions)
     == (result is not :refused(_) | :stopping
       and needs_room
@@ -417,7 +421,8 @@ pub fn Broker.leave(edit self, client: ClientId) {
 // ## Publishing the wills at a stop
 
 pub fn Broker.has_wills_at_stop(self) -> Bool { @stop is not :off }
-pub fn Broker.is_stopping(self) -> Bool { @stop is :begun }
+pub fn Broker.is_stopping(self) -> Bool { @stop is :begun | :hurried }
+pub fn Broker.is_hurried(self) -> Bool { @stop is :hurried }
 pub fn Broker.has_connections(self) -> Bool { not @links.is_empty() }
 
 // The wills are in memory already, and there's no time to pace them. So the queues lose their
@@ -428,7 +433,20 @@ pub fn Broker.begin_stop(edit self) {
 
   if @stop is not :ready { return }
   @stop = :begun
-  for _, edit link in @links { link.outbox.lift_limit() }
+  for client, edit link in @links {
+    link.outbox.lift_limit()
+    changes_to(client).wake_all()
+  }
+}
+
+// A client that's held back isn't being read, so its will couldn't be published.
+pub fn Broker.hurry(edit self) {
+  claim if old @stop is :begun { @stop is :hurried } else { identical(self, old self) }
+  claim every client: ClientId { keeps_output((old @links).get(client), @links.get(client)) }
+
+  if @stop is not :begun { return }
+  @stop = :hurried
+  for _, edit link in @links { link.outbox.end_pacing() }
 }
 
 // No goodbye can come from the client now, so its will is due.

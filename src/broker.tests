@@ -111,6 +111,8 @@ test "a stop closes no queue until the last will is in it, however full it was" 
 
   expect hub.publish(id("a"), note("t", "on")) == :taken
   hub.begin_stop()
+  expect hub.full_subscriber(will.topic) == id("w")
+  hub.hurry()
   expect hub.full_subscriber(will.topic) is none
   expect hub.connect(id(each("w", "new")), none, true, will) == :stopping
   for client in ["a", "b"] {

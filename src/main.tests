@@ -636,13 +636,13 @@ test "a QoS 2 message that's sent again is delivered once, even after a reconnec
 
 // ## At the limits, which are made small here
 
-fn with_limits(limits: Limits, scenario: fn()) {
+fn with_limits(limits: Limits, scenario: fn(), flags: List<Text> = []) {
   scenarios.run(
     () => {
       run_broker(limits)
       0
     },
-    settings: ["--listen", "127.0.0.1:8090"],
+    settings: flags + ["--listen", "127.0.0.1:8090"],
     scenario,
   )
 }
@@ -1076,6 +1076,57 @@ test "a client that reads its retained messages slowly is sent them all" with sc
     expect heard + read_all(dashboard)
       == concat([subscribed([0]), kept, subscribed([0]), kept, pong])
   })
+}
+
+// ## A stop in a burst. stop.tests has the other tests of a stop.
+
+test "a sender that's held back at a stop loses no message, and its goodbye counts" with scenarios {
+  with_limits(
+    small_limits,
+    () => {
+      _stuck = dial_and_watch(wire.connect("stuck"), "fleet/#")
+      dashboard = dial_and_watch(wire.connect("dashboard"), "#")
+      device = dial(connect_with_will("device"))
+      (burst, says_goodbye) = (List.filled(15, filler()).join([]), each(true, false))
+      (heard, _, _) = tasks.all(
+        () => read_all(dashboard),
+        () => send_after(0s, device, if says_goodbye { burst + disconnect } else { burst }),
+        () => {
+          _ = tasks.sleep(200ms)
+          send_sigterm()
+        },
+      )
+      expect heard == if says_goodbye { burst } else { burst + gone() }
+    },
+    flags: ["--wills-at-stop"],
+  )
+}
+
+test "a client that would be held back for all of a stop still leaves its will, or its goodbye"
+    with scenarios {
+  with_limits(
+    Limits { max_backlog: 2_000_000 },
+    () => {
+      watch("watcher", ["will"])
+      device = dial(wire.connect("device"))
+      for n in 0..30 {
+        send_after(0s, device, retain("kept/{n}", List.filled(50_000, u8(1))))
+      }
+
+      wait(1s)
+      lamp = dial(connect_with_will("lamp"))
+      send_after(0s, lamp, subscribe(["kept/#"]) + subscribe(["t"]) + publish("t", disconnect))
+      says_goodbye = each(true, false)
+      if says_goodbye { send_after(0s, lamp, disconnect) }
+      tasks.cancel_when(send_sigterm, () => {
+        var heard = List<u8>()
+        while tasks.sleep(50ms) is :woke { _ = Net.read_some(lamp, edit heard, 4_000) }
+      })
+
+      expect closes("watcher", [], if says_goodbye { [] } else { gone() })
+    },
+    flags: ["--wills-at-stop"],
+  )
 }
 
 // ## When memory is short

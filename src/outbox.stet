@@ -28,6 +28,7 @@ pub type Outbox {
   last_batch: List<Outgoing> = [],
   pub readonly ending: Ending? = none,
   pub readonly max_backlog: Size,
+  paced_backlog: Size,  // what pacing measures against, which only a stop makes any different
   waiting_weight: Size = 0,
   sending_weight: Size = 0,  // of the batch that was taken last
   changed: Notify,
@@ -50,7 +51,9 @@ pub type Outbox {
     if old @ending is some(first) { @ending == first }
   }
 
-pub fn Outbox.new(max_backlog: Size, changed: Notify) -> Outbox { Outbox { max_backlog, changed } }
+pub fn Outbox.new(max_backlog: Size, changed: Notify) -> Outbox {
+  Outbox { max_backlog, paced_backlog: max_backlog, changed }
+}
 
 // What the writer hasn't taken yet, in order.
 pub spec fn Outbox.waiting(self) -> [Outgoing] { joined(@full_batches, @last_batch) }
@@ -79,15 +82,15 @@ pub fn Outbox.backlog(self) -> Int {
 }
 
 // Senders wait while it's full. That leaves most of the backlog for when they've stopped waiting.
-pub fn Outbox.is_full(self) -> Bool { not @is_closed() and @inflow > @max_backlog / 16 }
+pub fn Outbox.is_full(self) -> Bool { not @is_closed() and @inflow > @paced_backlog / 16 }
 
 // Its writer is timed from half full, so that it can be excused before anyone has to wait.
-pub fn Outbox.is_filling(self) -> Bool { not @is_closed() and @inflow > @max_backlog / 32 }
+pub fn Outbox.is_filling(self) -> Bool { not @is_closed() and @inflow > @paced_backlog / 32 }
 
 // Whether the client's next SUBSCRIBE has to wait. An eighth of the backlog leaves room for all the
 // retained messages, and for what senders can add. A client that's stuck isn't waited for.
 pub fn Outbox.is_crowded(self) -> Bool {
-  not @is_closed() and not @is_stuck and @backlog() > @max_backlog / 8
+  not @is_closed() and not @is_stuck and @backlog() > @paced_backlog / 8
 }
 
 pub fn Outbox.mark_stuck(edit self) {
@@ -107,12 +110,19 @@ pub fn Outbox.excuse(edit self) {
   @inflow = 0
 }
 
-// From now on it has room for anything, so nobody waits for it.
+// From now on it has room for anything, though senders still wait for it.
 pub fn Outbox.lift_limit(edit self) {
   claim identical(self, Outbox { ..old self, max_backlog: Size.largest() })
-  claim Outbox.wake called
 
   @max_backlog = Size.largest()
+}
+
+// From now on nobody waits for it.
+pub fn Outbox.end_pacing(edit self) {
+  claim identical(self, Outbox { ..old self, paced_backlog: Size.largest() })
+  claim Outbox.wake called
+
+  @paced_backlog = Size.largest()
   @wake()
 }
 

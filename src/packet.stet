@@ -75,6 +75,16 @@ pub fn first_frame(input: [u8]) -> Frame? fails Invalid {
   fail :malformed
 }
 
+// How much of the input is whole frames, before the first that's a DISCONNECT.
+pub fn size_before_goodbye(input: [u8]) -> Int fails Invalid {
+  var size = 0
+  while first_frame(input[size..]) is some(frame) and frame.first_byte != 0xE0 {
+    size += frame.size
+  }
+
+  size
+}
+
 // Whether the packet says what these bytes do.
 spec fn is_spelled(packet: Packet, first_byte: u8, body: [u8]) -> Bool {
   match packet {

@@ -9,14 +9,17 @@ import ./client_id { ClientId }
 
 pub const timeout = 9s  // This leaves a second for the process to end.
 const close_time = 1s   // for the listener to close the sockets, once every client has left
+const hurry_time = 3s   // Until then, the clients' last packets are handled as usual.
 const check_interval = 10ms
 
 // Waits for SIGTERM or Ctrl-C, carries out the stop, and ends the process.
 pub fn run_at_signal() {
   _ = Signal.wait_for_term()
+  start = Clock.monotonic()
   Hub.begin_stop()
   tasks.limit_waits(timeout, () => {
     while tasks.sleep(check_interval) is :woke and not Hub.finish_stop() {
+      if Clock.monotonic() - start >= hurry_time { Hub.hurry() }
       for client in Hub.due_wills() { Hub.publish_will(client) }
     }
 

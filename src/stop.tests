@@ -210,3 +210,27 @@ test "of the clients that go as the signal comes, just those that said no goodby
     expect is_each_of(read_to_end(dash), [off("vanishes"), off("rude"), off("replaced")])
   })
 }
+
+// Sends these bytes every 20 ms, until the connection is closed or the time is up.
+fn keep_sending(socket: net.Conn, bytes: [u8], time: Duration) {
+  end = Clock.monotonic() + time
+  while Clock.monotonic() < end and Net.write(socket, bytes) is :sent { _ = tasks.sleep(20ms) }
+}
+
+test "a client that keeps talking has two seconds to say goodbye, and delays no other will"
+    with scenarios {
+  with_broker(() => {
+    dash = join(wire.connect("dash"), ["gone/#"])
+    (a, _idle) = (join(with_will("a", "gone/a")), join(with_will("idle", "gone/idle")))
+    time = each(1.9s, 20s)
+    _ = tasks.all(
+      () => stop_within(4s),
+      () => tasks.limit_waits(200ms, () => exchange(dash, [], off("gone/idle"))),
+      () => {
+        keep_sending(a, publish("t", disconnect), time)
+        send(a, ping + disconnect)
+      },
+    )
+    expect read_to_end(dash) == if time < 2s { [] } else { off("gone/a") }
+  })
+}

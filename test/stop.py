@@ -6,8 +6,8 @@ import sys
 import time
 
 sys.dont_write_bytecode = True
-from bursts import pool
-from sockets import MIB, PING, Client, broker, publish
+from bursts import pool, readings, repeating
+from sockets import DISCONNECT, MIB, PING, Client, broker, publish
 
 
 def broker_with_wills(**settings):
@@ -91,6 +91,29 @@ def check_stuck_and_slow_subscribers():
                 with contextlib.suppress(OSError):
                     slow.send(PING)
             assert heard == news + will("a")
+
+
+def check_floods():
+    with broker_with_wills() as process:
+        dash, devices = Client("dash", ["fleet/#"]), [device(name) for name in numbered(50)]
+        flood = publish("news", b"on") * 20_000
+        with repeating(*[lambda each=each: each.send(flood) for each in devices]):
+            time.sleep(0.5)
+            with stopping(process):
+                expect_wills(dash.input.read(), numbered(50))
+
+
+def check_goodbyes_behind_a_burst():
+    """Unless the senders are still paced, memory runs out, and some are reset with a goodbye unread."""
+    with broker_with_wills(STET_MEMORY="128M") as process:
+        streams = [readings(n, 2_000) + DISCONNECT for n in range(500)]
+        dash, _idle = Client("dash", ["fleet/#"]), device("idle")
+        devices = [device(name) for name in numbered(500)]
+        heard = pool.submit(dash.input.read)
+        for each, stream in zip(devices, streams):
+            each.send(stream)
+        with stopping(process):
+            assert will("idle") in heard.result() and heard.result().count(b"off") == 1
 
 
 if __name__ == "__main__":

@@ -6,11 +6,16 @@ import tasks
 import server/listener
 import ./broker { Hub }
 import ./client_id { ClientId }
+import ./memory
 
 pub const timeout = 9s  // This leaves a second for the process to end.
 const close_time = 1s   // for the listener to close the sockets, once every client has left
 const hurry_time = 3s   // Until then, the clients' last packets are handled as usual.
 const check_interval = 10ms
+
+// Wills are published for this long before the writers get a turn. If they got one after each will,
+// 2,000 clients that watch each other would need four million writes.
+const turn_time = 50ms
 
 // Waits for SIGTERM or Ctrl-C, carries out the stop, and ends the process.
 pub fn run_at_signal() {
@@ -20,7 +25,7 @@ pub fn run_at_signal() {
   tasks.limit_waits(timeout, () => {
     while tasks.sleep(check_interval) is :woke and not Hub.finish_stop() {
       if Clock.monotonic() - start >= hurry_time { Hub.hurry() }
-      for client in Hub.due_wills() { Hub.publish_will(client) }
+      publish_due_wills()
     }
 
     while Hub.has_connections() and tasks.sleep(check_interval) is :woke {}
@@ -30,6 +35,18 @@ pub fn run_at_signal() {
   })
 
   tasks.quit(0)
+}
+
+// Returns at the end of a turn, even if there are more.
+fn publish_due_wills() {
+  start = Clock.monotonic()
+  for client in Hub.due_wills() {
+    Hub.publish_will(client)
+    if Clock.monotonic() - start >= turn_time {
+      _ = memory.make_room(client)
+      return
+    }
+  }
 }
 
 // A connection can hear of the signal from the listener, before `run_at_signal` has had its turn.

@@ -52,6 +52,7 @@ pub shared port Hub = Broker {
   has_wills_at_stop,
   begin_stop,
   is_stopping,
+  stopping_since,
   hurry,
   is_hurried,
   cut_off,
@@ -74,7 +75,7 @@ type Link { outbox: Outbox, will: Frozen<Message>? }
 
 // A stop that publishes the wills is `off` without `--wills-at-stop`, and then it never begins.
 // Once it's `hurried`, there's no more time for the clients' last packets.
-type Stop = off | ready | begun | hurried
+type Stop = off | ready | begun(since: MonotonicTime) | hurried(since: MonotonicTime)
 
 pub type Broker {
   limits: Limits,
@@ -94,7 +95,7 @@ pub type Broker {
 }
   claim every _, link in @links {
     link.outbox.max_backlog
-      == if @stop is :begun | :hurried { Size.largest() } else { @limits.max_backlog }
+      == if @stop is :begun(_) | :hurried(_) { Size.largest() } else { @limits.max_backlog }
   }
 
   claim @retained.max_weight == @limits.max_retained
@@ -421,18 +422,22 @@ pub fn Broker.leave(edit self, client: ClientId) {
 // ## Publishing the wills at a stop
 
 pub fn Broker.has_wills_at_stop(self) -> Bool { @stop is not :off }
-pub fn Broker.is_stopping(self) -> Bool { @stop is :begun | :hurried }
-pub fn Broker.is_hurried(self) -> Bool { @stop is :hurried }
+pub fn Broker.is_stopping(self) -> Bool { @stop is :begun(_) | :hurried(_) }
+pub fn Broker.is_hurried(self) -> Bool { @stop is :hurried(_) }
 pub fn Broker.has_connections(self) -> Bool { not @links.is_empty() }
+
+pub fn Broker.stopping_since(self) -> MonotonicTime? {
+  if @stop is :begun(since) | :hurried(since) { since } else { none }
+}
 
 // The wills are in memory already, and there's no time to pace them. So the queues lose their
 // limit, and one subscriber can't make another miss a will.
-pub fn Broker.begin_stop(edit self) {
-  claim if old @stop is :ready { @stop is :begun } else { identical(self, old self) }
+pub fn Broker.begin_stop(edit self, now: MonotonicTime) {
+  claim if old @stop is :ready { @stop == :begun(now) } else { identical(self, old self) }
   claim every client: ClientId { keeps_output((old @links).get(client), @links.get(client)) }
 
   if @stop is not :ready { return }
-  @stop = :begun
+  @stop = :begun(now)
   for client, edit link in @links {
     link.outbox.lift_limit()
     changes_to(client).wake_all()
@@ -441,11 +446,16 @@ pub fn Broker.begin_stop(edit self) {
 
 // A client that's held back isn't being read, so its will couldn't be published.
 pub fn Broker.hurry(edit self) {
-  claim if old @stop is :begun { @stop is :hurried } else { identical(self, old self) }
+  claim if old @stop is :begun(began) {
+    @stop == :hurried(began)
+  } else {
+    identical(self, old self)
+  }
+
   claim every client: ClientId { keeps_output((old @links).get(client), @links.get(client)) }
 
-  if @stop is not :begun { return }
-  @stop = :hurried
+  :begun(since) = @stop else return
+  @stop = :hurried(since)
   for _, edit link in @links { link.outbox.end_pacing() }
 }
 

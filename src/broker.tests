@@ -110,7 +110,7 @@ test "a stop closes no queue until the last will is in it, however full it was" 
   }
 
   expect hub.publish(id("a"), note("t", "on")) == :taken
-  hub.begin_stop()
+  hub.begin_stop(Clock.monotonic())
   expect hub.full_subscriber(will.topic) == id("w")
   hub.hurry()
   expect hub.full_subscriber(will.topic) is none

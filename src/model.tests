@@ -272,7 +272,7 @@ fn expect_same_output(edit hub: Broker, edit model: Model) {
 }
 
 fn expect_same_stop(edit hub: Broker, edit model: Model) {
-  hub.begin_stop()
+  hub.begin_stop(Clock.monotonic())
   for client in Client.all { hub.cut_off(client.id()) }
   for client in hub.due_wills() { hub.publish_will(client) }
   model.stop()

@@ -8,9 +8,9 @@ import ./broker { Hub }
 import ./client_id { ClientId }
 import ./memory
 
-pub const timeout = 9s  // This leaves a second for the process to end.
-const close_time = 1s   // for the listener to close the sockets, once every client has left
-const hurry_time = 3s   // Until then, the clients' last packets are handled as usual.
+pub const timeout = 8.5s  // A process that holds gigabytes can take a second more to end.
+const close_time = 1s     // for the listener to close the sockets, once every client has left
+const hurry_time = 3s     // Until then, the clients' last packets are handled as usual.
 const check_interval = 10ms
 
 // Wills are published for this long before the writers get a turn. If they got one after each will,
@@ -20,11 +20,10 @@ const turn_time = 50ms
 // Waits for SIGTERM or Ctrl-C, carries out the stop, and ends the process.
 pub fn run_at_signal() {
   _ = Signal.wait_for_term()
-  start = Clock.monotonic()
-  Hub.begin_stop()
+  Hub.begin_stop(Clock.monotonic())
   tasks.limit_waits(timeout, () => {
     while tasks.sleep(check_interval) is :woke and not Hub.finish_stop() {
-      if Clock.monotonic() - start >= hurry_time { Hub.hurry() }
+      keep_time()
       publish_due_wills()
     }
 
@@ -51,8 +50,17 @@ fn publish_due_wills() {
 
 // A connection can hear of the signal from the listener, before `run_at_signal` has had its turn.
 pub fn has_begun() -> Bool {
-  if listener.is_stopping() { Hub.begin_stop() }
+  if listener.is_stopping() { Hub.begin_stop(Clock.monotonic()) }
   Hub.is_stopping()
+}
+
+// Holds a stop to its times. Connections call this too as they work, since thousands of them can
+// keep `run_at_signal` from its turn for many seconds.
+pub fn keep_time() {
+  since = Hub.stopping_since() else return
+  elapsed = Clock.monotonic() - since
+  if elapsed >= timeout { tasks.quit(0) }
+  if elapsed >= hurry_time { Hub.hurry() }
 }
 
 // Gives up the client's will, and waits until it has received the others, or has to end sooner.

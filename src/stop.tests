@@ -117,9 +117,9 @@ test "a subscriber that's behind gets its will, and one that's stuck doesn't del
     exchange(a, bulk() + ping, pong)
     dash = join(wire.connect("dash"), ["gone/#"])
     (_, by_dash, by_late) = tasks.all(
-      () => stop_within(9.5s),
+      () => stop_within(9s),
       () => tasks.limit_waits(1s, () => read_to_end(dash)),
-      () => read_to_end(late, after: 8.5s),
+      () => read_to_end(late, after: 8s),
     )
     expect is_each_of(by_dash, [off("gone/a"), off("gone/stuck")])
     expect by_late == bulk() + off("gone/a")

@@ -53,6 +53,7 @@ fn leave(client: ClientId) {
   if listener.is_draining() and not Hub.has_wills_at_stop() { Hub.cancel_will(client) }
   Hub.close(client, :finished)  // After a panic it's still open, and has no writer to wait for.
   if Hub.will_topic(client) is some(subject) { _ = pace.wait_for_subscribers(subject) }
+  stop.keep_time()
   Hub.leave(client)
 }
 
@@ -262,6 +263,7 @@ fn handle_last_words(edit connection: Connection, client: ClientId) {
     if time_left <= 0s { break }
 
     // In a stop, subscribers have to get through all of this in time to read the will.
+    stop.keep_time()
     if Hub.is_hurried() or (Hub.is_stopping() and taken >= max_in_flight) { break }
     if not has_more_input(edit connection, client, min(last_words_pause, time_left)) { return }
     unread = connection.buffered_size()
@@ -283,6 +285,7 @@ fn skip_to_goodbye(edit connection: Connection, client: ClientId) {
   deadline = Clock.monotonic() + (if Hub.is_stopping() { skipping_timeout } else { 0s })
   var skipped = 0
   while skipped < max_in_flight {
+    stop.keep_time()
     pause = (deadline - Clock.monotonic()).clamp(0s, last_words_pause)
     if not has_more_input(edit connection, client, pause) { return }
     if Hub.is_stopping() { skipped += skip_unparsed(edit connection) }

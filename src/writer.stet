@@ -5,6 +5,7 @@ import tasks
 import ./broker { Hub }
 import ./client_id { ClientId }
 import ./outgoing { Outgoing }
+import ./stop
 
 const write_timeout = 60s  // How long a client may go without reading anything that it's sent.
 const retry_interval = 1s  // A socket can have a little room, and not say so.
@@ -48,6 +49,7 @@ pub fn send_output(socket: net.ConnId, client: ClientId) {
       Writer.send_batch never failed and is_up_to_date()
     }
 
+    stop.keep_time()
     batch = Hub.take_output(client)
     if batch.is_empty() {
       if not changes.wait_until(forever, () => Hub.has_output(client)) { return }

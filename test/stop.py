@@ -116,6 +116,15 @@ def check_goodbyes_behind_a_burst():
             assert will("idle") in heard.result() and heard.result().count(b"off") == 1
 
 
+def check_more_work_than_there_is_time_for():
+    """Each will is tried on 300,000 filters. Those that there's time for still have to arrive."""
+    with broker_with_wills() as process:
+        _idlers = [Client(f"idler{n}", [f"+/{n}-{k}/+" for k in range(1000)]) for n in range(300)]
+        dash, _devices = Client("dash", ["fleet/#"]), [device(name) for name in numbered(2500)]
+        with stopping(process):
+            assert b"off" in dash.input.read()
+
+
 if __name__ == "__main__":
     for name, check in list(globals().items()):
         if name.startswith("check_"):

@@ -186,6 +186,7 @@ pub type Broker {
 
   claim every method { @limits == old @limits }
   claim every method except [begin_stop, hurry] { @stop == old @stop }
+  claim every method except [cut_off] { identical(@unheard, old @unheard) }
   claim every method except [replace_users] { identical(@access, old @access) }
 
   // Only a reload revokes a connection, and it then stays revoked until it leaves.
@@ -460,7 +461,15 @@ pub fn Broker.hurry(edit self) {
 }
 
 // No goodbye can come from the client now, so its will is due.
-pub fn Broker.cut_off(edit self, client: ClientId) { @unheard.add(client) }
+pub fn Broker.cut_off(edit self, client: ClientId) {
+  claim every who: ClientId {
+    @unheard.has(who) == (who == client or (old @unheard).has(who))
+  }
+
+  claim identical(@links, old @links)
+
+  @unheard.add(client)
+}
 
 pub fn Broker.due_wills(self) -> List<ClientId> {
   claim every client: ClientId {
@@ -477,6 +486,20 @@ pub fn Broker.publish_will(edit self, client: ClientId) {
   claim @will_of(client) is none
   claim identical(@links.get(client)?.outbox, (old @links).get(client)?.outbox)
   claim was_will_published(old self, client, self)
+
+  // In a stop, no subscriber misses it for being behind, by any amount that a machine could hold.
+  claim if @is_stopping() and (old self).allowed_will(client) is some(last) {
+    every other, before in old @links {
+      if other != client
+          and (old self).is_receiver(other, last.topic)
+          and not before.outbox.is_closed()
+          and before.outbox.backlog() < 1 << 50 {
+        @links.get(other) is some(after)
+          and after.outbox.waiting() == before.outbox.waiting() + [:publish(last)]
+          and not after.outbox.is_closed()
+      }
+    }
+  }
 
   edit link = @links.get(client) else return
   will = link.will.take() else return

@@ -25,9 +25,11 @@ claim never uses Hub.close except [
   writer.send_output,
 ]
 
+claim never uses Hub.cut_off except [talk.finish_output]
 claim never uses Hub.leave except [talk.leave]
 claim never uses Hub.publish except [talk.publish]
 claim never uses Hub.publish_once except [talk.publish]
+claim never uses Hub.publish_will except [stop.publish_due_wills]
 claim never uses Hub.replace_users except [users_file.reload]
 claim never uses Hub.report_slow_write except [writer.send_output]
 claim never uses Hub.report_stuck except [writer.send_output]

@@ -38,6 +38,8 @@ pub fn run_at_signal() {
 
 // Returns at the end of a turn, even if there are more.
 fn publish_due_wills() {
+  claim before Hub.publish_will(client) { last Hub.due_wills returned due and due.has(client) }
+
   start = Clock.monotonic()
   for client in Hub.due_wills() {
     Hub.publish_will(client)

@@ -98,6 +98,11 @@ fn serve(edit connection: Connection) {
   claim after Hub.connect(client, _, _, _) returned :accepted(_) { Hub.leave(client) called }
   claim before handle_packets(_, client, _) { Hub.connect(client: client) returned :accepted(_) }
 
+  // A stop doesn't have the will until there's no more chance of reading a goodbye.
+  claim before Hub.cut_off(client) {
+    handle_packets(client: client) returned _ or handle_packets(client: client) failed _
+  }
+
   connect = read_connect(edit connection)
   presence = sign_on(connect)
   socket = connection.socket

@@ -1,7 +1,7 @@
 # Notes
 
 ## Open questions about the spec
-None.
+- **If a stop has no time to finish reading a client, should its will be published anyway?** It isn't, since a goodbye may be in what's unread, and rule 4 outranks rule 11. It takes many hundreds of clients flooding at once. Wills are also lost if there are more than the broker can publish in time, where rule 12 outranks rule 11. README.md has the sizes.
 
 ## Rules that must always hold
 1. I get one copy of each message that I subscribed to and may read, however many of my filters match, in the order of publishing. If I read as fast as I'm written to, that holds however large the burst.
@@ -15,7 +15,7 @@ None.
 9. Nobody without my password can end my connection, or resume or clear my session, by using my id.
 10. A reload that leaves my user as it was never costs me my connection, my session or a message.
 11. With `--wills-at-stop`, if I'm subscribed to another client's will, may read it and keep reading, I get it once when a stop cuts that client off, before my own connection is closed.
-12. No client can keep the broker from exiting within 10 seconds of SIGTERM or Ctrl-C.
+12. With `--wills-at-stop`, no client can keep the broker from exiting within 10 seconds of SIGTERM or Ctrl-C.
 
 Without `--users`, everyone may read and write every topic, and there are no passwords. Under a low memory limit, rule 6 matters more than how late refusals begin. README.md gives the case that breaks it today.
 
@@ -50,5 +50,5 @@ Without `--users`, everyone may read and write every topic, and there are no pas
 In a stop with `--wills-at-stop`:
 - A CONNECT that hasn't been accepted by the signal is closed with no CONNACK. It takes nobody's id, and leaves no will.
 - What a client had already sent is still read, within the limits in README.md. So its messages come before its will, and its goodbye counts.
-- Nothing waits for a subscriber that's behind, and none is closed for being too far behind, unless memory is short.
+- The wills of the clients that are cut off wait for no subscriber, and no subscriber is closed for being too far behind, unless memory is short.
 - A client that was already being closed at the signal has its will published once too. It isn't sent the others' wills.

@@ -57,8 +57,9 @@ fn run_broker(limits: Limits) {
   ends_at_hangup = users is none and not is_under_nohup()
   var options = talk.options
 
-  // The stop's deadline is first.
-  if wills_at_stop { options.shutdown_timeout = stop.timeout + 1s }
+  // The stop's deadline has to come first, or the listener would end connections whose goodbyes are
+  // still unread, and their wills would be published.
+  if wills_at_stop { options.shutdown_timeout = 2 * stop.timeout }
   with Hub = Broker.new(limits, access, wills_at_stop) {
     has_listened = listener.serve(
       address.host,

@@ -51,18 +51,30 @@ fn publish_due_wills() {
 }
 
 // A connection can hear of the signal from the listener, before `run_at_signal` has had its turn.
-pub fn has_begun() -> Bool {
+fn notice_signal() {
   if listener.is_stopping() { Hub.begin_stop(Clock.monotonic()) }
+}
+
+pub fn has_begun() -> Bool {
+  notice_signal()
   Hub.is_stopping()
 }
 
 // Holds a stop to its times. Connections call this too as they work, since thousands of them can
 // keep `run_at_signal` from its turn for many seconds.
 pub fn keep_time() {
+  notice_signal()
   since = Hub.stopping_since() else return
   elapsed = Clock.monotonic() - since
   if elapsed >= timeout { tasks.quit(0) }
   if elapsed >= hurry_time { Hub.hurry() }
+}
+
+// Whether it's too late to handle another packet. Ask after the wait for it, since each of the
+// other connections may have had a slow one meanwhile.
+pub fn is_hurried() -> Bool {
+  keep_time()
+  Hub.is_hurried()
 }
 
 // Gives up the client's will, and waits until it has received the others, or has to end sooner.

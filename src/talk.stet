@@ -155,6 +155,7 @@ fn sign_on(connect: Connect) -> Presence {
   has_room = memory.make_room(client)
   if not has_room and needs_room(connect) { fail Refusal.unavailable }
   loop {
+    stop.keep_time()
     match Hub.connect(client, password, connect.is_clean_session, connect.will) {
       :accepted(displaced) => {
         presence = Presence { client }
@@ -269,8 +270,9 @@ fn handle_last_words(edit connection: Connection, client: ClientId) {
 
     // In a stop, subscribers have to get through all of this in time to read the will.
     stop.keep_time()
-    if Hub.is_hurried() or (Hub.is_stopping() and taken >= max_in_flight) { break }
+    if Hub.is_stopping() and taken >= max_in_flight { break }
     if not has_more_input(edit connection, client, min(last_words_pause, time_left)) { return }
+    if stop.is_hurried() { break }
     unread = connection.buffered_size()
     next = take_packet(edit connection) else continue
     taken += unread - connection.buffered_size()
@@ -312,6 +314,8 @@ fn skip_unparsed(edit connection: Connection) -> Int {
 
 // Part of a packet counts as input too, but only once.
 fn has_more_input(edit connection: Connection, client: ClientId, timeout: Duration) -> Bool {
+  // The listener would take a packet that there was no time to handle for part of one.
+  if Hub.is_hurried() and packet.first_frame(connection.buffered()) is not none { return true }
   wait_for_input(edit connection, client, timeout) catch :draining {
     if not stop.has_begun() { fail EndReason.draining }
 
@@ -529,7 +533,7 @@ fn next_packet(edit connection: Connection, client: ClientId, timeout: Duration)
       fail EndReason.draining
     }
 
-    if event is not :input { return none }
+    if event is not :input or stop.is_hurried() { return none }
     if take_packet(edit connection) is some(next) { return next }
   }
 }

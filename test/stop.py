@@ -125,6 +125,21 @@ def check_more_work_than_there_is_time_for():
             assert b"off" in dash.input.read()
 
 
+def check_slow_packets_waiting_at_the_signal():
+    """Each message is tried on 100,000 long filters, so even one from each device is too many."""
+    with broker_with_wills() as process:
+        stem = "a/" * 40
+        filters = ([f"news/+/{stem}{n}-{k}" for k in range(1000)] for n in range(100))
+        _idlers = [Client(f"idler{n}", each) for n, each in enumerate(filters)]
+        dash, devices = Client("dash", ["fleet/#"]), [device(name) for name in numbered(2000)]
+        news = publish(f"news/today/{stem}b")
+        for n, each in enumerate(devices[1:], 1):
+            each.send(news * (1 + n % 3) + DISCONNECT * (n % 2))
+        time.sleep(0.5)
+        with stopping(process):
+            expect_wills(dash.input.read(), numbered(2000)[::2])
+
+
 if __name__ == "__main__":
     for name, check in list(globals().items()):
         if name.startswith("check_"):

@@ -4,6 +4,7 @@ import tasks
 import server/config
 import ./broker { Hub }
 import ./client_id { ClientId }
+import ./stop
 import ./topic { Filter }
 
 // What a connection is expected to use. When memory is short, no client may stay further behind.
@@ -34,6 +35,7 @@ pub fn make_room(client: ClientId) -> Bool {
   var laggards =
     Map.of(Hub.clients_behind_by(per_connection), laggard => (laggard, Hub.times_emptied(laggard)))
   while not laggards.is_empty() and not Hub.is_closing(client) {
+    stop.keep_time()
     waited = Clock.monotonic() - start
     if waited > max_wait { break }
     if waited > time_to_catch_up {

@@ -2,6 +2,7 @@
 // subscriber that's too slow, since its writer reports that, and its outbox is then excused.
 import ./broker { Hub }
 import ./client_id { ClientId }
+import ./stop
 import ./topic { Topic }
 
 // Waits until every subscriber to the topic has room for another message, and returns how long that
@@ -12,6 +13,7 @@ pub fn wait_for_subscribers(subject: Topic) -> Duration {
 
   var held = 0s
   while Hub.full_subscriber(subject) is some(subscriber) {
+    stop.keep_time()
     start = Clock.monotonic()
     if not wait_for_room(subscriber, subject) { break }
     held += Clock.monotonic() - start

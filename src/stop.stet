@@ -21,7 +21,7 @@ const turn_time = 50ms
 pub fn run_at_signal() {
   _ = Signal.wait_for_term()
   Hub.begin_stop(Clock.monotonic())
-  tasks.limit_waits(timeout, () => {
+  tasks.limit_waits(timeout - time_taken(), () => {
     while tasks.sleep(check_interval) is :woke and not Hub.finish_stop() {
       keep_time()
       publish_due_wills()
@@ -60,12 +60,16 @@ pub fn has_begun() -> Bool {
   Hub.is_stopping()
 }
 
+// Since whichever task was first to hear of the signal.
+fn time_taken() -> Duration {
+  if Hub.stopping_since() is some(since) { Clock.monotonic() - since } else { 0s }
+}
+
 // Holds a stop to its times. Connections call this too as they work, since thousands of them can
 // keep `run_at_signal` from its turn for many seconds.
 pub fn keep_time() {
   notice_signal()
-  since = Hub.stopping_since() else return
-  elapsed = Clock.monotonic() - since
+  elapsed = time_taken()
   if elapsed >= timeout { tasks.quit(0) }
   if elapsed >= hurry_time { Hub.hurry() }
 }

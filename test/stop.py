@@ -125,19 +125,39 @@ def check_more_work_than_there_is_time_for():
             assert b"off" in dash.input.read()
 
 
+STEM = "a/" * 40
+SLOW_NEWS = publish(f"news/today/{STEM}b")
+
+
+def idlers_that_slow_the_news():
+    """SLOW_NEWS is tried on their 100,000 long filters, so one from each device is too many."""
+    filters = ([f"news/+/{STEM}{n}-{k}" for k in range(1000)] for n in range(100))
+    return [Client(f"idler{n}", each) for n, each in enumerate(filters)]
+
+
 def check_slow_packets_waiting_at_the_signal():
-    """Each message is tried on 100,000 long filters, so even one from each device is too many."""
     with broker_with_wills() as process:
-        stem = "a/" * 40
-        filters = ([f"news/+/{stem}{n}-{k}" for k in range(1000)] for n in range(100))
-        _idlers = [Client(f"idler{n}", each) for n, each in enumerate(filters)]
+        _idlers = idlers_that_slow_the_news()
         dash, devices = Client("dash", ["fleet/#"]), [device(name) for name in numbered(2000)]
-        news = publish(f"news/today/{stem}b")
         for n, each in enumerate(devices[1:], 1):
-            each.send(news * (1 + n % 3) + DISCONNECT * (n % 2))
+            each.send(SLOW_NEWS * (1 + n % 3) + DISCONNECT * (n % 2))
         time.sleep(0.5)
         with stopping(process):
             expect_wills(dash.input.read(), numbered(2000)[::2])
+
+
+def check_stuck_subscriber_and_slow_packets():
+    """The senders keep the stop's task from its first turn, and the stuck one takes all the time."""
+    with broker_with_wills() as process:
+        _idlers, _stuck = idlers_that_slow_the_news(), Client("stuck", ["news/#", "bulk"])
+        a, senders = Client("a"), [Client(name) for name in numbered(2000)]
+        a.send(publish("bulk", bytes(15 * MIB)) * 2)
+        time.sleep(0.1)
+        for each in senders:
+            each.send(SLOW_NEWS)
+        time.sleep(0.2)
+        with stopping(process):
+            pass
 
 
 if __name__ == "__main__":

@@ -1,7 +1,7 @@
 # Notes
 
 ## Open questions about the spec
-- **If a stop has no time to finish reading a client, should its will be published anyway?** It isn't, since a goodbye may be in what's unread, and rule 4 outranks rule 11. It takes many hundreds of clients flooding at once. Wills are also lost if there are more than the broker can publish in time, where rule 12 outranks rule 11. README.md has the sizes.
+- **If a stop has no time to finish reading a client, should its will be published anyway?** It isn't, since a goodbye may be in what's unread, and rule 4 outranks rule 11. It takes many hundreds of clients flooding at once. Wills are also lost if they, and the messages that were already held back, are more than the broker can publish in time. There rule 12 outranks rule 11. README.md has the sizes.
 
 ## Rules that must always hold
 1. I get one copy of each message that I subscribed to and may read, however many of my filters match, in the order of publishing. If I read as fast as I'm written to, that holds however large the burst.

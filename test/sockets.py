@@ -29,6 +29,11 @@ def publish(topic, payload=b"", retain=False):
     return frame(0x30 + retain, field(topic) + payload)
 
 
+class Refused(Exception):
+    def __init__(self, code):
+        self.code = code
+
+
 class Client:
     def __init__(
         self, name, filters=(), will=False, keep_alive=0, kept=False, resumes=False, login=()
@@ -40,7 +45,11 @@ class Client:
         header = field("MQTT") + struct.pack(">BBH", 4, flags, keep_alive)
         fields = [name, *(["will", name] if will is True else will or []), *login]
         self.send(frame(0x10, header + b"".join(map(field, fields))))
-        self.expect(bytes([0x20, 2, resumes, 0]))
+        reply = self.input.read(4)
+        if reply[:3] == b"\x20\x02\x00" and reply[3]:
+            self.close()
+            raise Refused(reply[3])
+        assert reply == bytes([0x20, 2, resumes, 0]), f"its CONNECT was answered with {reply}"
         if filters:
             self.subscribe(filters)
 

@@ -45,7 +45,9 @@ Without `--users`, everyone may read and write every topic, and there are no pas
 - A retained will that there's no room for is still delivered, and clears its topic's retained message.
 - Clients may publish to topics that begin with `$`. The broker publishes nothing there itself.
 - When memory is short, each packet but a DISCONNECT waits for the clients that are behind, for 5 seconds at most, and those that stay over 64 KiB behind for a second are closed. If it stays short, the broker refuses subscriptions, retained messages, QoS 2 messages from a client that has 1,000 under way, and connections that ask for a kept session, a retained will or a will of over 16 KiB. A connection whose packet there's no memory to read is reset.
-- A SUBSCRIBE's filters are all refused unless there's memory for the most that it could need. With a wildcard, that includes queuing every retained message.
+- Subscriptions are refused before kept sessions are, and those before retained messages. A client that has stopped reading for two seconds, and is over 64 KiB behind, is closed in the same way before any of them is refused.
+- A SUBSCRIBE's filters are all refused unless there's memory for the most that it could need. With a wildcard, that includes queuing every retained message. With a kept session, it includes resuming that session.
+- A kept session is resumed only if there's memory for all of its filters. Otherwise its client gets CONNACK code 3, and keeps the session.
 
 In a stop with `--wills-at-stop`:
 - A CONNECT that hasn't been accepted by the signal is closed with no CONNACK. It takes nobody's id, and leaves no will.

@@ -20,6 +20,7 @@ pub shared port Hub = Broker {
   has_users,
   refusal,
   replace_users,
+  weight_to_resume,
   connect,
   cancel_will,
   leave,
@@ -46,6 +47,7 @@ pub shared port Hub = Broker {
   report_slow_write,
   is_crowded,
   report_stuck,
+  is_stuck,
   will_topic,
   retained_count,
   unreleased_count,
@@ -253,6 +255,11 @@ pub fn Broker.has_users(self) -> Bool { @access is :only(_) }
 
 pub fn Broker.refusal(self, client: ClientId, password: Hash?, will: Frozen<Message>?) -> Refusal? {
   @access.refusal(client, password, will)
+}
+
+// The most memory that it takes to bring the client's session back.
+pub fn Broker.weight_to_resume(self, client: ClientId) -> Size {
+  if @kept_sessions.has(client) { @subscriptions.weight_in_index(client) } else { 0 }
 }
 
 // `in_use` means that another connection has the id. That one is told to end, so try again once it
@@ -1008,6 +1015,10 @@ pub fn Broker.report_stuck(edit self, client: ClientId) {
   claim leaves_others_alone(old self, client, self)
 
   if edit @links.get(client) is some(link) { link.outbox.mark_stuck() }
+}
+
+pub fn Broker.is_stuck(self, client: ClientId) -> Bool {
+  @links.get(client) is some(link) and link.outbox.is_stuck
 }
 
 spec fn keeps_output(before: Link?, after: Link?) -> Bool {

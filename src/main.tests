@@ -1190,6 +1190,18 @@ test "a client may still have 1,000 QoS 2 messages under way, and no more" with 
   })
 }
 
+test "a session that there's no memory to resume is kept, and so is its connection" with scenarios {
+  with_broker(() => {
+    keep_session("stays")
+    visit("away")
+    runtime.simulate_memory_shortage(true)
+    expect closes("refused", wire.connect(each("stays", "away"), 0x00), [0x20, 2, 0, 3])
+    runtime.simulate_memory_shortage(false)
+    expect resumes("away")
+    expect receive("stays") == publish("x", "")
+  })
+}
+
 test "a client may still leave a small will, but not a large one" with scenarios {
   with_broker(() => {
     runtime.simulate_memory_shortage(true)

@@ -38,7 +38,7 @@ pub type Outbox {
   // it's full. The client's own replies and retained messages don't count, so nobody waits for
   // those.
   pub readonly inflow: Size = 0,
-  is_stuck: Bool = false,  // whether the client has stopped reading the batch that was taken last
+  pub readonly is_stuck: Bool = false,  // whether the client has stopped reading its latest batch
   pub readonly times_emptied: Int = 0,  // how often its writer has found all of it sent
 }
   claim every batch in @full_batches { batch.size == max_batch_size }

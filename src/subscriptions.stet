@@ -24,6 +24,11 @@ pub type Subscriptions {
 
 type Index = Map<List<Text>, Map<Filter, Set<ClientId>>>
 
+// The most memory that listing one of the client's filters takes, apart from copies of the filter.
+pub fn entry_weight(client: ClientId) -> Int {
+  512 + 2 * (client.id.size + (client.user?.size else 0))
+}
+
 spec fn is_filed_by_prefix(index: Index) -> Bool {
   every prefix, listed in index {
     every filter, _ in listed { filter.prefix == prefix }
@@ -120,6 +125,18 @@ pub spec fn Subscriptions.is_in_index(self, client: ClientId) -> Bool {
 }
 
 pub fn Subscriptions.count(self, client: ClientId) -> Size { @filters.get(client)?.size else 0 }
+
+// The most memory that the client's filters take in the index, while it's present.
+pub fn Subscriptions.weight_in_index(self, client: ClientId) -> Size {
+  filters = @filters.get(client) else return 0
+  var weight: Size = 0
+  for filter in filters {
+    weight = Size.of(weight + 2 * filter.weight + entry_weight(client))
+      else panic("a session can't be larger than any memory")
+  }
+
+  weight
+}
 
 // Whether any of the client's filters matches the topic.
 pub spec fn Subscriptions.wants(self, client: ClientId, subject: Topic) -> Bool {

@@ -5,7 +5,7 @@ import uuid
 import server/listener { Connection, EndReason }
 import ./broker { Hub, Verdict }
 import ./client_id { ClientId }
-import ./memory
+import ./memory { Need }
 import ./message { Message }
 import ./outgoing { Outgoing, Refusal }
 import ./pace
@@ -94,7 +94,11 @@ fn serve(edit connection: Connection) {
       and is_clean_session == connect.is_clean_session
   }
 
-  claim before Hub.connect(_, _, _, _) { memory.make_room called }
+  claim before Hub.connect(client, _, is_clean_session, _) {
+    memory.make_room called
+      and (is_clean_session or memory.reserve_to_resume(client) returned some(_))
+  }
+
   claim after Hub.connect(client, _, _, _) returned :accepted(_) { Hub.leave(client) called }
   claim before handle_packets(_, client, _) { Hub.connect(client: client) returned :accepted(_) }
 
@@ -152,10 +156,12 @@ fn sign_on(connect: Connect) -> Presence {
   }
 
   client = ClientId { user, id: choose_id(connect) }
-  has_room = memory.make_room(client)
+  has_room = memory.make_room(client, if needs_room(connect) { :session } else { :message })
   if not has_room and needs_room(connect) { fail Refusal.unavailable }
   loop {
     stop.keep_time()
+    room = if connect.is_clean_session { none } else { memory.reserve_to_resume(client) }
+    if room is none and not connect.is_clean_session { fail Refusal.unavailable }
     match Hub.connect(client, password, connect.is_clean_session, connect.will) {
       :accepted(displaced) => {
         presence = Presence { client }
@@ -381,7 +387,7 @@ fn handle_packet(client: ClientId, next: Packet) -> Outcome {
   }
 
   // These are answered even if there's no room, once the clients that lag have been dealt with.
-  if next is :release(_) | :unsubscribe(_, _) | :ping { _ = memory.make_room(client) }
+  if next is :release(_) | :unsubscribe(_, _) | :ping { _ = memory.make_room(client, :message) }
 
   match next {
     :publish(published, qos) => publish(client, published, qos)
@@ -456,12 +462,13 @@ fn publish(client: ClientId, published: Frozen<Message>, qos: Qos) {
   // It waits until its subscribers have room.
   claim before Hub.publish(_, _) { pace.wait_to_publish(client, published.topic) called }
   claim before Hub.publish_once(_, _, _) { pace.wait_to_publish(client, published.topic) called }
-  claim before memory.make_room(_) { pace.wait_to_publish never called }
+  claim before memory.make_room(_, _) { pace.wait_to_publish never called }
 
   // Even with no room to spare, messages pass through and retained ones can be cleared.
   is_kept = published.should_retain and not published.payload.is_empty()
-  lacks_memory = not memory.make_room(client)
-    and (is_kept or (qos is :exactly_once(_) and has_many_unreleased(client)))
+  grows_session = qos is :exactly_once(_) and has_many_unreleased(client)
+  need: Need = if grows_session { :session } else if is_kept { :retained } else { :message }
+  lacks_memory = not memory.make_room(client, need) and need is not :message
   verdict = if lacks_memory {
     verdict_without_memory(client, published.topic)
   } else {

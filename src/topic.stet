@@ -18,6 +18,7 @@ pub type Filter {
   pub readonly levels: List<Level>,
   pub readonly is_open_ended: Bool,
   pub readonly prefix: List<Text>,
+  pub readonly weight: Size,  // roughly its bytes of memory, if `prefix` repeats every level
 }
   claim @prefix.size <= @levels.size
   claim every at in 0..@prefix.size { @levels[at] is :exact(name) and name == @prefix[at] }
@@ -70,7 +71,8 @@ pub fn Filter.parse(text: Str) -> Filter? {
   if is_open_ended { _ = names.pop() }
   if names.any(name => name != "+" and has_wildcard(name)) { return none }
   levels = names.map(name => if name == "+" { Level.one_level } else { Level.exact(name) })
-  Filter { levels, is_open_ended, prefix: names[..names.find("+") else names.size] }
+  weight = 2 * (text.size + level_weight * (levels.size + 1))
+  Filter { levels, is_open_ended, prefix: names[..names.find("+") else names.size], weight }
 }
 
 fn has_wildcard(text: Str) -> Bool { text.has('+') or text.has('#') }

@@ -176,8 +176,9 @@ def check_hangup_under_nohup():
             reload(process)
 
 
-for name, check in list(globals().items()):
-    if name.startswith("check_"):
-        began = time.monotonic()
-        check()
-        print(f"{name}: {time.monotonic() - began:.1f} s", flush=True)
+if __name__ == "__main__":
+    for name, check in list(globals().items()):
+        if name.startswith("check_"):
+            began = time.monotonic()
+            check()
+            print(f"{name}: {time.monotonic() - began:.1f} s", flush=True)

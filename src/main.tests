@@ -54,6 +54,29 @@ test "a connection has to begin with its only CONNECT" with scenarios {
   })
 }
 
+test "one byte is enough to close a connection that doesn't begin with a CONNECT" with scenarios {
+  with_broker(() => {
+    for byte in 0..256 { expect closes("{byte}", [u8(byte)]) == (byte != 0x10) }
+  })
+}
+
+// Whether the broker waits for the body of a CONNECT, once it has just the header.
+fn waits_for_connect(body_size: Int) -> Bool {
+  length = List.filled_by(4, at => u8((body_size >> (7 * at)) % 128 + if at < 3 { 128 } else { 0 }))
+  not closes("{body_size}", [0x10] + length)
+}
+
+test "the broker waits for a first packet only if a CONNECT can be that long" (size: u32, scale: u8)
+    with scenarios {
+  longest = wire.field("MQTT").size + 4 + 5 * wire.field("x".repeat(65_535)).size
+  drawn = 1 + (Int(size) >> (5 + scale % 28))
+  with_broker(() => {
+    for body_size in Set.of([longest, longest + 1, drawn]) {
+      expect waits_for_connect(body_size) == (body_size <= longest)
+    }
+  })
+}
+
 test "a bad packet closes the connection, after the replies to those before it" with scenarios {
   with_broker(() => {
     expect closes("a", concat([wire.connect("a"), ping, [0xF0, 0], ping]), accepted + pong)

@@ -9,7 +9,7 @@
 3. When I subscribe, I get exactly the latest retained message of each matching topic that I may read. A SUBSCRIBE gets one copy, however many of its filters match.
 4. My will is never published after I've said a clean goodbye.
 5. If my connection breaks, or I stay silent too long, my will is published once, if my user may write its topic at that moment.
-6. A client that sends nonsense can't crash the broker or hold me up. One that stops reading or reads slowly can't crash it, make me go at its pace, or cause my will to be published.
+6. A client that sends nonsense, or a connection that never sends a CONNECT, can't crash the broker or hold me up. One that stops reading or reads slowly can't crash it, make me go at its pace, or cause my will to be published.
 7. A client with another id or another user never costs me my session while I'm connected, or while some client with a kept session has been away longer.
 8. I'm never sent a message whose topic I couldn't read when it was queued for me, and nothing of mine is delivered, retained or cleared on a topic that I may not write.
 9. Nobody without my password can end my connection, or resume or clear my session, by using my id.
@@ -37,6 +37,7 @@ Without `--users`, everyone may read and write every topic, and there are no pas
 - In the users file, white space is ASCII's, and any amount of it separates the words, so a filter can't begin or end with any. A hash may be in either case. Only a comment may hold bytes that aren't UTF-8.
 - A client with an empty id is given a random one, if it asks for a clean session.
 - A client has 10 seconds to send its CONNECT. After that it has to send a whole packet within one and a half times its keep-alive, unless that's 0, and may not pause for a minute inside a packet. Being sent messages doesn't give it longer.
+- A first packet that isn't a CONNECT, or is longer than any valid one, closes the connection with no reply as soon as its header shows that.
 - A packet that breaks the protocol closes the connection. MQTT 3.1 and 5 get CONNACK code 1.
 - A new connection with an id that's in use ends the old one, whose will is published before the new one is accepted. Of those that arrive together, any may be the one that keeps the id.
 - Time that a connection is held back doesn't count toward the two seconds that it has once it's replaced, or otherwise told to end, for its next 16 MiB. So the new connection may wait longer for its CONNACK.

@@ -7,7 +7,8 @@ import ./outgoing { framed, sized }
 import ./topic { Filter, Topic }
 
 const max_body_size = message.max_payload_size
-const max_filters = 10_000  // in one packet
+const max_connect_size = 10 + 5 * (2 + 65_535)  // a header, an id, a will and credentials [3.1]
+const max_filters = 10_000                      // in one packet
 const max_length_bytes = 4
 const supported_level = 4
 
@@ -42,14 +43,21 @@ pub table Invalid     | explanation: Literal {
 pub data Frame { first_byte: u8, body: [u8], size: Size }
 
 // Returns the frame that the input begins with, or none if more of it has to arrive [2.2].
-pub fn first_frame(input: [u8]) -> Frame? fails Invalid {
+pub fn first_frame(input: [u8], max_size: Size = max_body_size) -> Frame? fails Invalid {
   claim if input.starts_with([0xE0, 0]) {
     succeeds and result is some(frame) and frame.first_byte == 0xE0 and frame.body.is_empty()
   }
 
+  claim if succeeds and result is some(frame) { input.first() == frame.first_byte }
   claim every first_byte: u8 {
     every body: Payload {
-      if input.starts_with(framed(first_byte, body)) {
+      if input.starts_with(framed(first_byte, body)) and body.size > max_size { fails }
+    }
+  }
+
+  claim every first_byte: u8 {
+    every body: Payload {
+      if input.starts_with(framed(first_byte, body)) and body.size <= max_size {
         succeeds
           and result is some(frame)
           and frame.first_byte == first_byte
@@ -63,7 +71,7 @@ pub fn first_frame(input: [u8]) -> Frame? fails Invalid {
   for at in 1..=max_length_bytes {
     byte = try input.get(at)
     body_size += Int(byte & 0x7F) * place_value
-    if body_size > max_body_size { fail :too_large }
+    if body_size > max_size { fail :too_large }
     if byte < 0x80 {
       size = at + 1 + body_size
       return Frame { first_byte: input[0], body: try input.slice(at + 1, size), size }
@@ -73,6 +81,17 @@ pub fn first_frame(input: [u8]) -> Frame? fails Invalid {
   }
 
   fail :malformed
+}
+
+// Fails as soon as the first of a connection's input can't be the start of a CONNECT [3.1].
+pub fn check_opening(input: [u8]) fails Invalid {
+  claim if succeeds and input.first() is some(first_byte) { first_byte == 0x10 }
+  claim every body: Payload {
+    if input.starts_with(framed(0x10, body)) { succeeds == (body.size <= max_connect_size) }
+  }
+
+  if input.first() is some(first_byte) and first_byte != 0x10 { fail :malformed }
+  _ = first_frame(input, max_connect_size)
 }
 
 // How much of the input is whole frames, before the first that's a DISCONNECT.
@@ -151,6 +170,8 @@ pub fn parse(frame: Frame) -> Packet fails Invalid {
   claim (succeeds and result is :disconnect) == (frame.first_byte == 0xE0 and frame.body.is_empty())
   claim if succeeds { is_spelled(result, frame.first_byte, frame.body) }
 
+  claim if succeeds and result is :connect(_) { frame.body.size <= max_connect_size }
+
   // No PUBLISH at QoS 0 is refused if its topic is allowed.
   claim every name: Text {
     if frame.first_byte is 0x30 | 0x31
@@ -206,6 +227,7 @@ fn ConnectFlags.are_valid(self) -> Bool {
 
 fn read_connect(edit body: Cursor) -> Connect {
   claim if succeeds { result.is_spelled(old body.rest) }
+  claim if succeeds { old body.rest.size - body.rest.size <= max_connect_size }
 
   protocol = read_text(edit body)
   if protocol == "MQIsdp" { fail Invalid.unsupported_version }  // This is MQTT 3.1's name.

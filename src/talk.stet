@@ -129,17 +129,20 @@ fn serve(edit connection: Connection) {
 }
 
 fn read_connect(edit connection: Connection) -> Connect {
+  // Nothing but a CONNECT is parsed for a stranger.
+  claim before packet.parse(frame) { frame.first_byte == 0x10 }
+
   connection.mark_idle()
   tasks.limit_waits(connect_timeout, () => {
     loop {
       connection.fill_buffer()
+      packet.check_opening(connection.buffered())
       first = take_packet(edit connection) catch Invalid(reason) {
         if reason is :unsupported_version { fail Refusal.unsupported_version }
         fail reason
       }
 
       if first is some(:connect(connect)) { return connect }
-      if first is not none { fail Invalid.malformed }
     }
   })
 }

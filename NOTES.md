@@ -16,8 +16,9 @@
 10. A reload that leaves my user as it was never costs me my connection, my session or a message.
 11. With `--wills-at-stop`, if I'm subscribed to another client's will, may read it and keep reading, I get it once when a stop cuts that client off, before my own connection is closed.
 12. With `--wills-at-stop`, no client can keep the broker from exiting within 10 seconds of SIGTERM or Ctrl-C.
+13. Under a memory limit, if I send small messages and keep reading, another client's kept session or unread messages never cost me my connection.
 
-Without `--users`, everyone may read and write every topic, and there are no passwords. Under a low memory limit, rule 6 matters more than how late refusals begin. README.md gives the case that breaks it today.
+Without `--users`, everyone may read and write every topic, and there are no passwords. Under a low memory limit, rules 6 and 13 matter more than how late refusals begin.
 
 ## Other rules that a user would notice
 - Every subscription is granted at QoS 0, and everything is delivered at QoS 0. A message that's published at QoS 1 or 2 is still acknowledged, unless it's refused.
@@ -45,8 +46,9 @@ Without `--users`, everyone may read and write every topic, and there are no pas
 - A client that the broker closes for any reason has its will published, except that a stop publishes no wills without `--wills-at-stop`. The will waits for up to a second while the client is sent its last output, and then, like any message, for subscribers that are behind.
 - A retained will that there's no room for is still delivered, and clears its topic's retained message.
 - Clients may publish to topics that begin with `$`. The broker publishes nothing there itself.
-- When memory is short, each packet but a DISCONNECT waits for the clients that are behind, for 5 seconds at most, and those that stay over 64 KiB behind for a second are closed. If it stays short, the broker refuses subscriptions, retained messages, QoS 2 messages from a client that has 1,000 under way, and connections that ask for a kept session, a retained will or a will of over 16 KiB. A connection whose packet there's no memory to read is reset.
-- Subscriptions are refused before kept sessions are, and those before retained messages. A client that has stopped reading for two seconds, and is over 64 KiB behind, is closed in the same way before any of them is refused.
+- Memory counts as short if it would be once every connection was busy. Each packet but a DISCONNECT then waits for the clients that are over 64 KiB behind, for 5 seconds at most. They have a second to catch up. Then those that have stopped reading for two seconds are closed, or else those that are at least half as far behind as the furthest, and so on until there's room.
+- As memory fills, the broker first refuses subscriptions for kept sessions, and then the others. Next it refuses QoS 2 messages from a client that has 1,000 under way, and connections that ask for a kept session, a retained will or a will of over 16 KiB. It refuses retained messages last. Before any of those refusals, it closes the clients that are over 64 KiB behind and have stopped reading.
+- Any other connection gets CONNACK code 3 if the sessions leave no room for it and the others to be busy at once, unless it takes over an id. A connection whose packet there's no memory to read is reset.
 - A SUBSCRIBE's filters are all refused unless there's memory for the most that it could need. With a wildcard, that includes queuing every retained message. With a kept session, it includes resuming that session.
 - A kept session is resumed only if there's memory for all of its filters. Otherwise its client gets CONNACK code 3, and keeps the session.
 

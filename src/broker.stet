@@ -20,6 +20,8 @@ pub shared port Hub = Broker {
   has_users,
   refusal,
   replace_users,
+  is_connected,
+  has_kept_session,
   weight_to_resume,
   connect,
   cancel_will,
@@ -39,7 +41,9 @@ pub shared port Hub = Broker {
   has_output,
   take_output,
   is_flushed,
+  backlog,
   clients_behind_by,
+  message_weight,
   times_emptied,
   is_filling,
   holds_up,
@@ -61,7 +65,7 @@ pub shared port Hub = Broker {
   due_wills,
   publish_will,
   finish_stop,
-  has_connections,
+  connection_count,
 }
 
 // A weight is roughly a number of bytes in memory.
@@ -252,6 +256,9 @@ pub fn changes_to(client: ClientId) -> Notify {
 // ## Coming and going
 
 pub fn Broker.has_users(self) -> Bool { @access is :only(_) }
+pub fn Broker.is_connected(self, client: ClientId) -> Bool { @links.has(client) }
+pub fn Broker.connection_count(self) -> Size { @links.size }
+pub fn Broker.has_kept_session(self, client: ClientId) -> Bool { @kept_sessions.has(client) }
 
 pub fn Broker.refusal(self, client: ClientId, password: Hash?, will: Frozen<Message>?) -> Refusal? {
   @access.refusal(client, password, will)
@@ -432,7 +439,6 @@ pub fn Broker.leave(edit self, client: ClientId) {
 pub fn Broker.has_wills_at_stop(self) -> Bool { @stop is not :off }
 pub fn Broker.is_stopping(self) -> Bool { @stop is :begun(_) | :hurried(_) }
 pub fn Broker.is_hurried(self) -> Bool { @stop is :hurried(_) }
-pub fn Broker.has_connections(self) -> Bool { not @links.is_empty() }
 
 pub fn Broker.stopping_since(self) -> MonotonicTime? {
   if @stop is :begun(since) | :hurried(since) { since } else { none }
@@ -943,6 +949,18 @@ pub fn Broker.take_output(edit self, client: ClientId) -> List<Outgoing> {
 
 pub fn Broker.is_flushed(self, client: ClientId) -> Bool {
   @links.get(client) is some(link) and link.outbox.backlog() == 0
+}
+
+pub fn Broker.backlog(self, client: ClientId) -> Int { @links.get(client)?.outbox.backlog() else 0 }
+
+// Of all that's retained or queued. A message counts again for each queue that it's in.
+pub fn Broker.message_weight(self) -> Size {
+  var weight = Size(@retained.weight)
+  for _, link in @links {
+    weight = Size.of(weight + link.outbox.backlog()) else panic("no machine could queue so much")
+  }
+
+  weight
 }
 
 pub fn Broker.clients_behind_by(self, weight: Int) -> List<ClientId> {

@@ -15,15 +15,24 @@ pub const per_connection = 64 << 10
 pub const small_will_weight = 16 << 10
 pub const few_unreleased = 1_000  // QoS 2 messages under way
 
-// Each need is met only while long-lived memory is within this share of the limit. So sessions stop
-// growing first, then stop coming back, and still leave room for the other clients' messages.
-pub table Need | percent: Int {
-  subscription | 55
-  session      | 66
-  message      | 68
-  retained     | 70
+// What a connection takes while it's busy, mostly to buffer its input. That isn't long-lived
+// memory, and every connection can come to need it at the same moment.
+const busy_weight = 76 << 10
+const program_weight = 2 << 20  // Its code counts against the limit too.
+
+// Each need is met only while long-lived memory is within a share of the limit, by itself and with
+// every connection busy. So sessions stop growing first, then stop coming back, and still leave
+// room for the other clients' messages. At about 84 percent, the runtime resets busy connections.
+pub table Need | percent: Int | percent_if_busy: Int? {
+  kept_filters | 55           | 71
+  filters      | 65           | 71
+  session      | 66           | 73
+  message      | 68           | 77
+  retained     | 70           | none  // A refusal closes its sender, so it isn't made in advance.
 }
 
+const joining_percent = 75  // for sessions and busy connections together
+const spare_percent = 9     // Busy connections may have this much, whatever else fills memory.
 const page_size = 4096
 
 // A filter is copied into the session and the index, and again to search the retained messages.
@@ -34,31 +43,45 @@ const check_interval = 20ms
 const time_to_catch_up = 1s
 const max_wait = 5s
 
-fn has_room(need: Need, bytes: Int = 0) -> Bool {
-  not serving.lasts_past(need.percent, bytes.ceil_div(page_size))
+fn is_within(percent: Int, more_bytes: Int) -> Bool {
+  not serving.lasts_past(percent, more_bytes.ceil_div(page_size))
 }
 
-// If memory is short, this holds the client back until each one that lags has caught up, or has
-// been closed for not doing so in time. Returns whether there's room for what it needs.
+fn all_busy_weight() -> Int { program_weight + busy_weight * Hub.connection_count() }
+
+fn has_room(need: Need, bytes: Int = 0) -> Bool {
+  is_within(need.percent, bytes)
+    and is_within(need.percent_if_busy else return true, bytes + all_busy_weight())
+}
+
+// If memory is short, this holds the client back until those that lag have caught up, or have been
+// closed for not doing so in time. Returns whether there's room for what it needs.
 pub fn make_room(client: ClientId, need: Need) -> Bool {
   claim last has_room(asked, _) returned answer and asked == need and answer == result
 
   is_short = not has_room(:message)
-  if not is_short and has_room(need) { return true }
-  start = Clock.monotonic()
+  if not is_short and (need is :message or has_room(need)) { return true }
 
   // A client that keeps reading is never closed to make room for a session.
-  in_the_way =
-    Hub.clients_behind_by(per_connection).filter(other => is_short or Hub.is_stuck(other))
+  behind = Hub.clients_behind_by(per_connection)
+  wait_for_laggards(client, behind.filter(other => is_short or Hub.is_stuck(other)))
+  has_room(need)
+}
+
+// It deals with the worst of them first, and spares the rest if that leaves room to go on with.
+fn wait_for_laggards(client: ClientId, in_the_way: [ClientId]) {
+  start = Clock.monotonic()
+  var laggards = Map.of(in_the_way, laggard => (laggard, Hub.times_emptied(laggard)))
+  var worst = worst_of(in_the_way)
 
   // The wait goes on even if some memory is freed, or the laggards' time would keep starting again.
-  var laggards = Map.of(in_the_way, laggard => (laggard, Hub.times_emptied(laggard)))
-  while not laggards.is_empty() and not Hub.is_closing(client) {
+  while not worst.is_empty() and not Hub.is_closing(client) {
     stop.keep_time()
     waited = Clock.monotonic() - start
     if waited > max_wait { break }
-    if waited > time_to_catch_up {
-      for laggard, _ in laggards { Hub.close(laggard, :too_far_behind) }
+    if waited > time_to_catch_up and not worst.all(laggard => Hub.is_closing(laggard)) {
+      worst = worst_of(laggards.keys())
+      for laggard in worst { Hub.close(laggard, :too_far_behind) }
     }
 
     if tasks.sleep(check_interval) is not :woke { break }
@@ -66,9 +89,26 @@ pub fn make_room(client: ClientId, need: Need) -> Bool {
     // If other senders go on, a client can catch up and be behind again between two checks.
     behind = Set.of(Hub.clients_behind_by(per_connection))
     laggards.retain((laggard, times) => behind.has(laggard) and Hub.times_emptied(laggard) == times)
+    worst.retain(laggard => laggards.has(laggard))
+    if worst.is_empty() and not has_room(:session) { worst = worst_of(laggards.keys()) }
   }
+}
 
-  has_room(need)
+// Those that have stopped reading, or else those that are at least half as far behind as any.
+fn worst_of(laggards: [ClientId]) -> List<ClientId> {
+  stuck = laggards.filter(laggard => Hub.is_stuck(laggard))
+  if not stuck.is_empty() { return stuck }
+  furthest = laggards.map(laggard => Hub.backlog(laggard)).max() else return []
+  laggards.filter(laggard => 2 * Hub.backlog(laggard) >= furthest)
+}
+
+// Sessions and connections have to leave room for messages, but messages keep no connection out.
+pub fn has_room_to_join(client: ClientId) -> Bool {
+  busy = all_busy_weight()
+  is_within(joining_percent, busy)
+    or Hub.is_connected(client)
+    or (runtime.read(:memory_limit) is some(limit) and 100 * busy <= spare_percent * limit)
+    or is_within(joining_percent, busy - Hub.message_weight())
 }
 
 // Subscribing is one step that can't be stopped, and can take far more memory than its packet did.
@@ -76,7 +116,8 @@ pub fn make_room(client: ClientId, need: Need) -> Bool {
 pub fn reserve_to_subscribe(client: ClientId, filters: [Filter]) -> Reservation? {
   claim (result is none) == (last has_room returned false or runtime.reserve returned none)
 
-  if not make_room(client, :subscription) { return none }
+  need: Need = if Hub.has_kept_session(client) { :kept_filters } else { :filters }
+  if not make_room(client, need) { return none }
   replays = if filters.all(filter => filter.is_exact()) {
     filters.size
   } else {
@@ -87,7 +128,7 @@ pub fn reserve_to_subscribe(client: ClientId, filters: [Filter]) -> Reservation?
     + replay_weight * replays
 
   // A session mustn't grow too large to resume, even if what it frees as it leaves can't be reused.
-  fits = has_room(:subscription, weight + Hub.weight_to_resume(client))
+  fits = has_room(need, weight + Hub.weight_to_resume(client))
   if fits { runtime.reserve(weight) } else { none }
 }
 

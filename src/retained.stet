@@ -9,7 +9,7 @@ const few_filters = 16  // Up to this many, trying each in turn is quicker than 
 
 pub type Retained {
   messages: Map<List<Text>, Frozen<Message>> = Map(),
-  weight: Int = 0,
+  pub readonly weight: Int = 0,
   pub readonly max_weight: Size,
 }
   claim every levels, kept in @messages {

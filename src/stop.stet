@@ -27,7 +27,7 @@ pub fn run_at_signal() {
       publish_due_wills()
     }
 
-    while Hub.has_connections() and tasks.sleep(check_interval) is :woke {}
+    while Hub.connection_count() > 0 and tasks.sleep(check_interval) is :woke {}
 
     // The listener cancels this once it's done. It would wait longer, for half of a CONNECT.
     _ = tasks.sleep(close_time)

@@ -95,7 +95,8 @@ fn serve(edit connection: Connection) {
   }
 
   claim before Hub.connect(client, _, is_clean_session, _) {
-    memory.make_room called
+    make_room_for(client: client) returned true
+      and memory.make_room called
       and (is_clean_session or memory.reserve_to_resume(client) returned some(_))
   }
 
@@ -159,8 +160,7 @@ fn sign_on(connect: Connect) -> Presence {
   }
 
   client = ClientId { user, id: choose_id(connect) }
-  has_room = memory.make_room(client, if needs_room(connect) { :session } else { :message })
-  if not has_room and needs_room(connect) { fail Refusal.unavailable }
+  if not make_room_for(client, connect) { fail Refusal.unavailable }
   loop {
     stop.keep_time()
     room = if connect.is_clean_session { none } else { memory.reserve_to_resume(client) }
@@ -203,6 +203,12 @@ fn turn_away(user: Text?, why: Refusal) -> never {
   }
 
   fail why
+}
+
+fn make_room_for(client: ClientId, connect: Connect) -> Bool {
+  if needs_room(connect) { return memory.make_room(client, :session) }
+  _ = memory.make_room(client, :message)
+  memory.has_room_to_join(client)
 }
 
 // Whether it may leave data behind, or hold more than a connection is expected to.

@@ -91,6 +91,8 @@ def check_memory_that_is_filled_before_or_after_the_devices_come():
             devices = join_devices(250)
             _still_open += [] if is_filled_first else fill()
             assert len(devices) >= (100 if way == "kept sessions" and is_filled_first else 250)
+            if not is_filled_first:
+                Client("newcomer").sync()
             expect_burst(dash, devices, 2_000, retained)
             watch.sync()
 

@@ -97,6 +97,7 @@ def check_any_sessions_all_at_once():
                     break
                 counts[name] = count
             others.expect_service()
+            Client("dashboard", ["news"]).leave()
             back = dict(zip(counts, pool.map(come_back, counts)))
             others.expect_service()
             for name, client in back.items():

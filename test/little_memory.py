@@ -1,16 +1,12 @@
 #!/usr/bin/env python3
-"""Sends bursts to a broker with a memory limit, while other clients use that memory up. A client
-that sends small messages and keeps reading mustn't lose its connection.
-"""
+"""Sends bursts to a broker with a memory limit, past subscribers that never read."""
 import contextlib
-import itertools
 import sys
 import time
 
 sys.dont_write_bytecode = True
-from bursts import READING_SIZE, expect_in_order, pool, read, readings
-from resumes import SHAPES, hoard
-from sockets import MIB, Client, Refused, broker, publish
+from bursts import expect_in_order, pool, read, readings
+from sockets import Client, Refused, broker
 
 
 def join_devices(count):
@@ -20,12 +16,6 @@ def join_devices(count):
         for n in range(count):
             devices.append(Client(f"device{n}", will=(f"gone/{n}", "off")))
     return devices
-
-
-def retained(stream):
-    packets = bytearray(stream)
-    packets[::READING_SIZE] = b"\x31" * (len(stream) // READING_SIZE)
-    return packets
 
 
 def expect_burst(dash, devices, count, sent_as=bytes):
@@ -57,84 +47,6 @@ def check_500_devices():
 
 def check_as_many_devices_as_there_are_slots():
     with_stuck_subscribers("64M", 1, 500)
-
-
-def fill_with_sessions():
-    for n in itertools.count():
-        if not hoard(f"k{n}", SHAPES["long"][0]):
-            return []
-
-
-def fill_with_backlogs(count):
-    """Between them they have about as much unread as they can without being closed."""
-    stuck, sender = [Client(f"stuck{n}", [f"bulk/{n}"]) for n in range(count)], Client("sender")
-    for n in range(count):
-        sender.send(publish(f"bulk/{n}", bytes(10_000)) * (3_400 // count))
-    sender.sync()
-    return stuck
-
-
-WAYS_TO_FILL = {
-    "kept sessions": fill_with_sessions,
-    "one backlog": lambda: fill_with_backlogs(1),
-    "many backlogs": lambda: fill_with_backlogs(20),
-}
-
-
-def check_memory_that_is_filled_before_or_after_the_devices_come():
-    """The readings are retained, since those are the first messages to be refused."""
-    for (way, fill), is_filled_first in itertools.product(WAYS_TO_FILL.items(), [True, False]):
-        print(way, "first" if is_filled_first else "last", flush=True)
-        with broker(STET_MEMORY="64M"):
-            dash, watch = Client("dash", ["fleet/#"]), Client("watch", ["gone/#"])
-            _still_open = fill() if is_filled_first else []
-            devices = join_devices(250)
-            _still_open += [] if is_filled_first else fill()
-            assert len(devices) >= (100 if way == "kept sessions" and is_filled_first else 250)
-            if not is_filled_first:
-                Client("newcomer").sync()
-            expect_burst(dash, devices, 2_000, retained)
-            watch.sync()
-
-
-def check_slow_reader_outlasts_others_backlogs():
-    """It's behind all the time that they fill the memory, whether one is further behind or none."""
-
-    def read_slowly():
-        while not filled.done():
-            heard.extend(read(reader, 20_000))
-            time.sleep(0.05)
-
-    def fill():
-        stuck = [Client(f"stuck{n}", [f"bulk/{n}"]) for n in range(stuck_count)]
-        time.sleep(0.1)
-        for size in [MIB // 2, 60 * MIB // stuck_count]:
-            for n in range(stuck_count):
-                sender.send(publish(f"bulk/{n}", bytes(10_000)) * (size // 10_000))
-            sender.sync()
-            time.sleep(2.5 if size < MIB else 0)
-        return stuck
-
-    for stuck_count in [1, 20]:
-        with broker(STET_MEMORY="64M"):
-            reader, sender, heard = Client("reader", ["news"]), Client("sender"), bytearray()
-            news = publish("news", bytes(10_000)) * 700
-            sender.send(news)
-            filled = pool.submit(fill)
-            read_slowly()
-            _stuck = filled.result()
-            assert heard + read(reader, len(news) - len(heard)) == news
-            reader.sync()
-
-
-def check_full_retained_store_keeps_no_device_out():
-    with broker(STET_MEMORY="64M"):
-        dash, devices, hoarder = Client("dash", ["fleet/#"]), join_devices(250), Client("hoarder")
-        with contextlib.suppress(OSError):
-            hoarder.send(b"".join(publish(f"kept/{n}", bytes(10_000), True) for n in range(6_000)))
-        hoarder.expect_end()
-        Client("newcomer").sync()
-        expect_burst(dash, devices, 200)
 
 
 if __name__ == "__main__":

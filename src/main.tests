@@ -280,6 +280,28 @@ test "a new subscription gets just the latest retained message of each topic" wi
   })
 }
 
+test "a wildcard brings the topics below its filter's levels, and none that only look alike"
+    with scenarios {
+  (filters, names) = each(
+    ("a/#", "a a/ a/b/c"),
+    ("a/+", "a/"),
+    ("a/b/#", "a/b/c"),
+    ("+/b", ""),
+    ("/#", "/a"),
+    ("$a/#", "$a/b"),
+    ("a/# a/b/+ +", "a a/ a/b/c ab a!"),
+  )
+  with_broker(() => {
+    join("a")
+    for name in "a a/ a/b a/b/c ab a! /a $a/b".words() { _ = send("a", retain(name, "1")) }
+    _ = send("a", retain("a/b", ""))
+    suback = subscribed(filters.words().map(_ => u8(0)))
+    heard = send("a", subscribe(filters.words().list()))
+    expect heard.starts_with(suback)
+    expect wire.is_each_of(heard[suback.size..], names.words().map(name => retain(name, "1")))
+  })
+}
+
 test "an empty retained message clears its topic, and subscribers see no flag" with scenarios {
   with_broker(() => {
     watch("a", ["t"])

@@ -1,7 +1,9 @@
 // These run the real main with `--wills-at-stop`, on a simulated network and clock.
 import server/scenarios { checkpoint }
 import ./main
-import ./wire { accepted, disconnect, field, ping, pong, publish, subscribe, subscribed }
+import ./wire {
+  accepted, disconnect, field, is_each_of, ping, pong, publish, subscribe, subscribed,
+}
 
 const arguments: List<Text> = ["--listen", "127.0.0.1:8090"]
 
@@ -57,11 +59,6 @@ fn stop_within(limit: Duration) {
   scenarios.send_sigterm()
   expect since.exit_codes() == [0]
   expect Clock.monotonic() - start < limit
-}
-
-// Whether `heard` is one of each of these different packets, in any order.
-fn is_each_of(heard: [u8], packets: [List<u8>]) -> Bool {
-  packets.all(packet => heard.contains(packet)) and heard.size == packets.sum(packet => packet.size)
 }
 
 test "a stop publishes each will once with the option, and none without" with scenarios {

@@ -44,3 +44,8 @@ pub fn unsubscribe(filters: [Str]) -> List<u8> {
 }
 
 pub const unsubscribed: List<u8> = [0xB0, 2, 1, 2]
+
+// Whether `heard` is one of each of these different packets, in any order.
+pub fn is_each_of(heard: [u8], packets: [List<u8>]) -> Bool {
+  packets.all(packet => heard.contains(packet)) and heard.size == packets.sum(packet => packet.size)
+}

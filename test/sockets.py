@@ -60,6 +60,11 @@ class Client:
         got = self.input.read(len(data))
         assert got == data, f"expected {len(data)} bytes, {data[:40]}, and got {len(got)}, {got[:40]}"
 
+    def expect_in_any_order(self, packets):
+        """Each has a body of under 128 bytes."""
+        heads = (self.input.read(2) for _ in packets)
+        assert sorted(head + self.input.read(head[1]) for head in heads) == sorted(packets)
+
     def subscribe(self, filters, code=0):
         self.send(frame(0x82, b"\x00\x01" + b"".join(field(each) + b"\x00" for each in filters)))
         self.expect(frame(0x90, b"\x00\x01" + bytes([code] * len(filters))))

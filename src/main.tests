@@ -1109,7 +1109,8 @@ test "a client that subscribes and never reads holds nobody up, and is closed" w
 // Its second SUBSCRIBE waits for longer than its keep-alive, or than a pause in a packet, may last.
 test "a client that reads its retained messages slowly is sent them all" with scenarios {
   with_limits(Limits { max_backlog: 4 << 20 }, () => {
-    kept = List.filled_by(150, n => retain("site/{n}", List.filled(20_000, u8(1)))).join([])
+    payload = List.filled(20_000, u8(1))
+    kept = List.filled_by(150, n => retain("site/{n.zero_pad(3)}", payload)).join([])
     dashboard = dial(wire.connect("dashboard", keep_alive: 10))
     send_after(0s, dashboard, concat([kept, subscribe(["site/#"]), subscribe(["#"]), ping[..1]]))
     var heard = List<u8>()

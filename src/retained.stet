@@ -1,31 +1,35 @@
 // The latest retained message of each topic.
 must only panic explicitly
 
+import sorted { Entry, SortedMap }
 import ./message { Message }
 import ./sieve { Sieve }
 import ./topic { Filter, Topic }
 
 const few_filters = 16  // Up to this many, trying each in turn is quicker than a Sieve.
 
+// They're in order of their topics' names, so those below any level are side by side.
 pub type Retained {
-  messages: Map<List<Text>, Frozen<Message>> = Map(),
+  messages: SortedMap<Text, Frozen<Message>> = SortedMap(),
   pub readonly weight: Int = 0,
   pub readonly max_weight: Size,
 }
-  claim every levels, kept in @messages {
-    kept.topic.levels == levels and not kept.payload.is_empty()
+  claim @messages.is_valid()
+  claim every entry in @messages.entries() {
+    entry.value.topic.name == entry.key and not entry.value.payload.is_empty()
   }
-  claim @weight == @messages.values().sum(kept => kept.weight())
+
+  claim @weight == @messages.entries().sum(entry => entry.value.weight())
   claim 0 <= @weight <= @max_weight
 
 pub fn Retained.new(max_weight: Size) -> Retained { Retained { max_weight } }
 
 pub fn Retained.count(self) -> Size { @messages.size }
 
-pub fn Retained.latest(self, subject: Topic) -> Frozen<Message>? { @messages.get(subject.levels) }
+pub fn Retained.latest(self, subject: Topic) -> Frozen<Message>? { @messages.get(subject.name) }
 
 spec fn Retained.weight_apart_from(self, subject: Topic) -> Int {
-  @messages.values().sum(kept => kept.weight()) - (@latest(subject)?.weight() else 0)
+  @messages.entries().sum(entry => entry.value.weight()) - (@latest(subject)?.weight() else 0)
 }
 
 // The message that it would replace makes room, and one with no payload needs none.
@@ -34,15 +38,17 @@ pub fn Retained.has_room_for(self, published: Message) -> Bool {
     == (published.payload.is_empty()
       or @weight_apart_from(published.topic) + published.weight() <= @max_weight)
 
-  freed = @messages.get(published.topic.levels)?.weight() else 0
-  published.payload.is_empty() or @weight - freed + published.weight() <= @max_weight
+  excess = @weight + published.weight() - @max_weight
+  published.payload.is_empty()
+    or excess <= 0
+    or excess <= (@messages.get(published.topic.name)?.weight() else 0)
 }
 
 // A message with no payload just clears its topic. So does one that there's no room for, since the
 // earlier one is out of date either way.
 pub spec fn was_updated(before: Retained, published: Frozen<Message>, after: Retained) -> Bool {
   every subject: Topic {
-    if subject.levels != published.topic.levels {
+    if subject.name != published.topic.name {
       after.latest(subject) == before.latest(subject)
     } else if not published.payload.is_empty() and before.has_room_for(published.value) {
       after.latest(subject) == published
@@ -56,11 +62,10 @@ pub fn Retained.update(edit self, published: Frozen<Message>) {
   claim was_updated(old self, published, self)
 
   is_kept = not published.payload.is_empty() and @has_room_for(published.value)
-  if @messages.swap_remove(published.topic.levels) is some(earlier) { @weight -= earlier.weight() }
-  if is_kept {
-    @messages[published.topic.levels] = published
-    @weight += published.weight()
-  }
+  name = published.topic.name
+  earlier = if is_kept { @messages.put(name, published) } else { @messages.remove(name) }
+  @weight -= earlier?.weight() else 0
+  if is_kept { @weight += published.weight() }
 }
 
 // Whether `found` has the latest message of each topic that a filter matches, once, and no others.
@@ -68,15 +73,15 @@ pub spec fn Retained.is_replay(self, filters: [Filter], found: [Frozen<Message>]
   (every kept in found {
     @latest(kept.topic) == kept and is_wanted(filters, kept.topic)
   })
-    and (every _, kept in @messages {
-      if is_wanted(filters, kept.topic) { found.has(kept) }
+    and (every subject: Topic {
+      if @latest(subject) is some(kept) and is_wanted(filters, subject) { found.has(kept) }
     })
     and has_distinct_topics(found)
 }
 
 spec fn has_distinct_topics(found: [Frozen<Message>]) -> Bool {
   every at in 0..found.size {
-    every before in 0..at { found[before].topic.levels != found[at].topic.levels }
+    every before in 0..at { found[before].topic.name != found[at].topic.name }
   }
 }
 
@@ -84,54 +89,128 @@ spec fn is_wanted(filters: [Filter], subject: Topic) -> Bool {
   any filter in filters { topic.is_match(filter, subject) }
 }
 
+// A filter can match only the topic that its prefix names, and those that begin with its stem.
 pub fn Retained.matching(self, filters: [Filter]) -> List<Frozen<Message>> {
   claim @is_replay(filters, result)
 
-  if filters.all(filter => filter.is_exact()) { @look_up(filters) } else { @search(filters) }
+  distinct = Set.of(filters).keys()  // Only distinct ones have a quota.
+  named = @look_up(distinct)
+  below = @search(distinct)
+  prove every subject: Topic {
+    if @latest(subject) is some(kept) and is_wanted(filters, subject) {
+      kept.topic.levels == subject.levels and (named.has(kept) or below.has(kept))
+    }
+  }
+
+  one_for_each_topic(named + below)
+}
+
+spec fn Retained.are_wanted(self, filters: [Filter], found: [Frozen<Message>]) -> Bool {
+  every kept in found {
+    @latest(kept.topic) == kept and is_wanted(filters, kept.topic)
+  }
 }
 
 fn Retained.look_up(self, filters: [Filter]) -> List<Frozen<Message>> {
-  proved require every filter in filters { filter.is_exact() }
-  claim @is_replay(filters, result)
+  claim @are_wanted(filters, result)
+  claim every filter in filters {
+    if @messages.get(filter.prefix.join("/")) is some(kept) and topic.is_match(filter, kept.topic) {
+      result.has(kept)
+    }
+  }
 
-  keys = Set.of(filters.map(filter => filter.prefix))
   var found = List<Frozen<Message>>()
-  for levels in keys {
-    invariant every kept in found {
-      @latest(kept.topic) == kept
-        and keys.has(kept.topic.levels)
-        and not _rest.has(kept.topic.levels)
-    }
-
-    invariant every key, kept in @messages {
-      if keys.has(key) and not _rest.has(key) { found.has(kept) }
-    }
-
-    invariant has_distinct_topics(found)
-
-    if @messages.get(levels) is some(kept) { found.push(kept) }
+  for filter in filters {
+    kept = @messages.get(filter.prefix.join("/")) else continue
+    if filter.matches(kept.topic) { found.push(kept) }
   }
 
   found
 }
 
 fn Retained.search(self, filters: [Filter]) -> List<Frozen<Message>> {
-  claim @is_replay(filters, result)
+  claim @are_wanted(filters, result)
+  claim every entry in @messages.entries() {
+    every filter in filters {
+      if topic.is_match(filter, entry.value.topic) and entry.key != filter.prefix.join("/") {
+        result.has(entry.value)
+      }
+    }
+  }
 
-  distinct = Set.of(filters).keys()  // Only distinct ones have a quota.
-  sifter = if distinct.size > few_filters { Sieve(distinct) } else { none }
+  stems = outermost_stems(filters)
+  sifter = if filters.size > few_filters and not stems.is_empty() { Sieve(filters) } else { none }
   var found = List<Frozen<Message>>()
-  for _, kept in @messages {
-    invariant every earlier in found { not _rest.has(earlier.topic.levels) }
-
-    // Without this, the prover's search only sometimes finds the proof.
-    invariant every key, seen in @messages {
-      if not _rest.has(key) and is_wanted(filters, seen.topic) { found.has(seen) }
+  for at, stem in stems {
+    invariant @are_wanted(filters, found)
+    invariant every entry in @messages.entries() {
+      every earlier in stems[..at] {
+        if entry.key.starts_with(earlier) and is_wanted(filters, entry.value.topic) {
+          found.has(entry.value)
+        }
+      }
     }
 
-    is_match = sifter?.matches(kept.topic) else distinct.any(filter => filter.matches(kept.topic))
-    if is_match { found.push(kept) }
+    found.append(@beginning_with(stem, subject => {
+      sifter?.matches(subject) else filters.any(filter => filter.matches(subject))
+    }))
   }
 
   found
+}
+
+// The messages whose topics begin with the stem, and pass the test.
+fn Retained.beginning_with(self, stem: Str, test: fn(Topic) -> Bool) -> List<Frozen<Message>> {
+  claim every kept in result { @latest(kept.topic) == kept and test(kept.topic) }
+  claim every entry in @messages.entries() {
+    if entry.key.starts_with(stem) and test(entry.value.topic) { result.has(entry.value) }
+  }
+
+  proof keeps_just_the_prefixed(@messages.entries(), stem)
+  spec all = sorted.entries_with_prefix(@messages.entries(), stem)
+  spec var done = 0
+  var found = List<Frozen<Message>>()
+  for entry in sorted.with_prefix(@messages.iter(), stem) {
+    invariant 0 <= done <= all.size and identical(_rest.entries(), all[done..])
+    invariant every kept in found { @latest(kept.topic) == kept and test(kept.topic) }
+    invariant every at in 0..done {
+      if test(all[at].value.topic) { found.has(all[at].value) }
+    }
+
+    if test(entry.value.topic) { found.push(entry.value) }
+    spec done += 1
+  }
+
+  found
+}
+
+proof fn keeps_just_the_prefixed(all: [Entry<Text, Frozen<Message>>], stem: Str) {
+  claim sorted.entries_with_prefix(all, stem) == all.filter(entry => entry.key.starts_with(stem))
+
+  if not all.is_empty() { keeps_just_the_prefixed(all[1..], stem) }
+}
+
+// Leaves out each stem that begins with another, so that no topic is gone through twice.
+fn outermost_stems(filters: [Filter]) -> List<Text> {
+  claim every filter in filters {
+    if filter.stem() is some(stem) {
+      any outer in result { stem.starts_with(outer) }
+    }
+  }
+
+  var outermost = List<Text>()
+  for stem in filters.filter_map(filter => filter.stem()).sorted() {
+    if not (outermost.last() is some(last) and stem.starts_with(last)) { outermost.push(stem) }
+  }
+
+  outermost
+}
+
+fn one_for_each_topic(messages: [Frozen<Message>]) -> List<Frozen<Message>> {
+  claim has_distinct_topics(result) and every kept in result { messages.has(kept) }
+  claim every given in messages {
+    any kept in result { kept.topic.name == given.topic.name }
+  }
+
+  Map.of(messages, kept => (kept.topic.name[..], kept)).values()
 }

@@ -123,3 +123,34 @@ pub fn Filter.is_exact(self) -> Bool {
 
   @prefix.size == @levels.size and not @is_open_ended
 }
+
+// Its text before the first wildcard, if it has one.
+pub fn Filter.stem(self) -> Text? {
+  claim every topic: Topic {
+    if is_match(self, topic) and topic.name != @prefix.join("/") {
+      result is some(stem) and topic.name.starts_with(stem)
+    }
+  } by {
+    begins_with_its_levels(topic, @prefix)
+  }
+
+  if @is_exact() { return none }
+  if @prefix.is_empty() { "" } else { @prefix.join("/") + "/" }
+}
+
+proof fn begins_with_its_levels(topic: Topic, first: [Text]) {
+  claim if 0 < first.size < topic.levels.size and topic.levels[..first.size] == first {
+    topic.name.starts_with(first.join("/") + "/")
+  }
+
+  parts_rejoin(topic.name, topic.name.parts('/'), "/")
+  prove topic.levels.join("/") == topic.name
+  if 0 < first.size < topic.levels.size { joins_in_two(topic.levels, first.size) }
+}
+
+proof fn joins_in_two(levels: [Text], at: Int) {
+  require 0 < at < levels.size
+  claim levels.join("/") == levels[..at].join("/") + "/" + levels[at..].join("/")
+
+  if at > 1 { joins_in_two(levels[1..], at - 1) }
+}

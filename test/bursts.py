@@ -160,7 +160,7 @@ def check_largest_messages():
 
 def subscribe_three_times(wanted, topics):
     with broker():
-        kept = b"".join(publish(topic, b"21.5", retain=True) for topic in topics)
+        kept = b"".join(publish(topic, b"21.5", retain=True) for topic in sorted(topics))
         client = Client("dashboard")
         client.send(kept)
         ids = [b"\x00\x01", b"\x00\x02", b"\x00\x03"]

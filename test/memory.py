@@ -81,7 +81,7 @@ def replays(limit):
     """However full the store is, a subscription is either refused or sent all of it."""
     kept = b""
     for batch in itertools.count():
-        messages = b"".join(publish(f"t/{batch}-{n}", b"1", True) for n in range(50 * limit))
+        messages = b"".join(publish(f"t/{batch:03}-{n:04}", b"1", True) for n in range(50 * limit))
         kept += messages
         client = Client("client")
         client.send(messages + frame(0x82, b"\x00\x01" + field("t/#") + b"\x00"))

@@ -103,6 +103,19 @@ def check_floods():
                 expect_wills(dash.input.read(), numbered(50))
 
 
+def check_last_messages_of_clients_with_no_wills():
+    for count, last_packet in [(1, DISCONNECT), (1, b""), (200, b"")]:
+        with broker_with_wills() as process:
+            dash, senders = Client("dash", ["data"]), [Client(name) for name in numbered(count)]
+            stream = b"".join(publish("data", bytes([n % 251])) for n in range(50_000 // count))
+            heard = pool.submit(dash.input.read)
+            for sender in senders:
+                sender.send(stream + last_packet)
+            with stopping(process, 3):
+                assert len(heard.result()) == count * len(stream), len(heard.result()) // 9
+                assert count > 1 or heard.result() == stream
+
+
 def check_goodbyes_behind_a_burst():
     """Unless the senders are still paced, memory runs out, and some are reset with a goodbye unread."""
     with broker_with_wills(STET_MEMORY="128M") as process:

@@ -521,6 +521,9 @@ pub fn Broker.publish_will(edit self, client: ClientId) {
 
 // Closes every outbox, unless a will has yet to be published. Returns whether it did.
 pub fn Broker.finish_stop(edit self) -> Bool {
+  // While any client is still being read, its messages have to be able to reach every queue.
+  claim every client, _ in old @links { @unheard.has(client) or identical(self, old self) }
+
   claim result == every client: ClientId { (old self).will_of(client) is none }
   claim if result {
     every client: ClientId {

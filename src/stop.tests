@@ -231,3 +231,30 @@ test "a client that keeps talking has two seconds to say goodbye, and delays no 
     expect read_to_end(dash) == if time < 2s { [] } else { off("gone/a") }
   })
 }
+
+// What a client is doing at the signal: it has this many messages on their way, 30 ms apart.
+data Talker { has_will: Bool, messages: u8 where it <= 8, says_goodbye: Bool }
+
+test "whoever has a will, a stop delivers all that each client was sending" (talkers: [Talker; 3])
+    with scenarios {
+  set_time_limit(120s)
+  with_broker(() => {
+    dash = join(wire.connect("dash"), ["data/#"])
+    sockets = List.filled_by(talkers.size, n => {
+      join(if talkers[n].has_will { with_will("{n}", "gone") } else { wire.connect("{n}") })
+    })
+
+    sent = List.filled_by(talkers.size, n => {
+      List.filled_by(talkers[n].messages, number => publish("data/{n}", "{number}"))
+    })
+
+    _ = tasks.all(
+      () => stop_within(3s),
+      () => tasks.each_index(talkers.size, n => {
+        for packet in sent[n] { send(sockets[n], packet, after: 30ms) }
+        if talkers[n].says_goodbye { send(sockets[n], disconnect) }
+      }),
+    )
+    expect is_each_of(read_to_end(dash), sent.join([]))
+  })
+}

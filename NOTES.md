@@ -17,6 +17,7 @@
 11. With `--wills-at-stop`, if I'm subscribed to another client's will, may read it and keep reading, I get it once when a stop cuts that client off, before my own connection is closed.
 12. With `--wills-at-stop`, no client can keep the broker from exiting within 10 seconds of SIGTERM or Ctrl-C.
 13. Under a memory limit, if I send small messages and keep reading, another client's kept session or unread messages never cost me my connection.
+14. With `--wills-at-stop`, what I had already sent is delivered just the same whether or not I have a will.
 
 Without `--users`, everyone may read and write every topic, and there are no passwords. Under a low memory limit, rules 6 and 13 matter more than how late refusals begin.
 

@@ -519,12 +519,12 @@ pub fn Broker.publish_will(edit self, client: ClientId) {
   if @access.may_write(client, will.topic) { @distribute(will, left_out: client) }
 }
 
-// Closes every outbox, unless a will has yet to be published. Returns whether it did.
+// Closes every outbox, unless a message or a will may be still to come. Returns whether it did.
 pub fn Broker.finish_stop(edit self) -> Bool {
   // While any client is still being read, its messages have to be able to reach every queue.
   claim every client, _ in old @links { @unheard.has(client) or identical(self, old self) }
 
-  claim result == every client: ClientId { (old self).will_of(client) is none }
+  claim result == every client, link in old @links { @unheard.has(client) and link.will is none }
   claim if result {
     every client: ClientId {
       was_closed((old @links).get(client), :stopped, @links.get(client))
@@ -533,7 +533,10 @@ pub fn Broker.finish_stop(edit self) -> Bool {
     identical(self, old self)
   }
 
-  if @links.any((_, link) => link.will is not none) { return false }
+  if @links.any((client, link) => not @unheard.has(client) or link.will is not none) {
+    return false
+  }
+
   for _, edit link in @links { link.outbox.close(:stopped) }
   true
 }

@@ -123,6 +123,8 @@ test "a stop closes no queue until the last will is in it, however full it was" 
   }
 
   hub.leave(id("a"))
+  expect not hub.finish_stop()
+  hub.cut_off(id("w"))
   expect hub.finish_stop()
   expect hub.drain(id("w")) == [:publish(note("t", "on")), :publish(will), :publish(will)]
   expect hub.ending(id("w")) == :stopped

@@ -1,6 +1,6 @@
 // Publishes the wills when the broker is stopped, under `--wills-at-stop`. Each connection reads
 // what its client had already sent, and is then cut off. One task publishes the wills of those that
-// have been, and the connections stay open until they've been sent the last of them.
+// have been, and the connections stay open until all are cut off and they've been sent everything.
 import net
 import tasks
 import server/listener

@@ -1,7 +1,8 @@
 # Notes
 
 ## Open questions about the spec
-- **If a stop has no time to finish reading a client, should its will be published anyway?** It isn't, since a goodbye may be in what's unread, and rule 4 outranks rule 11. It takes many hundreds of clients flooding at once. Wills are also lost if they, and the messages that were already held back, are more than the broker can publish in time. There rule 12 outranks rule 11. README.md has the sizes.
+- **Does rule 13 cover a retained message when memory really is full?** It doesn't. Kept sessions stop short of that point, and clients that lag are closed first, but other retained messages can use up the rest. The message is then refused, and MQTT can only do that by closing its sender. The same goes for a client's 1,001st QoS 2 message under way.
+- **How fast does "keep reading" have to be in rule 13?** Fast enough to catch up within a second once memory is short, if you're the furthest behind. Otherwise the senders would go at your pace, and rule 6 outranks rule 13. Kept sessions leave less room to be behind in.
 
 ## Rules that must always hold
 1. I get one copy of each message that I subscribed to and may read, however many of my filters match, in the order of publishing. If I read as fast as I'm written to, that holds however large the burst.
@@ -18,6 +19,8 @@
 12. With `--wills-at-stop`, no client can keep the broker from exiting within 10 seconds of SIGTERM or Ctrl-C.
 13. Under a memory limit, if I send small messages and keep reading, another client's kept session or unread messages never cost me my connection.
 14. With `--wills-at-stop`, what I had already sent is delivered just the same whether or not I have a will.
+
+Rules 4 and 12 outrank rule 11. So a client that a stop has no time to finish reading leaves no will, since a goodbye may be in what's unread, and wills that there's no time to publish are lost.
 
 Without `--users`, everyone may read and write every topic, and there are no passwords. Under a low memory limit, rules 6 and 13 matter more than how late refusals begin.
 
@@ -55,6 +58,6 @@ Without `--users`, everyone may read and write every topic, and there are no pas
 
 In a stop with `--wills-at-stop`:
 - A CONNECT that hasn't been accepted by the signal is closed with no CONNACK. It takes nobody's id, and leaves no will.
-- What a client had already sent is still read, within the limits in README.md. So its messages come before its will, and its goodbye counts.
+- What a client had already sent is still read, within the limits in README.md. So its messages come before its will, and its goodbye counts. No subscriber is closed until that's over for every client.
 - The wills of the clients that are cut off wait for no subscriber, and no subscriber is closed for being too far behind, unless memory is short.
 - A client that was already being closed at the signal has its will published once too. It isn't sent the others' wills.

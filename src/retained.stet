@@ -142,7 +142,6 @@ fn Retained.search(self, filters: [Filter]) -> List<Frozen<Message>> {
   sifter = if filters.size > few_filters and not stems.is_empty() { Sieve(filters) } else { none }
   var found = List<Frozen<Message>>()
   for at, stem in stems {
-    invariant @are_wanted(filters, found)
     invariant every entry in @messages.entries() {
       every earlier in stems[..at] {
         if entry.key.starts_with(earlier) and is_wanted(filters, entry.value.topic) {

@@ -143,8 +143,6 @@ proof fn begins_with_its_levels(topic: Topic, first: [Text]) {
     topic.name.starts_with(first.join("/") + "/")
   }
 
-  parts_rejoin(topic.name, topic.name.parts('/'), "/")
-  prove topic.levels.join("/") == topic.name
   if 0 < first.size < topic.levels.size { joins_in_two(topic.levels, first.size) }
 }
 

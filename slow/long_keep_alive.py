@@ -10,9 +10,10 @@ import select
 import sys
 import time
 
-sys.dont_write_bytecode = True
 sys.path.insert(0, str(pathlib.Path(__file__).resolve().parent.parent / "test"))
-from sockets import Client, broker, publish
+from harness.client import Client
+from harness.process import broker
+from harness.wire import publish
 
 KEEP_ALIVE = 41
 DUE = 1.5 * KEEP_ALIVE

@@ -2,12 +2,13 @@
 """Sends the broker far more at once than a client's queue can hold, on real sockets."""
 import concurrent.futures
 import contextlib
-import sys
 import threading
 import time
 
-sys.dont_write_bytecode = True
-from sockets import DISCONNECT, MIB, Client, broker, field, frame, publish
+from harness import run_checks
+from harness.client import Client
+from harness.process import broker
+from harness.wire import DISCONNECT, GRANTED, MIB, publish, suback, subscribe
 
 pool = concurrent.futures.ThreadPoolExecutor(64)
 
@@ -163,9 +164,9 @@ def subscribe_three_times(wanted, topics):
         kept = b"".join(publish(topic, b"21.5", retain=True) for topic in sorted(topics))
         client = Client("dashboard")
         client.send(kept)
-        ids = [b"\x00\x01", b"\x00\x02", b"\x00\x03"]
-        client.send(b"".join(frame(0x82, each + field(wanted) + b"\x00") for each in ids))
-        answers = b"".join(frame(0x90, each + b"\x00") + kept for each in ids)
+        ids = [1, 2, 3]
+        client.send(b"".join(subscribe([wanted], each) for each in ids))
+        answers = b"".join(suback([GRANTED], each) + kept for each in ids)
         assert read(client, len(answers)) == answers
         client.sync()
 
@@ -204,8 +205,4 @@ def check_memory_that_is_short_now_and_then():
 
 
 if __name__ == "__main__":
-    for name, check in list(globals().items()):
-        if name.startswith("check_"):
-            began = time.monotonic()
-            check()
-            print(f"{name}: {time.monotonic() - began:.1f} s", flush=True)
+    run_checks(globals())

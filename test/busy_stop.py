@@ -1,10 +1,10 @@
 #!/usr/bin/env python3
 """Stops the built broker, under --wills-at-stop, while it has more work than there's time for."""
-import sys
 import time
 
-sys.dont_write_bytecode = True
-from sockets import DISCONNECT, MIB, Client, publish
+from harness import run_checks
+from harness.client import Client
+from harness.wire import DISCONNECT, MIB, publish
 from stop import broker_with_wills, device, expect_wills, numbered, stopping
 
 
@@ -53,8 +53,4 @@ def check_stuck_subscriber_and_slow_packets():
 
 
 if __name__ == "__main__":
-    for name, check in list(globals().items()):
-        if name.startswith("check_"):
-            began = time.monotonic()
-            check()
-            print(f"{name}: {time.monotonic() - began:.1f} s", flush=True)
+    run_checks(globals())

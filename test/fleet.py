@@ -3,27 +3,22 @@
 mustn't slow it.
 """
 import resource
-import sys
-import time
 
-sys.dont_write_bytecode = True
-from sockets import Client, broker, cost, field, frame, publish
+from harness import run_checks
+from harness.client import Client
+from harness.process import broker, cost
+from harness.wire import GRANTED, publish, suback, subscribe
 
 resource.setrlimit(resource.RLIMIT_NOFILE, [resource.getrlimit(resource.RLIMIT_NOFILE)[1]] * 2)
-SUBACK = b"\x90\x03\x00\x01\x00"
-
-
-def subscribe(wanted):
-    return frame(0x82, b"\x00\x01" + field(wanted) + b"\x00")
 
 
 def check_10000_devices_at_once():
     def subscribe_all(stem, expected):
         for n, device in enumerate(devices):
-            device.send(subscribe(f"{stem}/{n}/#"))
+            device.send(subscribe([f"{stem}/{n}/#"]))
         other.sync()
         for n, device in enumerate(devices):
-            device.expect(SUBACK)
+            device.expect(suback([GRANTED]))
             device.expect_in_any_order(expected(n))
 
     def kept(n):
@@ -70,8 +65,4 @@ def check_any_filters_that_rule_the_topics_out():
 
 
 if __name__ == "__main__":
-    for name, check in list(globals().items()):
-        if name.startswith("check_"):
-            began = time.monotonic()
-            check()
-            print(f"{name}: {time.monotonic() - began:.1f} s", flush=True)
+    run_checks(globals())

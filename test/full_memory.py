@@ -4,14 +4,15 @@ mustn't lose its connection.
 """
 import contextlib
 import itertools
-import sys
 import time
 
-sys.dont_write_bytecode = True
 from bursts import READING_SIZE, pool, read
+from harness import run_checks
+from harness.client import Client
+from harness.process import broker
+from harness.wire import MIB, publish
 from little_memory import expect_burst, join_devices
 from resumes import SHAPES, hoard
-from sockets import MIB, Client, broker, publish
 
 
 def retained(stream):
@@ -99,8 +100,4 @@ def check_full_retained_store_keeps_no_device_out():
 
 
 if __name__ == "__main__":
-    for name, check in list(globals().items()):
-        if name.startswith("check_"):
-            began = time.monotonic()
-            check()
-            print(f"{name}: {time.monotonic() - began:.1f} s", flush=True)
+    run_checks(globals())

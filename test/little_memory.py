@@ -1,12 +1,11 @@
 #!/usr/bin/env python3
 """Sends bursts to a broker with a memory limit, past subscribers that never read."""
 import contextlib
-import sys
-import time
 
-sys.dont_write_bytecode = True
 from bursts import expect_in_order, pool, read, readings
-from sockets import Client, Refused, broker
+from harness import run_checks
+from harness.client import Client, Refused
+from harness.process import broker
 
 
 def join_devices(count):
@@ -50,8 +49,4 @@ def check_as_many_devices_as_there_are_slots():
 
 
 if __name__ == "__main__":
-    for name, check in list(globals().items()):
-        if name.startswith("check_"):
-            began = time.monotonic()
-            check()
-            print(f"{name}: {time.monotonic() - began:.1f} s", flush=True)
+    run_checks(globals())

@@ -7,27 +7,29 @@ import contextlib
 import functools
 import itertools
 import os
-import socket
-import struct
 import subprocess
 import sys
 import tempfile
 import time
 
-sys.dont_write_bytecode = True
-from sockets import DISCONNECT, MIB, PING, PORT, Client, broker, field, frame, publish
+from harness.client import Client, dial
+from harness.process import PORT, broker
+from harness.wire import (
+    DISCONNECT, GRANTED, MIB, PING, REFUSED, connack, connect, publish, publish_at_qos_2, pubrel,
+    suback, subscribe, unsubscribe,
+)
 
 
 def filters(make, _limit):
     for n, hoarder in enumerate([Client(f"hoarder{n}", kept=True) for n in range(8)]):
-        body = b"".join(field(make(f"{n}-{k}")) + b"\x00" for k in range(1000))
+        request = subscribe(make(f"{n}-{k}") for k in range(1000))
         with contextlib.suppress(OSError):  # There may be no memory to read the packet.
-            hoarder.send(frame(0x82, b"\x00\x01" + body) + DISCONNECT)
+            hoarder.send(request + DISCONNECT)
         hoarder.expect_end()
 
 
 def unreleased_messages(limit):
-    messages = b"".join(frame(0x34, field("t") + struct.pack(">H", n)) for n in range(1, 65_536))
+    messages = b"".join(publish_at_qos_2("t", n) for n in range(1, 65_536))
     for hoarder in [Client(f"hoarder{n}", kept=True) for n in range(limit)]:
         with contextlib.suppress(OSError):
             hoarder.send(messages + DISCONNECT)
@@ -38,10 +40,9 @@ def wills(limit):
     """Each connection is accepted or refused, and none is just reset."""
     hoarders = []
     for n in range(5 * limit):
-        hoarder = socket.create_connection(("127.0.0.1", PORT), timeout=30)
-        header = field("MQTT") + b"\x04\x06\x00\x00" + field(f"hoarder{n}")
-        hoarder.sendall(frame(0x10, header + field("x" * 65_535) * 2))
-        assert hoarder.recv(4) in (b"\x20\x02\x00\x00", b"\x20\x02\x00\x03")
+        hoarder = dial()
+        hoarder.sendall(connect(f"hoarder{n}", will=["x" * 65_535] * 2))
+        assert hoarder.recv(4) in (connack(), connack(3))
         hoarders.append(hoarder)
     return hoarders
 
@@ -84,11 +85,12 @@ def replays(limit):
         messages = b"".join(publish(f"t/{batch:03}-{n:04}", b"1", True) for n in range(50 * limit))
         kept += messages
         client = Client("client")
-        client.send(messages + frame(0x82, b"\x00\x01" + field("t/#") + b"\x00"))
-        client.expect(b"\x90\x03\x00\x01")
-        if client.input.read(1) == b"\x80":
+        client.send(messages + subscribe(["t/#"]))
+        answer = client.input.read(len(suback([GRANTED])))
+        if answer == suback([REFUSED]):
             assert batch > 20, "it's refused while there's plenty of room"
             return
+        assert answer == suback([GRANTED])
         client.expect(kept)
         client.leave()
 
@@ -102,8 +104,8 @@ WAYS = {
     "wills": wills,
     **{f"{n} backlogs a MiB": functools.partial(backlogs, n) for n in [2.2, 3.6, 4.4]},
     "unread PINGRESPs": functools.partial(unread_replies, PING),
-    "unread PUBCOMPs": functools.partial(unread_replies, frame(0x62, b"\x00\x01")),
-    "unread UNSUBACKs": functools.partial(unread_replies, frame(0xA2, b"\x00\x01" + field("t"))),
+    "unread PUBCOMPs": functools.partial(unread_replies, pubrel(1)),
+    "unread UNSUBACKs": functools.partial(unread_replies, unsubscribe(["t"])),
     "unread wills": unread_wills,
     "replays": replays,
 }

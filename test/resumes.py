@@ -5,17 +5,16 @@ whole or get code 3, and the other clients have to carry on.
 import concurrent.futures
 import contextlib
 import itertools
-import struct
-import sys
-import time
 
-sys.dont_write_bytecode = True
-from sockets import DISCONNECT, Client, Refused, broker, field, frame, publish
+from harness import run_checks
+from harness.client import Client, Refused
+from harness.process import broker
+from harness.wire import DISCONNECT, GRANTED, publish, publish_at_qos_2, suback, subscribe
 
 
 def is_granted(client, filters):
-    client.send(frame(0x82, b"\x00\x01" + b"".join(field(each) + b"\x00" for each in filters)))
-    granted = frame(0x90, b"\x00\x01" + bytes(len(filters)))
+    client.send(subscribe(filters))
+    granted = suback([GRANTED] * len(filters))
     return client.input.read(len(granted)) == granted
 
 
@@ -121,7 +120,7 @@ def check_any_session_fits_if_nothing_else_has_grown():
 
 
 def check_sessions_with_no_filters():
-    unreleased = b"".join(frame(0x34, field("t") + struct.pack(">H", n + 1)) for n in range(65_535))
+    unreleased = b"".join(publish_at_qos_2("t", n) for n in range(1, 65_536))
     for packets in [b"", unreleased]:
         with broker(STET_MEMORY="64M"):
             others = Bystanders()
@@ -137,8 +136,4 @@ def check_sessions_with_no_filters():
 
 
 if __name__ == "__main__":
-    for name, check in list(globals().items()):
-        if name.startswith("check_"):
-            began = time.monotonic()
-            check()
-            print(f"{name}: {time.monotonic() - began:.1f} s", flush=True)
+    run_checks(globals())

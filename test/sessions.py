@@ -1,22 +1,19 @@
 #!/usr/bin/env python3
 """Takes the built broker to its real limit on kept sessions."""
-import socket
-import sys
 import tempfile
 
-sys.dont_write_bytecode = True
-from sockets import DISCONNECT, PORT, Client, broker, field, frame, publish
+from harness.client import Client, dial
+from harness.process import broker
+from harness.wire import DISCONNECT, connack, connect, publish
 
 LIMIT = 100_000
-ACCEPTED, BAD_ID = b"\x20\x02\x00\x00", b"\x20\x02\x00\x02"
+ACCEPTED, BAD_ID = connack(), connack(2)
 
 
 def visit(name):
     """Asks for a kept session and leaves. Returns the CONNACK."""
-    with socket.socket() as visitor:
-        visitor.settimeout(30)
-        visitor.connect(("127.0.0.1", PORT))
-        visitor.sendall(frame(0x10, field("MQTT") + b"\x04\x00\x00\x00" + field(name)) + DISCONNECT)
+    with dial() as visitor:
+        visitor.sendall(connect(name, kept=True) + DISCONNECT)
         return visitor.makefile("rb").read()
 
 

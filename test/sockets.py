@@ -2,132 +2,15 @@
 """Tries the built broker on what a simulation can't show: real sockets, and the largest sizes."""
 import contextlib
 import os
-import socket
-import struct
-import subprocess
 import threading
 import time
 
-PORT = int(os.environ["PORT"])
-MIB = 1 << 20
-PING, PONG, DISCONNECT = b"\xc0\x00", b"\xd0\x00", b"\xe0\x00"
-
-
-def frame(first_byte, body):
-    head, left = [first_byte], len(body)
-    while left > 127:
-        head.append(128 + left % 128)
-        left //= 128
-    return bytes(head + [left]) + body
-
-
-def field(text):
-    return struct.pack(">H", len(text)) + text.encode()
-
-
-def publish(topic, payload=b"", retain=False):
-    return frame(0x30 + retain, field(topic) + payload)
-
-
-class Refused(Exception):
-    def __init__(self, code):
-        self.code = code
-
-
-class Client:
-    def __init__(
-        self, name, filters=(), will=False, keep_alive=0, kept=False, resumes=False, login=()
-    ):
-        """`will` is a topic and a payload, or True for the client's name on the topic "will"."""
-        self.socket = socket.create_connection(("127.0.0.1", PORT), timeout=30)
-        self.input = self.socket.makefile("rb")
-        flags = (0x04 if will else 0) | (0 if kept or resumes else 0x02) | (0xC0 if login else 0)
-        header = field("MQTT") + struct.pack(">BBH", 4, flags, keep_alive)
-        fields = [name, *(["will", name] if will is True else will or []), *login]
-        self.send(frame(0x10, header + b"".join(map(field, fields))))
-        reply = self.input.read(4)
-        if reply[:3] == b"\x20\x02\x00" and reply[3]:
-            self.close()
-            raise Refused(reply[3])
-        assert reply == bytes([0x20, 2, resumes, 0]), f"its CONNECT was answered with {reply}"
-        if filters:
-            self.subscribe(filters)
-
-    def send(self, data):
-        self.socket.sendall(data)
-
-    def expect(self, data):
-        got = self.input.read(len(data))
-        assert got == data, f"expected {len(data)} bytes, {data[:40]}, and got {len(got)}, {got[:40]}"
-
-    def expect_in_any_order(self, packets):
-        """Each has a body of under 128 bytes."""
-        heads = (self.input.read(2) for _ in packets)
-        assert sorted(head + self.input.read(head[1]) for head in heads) == sorted(packets)
-
-    def subscribe(self, filters, code=0):
-        self.send(frame(0x82, b"\x00\x01" + b"".join(field(each) + b"\x00" for each in filters)))
-        self.expect(frame(0x90, b"\x00\x01" + bytes([code] * len(filters))))
-
-    def unsubscribe(self, filters):
-        self.send(frame(0xA2, b"\x00\x01" + b"".join(map(field, filters))))
-        self.expect(b"\xb0\x02\x00\x01")
-
-    def publish(self, topics, retain=False):
-        self.send(b"".join(publish(topic, b"1", retain) for topic in topics))
-        self.sync()
-
-    def sync(self):
-        """Checks that the broker has handled all that was sent, and has nothing else to say."""
-        self.send(PING)
-        self.expect(PONG)
-
-    def expect_end(self):
-        """Returns how many bytes came before the broker closed the connection."""
-        count = 0
-        with contextlib.suppress(ConnectionResetError):
-            while chunk := self.input.read1(MIB):
-                count += len(chunk)
-        return count
-
-    def leave(self):
-        self.send(DISCONNECT)
-        self.expect_end()
-        self.close()
-
-    def close(self):
-        self.input.close()
-        self.socket.close()
-
-
-@contextlib.contextmanager
-def broker(log=None, users=None, flags=(), **settings):
-    command = [os.environ["PROGRAM"], "--listen", f"127.0.0.1:{PORT}", *flags]
-    command += ["--users", users] if users else []
-    environment = {**os.environ, **settings}
-    process = subprocess.Popen(command, stdout=subprocess.PIPE, stderr=log, env=environment)
-    try:
-        assert process.stdout.readline().startswith(b"listening"), "the broker didn't start"
-        yield process
-        process.terminate()
-        assert process.wait(20) == 0, "the broker didn't stop cleanly"
-    finally:
-        process.kill()
-        process.wait()
-
-
-def cost(process, action):
-    """The seconds of processor time that the broker spends on the action. It has only one core, so
-    that's how long the other clients wait, and a busy machine doesn't add to it."""
-
-    def used():
-        with open(f"/proc/{process.pid}/stat") as stat:
-            ticks = stat.read().rpartition(")")[2].split()[11:13]
-        return sum(map(int, ticks)) / os.sysconf("SC_CLK_TCK")
-
-    before = used()
-    action()
-    return used() - before
+from harness import run_checks
+from harness.client import Client, dial
+from harness.process import broker, cost
+from harness.wire import (
+    DISCONNECT, MIB, PING, PONG, REFUSED, connack, connect, publish, publish_at_qos_2, pubrec,
+)
 
 
 def check_goodbye_before_reset():
@@ -283,11 +166,10 @@ def check_kept_data_fills_memory():
             for n in range(6_000):
                 hoarder.send(publish(f"kept/{n}", bytes(10_000), retain=True))
         assert hoarder.expect_end() == 0
-        sender.send(frame(0x82, b"\x00\x01" + field("more") + b"\x00"))
-        sender.expect(b"\x90\x03\x00\x01\x80")
-        with socket.create_connection(("127.0.0.1", PORT), timeout=30) as keeper:
-            keeper.sendall(frame(0x10, field("MQTT") + b"\x04\x00\x00\x00" + field("keeper")))
-            assert keeper.recv(4) == b"\x20\x02\x00\x03"
+        sender.subscribe(["more"], code=REFUSED)
+        with dial() as keeper:
+            keeper.sendall(connect("keeper", kept=True))
+            assert keeper.recv(4) == connack(3)
         sender.send(publish("news", b"still here"))
         reader.expect(publish("news", b"still here"))
         sender.send(b"".join(publish(f"kept/{n}", retain=True) for n in range(6_000)))
@@ -298,7 +180,7 @@ def check_kept_data_fills_memory():
 def check_filters_that_would_overfill_memory():
     with broker(STET_MEMORY="128M"):
         client = Client("client")
-        client.subscribe([("x" * 70 + "/") * 199 + f"{n}" for n in range(1000)], code=0x80)
+        client.subscribe([("x" * 70 + "/") * 199 + f"{n}" for n in range(1000)], code=REFUSED)
         client.subscribe(["news"])
 
 
@@ -331,14 +213,14 @@ def check_slow_reader_does_not_set_the_pace():
 
 def check_unreleased_messages_fill_memory():
     with broker(STET_MEMORY="64M"):
-        messages = b"".join(frame(0x34, field("t") + struct.pack(">H", n)) for n in range(1, 65_536))
+        messages = b"".join(publish_at_qos_2("t", n) for n in range(1, 65_536))
         for hoarder in [Client(f"hoarder{n}", kept=True) for n in range(60)]:
             with contextlib.suppress(OSError):
                 hoarder.send(messages + DISCONNECT)
             hoarder.expect_end()
         newcomer = Client("newcomer")
-        newcomer.send(frame(0x34, field("t") + b"\x00\x07"))
-        newcomer.expect(b"\x50\x02\x00\x07")
+        newcomer.send(publish_at_qos_2("t", 7))
+        newcomer.expect(pubrec(7))
 
 
 def check_many_clients():
@@ -356,8 +238,4 @@ def check_many_clients():
 
 
 if __name__ == "__main__":
-    for name, check in list(globals().items()):
-        if name.startswith("check_"):
-            began = time.monotonic()
-            check()
-            print(f"{name}: {time.monotonic() - began:.1f} s", flush=True)
+    run_checks(globals())

@@ -4,10 +4,9 @@ all that it holds. That fails if a step's work is the product of two things that
 as filters and topics. It compares two times on the same machine, so a slow one passes too.
 """
 import itertools
-import sys
 
-sys.dont_write_bytecode = True
-from sockets import Client, broker, cost
+from harness.client import Client
+from harness.process import broker, cost
 
 LEAST = 0.1  # seconds, since processor time is counted in ticks
 DEPTHS = [3, 20, 199]

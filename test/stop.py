@@ -2,12 +2,13 @@
 """Stops the built broker with real signals, under --wills-at-stop."""
 import contextlib
 import signal
-import sys
 import time
 
-sys.dont_write_bytecode = True
 from bursts import pool, readings, repeating
-from sockets import DISCONNECT, MIB, PING, Client, broker, publish
+from harness import run_checks
+from harness.client import Client
+from harness.process import broker
+from harness.wire import DISCONNECT, MIB, PING, publish
 
 
 def broker_with_wills(**settings):
@@ -130,8 +131,4 @@ def check_goodbyes_behind_a_burst():
 
 
 if __name__ == "__main__":
-    for name, check in list(globals().items()):
-        if name.startswith("check_"):
-            began = time.monotonic()
-            check()
-            print(f"{name}: {time.monotonic() - began:.1f} s", flush=True)
+    run_checks(globals())

@@ -2,20 +2,16 @@
 """Opens connections that never finish a CONNECT, which mustn't hold up the clients that have."""
 import contextlib
 import hashlib
-import socket
-import sys
 import time
 
-sys.dont_write_bytecode = True
-from sockets import MIB, PORT, Client, broker, cost, field, frame, publish
+from harness import run_checks
+from harness.client import Client, dial
+from harness.process import broker, cost
+from harness.wire import MIB, connack, connect, field, frame, publish, subscribe
 from stop import stopping, will
 from users import DASH, login, replace_file, user
 
-SLOW_SUBSCRIBE = frame(0x82, b"\x00\x01" + (field("a/" * 199 + "a") + b"\x00") * 10_000)
-
-
-def dial():
-    return socket.create_connection(("127.0.0.1", PORT), timeout=30)
+SLOW_SUBSCRIBE = subscribe(["a/" * 199 + "a"] * 10_000)
 
 
 def try_to_send(stranger, data):
@@ -67,23 +63,18 @@ def check_longest_connects():
     replace_file(f"{DASH}user {name} {digest}\nwrite #\n")
     with broker(users="users"):
         dash, device = Client("dash", ["fleet/#"], login=login("dash")), dial()
-        fields = b"".join(map(field, ["t" * 65_535, "w" * 65_535, name, password]))
 
         def hello(id_size):
-            return frame(0x10, field("MQTT") + b"\x04\xc6\x00\x00" + field("i" * id_size) + fields)
+            return connect("i" * id_size, will=("t" * 65_535, "w" * 65_535), login=(name, password))
 
         news = publish("fleet/news", bytes(4 * MIB))
         device.sendall(hello(1024) + news)
-        assert device.recv(4) == b"\x20\x02\x00\x00"
+        assert device.recv(4) == connack()
         dash.expect(news)
         refused = dial()
         refused.sendall(hello(65_535))
-        assert refused.recv(4) == b"\x20\x02\x00\x02"
+        assert refused.recv(4) == connack(2)
 
 
 if __name__ == "__main__":
-    for name, check in list(globals().items()):
-        if name.startswith("check_"):
-            began = time.monotonic()
-            check()
-            print(f"{name}: {time.monotonic() - began:.1f} s", flush=True)
+    run_checks(globals())

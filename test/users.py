@@ -6,14 +6,14 @@ import os
 import pathlib
 import signal
 import subprocess
-import sys
 import time
 
-sys.dont_write_bytecode = True
 from bursts import READING_SIZE, expect_in_order, pool, read, readings, repeating
-from sockets import MIB, PORT, Client, broker, cost, publish
+from harness import run_checks
+from harness.client import Client
+from harness.process import COMMAND, broker, cost
+from harness.wire import MIB, publish
 
-COMMAND = [os.environ["PROGRAM"], "--listen", f"127.0.0.1:{PORT}"]
 LOG = pathlib.Path("log")
 
 
@@ -177,8 +177,4 @@ def check_hangup_under_nohup():
 
 
 if __name__ == "__main__":
-    for name, check in list(globals().items()):
-        if name.startswith("check_"):
-            began = time.monotonic()
-            check()
-            print(f"{name}: {time.monotonic() - began:.1f} s", flush=True)
+    run_checks(globals())

@@ -1,37 +1,14 @@
 #!/usr/bin/env python3
 """Sends the broker far more at once than a client's queue can hold, on real sockets."""
-import concurrent.futures
 import contextlib
-import threading
 import time
 
 from harness import run_checks
+from harness.bursts import READING_SIZE, expect_in_order, readings
 from harness.client import Client
 from harness.process import broker
+from harness.threads import pool, repeating
 from harness.wire import DISCONNECT, GRANTED, MIB, publish, suback, subscribe
-
-pool = concurrent.futures.ThreadPoolExecutor(64)
-
-
-def readings(device, count):
-    head = publish(f"fleet/{device:04}/t", bytes(20))[:-20]
-    return b"".join([b"%s%020d" % (head, n) for n in range(count)])
-
-
-READING_SIZE = len(readings(0, 1))
-
-
-def read(client, size):
-    heard = client.input.read(size)
-    assert len(heard) == size, f"it was closed after {len(heard) / size:.0%}"
-    return heard
-
-
-def expect_in_order(heard, streams):
-    by_device = [[] for _ in streams]
-    for at in range(0, len(heard), READING_SIZE):
-        by_device[int(heard[at + 10 : at + 14])].append(heard[at : at + READING_SIZE])
-    assert [b"".join(each) for each in by_device] == streams
 
 
 def burst(dashboard_count, device_count, last_packet=b"", **settings):
@@ -39,7 +16,7 @@ def burst(dashboard_count, device_count, last_packet=b"", **settings):
     streams = [readings(n, 1_000_000 // device_count) for n in range(device_count)]
     dashboards = [Client(f"dashboard{n}", ["fleet/#"]) for n in range(dashboard_count)]
     devices = [Client(f"device{n}", **settings) for n in range(device_count)]
-    reads = [pool.submit(read, dashboard, 1_000_000 * READING_SIZE) for dashboard in dashboards]
+    reads = [pool.submit(dashboard.read, 1_000_000 * READING_SIZE) for dashboard in dashboards]
     for device, stream in zip(devices, streams):
         device.send(stream + last_packet)
     heard = [each.result() for each in reads]
@@ -57,25 +34,6 @@ def check_500_devices():
 def check_2000_devices():
     with broker():
         burst(1, 2000)
-
-
-@contextlib.contextmanager
-def repeating(*actions):
-    """Does each action again and again, in a thread of its own, until its connection is closed."""
-
-    def repeat(action):
-        with contextlib.suppress(OSError):
-            while not done.is_set():
-                action()
-
-    done = threading.Event()
-    threads = [pool.submit(repeat, action) for action in actions]
-    try:
-        yield
-    finally:
-        done.set()
-    for thread in threads:
-        thread.result()
 
 
 def busy_time(process):
@@ -114,7 +72,7 @@ def with_twenty_laggards(sip):
         stream, step = readings(0, 1_000_000), 10_000 * READING_SIZE
         with repeating(read_slowly):
             start, busy_before = time.monotonic(), busy_time(process)
-            heard = pool.submit(read, dashboard, len(stream))
+            heard = pool.submit(dashboard.read, len(stream))
             for n in range(20):
                 device.send(stream[n * step : (n + 1) * step])
                 laggards.append(Client(f"laggard{n:02}", ["fleet/#"], will=True))
@@ -126,7 +84,7 @@ def with_twenty_laggards(sip):
             assert idle < 3, f"the broker waited for {idle:.1f} s"
 
             wills = [publish("will", b"laggard%02d" % n) for n in range(20)]
-            assert sorted(read(watcher, len(will)) for will in wills) == wills
+            assert sorted(watcher.read(len(will)) for will in wills) == wills
         watcher.sync()
 
 
@@ -167,7 +125,7 @@ def subscribe_three_times(wanted, topics):
         ids = [1, 2, 3]
         client.send(b"".join(subscribe([wanted], each) for each in ids))
         answers = b"".join(suback([GRANTED], each) + kept for each in ids)
-        assert read(client, len(answers)) == answers
+        assert client.read(len(answers)) == answers
         client.sync()
 
 
@@ -186,7 +144,7 @@ def check_late_reader_with_little_memory():
         stream = publish("t", bytes(60_000)) * 3_000
         pool.submit(device.send, stream)
         time.sleep(0.5)
-        assert read(dashboard, len(stream)) == stream
+        assert dashboard.read(len(stream)) == stream
         dashboard.sync()
 
 
@@ -200,7 +158,7 @@ def check_memory_that_is_short_now_and_then():
         for device in devices:
             pool.submit(device.send, stream)
         for _ in devices:
-            read(dashboard, len(stream))
+            dashboard.read(len(stream))
         dashboard.sync()
 
 

@@ -4,8 +4,8 @@ import time
 
 from harness import run_checks
 from harness.client import Client
+from harness.stops import broker_with_wills, device, expect_wills, numbered, stopping
 from harness.wire import DISCONNECT, MIB, publish
-from stop import broker_with_wills, device, expect_wills, numbered, stopping
 
 
 def check_more_work_than_there_is_time_for():

@@ -6,13 +6,13 @@ import contextlib
 import itertools
 import time
 
-from bursts import READING_SIZE, pool, read
 from harness import run_checks
+from harness.bursts import READING_SIZE, expect_burst, join_devices
 from harness.client import Client
+from harness.hoards import SHAPES, hoard
 from harness.process import broker
+from harness.threads import pool
 from harness.wire import MIB, publish
-from little_memory import expect_burst, join_devices
-from resumes import SHAPES, hoard
 
 
 def retained(stream):
@@ -64,7 +64,7 @@ def check_slow_reader_outlasts_others_backlogs():
 
     def read_slowly():
         while not filled.done():
-            heard.extend(read(reader, 20_000))
+            heard.extend(reader.read(20_000))
             time.sleep(0.05)
 
     def fill():
@@ -85,7 +85,7 @@ def check_slow_reader_outlasts_others_backlogs():
             filled = pool.submit(fill)
             read_slowly()
             _stuck = filled.result()
-            assert heard + read(reader, len(news) - len(heard)) == news
+            assert heard + reader.read(len(news) - len(heard)) == news
             reader.sync()
 
 

@@ -1,30 +1,9 @@
 #!/usr/bin/env python3
 """Sends bursts to a broker with a memory limit, past subscribers that never read."""
-import contextlib
-
-from bursts import expect_in_order, pool, read, readings
 from harness import run_checks
-from harness.client import Client, Refused
+from harness.bursts import expect_burst, join_devices
+from harness.client import Client
 from harness.process import broker
-
-
-def join_devices(count):
-    """Returns those that are accepted before the first is refused."""
-    devices = []
-    with contextlib.suppress(Refused):
-        for n in range(count):
-            devices.append(Client(f"device{n}", will=(f"gone/{n}", "off")))
-    return devices
-
-
-def expect_burst(dash, devices, count, sent_as=bytes):
-    streams = [readings(n, count) for n in range(len(devices))]
-    heard = pool.submit(read, dash, sum(map(len, streams)))
-    for device, stream in zip(devices, streams):
-        device.send(sent_as(stream))
-    expect_in_order(heard.result(), streams)
-    for client in [dash, *devices]:
-        client.sync()
 
 
 def with_stuck_subscribers(limit, stuck_count, device_count):

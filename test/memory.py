@@ -13,10 +13,11 @@ import tempfile
 import time
 
 from harness.client import Client, dial
+from harness.hoards import all_qos_2_messages
 from harness.process import PORT, broker
 from harness.wire import (
-    DISCONNECT, GRANTED, MIB, PING, REFUSED, connack, connect, publish, publish_at_qos_2, pubrel,
-    suback, subscribe, unsubscribe,
+    DISCONNECT, GRANTED, MIB, PING, REFUSED, connack, connect, publish, pubrel, suback, subscribe,
+    unsubscribe,
 )
 
 
@@ -29,7 +30,7 @@ def filters(make, _limit):
 
 
 def unreleased_messages(limit):
-    messages = b"".join(publish_at_qos_2("t", n) for n in range(1, 65_536))
+    messages = all_qos_2_messages()
     for hoarder in [Client(f"hoarder{n}", kept=True) for n in range(limit)]:
         with contextlib.suppress(OSError):
             hoarder.send(messages + DISCONNECT)

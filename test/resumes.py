@@ -8,27 +8,9 @@ import itertools
 
 from harness import run_checks
 from harness.client import Client, Refused
+from harness.hoards import SHAPES, all_qos_2_messages, hoard, long_filter
 from harness.process import broker
-from harness.wire import DISCONNECT, GRANTED, publish, publish_at_qos_2, suback, subscribe
-
-
-def is_granted(client, filters):
-    client.send(subscribe(filters))
-    granted = suback([GRANTED] * len(filters))
-    return client.input.read(len(granted)) == granted
-
-
-def hoard(name, make_filter, batch=1):
-    """Leaves a kept session with all the filters that it's granted, and returns their number."""
-    try:
-        client = Client(name, kept=True)
-    except Refused:
-        return 0
-    count = 0
-    while is_granted(client, [make_filter(name, count + n) for n in range(batch)]):
-        count += batch
-    client.leave()
-    return count
+from harness.wire import DISCONNECT, publish
 
 
 def come_back(name):
@@ -55,10 +37,6 @@ class Bystanders:
         self.watch.expect(publish("gone/0", b"off"))
 
 
-def long_filter(name, n):
-    return f"{name}-{n}".ljust(65_000, "x")
-
-
 def check_first_of_many_long_sessions():
     for limit in ["128M", "256M", "512M", "1G"]:
         with broker(STET_MEMORY=limit):
@@ -72,18 +50,6 @@ def check_first_of_many_long_sessions():
                 k0.leave()
             others.expect_service()
             others.expect_will()
-
-
-# What a session's filters can be like, and how long its client's id is.
-SHAPES = {
-    "long": (long_filter, 1),
-    "just too long for a size class": (lambda name, n: f"{name}-{n}".ljust(16_385, "x"), 1),
-    "deep": (lambda name, n: f"{name}-{n}/" * 199 + "x", 1),
-    "deep and empty": (lambda name, n: "/" * 199 + f"{name}-{n}", 1),
-    "deep and long": (lambda name, n: ("x" * 257 + "/") * 199 + f"{name}-{n}", 1),
-    "short": (lambda name, n: f"{name}-{n}", 1),
-    "short, with a long id": (lambda name, n: f"{name[-5:]}-{n}", 1024),
-}
 
 
 def check_any_sessions_all_at_once():
@@ -120,8 +86,7 @@ def check_any_session_fits_if_nothing_else_has_grown():
 
 
 def check_sessions_with_no_filters():
-    unreleased = b"".join(publish_at_qos_2("t", n) for n in range(1, 65_536))
-    for packets in [b"", unreleased]:
+    for packets in [b"", all_qos_2_messages()]:
         with broker(STET_MEMORY="64M"):
             others = Bystanders()
             with contextlib.suppress(Refused):

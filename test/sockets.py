@@ -7,6 +7,7 @@ import time
 
 from harness import run_checks
 from harness.client import Client, dial
+from harness.hoards import all_qos_2_messages
 from harness.process import broker, cost
 from harness.wire import (
     DISCONNECT, MIB, PING, PONG, REFUSED, connack, connect, publish, publish_at_qos_2, pubrec,
@@ -213,7 +214,7 @@ def check_slow_reader_does_not_set_the_pace():
 
 def check_unreleased_messages_fill_memory():
     with broker(STET_MEMORY="64M"):
-        messages = b"".join(publish_at_qos_2("t", n) for n in range(1, 65_536))
+        messages = all_qos_2_messages()
         for hoarder in [Client(f"hoarder{n}", kept=True) for n in range(60)]:
             with contextlib.suppress(OSError):
                 hoarder.send(messages + DISCONNECT)

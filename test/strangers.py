@@ -7,9 +7,9 @@ import time
 from harness import run_checks
 from harness.client import Client, dial
 from harness.process import broker, cost
+from harness.stops import stopping, will
+from harness.users import DASH, login, replace_file, user
 from harness.wire import MIB, connack, connect, field, frame, publish, subscribe
-from stop import stopping, will
-from users import DASH, login, replace_file, user
 
 SLOW_SUBSCRIBE = subscribe(["a/" * 199 + "a"] * 10_000)
 

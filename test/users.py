@@ -1,61 +1,27 @@
 #!/usr/bin/env python3
 """Runs the built broker with a large users file, and with real files and signals."""
 import contextlib
-import hashlib
 import os
 import pathlib
 import signal
 import subprocess
 import time
 
-from bursts import READING_SIZE, expect_in_order, pool, read, readings, repeating
 from harness import run_checks
+from harness.bursts import READING_SIZE, expect_in_order, readings
 from harness.client import Client
 from harness.process import COMMAND, broker, cost
+from harness.threads import pool, repeating
+from harness.users import DASH, FLEET, LOG, broker_with_users, login, reload, replace_file, user
 from harness.wire import MIB, publish
-
-LOG = pathlib.Path("log")
-
-
-def login(name):
-    return name, f"key of {name}"
-
-
-def user(name, *rights):
-    digest = hashlib.sha256(login(name)[1].encode()).hexdigest()
-    return "\n".join([f"user {name} {digest}", *rights, ""])
-
-
-DASH = user("dash", "read fleet/#", "read fleet/+/status", "write cmd/#")
-FLEET = "".join(user(f"pump{n}", f"read cmd/{n}/#", f"write fleet/{n:04}/#") for n in range(10_000))
-
-
-def replace_file(text):
-    pathlib.Path("draft").write_text(text)
-    os.replace("draft", "users")
-
-
-@contextlib.contextmanager
-def broker_with(text, **settings):
-    replace_file(text)
-    with LOG.open("w") as log, broker(log, "users", **settings) as process:
-        yield process
-
-
-def reload(process, expected="users reloaded"):
-    before, deadline = len(LOG.read_text()), time.monotonic() + 30
-    process.send_signal(signal.SIGHUP)
-    while expected not in (logged := LOG.read_text()[before:]):
-        assert time.monotonic() < deadline and process.poll() is None, logged
-        time.sleep(0.01)
 
 
 def check_reloads_during_a_burst():
-    with broker_with(DASH + FLEET) as process:
+    with broker_with_users(DASH + FLEET) as process:
         streams = [readings(n, 2_000) for n in range(500)]
         dash = Client("p", ["fleet/#"], login=login("dash"))
         pumps = [Client("p", login=login(f"pump{n}")) for n in range(500)]
-        heard = pool.submit(read, dash, 1_000_000 * READING_SIZE)
+        heard = pool.submit(dash.read, 1_000_000 * READING_SIZE)
         for n, (pump, stream) in enumerate(zip(pumps, streams)):
             pump.send(stream)
             if n in (100, 250, 400):
@@ -78,13 +44,13 @@ def check_many_users_and_rights_cost_little():
     with broker() as process:
         plain = cost(process, work)
     dash = user("dash", *[f"read fleet/{n:04}/#" for n in range(10_000)])
-    with broker_with(dash + FLEET) as process:
+    with broker_with_users(dash + FLEET) as process:
         assert (took := cost(process, work)) < 0.2 + 2 * plain, (took, plain)
 
 
 def check_largest_credentials():
     name, topic = "n" * (65_535 - len(login("")[1])), "t" * 65_535
-    with broker_with(user(name, f"read {topic}", f"write {topic}")):
+    with broker_with_users(user(name, f"read {topic}", f"write {topic}")):
         client = Client("i" * 1024, [topic], login=login(name))
         largest = publish(topic, bytes(16 * MIB - 2 - len(topic)))
         client.send(publish("forbidden", bytes(16 * MIB - 11)) + largest)
@@ -92,7 +58,7 @@ def check_largest_credentials():
 
 
 def check_file_that_is_replaced():
-    with broker_with(DASH) as process:
+    with broker_with_users(DASH) as process:
         replace_file(user("renamed"))
         reload(process)
         Client("p", login=login("renamed"))
@@ -120,7 +86,7 @@ def little_memory():
         bystander.send(publish("echo", bytes(100_000)))
         bystander.expect(publish("echo", bytes(100_000)))
 
-    with broker_with(BYSTANDER + DASH, STET_MEMORY="64M") as process:
+    with broker_with_users(BYSTANDER + DASH, STET_MEMORY="64M") as process:
         bystander = Client("p", ["echo"], login=login("bystander"))
         with repeating(echo):
             yield process
@@ -172,7 +138,7 @@ def check_hangup_under_nohup():
         time.sleep(0.5)
         Client("p").sync()
     for _ in range(100):  # The signal races with the broker's start.
-        with broker_with(DASH) as process:
+        with broker_with_users(DASH) as process:
             reload(process)
 
 

@@ -38,6 +38,11 @@ class Client:
     def send(self, data):
         self.socket.sendall(data)
 
+    def read(self, size):
+        heard = self.input.read(size)
+        assert len(heard) == size, f"it was closed after {len(heard) / size:.0%}"
+        return heard
+
     def expect(self, data):
         got = self.input.read(len(data))
         assert got == data, f"expected {len(data)} bytes, {data[:40]}, and got {len(got)}, {got[:40]}"

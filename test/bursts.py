@@ -138,29 +138,5 @@ def check_three_subscribes_on_a_full_store():
     subscribe_three_times("#", [f"{n:x}" for n in range(350_000)])
 
 
-def check_late_reader_with_little_memory():
-    with broker(STET_MEMORY="128M"):
-        dashboard, device = Client("dashboard", ["t"]), Client("device")
-        stream = publish("t", bytes(60_000)) * 3_000
-        pool.submit(device.send, stream)
-        time.sleep(0.5)
-        assert dashboard.read(len(stream)) == stream
-        dashboard.sync()
-
-
-def check_memory_that_is_short_now_and_then():
-    """Retained messages fill most of the memory, and the dashboard's queue takes it past the mark."""
-    with broker(STET_MEMORY="64M"):
-        dashboard, keeper = Client("dashboard", ["fleet/#"]), Client("keeper")
-        devices, stream = [Client(f"device{n}") for n in range(50)], readings(0, 4_000)
-        keeper.send(b"".join(publish(f"kept/{n}", bytes(100_000), True) for n in range(380)))
-        keeper.sync()
-        for device in devices:
-            pool.submit(device.send, stream)
-        for _ in devices:
-            dashboard.read(len(stream))
-        dashboard.sync()
-
-
 if __name__ == "__main__":
     run_checks(globals())

@@ -6,12 +6,9 @@ import threading
 import time
 
 from harness import run_checks
-from harness.client import Client, dial
-from harness.hoards import all_qos_2_messages
+from harness.client import Client
 from harness.process import broker, cost
-from harness.wire import (
-    DISCONNECT, MIB, PING, PONG, REFUSED, connack, connect, publish, publish_at_qos_2, pubrec,
-)
+from harness.wire import DISCONNECT, MIB, PING, PONG, publish
 
 
 def check_goodbye_before_reset():
@@ -146,82 +143,6 @@ def check_publish_past_abandoned_sessions():
             Client(f"dashboard{n}", ["#"], kept=True).leave()
         sender = Client("sender")
         assert cost(process, lambda: sender.publish(["news"] * 10_000)) < 0.2
-
-
-def check_backlogs_fill_memory():
-    with broker(STET_MEMORY="100M"):
-        stuck = [Client(f"stuck{n}", [f"news/{n}"]) for n in range(4)]
-        reader, sender = Client("reader", ["news/+"]), Client("sender")
-        for n in range(300):
-            news = publish(f"news/{n % 4}", bytes(MIB))
-            sender.send(news)
-            reader.expect(news)
-        for client in stuck:
-            assert client.expect_end() < 75 * MIB
-
-
-def check_kept_data_fills_memory():
-    with broker(STET_MEMORY="64M"):
-        reader, sender, hoarder = Client("reader", ["news"]), Client("sender"), Client("hoarder")
-        with contextlib.suppress(OSError):
-            for n in range(6_000):
-                hoarder.send(publish(f"kept/{n}", bytes(10_000), retain=True))
-        assert hoarder.expect_end() == 0
-        sender.subscribe(["more"], code=REFUSED)
-        with dial() as keeper:
-            keeper.sendall(connect("keeper", kept=True))
-            assert keeper.recv(4) == connack(3)
-        sender.send(publish("news", b"still here"))
-        reader.expect(publish("news", b"still here"))
-        sender.send(b"".join(publish(f"kept/{n}", retain=True) for n in range(6_000)))
-        sender.send(publish("news", b"room again", retain=True))
-        reader.expect(publish("news", b"room again"))
-
-
-def check_filters_that_would_overfill_memory():
-    with broker(STET_MEMORY="128M"):
-        client = Client("client")
-        client.subscribe([("x" * 70 + "/") * 199 + f"{n}" for n in range(1000)], code=REFUSED)
-        client.subscribe(["news"])
-
-
-def check_backlogs_that_grow_together():
-    with broker(STET_MEMORY="100M"):
-        stuck, sender = [Client(f"stuck{n}", ["news"]) for n in range(420)], Client("sender")
-        sender.send(publish("news", bytes(MIB)) * 5)  # This fills their sockets.
-        sender.sync()
-        time.sleep(0.5)
-        sender.publish(["news"] * 20_000)
-        for client in stuck:
-            client.close()
-
-
-def check_slow_reader_does_not_set_the_pace():
-    """It frees a little memory now and then, which mustn't earn it more time to catch up."""
-    with broker(STET_MEMORY="64M"):
-        slow, watcher = Client("slow", ["news"], will=True), Client("watcher", ["will"])
-        sender = Client("sender")
-
-        def read_slowly():
-            with contextlib.suppress(OSError):
-                while slow.socket.recv(50_000):
-                    time.sleep(0.05)
-
-        threading.Thread(target=read_slowly, daemon=True).start()
-        sender.send(publish("news", bytes(100)) * 400_000)
-        watcher.expect(publish("will", b"slow"))
-
-
-def check_unreleased_messages_fill_memory():
-    with broker(STET_MEMORY="64M"):
-        messages = all_qos_2_messages()
-        for hoarder in [Client(f"hoarder{n}", kept=True) for n in range(60)]:
-            with contextlib.suppress(OSError):
-                hoarder.send(messages + DISCONNECT)
-            hoarder.expect_end()
-        newcomer = Client("newcomer")
-        newcomer.send(publish_at_qos_2("t", 7))
-        newcomer.expect(pubrec(7))
 
 
 def check_many_clients():

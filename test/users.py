@@ -1,6 +1,5 @@
 #!/usr/bin/env python3
 """Runs the built broker with a large users file, and with real files and signals."""
-import contextlib
 import os
 import pathlib
 import signal
@@ -11,7 +10,7 @@ from harness import run_checks
 from harness.bursts import READING_SIZE, expect_in_order, readings
 from harness.client import Client
 from harness.process import COMMAND, broker, cost
-from harness.threads import pool, repeating
+from harness.threads import pool
 from harness.users import DASH, FLEET, LOG, broker_with_users, login, reload, replace_file, user
 from harness.wire import MIB, publish
 
@@ -73,44 +72,6 @@ def check_pipe_is_read_only_once():
     with LOG.open("w") as log, broker(log, "pipe") as process:
         reload(process, "a pipe can be read only once")
         Client("p", login=login("dash"))
-
-
-BYSTANDER = user("bystander", "read echo", "write echo")
-
-
-@contextlib.contextmanager
-def little_memory():
-    """A bystander keeps sending itself messages, and mustn't lose any."""
-
-    def echo():
-        bystander.send(publish("echo", bytes(100_000)))
-        bystander.expect(publish("echo", bytes(100_000)))
-
-    with broker_with_users(BYSTANDER + DASH, STET_MEMORY="64M") as process:
-        bystander = Client("p", ["echo"], login=login("bystander"))
-        with repeating(echo):
-            yield process
-        echo()
-
-
-def check_files_that_outgrow_memory():
-    with little_memory() as process:
-        for copies in [1, 1, 2, 2, 0, 3, 0, 4, 0, 10, 50]:
-            replace_file(BYSTANDER + "".join(FLEET.replace("pump", f"{n}-") for n in range(copies)))
-            reload(process, "users reloaded" if copies < 10 else "can't use the users file")
-
-
-def check_user_that_fills_memory_is_removed():
-    with little_memory() as process:
-        hoarder = Client("p", login=login("dash"))
-        with contextlib.suppress(OSError):
-            for n in range(6_000):
-                hoarder.send(publish(f"cmd/{n}", bytes(10_000), retain=True))
-        assert hoarder.expect_end() == 0
-        hoarder = Client("p", login=login("dash"))
-        replace_file(BYSTANDER)
-        reload(process)
-        assert hoarder.expect_end() == 0
 
 
 def check_bad_file_at_the_start():

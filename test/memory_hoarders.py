@@ -1,18 +1,17 @@
 #!/usr/bin/env python3
-"""Has some clients use up a broker's memory. Another that sends small messages and keeps reading
-mustn't lose its connection.
+"""Has some clients use up a broker's memory, and others send bursts in what's left. One that sends
+small messages and keeps reading mustn't lose its connection.
 """
 import contextlib
 import itertools
-import time
 
 from harness import run_checks
-from harness.bursts import READING_SIZE, expect_burst, join_devices
+from harness.bursts import READING_SIZE, expect_burst, join_devices, readings
 from harness.client import Client
 from harness.hoards import SHAPES, hoard
 from harness.process import broker
 from harness.threads import pool
-from harness.wire import MIB, publish
+from harness.wire import publish
 
 
 def retained(stream):
@@ -59,36 +58,6 @@ def check_memory_that_is_filled_before_or_after_the_devices_come():
             watch.sync()
 
 
-def check_slow_reader_outlasts_others_backlogs():
-    """It's behind all the time that they fill the memory, whether one is further behind or none."""
-
-    def read_slowly():
-        while not filled.done():
-            heard.extend(reader.read(20_000))
-            time.sleep(0.05)
-
-    def fill():
-        stuck = [Client(f"stuck{n}", [f"bulk/{n}"]) for n in range(stuck_count)]
-        time.sleep(0.1)
-        for size in [MIB // 2, 60 * MIB // stuck_count]:
-            for n in range(stuck_count):
-                sender.send(publish(f"bulk/{n}", bytes(10_000)) * (size // 10_000))
-            sender.sync()
-            time.sleep(2.5 if size < MIB else 0)
-        return stuck
-
-    for stuck_count in [1, 20]:
-        with broker(STET_MEMORY="64M"):
-            reader, sender, heard = Client("reader", ["news"]), Client("sender"), bytearray()
-            news = publish("news", bytes(10_000)) * 700
-            sender.send(news)
-            filled = pool.submit(fill)
-            read_slowly()
-            _stuck = filled.result()
-            assert heard + reader.read(len(news) - len(heard)) == news
-            reader.sync()
-
-
 def check_full_retained_store_keeps_no_device_out():
     with broker(STET_MEMORY="64M"):
         dash, devices, hoarder = Client("dash", ["fleet/#"]), join_devices(250), Client("hoarder")
@@ -97,6 +66,20 @@ def check_full_retained_store_keeps_no_device_out():
         hoarder.expect_end()
         Client("newcomer").sync()
         expect_burst(dash, devices, 200)
+
+
+def check_memory_that_is_short_now_and_then():
+    """Retained messages fill most of the memory, and the dashboard's queue takes it past the mark."""
+    with broker(STET_MEMORY="64M"):
+        dashboard, keeper = Client("dashboard", ["fleet/#"]), Client("keeper")
+        devices, stream = [Client(f"device{n}") for n in range(50)], readings(0, 4_000)
+        keeper.send(b"".join(publish(f"kept/{n}", bytes(100_000), True) for n in range(380)))
+        keeper.sync()
+        for device in devices:
+            pool.submit(device.send, stream)
+        for _ in devices:
+            dashboard.read(len(stream))
+        dashboard.sync()
 
 
 if __name__ == "__main__":

@@ -1,16 +1,18 @@
 #!/usr/bin/env python3
-"""Fills a broker's memory with kept sessions, and brings their clients back. Each has to be resumed
-whole or get code 3, and the other clients have to carry on.
+"""Asks for more than fits under a memory limit: sessions, filters, messages and users. Each has to
+be granted whole or refused, and the other clients have to carry on.
 """
 import concurrent.futures
 import contextlib
 import itertools
 
 from harness import run_checks
-from harness.client import Client, Refused
+from harness.client import Client, Refused, dial
 from harness.hoards import SHAPES, all_qos_2_messages, hoard, long_filter
 from harness.process import broker
-from harness.wire import DISCONNECT, publish
+from harness.threads import repeating
+from harness.users import DASH, FLEET, broker_with_users, login, reload, replace_file, user
+from harness.wire import DISCONNECT, REFUSED, connack, connect, publish, publish_at_qos_2, pubrec
 
 
 def come_back(name):
@@ -98,6 +100,81 @@ def check_sessions_with_no_filters():
                     hoarder.close()
             others.expect_service()
             others.expect_will()
+
+
+def check_kept_data_fills_memory():
+    with broker(STET_MEMORY="64M"):
+        reader, sender, hoarder = Client("reader", ["news"]), Client("sender"), Client("hoarder")
+        with contextlib.suppress(OSError):
+            for n in range(6_000):
+                hoarder.send(publish(f"kept/{n}", bytes(10_000), retain=True))
+        assert hoarder.expect_end() == 0
+        sender.subscribe(["more"], code=REFUSED)
+        with dial() as keeper:
+            keeper.sendall(connect("keeper", kept=True))
+            assert keeper.recv(4) == connack(3)
+        sender.send(publish("news", b"still here"))
+        reader.expect(publish("news", b"still here"))
+        sender.send(b"".join(publish(f"kept/{n}", retain=True) for n in range(6_000)))
+        sender.send(publish("news", b"room again", retain=True))
+        reader.expect(publish("news", b"room again"))
+
+
+def check_filters_that_would_overfill_memory():
+    with broker(STET_MEMORY="128M"):
+        client = Client("client")
+        client.subscribe([("x" * 70 + "/") * 199 + f"{n}" for n in range(1000)], code=REFUSED)
+        client.subscribe(["news"])
+
+
+def check_unreleased_messages_fill_memory():
+    with broker(STET_MEMORY="64M"):
+        messages = all_qos_2_messages()
+        for hoarder in [Client(f"hoarder{n}", kept=True) for n in range(60)]:
+            with contextlib.suppress(OSError):
+                hoarder.send(messages + DISCONNECT)
+            hoarder.expect_end()
+        newcomer = Client("newcomer")
+        newcomer.send(publish_at_qos_2("t", 7))
+        newcomer.expect(pubrec(7))
+
+
+BYSTANDER = user("bystander", "read echo", "write echo")
+
+
+@contextlib.contextmanager
+def broker_with_bystander():
+    """A bystander keeps sending itself messages, and mustn't lose any."""
+
+    def echo():
+        bystander.send(publish("echo", bytes(100_000)))
+        bystander.expect(publish("echo", bytes(100_000)))
+
+    with broker_with_users(BYSTANDER + DASH, STET_MEMORY="64M") as process:
+        bystander = Client("p", ["echo"], login=login("bystander"))
+        with repeating(echo):
+            yield process
+        echo()
+
+
+def check_users_files_that_outgrow_memory():
+    with broker_with_bystander() as process:
+        for copies in [1, 1, 2, 2, 0, 3, 0, 4, 0, 10, 50]:
+            replace_file(BYSTANDER + "".join(FLEET.replace("pump", f"{n}-") for n in range(copies)))
+            reload(process, "users reloaded" if copies < 10 else "can't use the users file")
+
+
+def check_user_that_fills_memory_is_removed():
+    with broker_with_bystander() as process:
+        hoarder = Client("p", login=login("dash"))
+        with contextlib.suppress(OSError):
+            for n in range(6_000):
+                hoarder.send(publish(f"cmd/{n}", bytes(10_000), retain=True))
+        assert hoarder.expect_end() == 0
+        hoarder = Client("p", login=login("dash"))
+        replace_file(BYSTANDER)
+        reload(process)
+        assert hoarder.expect_end() == 0
 
 
 if __name__ == "__main__":

@@ -1,10 +1,8 @@
 #!/usr/bin/env python3
-"""Checks that no packet holds the other clients up for much longer than it took to send the broker
-all that it holds. That fails if a step's work is the product of two things that clients choose, such
-as filters and topics. It compares two times on the same machine, so a slow one passes too.
-"""
+"""Checks that no packet holds the other clients up for long."""
 import itertools
 
+from harness import run_checks
 from harness.client import Client
 from harness.process import broker, cost
 
@@ -61,11 +59,50 @@ def with_many_topics(process, depth, wildcards):
     }
 
 
-stalls = []
-for state, *shape in itertools.product([with_many_filters, with_many_topics], DEPTHS, WILDCARDS):
+def check_each_packet_against_the_time_to_load():
+    """No packet may take much longer than it took to send the broker all that it holds. That fails
+    if a step's work is the product of two things that clients choose, such as filters and topics.
+    It compares two times on the same machine, so a slow one passes too.
+    """
+    stalls, states = [], [with_many_filters, with_many_topics]
+    for state, *shape in itertools.product(states, DEPTHS, WILDCARDS):
+        with broker() as process:
+            loading, packets = state(process, *shape)
+            for name, send in packets.items():
+                if (took := cost(process, send)) > LEAST + 2 * loading:
+                    times = f"{took:.2f} s, loading {loading:.2f} s"
+                    stalls.append(f"{name} {state.__name__} {shape}: {times}")
+    assert not stalls, "\n".join(["", *stalls])
+
+
+def check_publish_past_deep_filters():
     with broker() as process:
-        loading, packets = state(process, *shape)
-        for name, send in packets.items():
-            if (took := cost(process, send)) > LEAST + 2 * loading:
-                stalls.append(f"{name} {state.__name__} {shape}: {took:.2f} s, loading {loading:.2f} s")
-assert not stalls, "\n".join(["", *stalls])
+        filters = ["a/" * (n % 199) + "+/" + "a/" * (198 - n % 199) + f"{n}" for n in range(1000)]
+        clients = [Client(f"client{n}", filters) for n in range(10)]
+        assert cost(process, lambda: clients[0].publish(["a/" * 199 + "b"])) < 0.3
+
+
+def check_unsubscribe_from_deep_filters():
+    with broker() as process:
+        client = Client("client", ["a/" * 199 + f"{n}" for n in range(1000)])
+        assert cost(process, lambda: client.unsubscribe(["a/" * 199 + "b"] * 5000)) < 0.8
+
+
+def check_subscribe_on_deep_retained_topics():
+    with broker() as process:
+        client = Client("client")
+        client.publish(["a/" * 20 + f"{n}" for n in range(50_000)], retain=True)
+        filters = ["+/" + "a/" * 19 + f"x{n}" for n in range(1000)]
+        assert cost(process, lambda: client.subscribe(filters)) < 0.5
+
+
+def check_publish_past_abandoned_sessions():
+    with broker() as process:
+        for n in range(3000):
+            Client(f"dashboard{n}", ["#"], kept=True).leave()
+        sender = Client("sender")
+        assert cost(process, lambda: sender.publish(["news"] * 10_000)) < 0.2
+
+
+if __name__ == "__main__":
+    run_checks(globals())

@@ -6,7 +6,11 @@ import sha256
 import tasks
 import server/scenarios { checkpoint }
 import ./main
-import ./wire { accepted, disconnect, field, ping, pong, publish, retain, subscribe, subscribed }
+import ./scene { ask, closes, dial, receive, say_goodbye, send, time_burst, with_broker, write }
+import ./wire {
+  accepted, disconnect, field, ping, pong, publish, publish_with_id, pubrec, retain, subscribe,
+  subscribed,
+}
 
 const fleet = """
   # Pumps
@@ -29,7 +33,7 @@ table Account | password: Str {
   dash        | "pwd"
 }
 
-const arguments: List<Text> = ["--listen", "127.0.0.1:8090", "--users", "users"]
+const arguments: List<Text> = scene.listen + ["--users", "users"]
 
 fn with_users(file: Str, scenario: fn(), flags: List<Text> = []) {
   scenarios.run(main.main, autostart: false, files: [("users", file.bytes)], () => {
@@ -40,21 +44,11 @@ fn with_users(file: Str, scenario: fn(), flags: List<Text> = []) {
 
 fn hash(password: Str) -> Text { codec.hex(sha256.sha256(password)) }
 
-// Sends bytes on the named connection, and returns what arrives within a tenth of a second.
-fn send(connection: Str, bytes: [u8]) -> List<u8> {
-  scenarios.write_bytes(connection, bytes, 100ms).bytes()
+fn is_refused(bytes: [u8], code: u8) -> Bool {
+  was_refused = closes("stranger", bytes, [0x20, 2, 0, code])
+  scenarios.close("stranger")
+  was_refused
 }
-
-fn receive(connection: Str) -> List<u8> { send(connection, []) }
-
-// Whether the broker answers these bytes by closing the connection, after sending just `last`.
-fn closes(connection: Str, bytes: [u8], last: [u8] = []) -> Bool {
-  reply = scenarios.write_bytes_until(connection, bytes, 500ms, _ => false)
-  scenarios.close(connection)
-  reply.is_closed() and reply.bytes() == last
-}
-
-fn is_refused(bytes: [u8], code: u8) -> Bool { closes("stranger", bytes, [0x20, 2, 0, code]) }
 
 const clean: u8 = 0x02
 const kept: u8 = 0x00
@@ -72,17 +66,10 @@ fn sign_in(account: Account, flags: u8 = clean, will: Str = "") {
 }
 
 // Signs in, and subscribes to a filter that brings no retained messages.
-fn watch(account: Account, filter: Str) {
+fn sign_in_and_watch(account: Account, filter: Str) {
   sign_in(account)
   expect send(account.name, subscribe([filter])) == subscribed([0])
 }
-
-// A PUBLISH with packet id 7.
-fn publish_with_id(first_byte: u8, name: Str, payload: Str) -> List<u8> {
-  wire.frame(first_byte, concat([field(name), [0, 7], payload]))
-}
-
-const pubrec: List<u8> = [0x50, 2, 0, 7]
 
 // ## Signing in
 
@@ -91,7 +78,7 @@ test "a connection that's refused takes no id, clears no session and leaves no w
   with_users(fleet, () => {
     since = checkpoint()
     sign_in(:pump1, kept, "fleet/1/status")
-    watch(:dash, "#")
+    sign_in_and_watch(:dash, "#")
     will = field("fleet/2/status") + field("off")
     expect is_refused(wire.connect("p", 0x06, rest: will), 4)
     expect is_refused(wire.connect("p", 0x86, rest: will + field("pump1")), 4)
@@ -130,14 +117,14 @@ test "a missing password isn't an empty one" with scenarios {
 
 test "two users with the same id are two clients" with scenarios {
   with_users(fleet, () => {
-    watch(:dash, "fleet/#")
+    sign_in_and_watch(:dash, "fleet/#")
     sign_in(:pump1, kept, "fleet/1/status")
     expect send("pump1", subscribe(["cmd/#"])) == subscribed([0])
     sign_in(:pump2, kept)
     expect send("pump1", publish_with_id(0x34, "fleet/1/t", "1")) == pubrec
     expect send("pump2", publish_with_id(0x34, "fleet/2/t", "2")) == pubrec
     expect receive("dash") == publish("fleet/1/t", "1") + publish("fleet/2/t", "2")
-    for pump in ["pump1", "pump2"] { expect closes(pump, disconnect) }
+    for pump in ["pump1", "pump2"] { say_goodbye(pump) }
     expect closes("pump2", hello("pump2", "pw2") + disconnect, accepted)
     expect send("pump1", hello("pump1", "pw1", flags: kept)) == wire.resumed
     expect send("dash", publish("cmd/1/valve", "open")) == []
@@ -156,7 +143,7 @@ test "a user may have many clients, and take over from its own" with scenarios {
 }
 
 test "with no users file, credentials are ignored and everyone shares the ids" with scenarios {
-  scenarios.run(main.main, settings: ["--listen", "127.0.0.1:8090"], () => {
+  with_broker(() => {
     sign_in(:pump1, kept)
     expect send("pump2", hello("pump2", "anything", flags: kept)) == wire.resumed
     expect closes("pump1", [])
@@ -198,8 +185,8 @@ test "any filter is granted, but brings only what the user may read" with scenar
 
 test "a will goes only to those that may read it" with scenarios {
   with_users(fleet, () => {
-    watch(:dash, "#")
-    watch(:pump2, "#")
+    sign_in_and_watch(:dash, "#")
+    sign_in_and_watch(:pump2, "#")
     sign_in(:pump1, will: "fleet/1/status")
     scenarios.close("pump1")
     expect receive("dash") == publish("fleet/1/status", "off")
@@ -207,38 +194,20 @@ test "a will goes only to those that may read it" with scenarios {
   })
 }
 
-// Each of a scene's own writes takes 100 ms, so tests of timing use plain sockets.
-fn dial(connect: [u8]) -> net.Conn {
-  socket = net.connect("127.0.0.1", 8090) catch _ { panic("the broker isn't listening") }
-  expect ask(socket, connect) == accepted
-  socket
-}
-
-fn ask(socket: net.Conn, bytes: [u8]) -> List<u8> {
-  var reply = List<u8>()
-  _ = Net.write(socket, bytes)
-  _ = Net.read(socket, edit reply, 100)
-  reply
-}
-
-// Sends enough to put a subscriber behind, and returns how long the broker took to handle it.
-fn time_burst(sender: net.Conn, name: Str) -> Duration {
-  start = Clock.monotonic()
-  large = publish(name, List.filled(1 << 20, u8(1)))
-  for _ in 0..10 { _ = Net.write(sender, large) }
-  expect ask(sender, ping) == pong
-  Clock.monotonic() - start
+// Enough to make a subscriber's senders wait, under the real limits.
+fn burst_to(name: Str) -> List<u8> {
+  List.filled(10, publish(name, List.filled(1 << 20, u8(1)))).join([])
 }
 
 // How long pump2 takes to send to a topic, while dash is held back because pump1 isn't reading.
 fn time_beside_held_sender(name: Str) -> Duration {
-  watch(:pump1, "#")
+  sign_in_and_watch(:pump1, "#")
   (dash, pump2) = (dial(hello("dash", "pwd")), dial(hello("pump2", "pw2")))
   (held, beside) = tasks.all(
-    () => time_burst(dash, "cmd/1/x"),
+    () => time_burst(dash, burst_to("cmd/1/x")),
     () => {
       _ = tasks.sleep(500ms)
-      time_burst(pump2, name)
+      time_burst(pump2, burst_to(name))
     },
   )
 
@@ -304,7 +273,7 @@ fn with_new_password() -> Text { fleet.replace(hash("pw1"), hash("new")) }
 
 test "new rights apply to open connections, and bring no retained messages" with scenarios {
   with_users(fleet, () => {
-    watch(:pump1, "cmd/#")
+    sign_in_and_watch(:pump1, "cmd/#")
     sign_in(:dash)
     expect send("dash", retain("cmd/2/valve", "shut")) == []
     reload(fleet.replace("cmd/1/#", "cmd/2/#") + "\nuser pump3 {hash("pw3")}")
@@ -327,6 +296,7 @@ test "a user that's removed or has a new password loses its connections and sess
     }
 
     expect closes("away", hello("pump1", "pw1", "away", kept) + disconnect, accepted)
+    scenarios.close("away")
     _ = send("dash", hello("dash", "pwd") + subscribe(["fleet/#"]))
     reload(with_new_password().replace("user pump2", "user another"))
     for pump in ["pump1", "pump2"] { expect closes(pump, []) }
@@ -358,7 +328,7 @@ test "a file that's bad or missing changes nothing, but an empty one removes eve
 
 test "a will is published only if its user may write it at that moment" with scenarios {
   with_users(fleet, () => {
-    watch(:dash, "#")
+    sign_in_and_watch(:dash, "#")
     sign_in(:pump1, will: "fleet/1/status")
     reload(fleet.replace("write fleet/1/#", ""))
     is_given_back = each(false, true)
@@ -370,7 +340,7 @@ test "a will is published only if its user may write it at that moment" with sce
 
 test "a QoS 2 message that was dropped stays so if it's repeated under new rights" with scenarios {
   with_users(fleet, () => {
-    watch(:dash, "#")
+    sign_in_and_watch(:dash, "#")
     sign_in(:pump1)
     expect send("pump1", publish_with_id(0x34, "fleet/2/t", "x")) == pubrec
     reload(fleet.replace("fleet/1/#", "fleet/#"))
@@ -381,15 +351,12 @@ test "a QoS 2 message that was dropped stays so if it's repeated under new right
 
 // Sends the packet every 40 ms, which keeps a connection that's told to end being read.
 fn chatter(socket: net.Conn, bytes: [u8], count: Int) {
-  for _ in 0..count {
-    _ = tasks.sleep(40ms)
-    _ = Net.write(socket, bytes)
-  }
+  for _ in 0..count { write(socket, bytes, after: 40ms) }
 }
 
 test "only a revoked connection's goodbye counts, even if its password is put back" with scenarios {
   with_users(fleet, () => {
-    watch(:dash, "#")
+    sign_in_and_watch(:dash, "#")
     says_goodbye = each(false, true)
     pump = dial(hello("pump1", "pw1", "p", kept, "fleet/1/status"))
     _ = tasks.all(
@@ -415,7 +382,7 @@ test "only a revoked connection's goodbye counts, even if its password is put ba
 
 test "a reload during a takeover shuts out both connections" with scenarios {
   with_users(fleet, () => {
-    watch(:dash, "#")
+    sign_in_and_watch(:dash, "#")
     pump = dial(hello("pump1", "pw1"))
     (_, reply, _) = tasks.all(
       () => {
@@ -437,11 +404,9 @@ test "a reload during a takeover shuts out both connections" with scenarios {
 // Reloads while dash is held back by pump1, which isn't reading. Returns how long dash's burst
 // took.
 fn reload_beside_held_sender(file: Str) -> Duration {
-  watch(:pump1, "#")
+  sign_in_and_watch(:pump1, "#")
   dash = dial(hello("dash", "pwd"))
-  for _ in 0..8 {
-    _ = Net.write(dash, publish("cmd/1/x", List.filled(1 << 20, u8(1))))
-  }
+  for _ in 0..8 { write(dash, publish("cmd/1/x", List.filled(1 << 20, u8(1)))) }
 
   start = Clock.monotonic()
   (waited, _) = tasks.all(
@@ -475,8 +440,9 @@ test "a message that's held back during a reload is judged by the new file" with
 
 test "reloads that leave a user as it was cost its clients nothing" with scenarios {
   with_users(fleet, () => {
-    watch(:dash, "#")
+    sign_in_and_watch(:dash, "#")
     expect closes("away", hello("pump2", "pw2", "away", kept) + disconnect, accepted)
+    scenarios.close("away")
     sign_in(:pump1)
     reading = publish("fleet/2/t", "21")
     _ = simulate(only: [], () => tasks.map(["a", "reload", "b"], name => {
@@ -502,7 +468,7 @@ test "a stop sends a subscriber only the wills that it may read" with scenarios 
     () => {
       sign_in(:pump1, will: "fleet/1/status")
       sign_in(:pump2, will: "fleet/2/status")
-      watch(:dash, "#")
+      sign_in_and_watch(:dash, "#")
       scenarios.send_sigterm()
       expect closes("dash", [], publish("fleet/1/status", "off"))
     },

@@ -45,7 +45,7 @@ data Options is cli.Cli {
 // The exit code is 2 for a bad option, and 1 for any other failure.
 fn main() { run_broker(Limits {}) }
 
-fn run_broker(limits: Limits) {
+pub fn run_broker(limits: Limits) {
   Options { listen: address, users, wills_at_stop } = cli.read<Options>("broker")
   access: Access = if users is some(file) {
     _ = Reload.wait(-1)  // From here on, no SIGHUP is missed, even under nohup.

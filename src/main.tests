@@ -5,30 +5,12 @@ import runtime
 import sim
 import tasks
 import server/scenarios { checkpoint, send_sigterm, wait, write_bytes }
-import ./wire { accepted, disconnect, ping, pong, publish, retain, subscribe, subscribed }
-
-fn with_broker(scenario: fn()) {
-  scenarios.run(main, settings: ["--listen", "127.0.0.1:8090"], scenario)
+import ./scene {
+  ask, closes, connect_with_will, dial, fillers, gone, join, read_all, receive, say_goodbye, send,
+  small_limits, time_burst, watch, with_broker, with_limits, write,
 }
-
-// Sends bytes on the named connection, and returns what arrives within a tenth of a second.
-fn send(connection: Str, bytes: [u8]) -> List<u8> { write_bytes(connection, bytes, 100ms).bytes() }
-
-// Whether the broker answers these bytes by closing the connection, after sending just `last`.
-fn closes(connection: Str, bytes: [u8], last: [u8] = []) -> Bool {
-  reply = scenarios.write_bytes_until(connection, bytes, 500ms, _ => false)
-  reply.is_closed() and reply.bytes() == last
-}
-
-// Opens a connection that has the same name as its client.
-fn join(client: Str) { expect send(client, wire.connect(client)) == accepted }
-
-fn receive(connection: Str) -> List<u8> { send(connection, []) }
-
-// Joins, and subscribes to filters that have no retained messages.
-fn watch(client: Str, filters: [Str]) {
-  join(client)
-  expect send(client, subscribe(filters)) == subscribed(List.filled(filters.size, u8(0)))
+import ./wire {
+  accepted, disconnect, ping, pong, publish, publish_with_id, pubrec, retain, subscribe, subscribed,
 }
 
 // ## Connecting
@@ -249,7 +231,7 @@ test "whatever a client sends, the others are served at once" (
     packets = [
       connect_with_will("rude"),
       retain("t", "x"),
-      publish_with_id(0x34, "x"),
+      publish_with_id(0x34, "t", "x"),
       subscribe(["t/#", "+"]),
       wire.unsubscribe(["+"]),
     ]
@@ -326,19 +308,12 @@ test "a subscription that races with an update ends on the update, and gets it o
 
 // ## Wills
 
-// The will says "gone" on the topic "will".
-fn connect_with_will(client: Str, keep_alive: u16 = 0, flags: u8 = 0x06) -> List<u8> {
-  wire.connect(client, flags, keep_alive, wire.field("will") + wire.field("gone"))
-}
-
-fn gone() -> List<u8> { publish("will", "gone") }
-
 // Starts a broker with two clients: "watcher", which subscribes to wills, and "lamp", which has
 // one.
 fn with_lamp(keep_alive: u16, scenario: fn()) {
   with_broker(() => {
     watch("watcher", ["will", "+"])
-    expect send("lamp", connect_with_will("lamp", keep_alive)) == accepted
+    expect send("lamp", connect_with_will("lamp", keep_alive: keep_alive)) == accepted
     scenario()
   })
 }
@@ -523,23 +498,6 @@ test "a refused connection leaves no will, and nor does a shutdown" with scenari
 
 // ## Last words
 
-// Each of a scene's own writes takes 100 ms, which is longer than a pause. So these tests use plain
-// sockets.
-fn dial(hello: [u8]) -> net.Conn {
-  socket = net.connect("127.0.0.1", 8090) catch _ { panic("the broker isn't listening") }
-  send_after(0s, socket, hello)
-  var reply = List<u8>()
-  _ = Net.read(socket, edit reply, accepted.size)
-  expect reply == accepted
-  socket
-}
-
-// The broker may have closed the connection by then.
-fn send_after(pause: Duration, socket: net.Conn, bytes: [u8]) {
-  _ = tasks.sleep(pause)
-  _ = Net.write(socket, bytes)
-}
-
 // Connects a lamp that has a will, and takes over its id while it's `talking`. Returns how long the
 // new connection had to wait, which the simulation makes a millisecond or two longer.
 fn take_over_lamp(talking: concurrent fn(net.Conn)) -> Duration {
@@ -559,7 +517,7 @@ fn take_over_lamp(talking: concurrent fn(net.Conn)) -> Duration {
 test "a replaced connection that keeps talking loses its id after two seconds" with scenarios {
   with_broker(() => {
     waited = take_over_lamp(lamp => {
-      for _ in 0..60 { send_after(45ms, lamp, ping) }
+      for _ in 0..60 { write(lamp, ping, after: 45ms) }
     })
 
     expect 2000ms <= waited < 2005ms
@@ -570,8 +528,8 @@ test "a replaced connection that keeps talking loses its id after two seconds" w
 test "a replaced connection that keeps talking has two seconds to say goodbye" with scenarios {
   with_broker(() => {
     waited = take_over_lamp(lamp => {
-      for _ in 0..43 { send_after(45ms, lamp, ping) }
-      send_after(45ms, lamp, disconnect)
+      for _ in 0..43 { write(lamp, ping, after: 45ms) }
+      write(lamp, disconnect, after: 45ms)
     })
 
     expect 1980ms <= waited < 1985ms
@@ -583,8 +541,8 @@ test "a replaced connection that pauses for 50 ms is ended, even inside a packet
   with_broker(() => {
     sent = each(0, 1)
     waited = take_over_lamp(lamp => {
-      send_after(0s, lamp, disconnect[..sent])
-      send_after(55ms, lamp, disconnect[sent..])
+      write(lamp, disconnect[..sent])
+      write(lamp, disconnect[sent..], after: 55ms)
     })
 
     expect 50ms <= waited < 55ms
@@ -595,7 +553,7 @@ test "a replaced connection that pauses for 50 ms is ended, even inside a packet
 test "a packet that arrives slowly isn't taken for a pause" with scenarios {
   with_broker(() => {
     _ = take_over_lamp(lamp => {
-      for byte in publish("last", "words") + disconnect { send_after(45ms, lamp, [byte]) }
+      for byte in publish("last", "words") + disconnect { write(lamp, [byte], after: 45ms) }
     })
 
     expect receive("watcher") == publish("last", "words")
@@ -606,8 +564,8 @@ test "a goodbye counts after a message that was refused" with scenarios {
   with_limits(Limits { max_retained: 0 }, () => {
     watch("watcher", ["#"])
     lamp = dial(connect_with_will("lamp"))
-    send_after(0s, lamp, retain("t", "on"))
-    send_after(45ms, lamp, disconnect)
+    write(lamp, retain("t", "on"))
+    write(lamp, disconnect, after: 45ms)
     wait(10s)
     expect receive("watcher") == []
   })
@@ -648,16 +606,11 @@ test "a will belongs to its connection, and not to the session" with scenarios {
 
 // ## Publishing at QoS 1 and 2
 
-// A PUBLISH to "t" with packet id 7.
-fn publish_with_id(first_byte: u8, payload: Str) -> List<u8> {
-  wire.frame(first_byte, concat([wire.field("t"), [0, 7], payload]))
-}
-
 test "a QoS 1 message is acknowledged, and delivered at QoS 0" with scenarios {
   with_broker(() => {
     watch("a", ["t"])
     join("b")
-    expect send("b", publish_with_id(each(0x33, 0x3B), "x")) == [0x40, 2, 0, 7]
+    expect send("b", publish_with_id(each(0x33, 0x3B), "t", "x")) == [0x40, 2, 0, 7]
     expect send("a", subscribe(["t"]))
       == concat([publish("t", "x"), subscribed([0]), retain("t", "x")])
   })
@@ -666,38 +619,28 @@ test "a QoS 1 message is acknowledged, and delivered at QoS 0" with scenarios {
 test "a QoS 2 message that's sent again is delivered once, even after a reconnect" with scenarios {
   with_broker(() => {
     watch("a", ["t"])
-    pubrec: List<u8> = [0x50, 2, 0, 7]
-    expect send("1", wire.connect("b", 0x00) + publish_with_id(0x34, "x")) == accepted + pubrec
-    expect send("2", wire.connect("b", 0x00) + publish_with_id(0x3C, "x")) == wire.resumed + pubrec
+    expect send("1", wire.connect("b", 0x00) + publish_with_id(0x34, "t", "x")) == accepted + pubrec
+    expect send("2", wire.connect("b", 0x00) + publish_with_id(0x3C, "t", "x"))
+      == wire.resumed + pubrec
     expect send("2", [0x62, 2, 0, 7]) == [0x70, 2, 0, 7]
     expect receive("a") == publish("t", "x")
 
     // The id is free once it's released, and again in a new session.
-    expect send("2", publish_with_id(0x34, "y")) == pubrec
-    expect send("3", wire.connect("b") + publish_with_id(0x34, "z")) == accepted + pubrec
+    expect send("2", publish_with_id(0x34, "t", "y")) == pubrec
+    expect send("3", wire.connect("b") + publish_with_id(0x34, "t", "z")) == accepted + pubrec
     expect receive("a") == publish("t", "y") + publish("t", "z")
   })
 }
 
 // ## At the limits, which are made small here
 
-fn with_limits(limits: Limits, scenario: fn(), flags: List<Text> = []) {
-  scenarios.run(
-    () => {
-      run_broker(limits)
-      0
-    },
-    settings: flags + ["--listen", "127.0.0.1:8090"],
-    scenario,
-  )
-}
-
 test "a retained message that's refused isn't acknowledged, delivered or kept" with scenarios {
   with_limits(Limits { max_retained: 1_000 }, () => {
     watch("watcher", ["#"])
     expect send("lamp", connect_with_will("lamp") + retain("t", "on")) == accepted
     large = "x".repeat(1_000)
-    refused = each(retain("t", large), publish_with_id(0x33, large), publish_with_id(0x35, large))
+    refused =
+      each(retain("t", large), publish_with_id(0x33, "t", large), publish_with_id(0x35, "t", large))
     expect closes("lamp", ping + refused, pong)
     expect receive("watcher") == publish("t", "on") + gone()
     expect send("watcher", subscribe(["t"])) == subscribed([0]) + retain("t", "on")
@@ -710,10 +653,10 @@ test "a QoS 2 message that was refused isn't taken for a repeat when it comes ag
     watch("watcher", ["t"])
     payload = "x".repeat(500)
     _ = send("watcher", retain("other", payload))
-    expect closes("1", wire.connect("b", 0x00) + publish_with_id(0x35, payload), accepted)
+    expect closes("1", wire.connect("b", 0x00) + publish_with_id(0x35, "t", payload), accepted)
     _ = send("watcher", retain("other", ""))
-    expect send("2", wire.connect("b", 0x00) + publish_with_id(0x3D, payload))
-      == wire.resumed + [0x50, 2, 0, 7]
+    expect send("2", wire.connect("b", 0x00) + publish_with_id(0x3D, "t", payload))
+      == wire.resumed + pubrec
     expect receive("watcher") == publish("t", payload)
   })
 }
@@ -735,11 +678,6 @@ fn keep_session(client: Str) {
 fn visit(client: Str) {
   keep_session(client)
   say_goodbye(client)
-}
-
-fn say_goodbye(client: Str) {
-  expect closes(client, disconnect)
-  scenarios.close(client)
 }
 
 // Whether the client's session is still there, with its filter.
@@ -801,10 +739,10 @@ test "a connected client's session never gives way" with scenarios {
 test "a session that has given way has no QoS 2 messages under way" with scenarios {
   with_limits(Limits { max_kept_sessions: 1 }, () => {
     watch("watcher", ["t"])
-    hello = wire.connect("a", 0x00) + publish_with_id(0x34, "x")
-    expect closes("1", hello + disconnect, accepted + [0x50, 2, 0, 7])
+    hello = wire.connect("a", 0x00) + publish_with_id(0x34, "t", "x")
+    expect closes("1", hello + disconnect, accepted + pubrec)
     visit("b")
-    expect send("2", hello) == accepted + [0x50, 2, 0, 7]
+    expect send("2", hello) == accepted + pubrec
     expect receive("watcher") == publish("t", "x") + publish("t", "x")
   })
 }
@@ -835,26 +773,6 @@ test "a client that falls too far behind is dropped, and has its will published"
 }
 
 // ## Bursts
-
-// As with the real limits, the largest message that these tests send is an eighth of a backlog.
-const small_limits = Limits { max_backlog: 64_000, max_retained: 32_000 }
-
-// Subscribes to a filter that has no retained messages.
-fn dial_and_watch(hello: [u8], filter: Str) -> net.Conn {
-  socket = dial(hello)
-  send_after(0s, socket, subscribe([filter]))
-  var reply = List<u8>()
-  _ = Net.read(socket, edit reply, 100)
-  expect reply == subscribed([0])
-  socket
-}
-
-// Reads as fast as it's written to, until it's closed or nothing has come for five seconds.
-fn read_all(socket: net.Conn) -> List<u8> {
-  var heard = List<u8>()
-  while tasks.limit_waits(5s, () => Net.read(socket, edit heard, 1 << 20)) is :ok(_) {}
-  heard
-}
 
 // What a device does as soon as it has sent its messages.
 type Parting = stays | says_goodbye | vanishes | says_goodbye_and_returns
@@ -890,13 +808,13 @@ fn Burst.send_from(self, device: Int, socket: net.Conn) {
     wire.frame(@delivery.first_byte, body)
   })
 
-  send_after(0s, socket, packets.join([]))
+  write(socket, packets.join([]))
   match @parting {
     :stays => {}
-    :says_goodbye => send_after(0s, socket, disconnect)
+    :says_goodbye => write(socket, disconnect)
     :vanishes => Net.shutdown(socket)
     :says_goodbye_and_returns => {
-      send_after(0s, socket, disconnect)
+      write(socket, disconnect)
       _again = dial(wire.connect(@topic(device)))
     }
   }
@@ -904,7 +822,7 @@ fn Burst.send_from(self, device: Int, socket: net.Conn) {
 
 // Has all the devices send at once. A dashboard has to hear each one's messages, once and in order.
 fn Burst.expect_to_be_heard(self) {
-  dashboard = dial_and_watch(wire.connect("dashboard"), "fleet/#")
+  dashboard = dial(wire.connect("dashboard"), ["fleet/#"])
   devices = List.filled_by(@devices, device => dial(@hello(device)))
   (heard, _) = tasks.all(
     () => read_all(dashboard),
@@ -920,7 +838,7 @@ fn Burst.expect_to_be_heard(self) {
     for number, packet in own { expect packet == publish(@topic(device), @payload(number)) }
   }
 
-  send_after(0s, dashboard, ping)
+  write(dashboard, ping)
   expect read_all(dashboard) == pong
 }
 
@@ -941,19 +859,6 @@ test "a subscriber that keeps reading hears all of a burst of wills" with scenar
   })
 }
 
-// A message that's more than enough to make a subscriber's senders wait.
-fn filler() -> List<u8> { publish("fleet/00", List.filled(7_500, u8(1))) }
-
-// Sends `count` of those, and returns how long it took for the broker to handle them.
-fn time_burst(device: net.Conn, count: Int) -> Duration {
-  start = Clock.monotonic()
-  send_after(0s, device, List.filled(count, filler()).join([]) + ping)
-  var reply = List<u8>()
-  _ = Net.read(device, edit reply, 100)
-  expect reply == pong
-  Clock.monotonic() - start
-}
-
 // One of them joins before each `spacing` messages, and they all read `sip` bytes every 20 ms.
 test "however many subscribers are too slow, they cost a sender under two seconds in all" (
   count: Few,
@@ -964,25 +869,28 @@ test "however many subscribers are too slow, they cost a sender under two second
   with_limits(small_limits, () => {
     sim.set_max_delay(0ms)
     watch("watcher", ["will"])
-    dashboard = dial_and_watch(wire.connect("dashboard"), "fleet/#")
+    dashboard = dial(wire.connect("dashboard"), ["fleet/#"])
     device = dial(wire.connect("device"))
     var laggards = List<net.Conn>(), waited = 0s
     (_, heard) = tasks.all(
       () => {
         for n in 0..count {
-          laggards.push(dial_and_watch(connect_with_will("laggard {n}"), "fleet/#"))
+          laggards.push(dial(connect_with_will("laggard {n}"), ["fleet/#"]))
           waited += tasks.cancel_when(
-            () => time_burst(device, spacing),
+            () => time_burst(device, fillers(spacing)),
             () => read_slowly(laggards, sip),
           )
         }
 
-        waited += tasks.cancel_when(() => time_burst(device, 30), () => read_slowly(laggards, sip))
+        waited += tasks.cancel_when(
+          () => time_burst(device, fillers(30)),
+          () => read_slowly(laggards, sip),
+        )
       },
       () => read_all(dashboard),
     )
     expect waited < 2s
-    expect heard.size == (Int(count) * Int(spacing) + 30) * filler().size
+    expect heard.size == (Int(count) * Int(spacing) + 30) * fillers(1).size
     expect receive("watcher") == List.filled(count, gone()).join([])
   })
 }
@@ -997,18 +905,18 @@ fn read_slowly(sockets: [net.Conn], sip: u8) {
 
 test "a subscriber may pause in a burst, and again in another a minute later" with scenarios {
   with_limits(small_limits, () => {
-    dashboard = dial_and_watch(wire.connect("dashboard"), "fleet/#")
+    dashboard = dial(wire.connect("dashboard"), ["fleet/#"])
     device = dial(wire.connect("device"))
     for _ in 0..2 {
       (_, heard) = tasks.all(
-        () => time_burst(device, 30),
+        () => time_burst(device, fillers(30)),
         () => {
           _ = tasks.sleep(1.4s)
           read_all(dashboard)
         },
       )
 
-      expect heard.size == 30 * filler().size
+      expect heard.size == 30 * fillers(1).size
       _ = tasks.sleep(1m)
     }
   })
@@ -1017,12 +925,12 @@ test "a subscriber may pause in a burst, and again in another a minute later" wi
 test "only a subscriber's own senders wait for it" with scenarios {
   with_limits(small_limits, () => {
     watch("other", ["t"])
-    stuck = dial_and_watch(wire.connect("stuck"), "fleet/#")
+    stuck = dial(wire.connect("stuck"), ["fleet/#"])
     device = dial(wire.connect("device"))
     (waited, _) = tasks.all(
-      () => time_burst(device, 30),
+      () => time_burst(device, fillers(30)),
       () => {
-        send_after(200ms, stuck, publish("t", "from the subscriber"))
+        write(stuck, publish("t", "from the subscriber"), after: 200ms)
         expect receive("other") == publish("t", "from the subscriber")
         expect send("other", publish("t", "x") + ping) == publish("t", "x") + pong
         join("newcomer")
@@ -1036,10 +944,10 @@ test "only a subscriber's own senders wait for it" with scenarios {
 test "the time that a sender is held back doesn't count against its keep-alive" with scenarios {
   with_limits(small_limits, () => {
     watch("watcher", ["will"])
-    _stuck = dial_and_watch(wire.connect("stuck"), "fleet/#")
+    _stuck = dial(wire.connect("stuck"), ["fleet/#"])
     device = dial(connect_with_will("device", keep_alive: 1))
-    expect time_burst(device, 30) > 1.4s
-    send_after(1.4s, device, disconnect)
+    expect time_burst(device, fillers(30)) > 1.4s
+    write(device, disconnect, after: 1.4s)
     wait(10s)
     expect receive("watcher") == []
   })
@@ -1047,11 +955,11 @@ test "the time that a sender is held back doesn't count against its keep-alive" 
 
 test "a replaced connection that's held back past its two seconds loses nothing" with scenarios {
   with_limits(small_limits, () => {
-    _stuck = dial_and_watch(wire.connect("stuck"), "fleet/#")
+    _stuck = dial(wire.connect("stuck"), ["fleet/#"])
     _ = take_over_lamp(lamp => {
-      for _ in 0..30 { send_after(45ms, lamp, ping) }
-      burst = List.filled(15, filler()).join([])
-      send_after(0s, lamp, concat([burst, publish("last", "words"), disconnect]))
+      for _ in 0..30 { write(lamp, ping, after: 45ms) }
+      burst = fillers(15)
+      write(lamp, concat([burst, publish("last", "words"), disconnect]))
     })
 
     expect receive("watcher") == publish("last", "words")
@@ -1075,18 +983,18 @@ test "a client that keeps reading is sent all that it asks for at once" (request
   set_time_limit(120s)
   with_limits(small_limits, () => {
     kept = fill_store("loader")
-    dashboard = dial_and_watch(wire.connect("dashboard"), "fleet/#")
+    dashboard = dial(wire.connect("dashboard"), ["fleet/#"])
     exchanges = requests.map(request => match request {
       :everything_retained => (subscribe(["site/#"]), subscribed([0]) + kept)
       :nothing_retained => (subscribe(["none"]), subscribed([0]))
       :pong => (ping, pong)
       :small_echo => (publish("fleet/00", "x"), publish("fleet/00", "x"))
-      :large_echo => (filler(), filler())
+      :large_echo => (fillers(1), fillers(1))
     })
 
     (heard, _) = tasks.all(
       () => read_all(dashboard),
-      () => send_after(0s, dashboard, exchanges.flat_map(exchange => exchange.0) + ping),
+      () => write(dashboard, exchanges.flat_map(exchange => exchange.0) + ping),
     )
     expect heard == exchanges.flat_map(exchange => exchange.1) + pong
   })
@@ -1097,7 +1005,7 @@ test "a client that subscribes and never reads holds nobody up, and is closed" w
     _ = fill_store("loader")
     watch("watcher", ["will"])
     lamp = dial(connect_with_will("lamp"))
-    send_after(0s, lamp, List.filled(100, subscribe(["site/#"])).join([]))
+    write(lamp, List.filled(100, subscribe(["site/#"])).join([]))
     _ = tasks.sleep(1s)
     expect send("loader", publish("site/news", "x") + ping) == pong
     expect receive("watcher") == []
@@ -1112,13 +1020,13 @@ test "a client that reads its retained messages slowly is sent them all" with sc
     payload = List.filled(20_000, u8(1))
     kept = List.filled_by(150, n => retain("site/{n.zero_pad(3)}", payload)).join([])
     dashboard = dial(wire.connect("dashboard", keep_alive: 10))
-    send_after(0s, dashboard, concat([kept, subscribe(["site/#"]), subscribe(["#"]), ping[..1]]))
+    write(dashboard, concat([kept, subscribe(["site/#"]), subscribe(["#"]), ping[..1]]))
     var heard = List<u8>()
     while heard.size < kept.size and Net.read(dashboard, edit heard, 20_000) is :ok(_) {
       _ = tasks.sleep(450ms)
     }
 
-    send_after(0s, dashboard, ping[1..])
+    write(dashboard, ping[1..])
     expect heard + read_all(dashboard)
       == concat([subscribed([0]), kept, subscribed([0]), kept, pong])
   })
@@ -1130,13 +1038,13 @@ test "a sender that's held back at a stop loses no message, and its goodbye coun
   with_limits(
     small_limits,
     () => {
-      _stuck = dial_and_watch(wire.connect("stuck"), "fleet/#")
-      dashboard = dial_and_watch(wire.connect("dashboard"), "#")
+      _stuck = dial(wire.connect("stuck"), ["fleet/#"])
+      dashboard = dial(wire.connect("dashboard"), ["#"])
       device = dial(connect_with_will("device"))
-      (burst, says_goodbye) = (List.filled(15, filler()).join([]), each(true, false))
+      (burst, says_goodbye) = (fillers(15), each(true, false))
       (heard, _, _) = tasks.all(
         () => read_all(dashboard),
-        () => send_after(0s, device, if says_goodbye { burst + disconnect } else { burst }),
+        () => write(device, if says_goodbye { burst + disconnect } else { burst }),
         () => {
           _ = tasks.sleep(200ms)
           send_sigterm()
@@ -1156,14 +1064,14 @@ test "a client that would be held back for all of a stop still leaves its will, 
       watch("watcher", ["will"])
       device = dial(wire.connect("device"))
       for n in 0..30 {
-        send_after(0s, device, retain("kept/{n}", List.filled(50_000, u8(1))))
+        write(device, retain("kept/{n}", List.filled(50_000, u8(1))))
       }
 
       wait(1s)
       lamp = dial(connect_with_will("lamp"))
-      send_after(0s, lamp, subscribe(["kept/#"]) + subscribe(["t"]) + publish("t", disconnect))
+      write(lamp, subscribe(["kept/#"]) + subscribe(["t"]) + publish("t", disconnect))
       says_goodbye = each(true, false)
-      if says_goodbye { send_after(0s, lamp, disconnect) }
+      if says_goodbye { write(lamp, disconnect) }
       tasks.cancel_when(send_sigterm, () => {
         var heard = List<u8>()
         while tasks.sleep(50ms) is :woke { _ = Net.read_some(lamp, edit heard, 4_000) }
@@ -1180,20 +1088,20 @@ test "a client that would be held back for all of a stop still leaves its will, 
 test "a client that's behind has a second to catch up, and no more" with scenarios {
   with_broker(() => {
     watch("watcher", ["will"])
-    lamp = dial_and_watch(connect_with_will("lamp"), "fleet/#")
+    lamp = dial(connect_with_will("lamp"), ["fleet/#"])
     device = dial(wire.connect("device"))
-    _ = time_burst(device, 40)
+    _ = time_burst(device, fillers(40))
     runtime.simulate_memory_shortage(true)
     pause = each(950ms, 1100ms)
     (_, heard) = tasks.all(
-      () => time_burst(device, 1),
+      () => time_burst(device, fillers(1)),
       () => {
         _ = tasks.sleep(pause)
         read_all(lamp)
       },
     )
 
-    expect heard.size == (if pause < 1s { 41 } else { 40 }) * filler().size
+    expect heard.size == (if pause < 1s { 41 } else { 40 }) * fillers(1).size
     expect receive("watcher") == if pause < 1s { [] } else { gone() }
   })
 }
@@ -1204,7 +1112,7 @@ test "a subscriber that keeps up with a burst outlasts any short lack of memory"
   (start, length) = (each(10ms, 23ms), each(1ms, 5ms, 40ms))
   with_limits(Limits { max_backlog: 4 << 20 }, () => {
     sim.set_max_delay(0ms)
-    dashboard = dial_and_watch(wire.connect("dashboard"), "fleet/#")
+    dashboard = dial(wire.connect("dashboard"), ["fleet/#"])
     (device, bystander) = (dial(wire.connect("device")), dial(wire.connect("bystander")))
     var heard = List<u8>()
     _ = tasks.all(
@@ -1213,16 +1121,16 @@ test "a subscriber that keeps up with a burst outlasts any short lack of memory"
           _ = tasks.sleep(1ms)
         }
       },
-      () => time_burst(device, 2_500),
+      () => time_burst(device, fillers(2_500)),
       () => {
         _ = tasks.sleep(start)
         runtime.simulate_memory_shortage(true)
-        send_after(0s, bystander, ping)
+        write(bystander, ping)
         _ = tasks.sleep(length)
         runtime.simulate_memory_shortage(false)
       },
     )
-    expect heard.size == 2_500 * filler().size
+    expect heard.size == 2_500 * fillers(1).size
   })
 }
 

@@ -5,8 +5,8 @@ import sha256
 import server/scenarios
 import ./broker { Broker, Limits }
 import ./client_id { ClientId }
-import ./main
 import ./message { Message }
+import ./scene
 import ./topic { Filter, Topic }
 import ./users { Hash, Users }
 import ./wire
@@ -380,7 +380,7 @@ fn Action.packet(self) -> List<u8> {
 
 // Sends bytes, and returns the packets that arrive. They're all short, so a size takes one byte.
 fn exchange(client: Client, bytes: [u8]) -> List<List<u8>> {
-  arrived = scenarios.write_bytes(client.name, bytes, 100ms).bytes()
+  arrived = scene.send(client.name, bytes)
   var packets = List<List<u8>>(), at = 0
   while at < arrived.size {
     end = at + 2 + Int(arrived[at + 1])
@@ -399,7 +399,7 @@ fn with_replays_sorted(packets: [List<u8>]) -> List<List<u8>> {
 
 test "each connection is sent what the plain model says" (steps: FewSteps) with scenarios {
   set_time_limit(120s)
-  scenarios.run(main.main, settings: ["--listen", "127.0.0.1:8090"], () => {
+  scene.with_broker(() => {
     var model = Model {}
     for step in steps {
       is_connected = model.members[Int(step.client)].is_connected

@@ -32,6 +32,13 @@ pub fn retain(topic: Str, payload: [u8]) -> List<u8> {
   frame(0x31, concat([field(topic), payload]))
 }
 
+// These two use packet id 7.
+pub fn publish_with_id(first_byte: u8, topic: Str, payload: Str) -> List<u8> {
+  frame(first_byte, concat([field(topic), [0, 7], payload]))
+}
+
+pub const pubrec: List<u8> = [0x50, 2, 0, 7]
+
 // These four use packet id 258.
 pub fn subscribe(filters: [Str], qos: u8 = 0) -> List<u8> {
   frame(0x82, concat([[1, 2], filters.flat_map(filter => concat([field(filter), [qos]]))]))

@@ -1,4 +1,4 @@
-// These run the real main with a users file, on a simulated network and clock.
+// The whole broker, with a users file.
 import codec
 import net
 import runtime

@@ -1,9 +1,13 @@
-// These run the real main with `--wills-at-stop`, on a simulated network and clock.
-import server/scenarios { checkpoint }
-import ./scene { ask, connect_with_will, dial, gone, open_socket, with_broker, write }
-import ./wire {
-  accepted, disconnect, field, is_each_of, ping, pong, publish, subscribe, subscribed,
+// The whole broker at a signal, mostly with `--wills-at-stop`.
+import net
+import tasks
+import server/scenarios { checkpoint, send_sigterm, wait }
+import ./broker { Limits }
+import ./scene {
+  ask, closes, connect_with_will, dial, fillers, gone, join, open_socket, read_all, send,
+  small_limits, watch, with_broker, with_limits, write,
 }
+import ./wire { accepted, disconnect, is_each_of, ping, pong, publish, retain, subscribe }
 
 fn with_wills_at_stop(scenario: fn()) { with_broker(scenario, ["--wills-at-stop"]) }
 
@@ -21,7 +25,7 @@ fn read_to_end(socket: net.Conn, after: Duration = 0s) -> List<u8> {
 
 fn stop_within(limit: Duration) {
   (since, start) = (checkpoint(), Clock.monotonic())
-  scenarios.send_sigterm()
+  send_sigterm()
   expect since.exit_codes() == [0]
   expect Clock.monotonic() - start < limit
 }
@@ -97,7 +101,7 @@ test "a client that's partway through a packet is cut off like any other" with s
     stranger = open_socket()
     write(a, disconnect[..1])
     write(stranger, wire.connect("stranger")[..each(0, 5)])
-    scenarios.wait(1s)
+    wait(1s)
     stop_within(3s)
     expect read_to_end(a) == gone("will/b")
     expect read_to_end(b) == gone("will/a")
@@ -111,7 +115,7 @@ test "a CONNECT that ends after the signal takes no id, and leaves no will" with
     expect ask(a, bulk() + ping) == pong
     (stranger, hello) = (open_socket(), connect_with_will(each("dash", "new"), "will/stranger"))
     write(stranger, hello[..5])
-    scenarios.wait(1s)
+    wait(1s)
     _ = tasks.all(
       () => stop_within(5s),
       () => {
@@ -130,7 +134,7 @@ test "a will that was waiting for its client's last output at the signal is publ
     dash = dial(wire.connect("dash"), ["will/#"])
     rude = dial(connect_with_will("rude", "will/rude"), ["bulk"])
     write(rude, bulk() + [0xF0, 0])
-    scenarios.wait(200ms)
+    wait(200ms)
     stop_within(10s)
     expect read_to_end(dash) == gone("will/rude")
   })
@@ -224,5 +228,79 @@ test "whoever has a will, a stop delivers all that each client was sending" (tal
       }),
     )
     expect is_each_of(read_to_end(dash), sent.join([]))
+  })
+}
+
+// ## In a burst
+
+test "a sender that's held back at a stop loses no message, and its goodbye counts" with scenarios {
+  with_limits(
+    small_limits,
+    () => {
+      _stuck = dial(wire.connect("stuck"), ["fleet/#"])
+      dashboard = dial(wire.connect("dashboard"), ["#"])
+      device = dial(connect_with_will("device"))
+      (burst, says_goodbye) = (fillers(15), each(true, false))
+      (heard, _, _) = tasks.all(
+        () => read_all(dashboard),
+        () => write(device, if says_goodbye { burst + disconnect } else { burst }),
+        () => {
+          _ = tasks.sleep(200ms)
+          send_sigterm()
+        },
+      )
+      expect heard == if says_goodbye { burst } else { burst + gone() }
+    },
+    flags: ["--wills-at-stop"],
+  )
+}
+
+test "a client that would be held back for all of a stop still leaves its will, or its goodbye"
+    with scenarios {
+  with_limits(
+    Limits { max_backlog: 2_000_000 },
+    () => {
+      watch("watcher", ["will"])
+      device = dial(wire.connect("device"))
+      for n in 0..30 {
+        write(device, retain("kept/{n}", List.filled(50_000, u8(1))))
+      }
+
+      wait(1s)
+      lamp = dial(connect_with_will("lamp"))
+      write(lamp, subscribe(["kept/#"]) + subscribe(["t"]) + publish("t", disconnect))
+      says_goodbye = each(true, false)
+      if says_goodbye { write(lamp, disconnect) }
+      tasks.cancel_when(send_sigterm, () => {
+        var heard = List<u8>()
+        while tasks.sleep(50ms) is :woke { _ = Net.read_some(lamp, edit heard, 4_000) }
+      })
+
+      expect closes("watcher", [], if says_goodbye { [] } else { gone() })
+    },
+    flags: ["--wills-at-stop"],
+  )
+}
+
+// ## Without the option
+
+test "a shutdown doesn't wait for an idle client" with scenarios {
+  with_broker(() => {
+    join("a")
+    since = checkpoint()
+    send_sigterm()
+    expect since.exit_codes() == [0]
+    expect checkpoint().at - since.at < 1000
+  })
+}
+
+test "a refused connection leaves no will, and nor does a shutdown" with scenarios {
+  with_broker(() => {
+    watch("watcher", ["will", "+"])
+    expect send("lamp", connect_with_will("lamp")) == accepted
+    expect closes("a", connect_with_will("", flags: 0x04), [0x20, 2, 0, 2])
+    watch("later", ["will"])
+    send_sigterm()
+    for client in ["watcher", "later"] { expect closes(client, []) }
   })
 }

@@ -97,6 +97,17 @@ test "a connection that's refused takes no id, clears no session and leaves no w
   })
 }
 
+test "a name and a password have to be exact" with scenarios {
+  with_users(fleet, () => {
+    for password in ["pw1 ", "pw1\n", "pw1\0", " pw1", "PW1"] {
+      expect is_refused(hello("pump1", password), 4)
+    }
+
+    for name in ["Pump1", "pump1 "] { expect is_refused(hello(name, "pw1"), 4) }
+    sign_in(:pump1)
+  })
+}
+
 test "codes 4 and 5 come before codes 2 and 3" with scenarios {
   with_users(fleet, () => {
     runtime.simulate_memory_shortage(true)

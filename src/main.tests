@@ -164,6 +164,16 @@ test "any QoS is granted as 0, and a client's 1,001st filter is refused" with sc
   })
 }
 
+test "a filter that's removed makes room for one more, and no more" with scenarios {
+  with_broker(() => {
+    expect send("keeper", wire.connect("keeper") + retain("extra", "1")) == accepted
+    watch("a", List.filled_by(1_000, n => "t/{n}").map(name => name[..]))
+    expect send("a", subscribe(["extra"])) == subscribed([0x80])
+    expect send("a", wire.unsubscribe(["t/0"])) == wire.unsubscribed
+    expect send("a", subscribe(["extra", "t/0"])) == subscribed([0, 0x80]) + retain("extra", "1")
+  })
+}
+
 test "a clean session's filters end with its connection" with scenarios {
   with_broker(() => {
     watch("a", ["#"])
@@ -266,6 +276,23 @@ test "a wildcard brings the topics below its filter's levels, and none that only
     heard = send("a", subscribe(filters.words().list()))
     expect heard.starts_with(suback)
     expect wire.is_each_of(heard[suback.size..], names.words().map(name => retain(name, "1")))
+  })
+}
+
+test "topics are compared and measured by their bytes" with scenarios {
+  with_broker(() => {
+    kept =
+      ["caf\u{E9}/t", "cafe\u{301}/t", "Caf\u{E9}/t", "caf\u{E9}s/t"].map(name => retain(name, "1"))
+    expect send("a", wire.connect("a") + kept.join([])) == accepted
+    expect send("a", subscribe(["caf\u{E9}/#"])) == subscribed([0]) + kept[0]
+    heard = send("a", subscribe(["+/t"]))
+    expect heard.starts_with(subscribed([0]))
+    expect wire.is_each_of(heard[subscribed([0]).size..], kept)
+
+    longest = "\u{E9}".repeat(32_767) + "x"
+    expect longest.size == 65_535
+    watch("b", [longest])
+    expect send("b", publish(longest, "1")) == publish(longest, "1")
   })
 }
 

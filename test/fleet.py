@@ -2,14 +2,10 @@
 """Subscribes while much is retained. Topics that a SUBSCRIBE rules out before its first wildcard
 mustn't slow it.
 """
-import resource
-
 from harness import run_checks
 from harness.client import Client
-from harness.process import broker, cost
+from harness.process import allow_all_files, broker, cost
 from harness.wire import GRANTED, publish, suback, subscribe
-
-resource.setrlimit(resource.RLIMIT_NOFILE, [resource.getrlimit(resource.RLIMIT_NOFILE)[1]] * 2)
 
 
 def check_10000_devices_at_once():
@@ -24,6 +20,7 @@ def check_10000_devices_at_once():
     def kept(n):
         return [publish(f"fleet/{n}/m{k}", b"21", retain=True) for k in range(18)]
 
+    allow_all_files()
     with broker() as process:
         other = Client("other")
         other.send(b"".join(message for n in range(10_000) for message in kept(n)))

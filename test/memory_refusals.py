@@ -5,11 +5,12 @@ be granted whole or refused, and the other clients have to carry on.
 import concurrent.futures
 import contextlib
 import itertools
+import time
 
 from harness import run_checks
-from harness.client import Client, Refused, dial
+from harness.client import Client, Refused, dial, expect_no_reply
 from harness.hoards import SHAPES, all_qos_2_messages, hoard, long_filter
-from harness.process import broker
+from harness.process import allow_all_files, broker
 from harness.threads import repeating
 from harness.users import DASH, FLEET, broker_with_users, login, reload, replace_file, user
 from harness.wire import DISCONNECT, REFUSED, connack, connect, publish, publish_at_qos_2, pubrec
@@ -52,6 +53,20 @@ def check_first_of_many_long_sessions():
                 k0.leave()
             others.expect_service()
             others.expect_will()
+
+
+def check_session_that_fits_once_the_others_are_cleared():
+    with broker(STET_MEMORY="128M"):
+        counts = []
+        while not counts or counts[-1] >= 3:
+            counts.append(hoard(f"k{len(counts)}", long_filter))
+        assert come_back("k0") is None
+        for n in range(1, len(counts)):
+            Client(f"k{n}").leave()
+        k0, sender = Client("k0", resumes=True), Client("sender")
+        for topic in [long_filter("k0", 0), long_filter("k0", counts[0] - 1)]:
+            sender.publish([topic])
+            k0.expect(publish(topic, b"1"))
 
 
 def check_any_sessions_all_at_once():
@@ -100,6 +115,20 @@ def check_sessions_with_no_filters():
                     hoarder.close()
             others.expect_service()
             others.expect_will()
+
+
+def check_connection_past_the_last_slot():
+    allow_all_files()
+    with broker(STET_MEMORY="128M"):
+        clients = [Client(f"client{n}") for n in range(1024)]
+        with dial() as extra:
+            extra.sendall(connect("extra"))
+            expect_no_reply(extra, within=10)
+        for client in clients:
+            client.sync()
+        clients[0].leave()
+        time.sleep(0.5)
+        Client("newcomer").sync()
 
 
 def check_kept_data_fills_memory():

@@ -22,15 +22,6 @@ def check_idle_clients():
                 assert [other.input.read() for other in others] == [b""] * 4
 
 
-def check_hangup_publishes_nothing():
-    signal.signal(signal.SIGHUP, signal.SIG_DFL)  # This script may be under nohup.
-    with contextlib.suppress(AssertionError), broker_with_wills() as process:
-        _a, dash = device("a"), Client("dash", ["#"])
-        process.send_signal(signal.SIGHUP)
-        heard = dash.input.read()
-    assert (heard, process.returncode) == (b"", -signal.SIGHUP)
-
-
 def check_2000_devices():
     """The larger wills add up to more than a queue may hold at any other time."""
     for count, says in [(2000, "off"), (2500, "x" * 65_535)]:

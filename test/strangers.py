@@ -5,7 +5,7 @@ import hashlib
 import time
 
 from harness import run_checks
-from harness.client import Client, dial
+from harness.client import Client, dial, expect_no_reply
 from harness.process import broker, cost
 from harness.stops import stopping, will
 from harness.users import DASH, login, replace_file, user
@@ -17,12 +17,6 @@ SLOW_SUBSCRIBE = subscribe(["a/" * 199 + "a"] * 10_000)
 def try_to_send(stranger, data):
     with contextlib.suppress(OSError):
         stranger.sendall(data)
-
-
-def expect_no_reply(stranger, within):
-    stranger.settimeout(within)
-    with contextlib.suppress(ConnectionResetError):
-        assert stranger.recv(1) == b""
 
 
 def check_subscribes_that_end_together():

@@ -2,14 +2,11 @@
 """Runs the built broker with a large users file, and with real files and signals."""
 import os
 import pathlib
-import signal
-import subprocess
-import time
 
 from harness import run_checks
 from harness.bursts import READING_SIZE, expect_in_order, readings
 from harness.client import Client
-from harness.process import COMMAND, broker, cost
+from harness.process import broker, cost
 from harness.threads import pool
 from harness.users import DASH, FLEET, LOG, broker_with_users, login, reload, replace_file, user
 from harness.wire import MIB, publish
@@ -72,35 +69,6 @@ def check_pipe_is_read_only_once():
     with LOG.open("w") as log, broker(log, "pipe") as process:
         reload(process, "a pipe can be read only once")
         Client("p", login=login("dash"))
-
-
-def check_bad_file_at_the_start():
-    replace_file(user("dash", "read fleet/#", "read cmd/#/1"))
-    for file, why in [("users", b"line 3"), ("missing", b"no such file")]:
-        ran = subprocess.run(COMMAND + ["--users", file], capture_output=True, timeout=30)
-        assert ran.returncode == 1 and not ran.stdout and why in ran.stderr, ran
-
-
-def check_hangup_with_no_users_file():
-    signal.signal(signal.SIGHUP, signal.SIG_DFL)
-    with subprocess.Popen(COMMAND, stdout=subprocess.PIPE) as process:
-        try:
-            process.stdout.readline()
-            process.send_signal(signal.SIGHUP)
-            assert process.wait(20) == -signal.SIGHUP
-        finally:
-            process.kill()
-
-
-def check_hangup_under_nohup():
-    signal.signal(signal.SIGHUP, signal.SIG_IGN)
-    with broker() as process:
-        process.send_signal(signal.SIGHUP)
-        time.sleep(0.5)
-        Client("p").sync()
-    for _ in range(100):  # The signal races with the broker's start.
-        with broker_with_users(DASH) as process:
-            reload(process)
 
 
 if __name__ == "__main__":

@@ -13,6 +13,13 @@ def dial():
     return socket.create_connection(("127.0.0.1", PORT), timeout=30)
 
 
+def expect_no_reply(connection, within):
+    """The broker has to close it within that many seconds."""
+    connection.settimeout(within)
+    with contextlib.suppress(ConnectionResetError):
+        assert connection.recv(1) == b""
+
+
 class Refused(Exception):
     def __init__(self, code):
         self.code = code

@@ -1,6 +1,7 @@
 """Starts the built broker, and measures it."""
 import contextlib
 import os
+import resource
 import subprocess
 
 PROGRAM, PORT = os.environ["PROGRAM"], int(os.environ["PORT"])
@@ -8,7 +9,8 @@ COMMAND = [PROGRAM, "--listen", f"127.0.0.1:{PORT}"]
 
 
 @contextlib.contextmanager
-def broker(log=None, users=None, flags=(), **settings):
+def broker(log=None, users=None, flags=(), exit_code=0, **settings):
+    """Stops the broker at the end, unless it has ended. A signal's exit code is negative."""
     command = COMMAND + list(flags) + (["--users", users] if users else [])
     environment = {**os.environ, **settings}
     process = subprocess.Popen(command, stdout=subprocess.PIPE, stderr=log, env=environment)
@@ -16,10 +18,15 @@ def broker(log=None, users=None, flags=(), **settings):
         assert process.stdout.readline().startswith(b"listening"), "the broker didn't start"
         yield process
         process.terminate()
-        assert process.wait(20) == 0, "the broker didn't stop cleanly"
+        assert process.wait(20) == exit_code, f"the broker ended with {process.returncode}"
     finally:
         process.kill()
         process.wait()
+
+
+def allow_all_files():
+    """Raises the limit on open files, for this script and the brokers that it goes on to start."""
+    resource.setrlimit(resource.RLIMIT_NOFILE, [resource.getrlimit(resource.RLIMIT_NOFILE)[1]] * 2)
 
 
 def cost(process, action):

@@ -130,7 +130,7 @@ pub type Broker {
     every client: ClientId { keeps_will((old @links).get(client), @links.get(client)) }
   }
 
-  // No client is ever queued a message that it may not read. talk.stet never replies with a
+  // No client is ever queued a message that it may not read. requests.stet never replies with a
   // message.
   claim every pub method except [reply] {
     every client: ClientId {

@@ -8,32 +8,34 @@ import tasks
 import server/listener
 import ./access { Access }
 import ./broker { Broker, Hub, Limits }
+import ./departure
 import ./memory
+import ./requests
 import ./stop
 import ./talk
 import ./users_file
 import ./writer
 
 // These are the only ways to each of these calls, so new code can't go around their claims.
-claim never uses Hub.cancel_will except [talk.handle_packet, talk.leave]
+claim never uses Hub.cancel_will except [requests.handle_packet, departure.leave]
 
 claim never uses Hub.close except [
   memory.make_room,
-  talk.finish_output,
-  talk.leave,
-  talk.publish,
+  departure.finish_output,
+  departure.leave,
+  requests.publish,
   writer.send_output,
 ]
 
-claim never uses Hub.cut_off except [talk.finish_output]
-claim never uses Hub.leave except [talk.leave]
-claim never uses Hub.publish except [talk.publish]
-claim never uses Hub.publish_once except [talk.publish]
+claim never uses Hub.cut_off except [departure.finish_output]
+claim never uses Hub.leave except [departure.leave]
+claim never uses Hub.publish except [requests.publish]
+claim never uses Hub.publish_once except [requests.publish]
 claim never uses Hub.publish_will except [stop.publish_due_wills]
 claim never uses Hub.replace_users except [users_file.reload]
 claim never uses Hub.report_slow_write except [writer.send_output]
 claim never uses Hub.report_stuck except [writer.send_output]
-claim never uses Hub.subscribe except [talk.handle_packet]
+claim never uses Hub.subscribe except [requests.handle_packet]
 claim never uses Hub.take_output except [writer.send_output]
 
 data Options is cli.Cli {

@@ -48,7 +48,7 @@ pub fn sign_on(connect: Connect) -> Presence {
   client = ClientId { user, id: choose_id(connect) }
   if not make_room_for(client, connect) { fail Refusal.unavailable }
   loop {
-    stop.keep_time()
+    stop.hurry_or_exit_if_late()
     room = if connect.is_clean_session { none } else { memory.reserve_to_resume(client) }
     if room is none and not connect.is_clean_session { fail Refusal.unavailable }
     match Hub.connect(client, password, connect.is_clean_session, connect.will) {

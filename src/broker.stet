@@ -57,10 +57,8 @@ pub shared port Hub = Broker {
   unreleased_count,
   has_wills_at_stop,
   begin_stop,
-  is_stopping,
-  stopping_since,
+  stop_stage,
   hurry,
-  is_hurried,
   cut_off,
   due_wills,
   publish_will,
@@ -81,12 +79,12 @@ type Link { outbox: Outbox, will: Frozen<Message>? }
 
 // A stop that publishes the wills is `off` without `--wills-at-stop`, and then it never begins.
 // Once it's `hurried`, there's no more time for the clients' last packets.
-type Stop = off | ready | begun(since: MonotonicTime) | hurried(since: MonotonicTime)
+pub type StopStage = off | ready | begun(since: MonotonicTime) | hurried(since: MonotonicTime)
 
 pub type Broker {
   limits: Limits,
   access: Access,
-  stop: Stop,
+  stop: StopStage,
   links: Map<ClientId, Link> = Map(),
   subscriptions: Subscriptions = Subscriptions(),
   kept_sessions: Set<ClientId> = Set(),  // the clients whose sessions outlive their connections
@@ -240,7 +238,7 @@ pub fn Broker.new(limits: Limits, take access: Access, wills_at_stop: Bool = fal
   claim result.limits == limits and result.links.is_empty() and result.kept_sessions.is_empty()
   claim every subject: Topic { result.retained.latest(subject) is none }
 
-  stop: Stop = if wills_at_stop { :ready } else { :off }
+  stop: StopStage = if wills_at_stop { :ready } else { :off }
   Broker { limits, access, stop, retained: Retained(limits.max_retained) }
 }
 
@@ -437,12 +435,8 @@ pub fn Broker.leave(edit self, client: ClientId) {
 // ## Publishing the wills at a stop
 
 pub fn Broker.has_wills_at_stop(self) -> Bool { @stop is not :off }
-pub fn Broker.is_stopping(self) -> Bool { @stop is :begun(_) | :hurried(_) }
-pub fn Broker.is_hurried(self) -> Bool { @stop is :hurried(_) }
-
-pub fn Broker.stopping_since(self) -> MonotonicTime? {
-  if @stop is :begun(since) | :hurried(since) { since } else { none }
-}
+pub fn Broker.stop_stage(self) -> StopStage { @stop }
+fn Broker.is_stopping(self) -> Bool { @stop is :begun(_) | :hurried(_) }
 
 // The wills are in memory already, and there's no time to pace them. So the queues lose their
 // limit, and one subscriber can't make another miss a will.

@@ -15,7 +15,7 @@ pub unique type Presence { pub readonly client: ClientId } cleanup leave(client)
 pub fn Presence.new(client: ClientId) -> Presence { Presence { client } }
 
 pub fn finish_output(socket: net.ConnId, client: ClientId) {
-  if stop.has_begun() { stop.see_out(socket, client) }
+  stop.see_out(socket, client)
   Hub.close(client, :finished)
   _ = broker.changes_to(client).wait_until(flush_timeout, () => Hub.is_flushed(client))
 }
@@ -34,6 +34,6 @@ fn leave(client: ClientId) {
   if listener.is_draining() and not Hub.has_wills_at_stop() { Hub.cancel_will(client) }
   Hub.close(client, :finished)  // After a panic it's still open, and has no writer to wait for.
   if Hub.will_topic(client) is some(subject) { _ = pace.wait_for_subscribers(subject) }
-  stop.keep_time()
+  stop.hurry_or_exit_if_late()
   Hub.leave(client)
 }

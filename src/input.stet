@@ -23,32 +23,40 @@ pub fn next_packet(edit connection: Connection, client: ClientId, timeout: Durat
     event = connection.wait_for_more_input_or(changes, time_left, () => {
       Hub.is_told_to_end(client)
     }) catch :draining {
-      if stop.has_begun() { return none }
-      fail EndReason.draining
+      fail_unless_stopping()
+      return none
     }
 
-    if event is not :input or stop.is_hurried() { return none }
+    if event is not :input { return none }
+
+    // This comes after the wait, since each of the other connections may have had a slow packet.
+    stop.hurry_or_exit_if_late()
+    if stop.stage() is :hurried(_) { return none }
     if take_packet(edit connection) is some(next) { return next }
   }
 }
 
-// Part of a packet counts as input too, but only once.
-pub fn has_more_input(edit connection: Connection, client: ClientId, timeout: Duration) -> Bool {
-  // The listener would take a packet that there was no time to handle for part of one.
-  if Hub.is_hurried() and packet.first_frame(connection.buffered()) is not none { return true }
-  wait_for_input(edit connection, client, timeout) catch :draining {
-    if not stop.has_begun() { fail EndReason.draining }
+// Returns whether any more arrives in time. Part of a packet counts too, but only once.
+pub fn wait_for_more(edit connection: Connection, client: ClientId, timeout: Duration) -> Bool {
+  wait_in_listener(edit connection, client, timeout) catch :draining {
+    fail_unless_stopping()
 
     // After the signal, the listener only reads what has arrived, so the wait has to be here.
     socket = connection.socket
     tasks.limit_waits(timeout, () => Net.wait_for_any([socket], [])) is :ready(_)
-      and wait_for_input(edit connection, client, 0s)
+      and wait_in_listener(edit connection, client, 0s)
   }
 }
 
-fn wait_for_input(edit connection: Connection, client: ClientId, timeout: Duration) -> Bool {
+fn wait_in_listener(edit connection: Connection, client: ClientId, timeout: Duration) -> Bool {
   connection.mark_idle()
   connection.wait_for_more_input_or(broker.changes_to(client), timeout, () => false) is :input
+}
+
+// From the signal on, the listener's waits fail with `:draining`. That ends the connection, unless
+// a stop has begun that will read its last words.
+fn fail_unless_stopping() {
+  if not stop.has_begun() { fail EndReason.draining }
 }
 
 // Consumes the next packet, if all of it has arrived.

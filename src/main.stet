@@ -35,6 +35,7 @@ claim never uses Hub.publish_will except [stop.publish_due_wills]
 claim never uses Hub.replace_users except [users_file.reload]
 claim never uses Hub.report_slow_write except [writer.send_output]
 claim never uses Hub.report_stuck except [writer.send_output]
+claim never uses Hub.stop_stage except [stop.stage]
 claim never uses Hub.subscribe except [requests.handle_packet]
 claim never uses Hub.take_output except [writer.send_output]
 

@@ -76,7 +76,7 @@ fn wait_for_laggards(client: ClientId, in_the_way: [ClientId]) {
 
   // The wait goes on even if some memory is freed, or the laggards' time would keep starting again.
   while not worst.is_empty() and not Hub.is_closing(client) {
-    stop.keep_time()
+    stop.hurry_or_exit_if_late()
     waited = Clock.monotonic() - start
     if waited > max_wait { break }
     if waited > time_to_catch_up and not worst.all(laggard => Hub.is_closing(laggard)) {

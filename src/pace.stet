@@ -13,7 +13,7 @@ pub fn wait_for_subscribers(subject: Topic) -> Duration {
 
   var held = 0s
   while Hub.full_subscriber(subject) is some(subscriber) {
-    stop.keep_time()
+    stop.hurry_or_exit_if_late()
     start = Clock.monotonic()
     if not wait_for_room(subscriber, subject) { break }
     held += Clock.monotonic() - start

@@ -4,7 +4,7 @@
 import net
 import tasks
 import server/listener
-import ./broker { Hub }
+import ./broker { Hub, StopStage }
 import ./client_id { ClientId }
 import ./memory
 
@@ -23,7 +23,7 @@ pub fn run_at_signal() {
   Hub.begin_stop(Clock.monotonic())
   tasks.limit_waits(timeout - time_taken(), () => {
     while tasks.sleep(check_interval) is :woke and not Hub.finish_stop() {
-      keep_time()
+      hurry_or_exit_if_late()
       publish_due_wills()
     }
 
@@ -50,39 +50,32 @@ fn publish_due_wills() {
   }
 }
 
-// A connection can hear of the signal from the listener, before `run_at_signal` has had its turn.
-fn notice_signal() {
+// How far the stop has got. This is the only way to ask, since a connection can hear of the signal
+// from the listener before `run_at_signal` has had its turn, and then the stop has to begin here.
+pub fn stage() -> StopStage {
   if listener.is_stopping() { Hub.begin_stop(Clock.monotonic()) }
+  Hub.stop_stage()
 }
 
-pub fn has_begun() -> Bool {
-  notice_signal()
-  Hub.is_stopping()
-}
+pub fn has_begun() -> Bool { stage() is :begun(_) | :hurried(_) }
 
 // Since whichever task was first to hear of the signal.
 fn time_taken() -> Duration {
-  if Hub.stopping_since() is some(since) { Clock.monotonic() - since } else { 0s }
+  if stage() is :begun(since) | :hurried(since) { Clock.monotonic() - since } else { 0s }
 }
 
-// Holds a stop to its times. Connections call this too as they work, since thousands of them can
-// keep `run_at_signal` from its turn for many seconds.
-pub fn keep_time() {
-  notice_signal()
+// Holds a stop to its times, and ends the process once they're up. Connections call this too as
+// they work, since thousands of them can keep `run_at_signal` from its turn for many seconds.
+pub fn hurry_or_exit_if_late() {
   elapsed = time_taken()
   if elapsed >= timeout { tasks.quit(0) }
   if elapsed >= hurry_time { Hub.hurry() }
 }
 
-// Whether it's too late to handle another packet. Ask after the wait for it, since each of the
-// other connections may have had a slow one meanwhile.
-pub fn is_hurried() -> Bool {
-  keep_time()
-  Hub.is_hurried()
-}
-
-// Gives up the client's will, and waits until it has received the others, or has to end sooner.
+// If a stop has begun, this gives up the client's will, and waits until the client has received the
+// others, or has to end sooner.
 pub fn see_out(socket: net.ConnId, client: ClientId) {
+  if not has_begun() { return }
   Hub.cut_off(client)
   changes = broker.changes_to(client)
   _ = changes.wait_until(forever, () => Hub.is_closing(client))

@@ -120,7 +120,7 @@ fn handle_packets(edit connection: Connection, client: ClientId, timeout: Durati
 
   if Hub.ending(client) is some(ending) {
     if ending is not :stopped { log_ending(client, ending.explanation) }
-  } else if not Hub.is_stopping() {
+  } else if not Hub.is_told_to_end(client) {
     log_ending(client, "it was silent for too long")
     fail EndReason.idle
   }

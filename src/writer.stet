@@ -49,7 +49,7 @@ pub fn send_output(socket: net.ConnId, client: ClientId) {
       Writer.send_batch never failed and is_up_to_date()
     }
 
-    stop.keep_time()
+    stop.hurry_or_exit_if_late()
     batch = Hub.take_output(client)
     if batch.is_empty() {
       if not changes.wait_until(forever, () => Hub.has_output(client)) { return }

@@ -1,4 +1,5 @@
 // Reads a connection's CONNECT, and signs its client on or refuses it.
+import runtime { Reservation }
 import tasks
 import uuid
 import server/listener { Connection, EndReason }
@@ -46,11 +47,10 @@ pub fn sign_on(connect: Connect) -> Presence {
   }
 
   client = ClientId { user, id: choose_id(connect) }
-  if not make_room_for(client, connect) { fail Refusal.unavailable }
+  if not memory.make_room_to_connect(client, connect) { fail Refusal.unavailable }
   loop {
     stop.hurry_or_exit_if_late()
-    room = if connect.is_clean_session { none } else { memory.reserve_to_resume(client) }
-    if room is none and not connect.is_clean_session { fail Refusal.unavailable }
+    _room = room_for_session(client, connect)
     match Hub.connect(client, password, connect.is_clean_session, connect.will) {
       :accepted(displaced) => {
         presence = Presence(client)
@@ -73,6 +73,13 @@ pub fn sign_on(connect: Connect) -> Presence {
   }
 }
 
+// Returns none if it needs no room, and refuses the client if there's none to be had.
+fn room_for_session(client: ClientId, connect: Connect) -> Reservation? {
+  if connect.is_clean_session { return none }
+  room = memory.reserve_to_resume(client) else fail Refusal.unavailable
+  room
+}
+
 pub fn password_hash(connect: Connect) -> Hash? { Hash.of(try connect.password) }
 
 fn turn_away(user: Text?, why: Refusal) -> never {
@@ -89,19 +96,6 @@ fn turn_away(user: Text?, why: Refusal) -> never {
   }
 
   fail why
-}
-
-fn make_room_for(client: ClientId, connect: Connect) -> Bool {
-  if needs_room(connect) { return memory.make_room(client, :session) }
-  _ = memory.make_room(client, :message)
-  memory.has_room_to_join(client)
-}
-
-// Whether it may leave data behind, or hold more than a connection is expected to.
-fn needs_room(connect: Connect) -> Bool {
-  not connect.is_clean_session
-    or (connect.will is some(will)
-      and (will.should_retain or will.weight() > memory.small_will_weight))
 }
 
 // A client with no id is given one, unless it asks for a session that it could never resume.

@@ -1,115 +1,97 @@
 // Keeps the broker within the process's memory limit, which may be lower than its quotas add up to.
+// Every rule about what there's room for is here.
 import runtime { Reservation }
 import serving
 import tasks
 import ./broker { Hub }
 import ./client_id { ClientId }
+import ./message { Message }
+import ./packet { Connect, Qos }
 import ./stop
 import ./subscriptions
 import ./topic { Filter }
 
-// What a connection is expected to use. When memory is short, no client may stay further behind.
-pub const per_connection = 64 << 10
+// ## What there's room for
 
-// These fit in that, so a connection may have them even when memory is short.
-pub const small_will_weight = 16 << 10
-pub const few_unreleased = 1_000  // QoS 2 messages under way
+// The listener has a slot for a connection in each this many bytes of half the limit, which makes
+// 1,024 slots at 128M. It closes any further connection before the broker hears of it.
+pub const bytes_per_slot = 64 << 10
 
 // What a connection takes while it's busy, mostly to buffer its input. That isn't long-lived
 // memory, and every connection can come to need it at the same moment.
-const busy_weight = 76 << 10
+const connection_weight = 76 << 10
 const program_weight = 2 << 20  // Its code counts against the limit too.
+const page_size = 4096
 
-// Each need is met only while long-lived memory is within a share of the limit, by itself and with
-// every connection busy. So sessions stop growing first, then stop coming back, and still leave
-// room for the other clients' messages. At about 84 percent, the runtime resets busy connections.
-pub table Need | percent: Int | percent_if_busy: Int? {
-  kept_filters | 55           | 71
-  filters      | 65           | 71
-  session      | 66           | 73
-  message      | 68           | 77
-  retained     | 70           | none  // A refusal closes its sender, so it isn't made in advance.
+// Each column is a share of the limit. A need is met while long-lived memory is within `percent`,
+// and would be within `percent_if_busy` with every connection busy. So sessions stop growing first,
+// then stop coming back, and still leave room for the other clients' messages. At about 84 percent,
+// the runtime resets busy connections.
+//
+// Whatever else fills memory, a need is also met while the connections alone are within
+// `assured_percent`, so that a few can always get in. A retained message isn't refused in advance
+// for busy connections, since a refusal closes its sender.
+table Need     | percent: Int? | percent_if_busy: Int? | assured_percent: Int? {
+  kept_filters | 55            | 71                    | none
+  filters      | 65            | 71                    | none
+  session      | 66            | 73                    | none
+  connection   | none          | 75                    | 9
+  message      | 68            | 77                    | none
+  retained     | 70            | none                  | none
 }
 
-const joining_percent = 75  // for sessions and busy connections together
-const spare_percent = 9     // Busy connections may have this much, whatever else fills memory.
-const page_size = 4096
+fn has_room(need: Need, bytes: Int = 0) -> Bool {
+  busy = program_weight + connection_weight * Hub.connection_count()
+  (is_within(need.percent, bytes) and is_within(need.percent_if_busy, bytes + busy))
+    or (need.assured_percent is some(percent)
+      and runtime.read(:memory_limit) is some(limit)
+      and 100 * busy <= percent * limit)
+}
+
+fn is_within(percent: Int?, more_bytes: Int) -> Bool {
+  not serving.lasts_past(percent else return true, more_bytes.ceil_div(page_size))
+}
+
+// ## What each packet needs
+
+// These are part of any connection, so it may have them even when memory is short.
+const small_will_weight = 16 << 10
+const few_unreleased = 1_000  // QoS 2 messages under way
 
 // A filter is copied into the session and the index, and again to search the retained messages.
 const filter_copies = 8
 const replay_weight = 128  // what it takes to find a retained message, list it and queue it
 
-const check_interval = 20ms
-const time_to_catch_up = 1s
-const max_wait = 5s
+// For work that's never refused. It goes ahead once the clients that lag have been dealt with.
+pub fn wait_if_short(client: ClientId) { _ = make_room(client, :message) }
 
-fn is_within(percent: Int, more_bytes: Int) -> Bool {
-  not serving.lasts_past(percent, more_bytes.ceil_div(page_size))
+pub fn make_room_to_connect(client: ClientId, connect: Connect) -> Bool {
+  if needs_session_room(connect) { return make_room(client, :session) }
+  wait_if_short(client)
+
+  // A takeover adds no connection. Any other has to fit beside the sessions, but queued and
+  // retained messages keep nobody out. Adding those up is slow, so that's tried last.
+  Hub.is_connected(client) or has_room(:connection) or has_room(:connection, -Hub.message_weight())
 }
 
-fn all_busy_weight() -> Int { program_weight + busy_weight * Hub.connection_count() }
-
-fn has_room(need: Need, bytes: Int = 0) -> Bool {
-  is_within(need.percent, bytes)
-    and is_within(need.percent_if_busy else return true, bytes + all_busy_weight())
+// Whether it may leave data behind, or hold more than a connection is expected to.
+fn needs_session_room(connect: Connect) -> Bool {
+  not connect.is_clean_session
+    or (connect.will is some(will) and (will.should_retain or will.weight() > small_will_weight))
 }
 
-// If memory is short, this holds the client back until those that lag have caught up, or have been
-// closed for not doing so in time. Returns whether there's room for what it needs.
-pub fn make_room(client: ClientId, need: Need) -> Bool {
-  claim last has_room(asked, _) returned answer and asked == need and answer == result
-
-  is_short = not has_room(:message)
-  if not is_short and (need is :message or has_room(need)) { return true }
-
-  // A client that keeps reading is never closed to make room for a session.
-  behind = Hub.clients_behind_by(per_connection)
-  wait_for_laggards(client, behind.filter(other => is_short or Hub.is_stuck(other)))
-  has_room(need)
-}
-
-// It deals with the worst of them first, and spares the rest if that leaves room to go on with.
-fn wait_for_laggards(client: ClientId, in_the_way: [ClientId]) {
-  start = Clock.monotonic()
-  var laggards = Map.of(in_the_way, laggard => (laggard, Hub.times_emptied(laggard)))
-  var worst = worst_of(in_the_way)
-
-  // The wait goes on even if some memory is freed, or the laggards' time would keep starting again.
-  while not worst.is_empty() and not Hub.is_closing(client) {
-    stop.hurry_or_exit_if_late()
-    waited = Clock.monotonic() - start
-    if waited > max_wait { break }
-    if waited > time_to_catch_up and not worst.all(laggard => Hub.is_closing(laggard)) {
-      worst = worst_of(laggards.keys())
-      for laggard in worst { Hub.close(laggard, :too_far_behind) }
-    }
-
-    if tasks.sleep(check_interval) is not :woke { break }
-
-    // If other senders go on, a client can catch up and be behind again between two checks.
-    behind = Set.of(Hub.clients_behind_by(per_connection))
-    laggards.retain((laggard, times) => behind.has(laggard) and Hub.times_emptied(laggard) == times)
-    worst.retain(laggard => laggards.has(laggard))
-    if worst.is_empty() and not has_room(:session) { worst = worst_of(laggards.keys()) }
+// Even with no room to spare, messages pass through and retained ones can be cleared.
+pub fn make_room_to_publish(client: ClientId, published: Message, qos: Qos) -> Bool {
+  if qos is :exactly_once(_) and has_many_unreleased(client) { return make_room(client, :session) }
+  if published.should_retain and not published.payload.is_empty() {
+    return make_room(client, :retained)
   }
+
+  wait_if_short(client)
+  true
 }
 
-// Those that have stopped reading, or else those that are at least half as far behind as any.
-fn worst_of(laggards: [ClientId]) -> List<ClientId> {
-  stuck = laggards.filter(laggard => Hub.is_stuck(laggard))
-  if not stuck.is_empty() { return stuck }
-  furthest = laggards.map(laggard => Hub.backlog(laggard)).max() else return []
-  laggards.filter(laggard => 2 * Hub.backlog(laggard) >= furthest)
-}
-
-// Sessions and connections have to leave room for messages, but messages keep no connection out.
-pub fn has_room_to_join(client: ClientId) -> Bool {
-  busy = all_busy_weight()
-  is_within(joining_percent, busy)
-    or Hub.is_connected(client)
-    or (runtime.read(:memory_limit) is some(limit) and 100 * busy <= spare_percent * limit)
-    or is_within(joining_percent, busy - Hub.message_weight())
-}
+fn has_many_unreleased(client: ClientId) -> Bool { Hub.unreleased_count(client) >= few_unreleased }
 
 // Subscribing is one step that can't be stopped, and can take far more memory than its packet did.
 // So this sets aside the most that it could need. Keep the result until that step is over.
@@ -138,4 +120,59 @@ pub fn reserve_to_resume(client: ClientId) -> Reservation? {
 
   weight = Hub.weight_to_resume(client)
   if has_room(:session, weight) { runtime.reserve(weight) } else { none }
+}
+
+// ## Making room
+
+const max_lag = 64 << 10  // When memory is short, no client may stay further behind than this.
+const check_interval = 20ms
+const time_to_catch_up = 1s
+const max_wait = 5s
+
+// If memory is short, this holds the client back until those that lag have caught up, or have been
+// closed for not doing so in time. Returns whether there's room for what it needs.
+fn make_room(client: ClientId, need: Need) -> Bool {
+  claim last has_room(asked, _) returned answer and asked == need and answer == result
+
+  is_short = not has_room(:message)
+  if not is_short and (need is :message or has_room(need)) { return true }
+
+  // A client that keeps reading is never closed to make room for a session.
+  behind = Hub.clients_behind_by(max_lag)
+  wait_for_laggards(client, behind.filter(other => is_short or Hub.is_stuck(other)))
+  has_room(need)
+}
+
+// It deals with the worst of them first, and spares the rest if that leaves room to go on with.
+fn wait_for_laggards(client: ClientId, in_the_way: [ClientId]) {
+  start = Clock.monotonic()
+  var laggards = Map.of(in_the_way, laggard => (laggard, Hub.times_emptied(laggard)))
+  var worst = worst_of(in_the_way)
+
+  // The wait goes on even if some memory is freed, or the laggards' time would keep starting again.
+  while not worst.is_empty() and not Hub.is_closing(client) {
+    stop.hurry_or_exit_if_late()
+    waited = Clock.monotonic() - start
+    if waited > max_wait { break }
+    if waited > time_to_catch_up and not worst.all(laggard => Hub.is_closing(laggard)) {
+      worst = worst_of(laggards.keys())
+      for laggard in worst { Hub.close(laggard, :too_far_behind) }
+    }
+
+    if tasks.sleep(check_interval) is not :woke { break }
+
+    // If other senders go on, a client can catch up and be behind again between two checks.
+    behind = Set.of(Hub.clients_behind_by(max_lag))
+    laggards.retain((laggard, times) => behind.has(laggard) and Hub.times_emptied(laggard) == times)
+    worst.retain(laggard => laggards.has(laggard))
+    if worst.is_empty() and not has_room(:session) { worst = worst_of(laggards.keys()) }
+  }
+}
+
+// Those that have stopped reading, or else those that are at least half as far behind as any.
+fn worst_of(laggards: [ClientId]) -> List<ClientId> {
+  stuck = laggards.filter(laggard => Hub.is_stuck(laggard))
+  if not stuck.is_empty() { return stuck }
+  furthest = laggards.map(laggard => Hub.backlog(laggard)).max() else return []
+  laggards.filter(laggard => 2 * Hub.backlog(laggard) >= furthest)
 }

@@ -1,7 +1,7 @@
 // Carries out each packet that a client sends after its CONNECT.
 import ./broker { Hub, Verdict }
 import ./client_id { ClientId }
-import ./memory { Need }
+import ./memory
 import ./message { Message }
 import ./outgoing { Outgoing }
 import ./pace
@@ -57,9 +57,7 @@ pub fn handle_packet(client: ClientId, next: Packet) -> Outcome {
     :connect(_) | :disconnect => true
   }
 
-  // These are answered even if there's no room, once the clients that lag have been dealt with.
-  if next is :release(_) | :unsubscribe(_, _) | :ping { _ = memory.make_room(client, :message) }
-
+  if next is :release(_) | :unsubscribe(_, _) | :ping { memory.wait_if_short(client) }
   match next {
     :publish(published, qos) => publish(client, published, qos)
     :release(packet_id) => Hub.release(client, packet_id)
@@ -124,10 +122,10 @@ fn publish(client: ClientId, published: Frozen<Message>, qos: Qos) {
     or Hub.publish_once called
     or (memory.make_room returned false
       and ((published.should_retain and not published.payload.is_empty())
-        or (qos is :exactly_once(_) and has_many_unreleased returned true)))
+        or (qos is :exactly_once(_) and memory.has_many_unreleased returned true)))
 
   claim before Hub.publish_once(_, _, _) {
-    memory.make_room returned true or has_many_unreleased(client) returned false
+    memory.make_room returned true or memory.has_many_unreleased(client) returned false
   }
 
   // It waits until its subscribers have room.
@@ -135,15 +133,10 @@ fn publish(client: ClientId, published: Frozen<Message>, qos: Qos) {
   claim before Hub.publish_once(_, _, _) { pace.wait_to_publish(client, published.topic) called }
   claim before memory.make_room(_, _) { pace.wait_to_publish never called }
 
-  // Even with no room to spare, messages pass through and retained ones can be cleared.
-  is_kept = published.should_retain and not published.payload.is_empty()
-  grows_session = qos is :exactly_once(_) and has_many_unreleased(client)
-  need: Need = if grows_session { :session } else if is_kept { :retained } else { :message }
-  lacks_memory = not memory.make_room(client, need) and need is not :message
-  verdict = if lacks_memory {
-    verdict_without_memory(client, published.topic)
-  } else {
+  verdict = if memory.make_room_to_publish(client, published.value, qos) {
     offer(client, published, qos)
+  } else {
+    verdict_without_memory(client, published.topic)
   }
 
   match verdict {
@@ -178,8 +171,4 @@ fn log_first_drop(client: ClientId, subject: Topic) {
   if Hub.note_drop(client) {
     Log.line("{client.named_after("dropping a message from")}: it may not write {subject.name}")
   }
-}
-
-fn has_many_unreleased(client: ClientId) -> Bool {
-  Hub.unreleased_count(client) >= memory.few_unreleased
 }

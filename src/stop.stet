@@ -44,7 +44,7 @@ fn publish_due_wills() {
   for client in Hub.due_wills() {
     Hub.publish_will(client)
     if Clock.monotonic() - start >= turn_time {
-      _ = memory.make_room(client, :message)
+      memory.wait_if_short(client)
       return
     }
   }

@@ -15,7 +15,7 @@ import ./writer
 
 pub const options: listener.Options = listener.Options {
   files_per_connection: 0,
-  memory_per_connection: memory.per_connection,
+  memory_per_connection: memory.bytes_per_slot,
   shutdown_timeout: 4s,
 
   // The keep-alive decides how long a client may be silent. The listener would stretch any wait
@@ -56,7 +56,7 @@ fn serve(edit connection: Connection) {
   }
 
   claim before Hub.connect(client, _, is_clean_session, _) {
-    admission.make_room_for(client: client) returned true
+    memory.make_room_to_connect(client: client) returned true
       and memory.make_room called
       and (is_clean_session or memory.reserve_to_resume(client) returned some(_))
   }

@@ -138,41 +138,60 @@ fn make_room(client: ClientId, need: Need) -> Bool {
   if not is_short and (need is :message or has_room(need)) { return true }
 
   // A client that keeps reading is never closed to make room for a session.
-  behind = Hub.clients_behind_by(max_lag)
-  wait_for_laggards(client, behind.filter(other => is_short or Hub.is_stuck(other)))
+  behind = Hub.clients_behind_by(max_lag).filter(other => is_short or Hub.is_stuck(other))
+  wait_for_laggards(client, behind.map(other => Laggard(other)))
   has_room(need)
 }
 
+// A client that's in the way. Only the worst are waited for, and closed if they don't catch up.
+type Laggard { client: ClientId, times_emptied: Int?, is_worst: Bool = false }
+
+fn Laggard.new(client: ClientId) -> Laggard {
+  Laggard { client, times_emptied: Hub.times_emptied(client) }
+}
+
+// If other senders go on, a client can catch up and be behind again between two checks.
+fn Laggard.is_still_behind(self) -> Bool {
+  Hub.backlog(@client) > max_lag and Hub.times_emptied(@client) == @times_emptied
+}
+
 // It deals with the worst of them first, and spares the rest if that leaves room to go on with.
-fn wait_for_laggards(client: ClientId, in_the_way: [ClientId]) {
+fn wait_for_laggards(client: ClientId, take laggards: List<Laggard>) {
   start = Clock.monotonic()
-  var laggards = Map.of(in_the_way, laggard => (laggard, Hub.times_emptied(laggard)))
-  var worst = worst_of(in_the_way)
+  mark_worst(edit laggards)
 
   // The wait goes on even if some memory is freed, or the laggards' time would keep starting again.
-  while not worst.is_empty() and not Hub.is_closing(client) {
+  while has_worst(laggards) and not Hub.is_closing(client) {
     stop.hurry_or_exit_if_late()
     waited = Clock.monotonic() - start
     if waited > max_wait { break }
-    if waited > time_to_catch_up and not worst.all(laggard => Hub.is_closing(laggard)) {
-      worst = worst_of(laggards.keys())
-      for laggard in worst { Hub.close(laggard, :too_far_behind) }
-    }
-
+    if waited > time_to_catch_up { close_worst(edit laggards) }
     if tasks.sleep(check_interval) is not :woke { break }
-
-    // If other senders go on, a client can catch up and be behind again between two checks.
-    behind = Set.of(Hub.clients_behind_by(max_lag))
-    laggards.retain((laggard, times) => behind.has(laggard) and Hub.times_emptied(laggard) == times)
-    worst.retain(laggard => laggards.has(laggard))
-    if worst.is_empty() and not has_room(:session) { worst = worst_of(laggards.keys()) }
+    laggards.retain(laggard => laggard.is_still_behind())
+    if not has_worst(laggards) and not has_room(:session) { mark_worst(edit laggards) }
   }
 }
 
+fn has_worst(laggards: [Laggard]) -> Bool { laggards.any(laggard => laggard.is_worst) }
+
 // Those that have stopped reading, or else those that are at least half as far behind as any.
-fn worst_of(laggards: [ClientId]) -> List<ClientId> {
-  stuck = laggards.filter(laggard => Hub.is_stuck(laggard))
-  if not stuck.is_empty() { return stuck }
-  furthest = laggards.map(laggard => Hub.backlog(laggard)).max() else return []
-  laggards.filter(laggard => 2 * Hub.backlog(laggard) >= furthest)
+fn mark_worst(edit laggards: [Laggard]) {
+  is_any_stuck = laggards.any(laggard => Hub.is_stuck(laggard.client))
+  furthest = laggards.map(laggard => Hub.backlog(laggard.client)).max() else return
+  for edit laggard in laggards {
+    laggard.is_worst = if is_any_stuck {
+      Hub.is_stuck(laggard.client)
+    } else {
+      2 * Hub.backlog(laggard.client) >= furthest
+    }
+  }
+}
+
+// Closes whichever are worst by now, unless it's only waiting for closed ones to leave.
+fn close_worst(edit laggards: [Laggard]) {
+  if laggards.all(laggard => not laggard.is_worst or Hub.is_closing(laggard.client)) { return }
+  mark_worst(edit laggards)
+  for laggard in laggards {
+    if laggard.is_worst { Hub.close(laggard.client, :too_far_behind) }
+  }
 }

@@ -45,11 +45,11 @@ pub shared port Hub = Broker {
   clients_behind_by,
   message_weight,
   times_emptied,
-  is_filling,
+  is_in_burst,
   holds_up,
-  full_subscriber,
+  subscriber_to_wait_for,
   report_slow_write,
-  is_crowded,
+  holds_back_subscribe,
   report_stuck,
   is_stuck,
   will_topic,
@@ -91,8 +91,11 @@ pub type Broker {
   away: Absences = Absences(),  // those of them that aren't connected
   unreleased: Map<ClientId, Set<u16>> = Map(),  // the packet ids of QoS 2 messages under way
   retained: Retained,
-  maybe_full: Set<ClientId> = Set(),  // While it's empty, no message has to look for a full outbox.
   patience: Patience = Patience(),
+
+  // An index of the outboxes that hold senders back, and of some that have stopped. While it's
+  // empty, no message has to look for one.
+  may_hold_back: Set<ClientId> = Set(),
   revoked: Set<ClientId> = Set(),    // the connections whose passwords have stopped being good
   had_drops: Set<ClientId> = Set(),  // the connections that have sent a forbidden message
   unheard: Set<ClientId> = Set(),    // the connections that a stop has finished reading
@@ -105,7 +108,7 @@ pub type Broker {
   claim @retained.max_weight == @limits.max_retained
   claim every client: ClientId { @subscriptions.present.has(client) == @links.has(client) }
   claim every client, link in @links {
-    if link.outbox.is_full() { @maybe_full.has(client) }
+    if link.outbox.holds_back_senders() { @may_hold_back.has(client) }
   }
 
   claim @kept_sessions.size <= @limits.max_kept_sessions
@@ -244,8 +247,8 @@ pub fn Broker.new(limits: Limits, take access: Access, wills_at_stop: Bool = fal
 
 const client_changed = Notify.new()
 
-// This is woken when the client has output, when its outbox is closed, flushed, filling or no
-// longer full or crowded, when a stop begins, and when it leaves.
+// This is woken when the client has output, when its outbox is closed or flushed, enters a burst or
+// stops holding anyone back, when a stop begins, and when it leaves.
 pub fn changes_to(client: ClientId) -> Notify {
   by_id = client_changed.derive_from_text(client.id)
   if client.user is some(name) { by_id.derive_from_text(name) } else { by_id }
@@ -426,7 +429,7 @@ pub fn Broker.leave(edit self, client: ClientId) {
     if link.will is some(will) and @access.may_write(client, will.topic) { @distribute(will) }
   }
 
-  @maybe_full.swap_remove(client)
+  @may_hold_back.swap_remove(client)
   @had_drops.swap_remove(client)
   if not @kept_sessions.has(client) { @end_session(client) }
   changes_to(client).wake_all()
@@ -579,7 +582,7 @@ pub fn Broker.replace_users(edit self, take users: Users) {
   }
 
   // A sender may be waiting for a subscriber that can't read its message any more.
-  for subscriber in @maybe_full { changes_to(subscriber).wake_all() }
+  for subscriber in @may_hold_back { changes_to(subscriber).wake_all() }
 }
 
 fn add_lapsed(edit lapsed: Set<ClientId>, clients: Set<ClientId>, before: Access, after: Access) {
@@ -771,7 +774,7 @@ fn Broker.distribute(edit self, published: Frozen<Message>, left_out: ClientId? 
     if receiver == left_out or not @access.may_read(receiver, published.topic) { continue }
     edit link = @links.get(receiver) else continue
     link.outbox.forward(published)
-    if link.outbox.is_full() { @maybe_full.add(receiver) }
+    if link.outbox.holds_back_senders() { @may_hold_back.add(receiver) }
   }
 }
 
@@ -943,7 +946,7 @@ pub fn Broker.take_output(edit self, client: ClientId) -> List<Outgoing> {
 
   edit link = @links.get(client) else return []
   batch = link.outbox.take_batch()
-  if not link.outbox.is_full() { @maybe_full.swap_remove(client) }
+  if not link.outbox.holds_back_senders() { @may_hold_back.swap_remove(client) }
   batch
 }
 
@@ -977,28 +980,30 @@ pub fn Broker.times_emptied(self, client: ClientId) -> Int? {
 
 // ## Pacing
 
-pub fn Broker.is_filling(self, client: ClientId) -> Bool {
-  @links.get(client) is some(link) and link.outbox.is_filling()
+pub fn Broker.is_in_burst(self, client: ClientId) -> Bool {
+  @links.get(client) is some(link) and link.outbox.is_in_burst()
 }
 
-fn Broker.is_full(self, client: ClientId) -> Bool {
-  @links.get(client) is some(link) and link.outbox.is_full()
+fn Broker.holds_back_senders(self, client: ClientId) -> Bool {
+  @links.get(client) is some(link) and link.outbox.holds_back_senders()
 }
 
 // Whether a message to the topic has to wait for this subscriber.
 pub fn Broker.holds_up(self, subscriber: ClientId, subject: Topic) -> Bool {
-  @is_full(subscriber) and @access.may_read(subscriber, subject)
+  @holds_back_senders(subscriber) and @access.may_read(subscriber, subject)
 }
 
 // One of the clients that a message to the topic has to wait for.
-pub fn Broker.full_subscriber(self, subject: Topic) -> ClientId? {
+pub fn Broker.subscriber_to_wait_for(self, subject: Topic) -> ClientId? {
   claim if result is some(client) {
-    @is_full(client) and @is_receiver(client, subject)
+    @holds_back_senders(client) and @is_receiver(client, subject)
   } else {
-    every client: ClientId { not (@is_full(client) and @is_receiver(client, subject)) }
+    every client: ClientId {
+      not (@holds_back_senders(client) and @is_receiver(client, subject))
+    }
   }
 
-  if @maybe_full.is_empty() { return none }
+  if @may_hold_back.is_empty() { return none }
   for client in @subscriptions.subscribers(subject) {
     if @holds_up(client, subject) { return client }
   }
@@ -1018,18 +1023,19 @@ pub fn Broker.report_slow_write(
   claim leaves_others_alone(old self, client, self)
 
   edit link = @links.get(client) else return
-  if link.outbox.is_filling() and not @patience.spend(start, end) {
+  if link.outbox.is_in_burst() and not @patience.spend(start, end) {
     link.outbox.excuse()
-    @maybe_full.swap_remove(client)
+    @may_hold_back.swap_remove(client)
   }
 }
 
-pub fn Broker.is_crowded(self, client: ClientId) -> Bool {
-  @links.get(client) is some(link) and link.outbox.is_crowded()
+pub fn Broker.holds_back_subscribe(self, client: ClientId) -> Bool {
+  @links.get(client) is some(link) and link.outbox.holds_back_subscribe()
 }
 
 pub fn Broker.report_stuck(edit self, client: ClientId) {
-  claim not @is_crowded(client) and keeps_output((old @links).get(client), @links.get(client))
+  claim not @holds_back_subscribe(client)
+    and keeps_output((old @links).get(client), @links.get(client))
   claim leaves_others_alone(old self, client, self)
 
   if edit @links.get(client) is some(link) { link.outbox.mark_stuck() }

@@ -111,9 +111,9 @@ test "a stop closes no queue until the last will is in it, however full it was" 
 
   expect hub.publish(id("a"), note("t", "on")) == :taken
   hub.begin_stop(Clock.monotonic())
-  expect hub.full_subscriber(will.topic) == id("w")
+  expect hub.subscriber_to_wait_for(will.topic) == id("w")
   hub.hurry()
-  expect hub.full_subscriber(will.topic) is none
+  expect hub.subscriber_to_wait_for(will.topic) is none
   expect hub.connect(id(each("w", "new")), none, true, will) == :stopping
   for client in ["a", "b"] {
     expect hub.due_wills() == [] and not hub.finish_stop()

@@ -1,5 +1,5 @@
 // What one connection has yet to be sent. Adding to it never waits. Senders wait beforehand, while
-// it's full (pace.stet).
+// it holds them back (pace.stet).
 must only panic explicitly
 
 import tasks { Notify }
@@ -22,6 +22,13 @@ pub table Ending | explanation: Literal {
 // step.
 const max_batch_size = 512
 
+// Pacing begins far below an outbox's limit. Each threshold is one in this many parts of it.
+table Threshold | parts: Int {
+  burst         | 32  // Half of the next, so a slow client can be excused before anyone waits.
+  senders       | 16  // That leaves most of the limit for when they've stopped waiting.
+  subscribe     | 8   // That leaves room for all the retained messages, and what senders can add.
+}
+
 // Once an outbox is closed it takes nothing more, and its connection is about to end.
 pub type Outbox {
   full_batches: List<List<Outgoing>> = [],
@@ -35,8 +42,8 @@ pub type Outbox {
   waiting_messages: Size = 0,  // how many of the items that wait came from senders
 
   // The weight of the messages that were forwarded since it last held none or was excused, until
-  // it's full. The client's own replies and retained messages don't count, so nobody waits for
-  // those.
+  // it holds senders back. The client's own replies and retained messages don't count, so nobody
+  // waits for those.
   pub readonly inflow: Size = 0,
   pub readonly is_stuck: Bool = false,  // whether the client has stopped reading its latest batch
   pub readonly times_emptied: Int = 0,  // how often its writer has found all of it sent
@@ -74,39 +81,42 @@ pub fn Outbox.is_empty(self) -> Bool {
 
 pub fn Outbox.is_closed(self) -> Bool { @ending is not none }
 
-// The weight of all that hasn't been sent yet.
+// The weight of all that hasn't been sent yet, which is how far its client is behind.
 pub fn Outbox.backlog(self) -> Int {
   claim result == @waiting().sum(item => item.weight()) + @sending_weight
 
   @waiting_weight + @sending_weight
 }
 
-// Senders wait while it's full. That leaves most of the backlog for when they've stopped waiting.
-pub fn Outbox.is_full(self) -> Bool { not @is_closed() and @inflow > @paced_backlog / 16 }
+fn Outbox.is_past(self, threshold: Threshold, weight: Int) -> Bool {
+  not @is_closed() and weight > @paced_backlog / threshold.parts
+}
 
-// Its writer is timed from half full, so that it can be excused before anyone has to wait.
-pub fn Outbox.is_filling(self) -> Bool { not @is_closed() and @inflow > @paced_backlog / 32 }
+// Whether so much has flowed in that its writes are timed, to find out if its client is too slow.
+pub fn Outbox.is_in_burst(self) -> Bool { @is_past(:burst, @inflow) }
 
-// Whether the client's next SUBSCRIBE has to wait. An eighth of the backlog leaves room for all the
-// retained messages, and for what senders can add. A client that's stuck isn't waited for.
-pub fn Outbox.is_crowded(self) -> Bool {
-  not @is_closed() and not @is_stuck and @backlog() > @paced_backlog / 8
+// Whether a message for it has to wait until those before have been written.
+pub fn Outbox.holds_back_senders(self) -> Bool { @is_past(:senders, @inflow) }
+
+// Whether the client's own next SUBSCRIBE has to wait. A client that's stuck isn't waited for.
+pub fn Outbox.holds_back_subscribe(self) -> Bool {
+  not @is_stuck and @is_past(:subscribe, @backlog())
 }
 
 pub fn Outbox.mark_stuck(edit self) {
   claim identical(self, Outbox { ..old self, is_stuck: true })
-  claim if (old self).is_crowded() { Outbox.wake called }
+  claim if (old self).holds_back_subscribe() { Outbox.wake called }
 
-  if @is_crowded() { @wake() }
+  if @holds_back_subscribe() { @wake() }
   @is_stuck = true
 }
 
 // Lets senders go on, as if it was empty.
 pub fn Outbox.excuse(edit self) {
   claim identical(self, Outbox { ..old self, inflow: 0 })
-  claim if (old self).is_full() { Outbox.wake called }
+  claim if (old self).holds_back_senders() { Outbox.wake called }
 
-  if @is_full() { @wake() }
+  if @holds_back_senders() { @wake() }
   @inflow = 0
 }
 
@@ -158,15 +168,17 @@ pub fn Outbox.push(edit self, item: Outgoing) {
 // Pushes a message from a sender.
 pub fn Outbox.forward(edit self, published: Frozen<Message>) {
   claim was_pushed(old self, :publish(published), self)
-  claim @is_closed() or @is_full() or @inflow == old @inflow + Outgoing.publish(published).weight()
-  claim if @is_filling() and not (old self).is_filling() { Outbox.wake called }
+  claim @is_closed()
+    or @holds_back_senders()
+    or @inflow == old @inflow + Outgoing.publish(published).weight()
+  claim if @is_in_burst() and not (old self).is_in_burst() { Outbox.wake called }
 
   item = Outgoing.publish(published)
   @push(item)
-  if @is_closed() or @is_full() { return }
-  was_filling = @is_filling()
+  if @is_closed() or @holds_back_senders() { return }
+  was_in_burst = @is_in_burst()
   @inflow += item.weight()
-  if @is_filling() and not was_filling { @wake() }
+  if @is_in_burst() and not was_in_burst { @wake() }
 }
 
 // Whether `after` is `before` with all of `items` at its end, or is closed if they don't fit.
@@ -216,11 +228,11 @@ pub fn Outbox.take_batch(edit self) -> List<Outgoing> {
   // Senders go on once their messages have been sent, whatever the client has asked for since.
   claim @inflow
     == if (old self).waiting().any(item => item is :publish(_)) { old @inflow } else { 0 }
-  claim if (old self).is_full() and not @is_full() { Outbox.wake called }
-  claim if (old self).is_crowded() and not @is_crowded() { Outbox.wake called }
+  claim if (old self).holds_back_senders() and not @holds_back_senders() { Outbox.wake called }
+  claim if (old self).holds_back_subscribe() and not @holds_back_subscribe() { Outbox.wake called }
   claim not @is_stuck and (@times_emptied != old @times_emptied) == result.is_empty()
 
-  was_crowded = @is_crowded()
+  was_holding_back = @holds_back_subscribe()
   @is_stuck = false
   if @is_empty() { @times_emptied += 1 }
   if @waiting_messages == 0 { @excuse() }
@@ -238,6 +250,6 @@ pub fn Outbox.take_batch(edit self) -> List<Outgoing> {
   @sending_weight = batch.sum(item => item.weight())
   @waiting_weight -= @sending_weight
   @waiting_messages -= batch.count(item => item is :publish(_))
-  if was_crowded and not @is_crowded() { @wake() }
+  if was_holding_back and not @holds_back_subscribe() { @wake() }
   batch
 }

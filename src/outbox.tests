@@ -42,10 +42,10 @@ test "a client can't keep its senders waiting by asking for more" {
   subject = Topic.parse("t") else panic("bad topic")
   published = Frozen.of(Message { topic: subject, payload: [], should_retain: false })
   var outbox = Outbox(1 << 20, Notify.new())
-  while not outbox.is_full() { outbox.forward(published) }
+  while not outbox.holds_back_senders() { outbox.forward(published) }
   for _ in 0..2_000 { outbox.push(:replay(published)) }
   _ = outbox.take_batch()
-  expect outbox.is_full()
+  expect outbox.holds_back_senders()
   _ = outbox.take_batch()
-  expect not outbox.is_full() and not outbox.is_empty()
+  expect not outbox.holds_back_senders() and not outbox.is_empty()
 }

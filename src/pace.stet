@@ -8,11 +8,11 @@ import ./topic { Topic }
 // Waits until every subscriber to the topic has room for another message, and returns how long that
 // took. Publish before waiting for anything else, or other senders may use up the room.
 pub fn wait_for_subscribers(subject: Topic) -> Duration {
-  claim (last Hub.full_subscriber(asked) returned none and asked == subject)
+  claim (last Hub.subscriber_to_wait_for(asked) returned none and asked == subject)
     or wait_for_room returned false
 
   var held = 0s
-  while Hub.full_subscriber(subject) is some(subscriber) {
+  while Hub.subscriber_to_wait_for(subject) is some(subscriber) {
     stop.hurry_or_exit_if_late()
     start = Clock.monotonic()
     if not wait_for_room(subscriber, subject) { break }
@@ -25,10 +25,13 @@ pub fn wait_for_subscribers(subject: Topic) -> Duration {
 // The same, for a client's message. One that's going to be dropped waits for nobody.
 pub fn wait_to_publish(client: ClientId, subject: Topic) -> Duration {
   claim wait_for_subscribers(subject) called
-    or Hub.full_subscriber(subject) returned none
+    or Hub.subscriber_to_wait_for(subject) returned none
     or Hub.may_publish(client, subject) returned false
 
-  if Hub.full_subscriber(subject) is none or not Hub.may_publish(client, subject) { return 0s }
+  if Hub.subscriber_to_wait_for(subject) is none or not Hub.may_publish(client, subject) {
+    return 0s
+  }
+
   wait_for_subscribers(subject)
 }
 
@@ -39,5 +42,5 @@ fn wait_for_room(subscriber: ClientId, subject: Topic) -> Bool {
 
 // A SUBSCRIBE can queue half of a backlog in one step, so the client's earlier output goes first.
 pub fn wait_to_subscribe(client: ClientId) {
-  _ = broker.changes_to(client).wait_until(forever, () => not Hub.is_crowded(client))
+  _ = broker.changes_to(client).wait_until(forever, () => not Hub.holds_back_subscribe(client))
 }

@@ -111,8 +111,8 @@ fn Writer.write_slowly(edit self, bytes: [u8]) {
   loop {
     invariant 0 <= sent <= bytes.size and @written == old @written + bytes[..sent]
 
-    (sent_before, wait_start, was_filling) = (sent, Clock.monotonic(), Hub.is_filling(@client))
-    sent += @try_write(bytes[sent..], if was_filling { max_write_time } else { retry_interval })
+    (sent_before, wait_start, was_in_burst) = (sent, Clock.monotonic(), Hub.is_in_burst(@client))
+    sent += @try_write(bytes[sent..], if was_in_burst { max_write_time } else { retry_interval })
 
     // On a busy broker, this task's turn can come late. So the client is only blamed if there's
     // still no room now.
@@ -124,13 +124,13 @@ fn Writer.write_slowly(edit self, bytes: [u8]) {
     if now - last_progress >= write_timeout or tasks.is_canceled() { fail Broken {} }
     if now - start >= stuck_time { Hub.report_stuck(@client) }
     if now - start >= max_write_time {
-      Hub.report_slow_write(@client, if was_filling { wait_start } else { now }, now)
+      Hub.report_slow_write(@client, if was_in_burst { wait_start } else { now }, now)
     }
   }
 }
 
 // Returns how many of the bytes were sent. With a timeout of 0s, no other task runs meanwhile. Any
-// other wait ends early if the client's outbox changes, as when it begins to fill.
+// other wait ends early if the client's outbox changes, as when a burst begins.
 fn Writer.try_write(edit self, bytes: [u8], timeout: Duration) -> Size {
   claim if succeeds {
     result <= bytes.size and @written == old @written + bytes[..result]

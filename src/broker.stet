@@ -75,7 +75,12 @@ pub data Limits {
 }
 
 // A client's open connection.
-type Link { outbox: Outbox, will: Frozen<Message>? }
+type Link {
+  outbox: Outbox,
+  will: Frozen<Message>?,
+  has_had_drop: Bool = false,  // whether it has sent a forbidden message
+  is_cut_off: Bool = false,    // whether a stop has finished reading it
+}
 
 // A stop that publishes the wills is `off` without `--wills-at-stop`, and then it never begins.
 // Once it's `hurried`, there's no more time for the clients' last packets.
@@ -93,12 +98,10 @@ pub type Broker {
   retained: Retained,
   patience: Patience = Patience(),
 
-  // An index of the outboxes that hold senders back, and of some that have stopped. While it's
-  // empty, no message has to look for one.
-  may_hold_back: Set<ClientId> = Set(),
-  revoked: Set<ClientId> = Set(),    // the connections whose passwords have stopped being good
-  had_drops: Set<ClientId> = Set(),  // the connections that have sent a forbidden message
-  unheard: Set<ClientId> = Set(),    // the connections that a stop has finished reading
+  // These two facts about a connection aren't in its Link, since every message asks for them, and
+  // an empty set answers without a lookup. `leave` clears both.
+  revoked: Set<ClientId> = Set(),        // Its password has stopped being good.
+  may_hold_back: Set<ClientId> = Set(),  // Its outbox holds senders back, or lately did.
 }
   claim every _, link in @links {
     link.outbox.max_backlog
@@ -193,13 +196,19 @@ pub type Broker {
 
   claim every method { @limits == old @limits }
   claim every method except [begin_stop, hurry] { @stop == old @stop }
-  claim every method except [cut_off] { identical(@unheard, old @unheard) }
   claim every method except [replace_users] { identical(@access, old @access) }
 
   // Only a reload revokes a connection, and it then stays revoked until it leaves.
   claim every method except [leave, replace_users, revoke] { identical(@revoked, old @revoked) }
   claim every method {
     every client in old @revoked { @revoked.has(client) or not @links.has(client) }
+  }
+
+  // The same goes for a stop, and being cut off.
+  claim every method except [cut_off] {
+    every client: ClientId {
+      @is_cut_off(client) == ((old self).is_cut_off(client) and @links.has(client))
+    }
   }
 
 spec fn keeps_will(before: Link?, after: Link?) -> Bool {
@@ -212,6 +221,10 @@ spec fn is_waiting(link: Link?, item: Outgoing) -> Bool {
 }
 
 spec fn Broker.will_of(self, client: ClientId) -> Frozen<Message>? { (try @links.get(client)).will }
+
+spec fn Broker.is_cut_off(self, client: ClientId) -> Bool {
+  @links.get(client) is some(link) and link.is_cut_off
+}
 
 // Whether every other client's queue, will and session are as they were.
 spec fn leaves_others_alone(before: Broker, client: ClientId, after: Broker) -> Bool {
@@ -430,7 +443,6 @@ pub fn Broker.leave(edit self, client: ClientId) {
   }
 
   @may_hold_back.swap_remove(client)
-  @had_drops.swap_remove(client)
   if not @kept_sessions.has(client) { @end_session(client) }
   changes_to(client).wake_all()
 }
@@ -472,22 +484,22 @@ pub fn Broker.hurry(edit self) {
 
 // No goodbye can come from the client now, so its will is due.
 pub fn Broker.cut_off(edit self, client: ClientId) {
-  claim every who: ClientId {
-    @unheard.has(who) == (who == client or (old @unheard).has(who))
-  }
+  claim identical(
+    @links.get(client),
+    (old @links).get(client).map(link => Link { ..link, is_cut_off: true }),
+  )
+  claim leaves_others_alone(old self, client, self)
 
-  claim identical(@links, old @links)
-
-  @unheard.add(client)
+  if edit @links.get(client) is some(link) { link.is_cut_off = true }
 }
 
 pub fn Broker.due_wills(self) -> List<ClientId> {
   claim every client: ClientId {
-    result.has(client) == (@unheard.has(client) and @will_of(client) is not none)
+    result.has(client) == (@is_cut_off(client) and @will_of(client) is not none)
   }
 
   @links.filter_map((client, link) => {
-    if link.will is not none and @unheard.has(client) { client } else { none }
+    if link.will is not none and link.is_cut_off { client } else { none }
   })
 }
 
@@ -519,9 +531,7 @@ pub fn Broker.publish_will(edit self, client: ClientId) {
 // Closes every outbox, unless a message or a will may be still to come. Returns whether it did.
 pub fn Broker.finish_stop(edit self) -> Bool {
   // While any client is still being read, its messages have to be able to reach every queue.
-  claim every client, _ in old @links { @unheard.has(client) or identical(self, old self) }
-
-  claim result == every client, link in old @links { @unheard.has(client) and link.will is none }
+  claim result == every _, link in old @links { link.is_cut_off and link.will is none }
   claim if result {
     every client: ClientId {
       was_closed((old @links).get(client), :stopped, @links.get(client))
@@ -530,9 +540,7 @@ pub fn Broker.finish_stop(edit self) -> Bool {
     identical(self, old self)
   }
 
-  if @links.any((client, link) => not @unheard.has(client) or link.will is not none) {
-    return false
-  }
+  if @links.any((_, link) => not link.is_cut_off or link.will is not none) { return false }
 
   for _, edit link in @links { link.outbox.close(:stopped) }
   true
@@ -681,9 +689,12 @@ pub fn Broker.publish(edit self, client: ClientId, published: Frozen<Message>) -
 
 // Returns whether this is the connection's first message to be dropped for lack of a right.
 pub fn Broker.note_drop(edit self, client: ClientId) -> Bool {
-  claim identical(self, Broker { ..old self, had_drops: @had_drops })
+  claim identical(self, Broker { ..old self, links: @links })
+  claim identical(@links.get(client)?.outbox, (old @links).get(client)?.outbox)
+  claim leaves_others_alone(old self, client, self)
 
-  not @revoked.has(client) and @had_drops.add(client)
+  edit link = @links.get(client) else return false
+  not @revoked.has(client) and not replace(edit link.has_had_drop, true)
 }
 
 pub fn Broker.retained_count(self) -> Size { @retained.count() }

@@ -30,8 +30,11 @@ pub fn next_packet(edit connection: Connection, client: ClientId, timeout: Durat
     if event is not :input { return none }
 
     // This comes after the wait, since each of the other connections may have had a slow packet.
-    stop.hurry_or_exit_if_late()
-    if stop.stage() is :hurried(_) { return none }
+    if stop.has_begun() {
+      stop.hurry_or_exit_if_late()
+      if stop.stage() is :hurried(_) { return none }
+    }
+
     if take_packet(edit connection) is some(next) { return next }
   }
 }

@@ -16,23 +16,39 @@ import ./subscriptions { Subscriptions }
 import ./topic { Filter, Topic }
 import ./users { Hash, Users }
 
+// The groups are the sections of this file.
 pub shared port Hub = Broker {
+  // Coming and going
   has_users,
   refusal,
-  replace_users,
-  is_connected,
-  has_kept_session,
-  weight_to_resume,
   connect,
   cancel_will,
+  will_topic,
   leave,
+
+  // Publishing the wills at a stop
+  has_wills_at_stop,
+  stop_stage,
+  begin_stop,
+  hurry,
+  cut_off,
+  due_wills,
+  publish_will,
+  finish_stop,
+
+  // Changing the users
+  replace_users,
+
+  // Messages
   may_publish,
   publish,
-  publish_once,
   note_drop,
+  publish_once,
   release,
   subscribe,
   unsubscribe,
+
+  // Output
   reply,
   close,
   ending,
@@ -41,29 +57,27 @@ pub shared port Hub = Broker {
   has_output,
   take_output,
   is_flushed,
-  backlog,
-  clients_behind_by,
-  message_weight,
-  times_emptied,
+
+  // Pacing
   is_in_burst,
   holds_up,
   subscriber_to_wait_for,
   report_slow_write,
   holds_back_subscribe,
   report_stuck,
-  is_stuck,
-  will_topic,
+
+  // Measuring, for the rules about memory
+  is_connected,
+  connection_count,
+  has_kept_session,
+  weight_to_resume,
   retained_count,
   unreleased_count,
-  has_wills_at_stop,
-  begin_stop,
-  stop_stage,
-  hurry,
-  cut_off,
-  due_wills,
-  publish_will,
-  finish_stop,
-  connection_count,
+  backlog,
+  message_weight,
+  clients_behind_by,
+  times_emptied,
+  is_stuck,
 }
 
 // A weight is roughly a number of bytes in memory.
@@ -270,17 +284,9 @@ pub fn changes_to(client: ClientId) -> Notify {
 // ## Coming and going
 
 pub fn Broker.has_users(self) -> Bool { @access is :only(_) }
-pub fn Broker.is_connected(self, client: ClientId) -> Bool { @links.has(client) }
-pub fn Broker.connection_count(self) -> Size { @links.size }
-pub fn Broker.has_kept_session(self, client: ClientId) -> Bool { @kept_sessions.has(client) }
 
 pub fn Broker.refusal(self, client: ClientId, password: Hash?, will: Frozen<Message>?) -> Refusal? {
   @access.refusal(client, password, will)
-}
-
-// The most memory that it takes to bring the client's session back.
-pub fn Broker.weight_to_resume(self, client: ClientId) -> Size {
-  if @kept_sessions.has(client) { @subscriptions.weight_in_index(client) } else { 0 }
 }
 
 // `in_use` means that another connection has the id. That one is told to end, so try again once it
@@ -697,14 +703,8 @@ pub fn Broker.note_drop(edit self, client: ClientId) -> Bool {
   not @revoked.has(client) and not replace(edit link.has_had_drop, true)
 }
 
-pub fn Broker.retained_count(self) -> Size { @retained.count() }
-
 fn Broker.is_unreleased(self, client: ClientId, packet_id: u16) -> Bool {
   @unreleased.get(client) is some(ids) and ids.has(packet_id)
-}
-
-pub fn Broker.unreleased_count(self, client: ClientId) -> Size {
-  @unreleased.get(client)?.size else 0
 }
 
 // Whether every QoS 2 message is as far along as it was, apart from this one.
@@ -965,30 +965,6 @@ pub fn Broker.is_flushed(self, client: ClientId) -> Bool {
   @links.get(client) is some(link) and link.outbox.backlog() == 0
 }
 
-pub fn Broker.backlog(self, client: ClientId) -> Int { @links.get(client)?.outbox.backlog() else 0 }
-
-// Of all that's retained or queued. A message counts again for each queue that it's in.
-pub fn Broker.message_weight(self) -> Size {
-  var weight = Size(@retained.weight)
-  for _, link in @links {
-    weight = Size.of(weight + link.outbox.backlog()) else panic("no machine could queue so much")
-  }
-
-  weight
-}
-
-pub fn Broker.clients_behind_by(self, weight: Int) -> List<ClientId> {
-  claim every client: ClientId {
-    result.has(client) == (@links.get(client) is some(link) and link.outbox.backlog() > weight)
-  }
-
-  @links.filter_map((client, link) => if link.outbox.backlog() > weight { client } else { none })
-}
-
-pub fn Broker.times_emptied(self, client: ClientId) -> Int? {
-  (try @links.get(client)).outbox.times_emptied
-}
-
 // ## Pacing
 
 pub fn Broker.is_in_burst(self, client: ClientId) -> Bool {
@@ -1052,14 +1028,57 @@ pub fn Broker.report_stuck(edit self, client: ClientId) {
   if edit @links.get(client) is some(link) { link.outbox.mark_stuck() }
 }
 
-pub fn Broker.is_stuck(self, client: ClientId) -> Bool {
-  @links.get(client) is some(link) and link.outbox.is_stuck
-}
-
 spec fn keeps_output(before: Link?, after: Link?) -> Bool {
   earlier = before else return after is none
   after is some(later)
     and later.outbox.waiting() == earlier.outbox.waiting()
     and later.outbox.backlog() == earlier.outbox.backlog()
     and later.outbox.ending == earlier.outbox.ending
+}
+
+// ## Measuring, for the rules about memory
+
+pub fn Broker.is_connected(self, client: ClientId) -> Bool { @links.has(client) }
+
+pub fn Broker.connection_count(self) -> Size { @links.size }
+
+pub fn Broker.has_kept_session(self, client: ClientId) -> Bool { @kept_sessions.has(client) }
+
+// The most memory that it takes to bring the client's session back.
+pub fn Broker.weight_to_resume(self, client: ClientId) -> Size {
+  if @kept_sessions.has(client) { @subscriptions.weight_in_index(client) } else { 0 }
+}
+
+pub fn Broker.retained_count(self) -> Size { @retained.count() }
+
+pub fn Broker.unreleased_count(self, client: ClientId) -> Size {
+  @unreleased.get(client)?.size else 0
+}
+
+pub fn Broker.backlog(self, client: ClientId) -> Int { @links.get(client)?.outbox.backlog() else 0 }
+
+// Of all that's retained or queued. A message counts again for each queue that it's in.
+pub fn Broker.message_weight(self) -> Size {
+  var weight = Size(@retained.weight)
+  for _, link in @links {
+    weight = Size.of(weight + link.outbox.backlog()) else panic("no machine could queue so much")
+  }
+
+  weight
+}
+
+pub fn Broker.clients_behind_by(self, weight: Int) -> List<ClientId> {
+  claim every client: ClientId {
+    result.has(client) == (@links.get(client) is some(link) and link.outbox.backlog() > weight)
+  }
+
+  @links.filter_map((client, link) => if link.outbox.backlog() > weight { client } else { none })
+}
+
+pub fn Broker.times_emptied(self, client: ClientId) -> Int? {
+  (try @links.get(client)).outbox.times_emptied
+}
+
+pub fn Broker.is_stuck(self, client: ClientId) -> Bool {
+  @links.get(client) is some(link) and link.outbox.is_stuck
 }

@@ -38,10 +38,11 @@ pub fn Retained.has_room_for(self, published: Message) -> Bool {
     == (published.payload.is_empty()
       or @weight_apart_from(published.topic) + published.weight() <= @max_weight)
 
-  excess = @weight + published.weight() - @max_weight
-  published.payload.is_empty()
-    or excess <= 0
-    or excess <= (@messages.get(published.topic.name)?.weight() else 0)
+  if published.payload.is_empty() { return true }
+  free = @max_weight - @weight
+  if published.weight() <= free { return true }  // That's the usual case, and it needs no lookup.
+  replaced = @messages.get(published.topic.name)?.weight() else 0
+  published.weight() <= free + replaced
 }
 
 // A message with no payload just clears its topic. So does one that there's no room for, since the
@@ -89,20 +90,22 @@ spec fn is_wanted(filters: [Filter], subject: Topic) -> Bool {
   any filter in filters { topic.is_match(filter, subject) }
 }
 
-// A filter can match only the topic that its prefix names, and those that begin with its stem.
+// A filter can match only the topic that its prefix names, and those below that. For `a/b/#`, those
+// are `a/b`, and the topics that begin with the stem `a/b/`.
 pub fn Retained.matching(self, filters: [Filter]) -> List<Frozen<Message>> {
   claim @is_replay(filters, result)
 
-  distinct = Set.of(filters).keys()  // Only distinct ones have a quota.
-  named = @look_up(distinct)
-  below = @search(distinct)
+  // A client's limit on filters doesn't count repeats, so a SUBSCRIBE could have thousands more.
+  distinct = Set.of(filters).keys()
+  at_prefixes = @matching_at_prefixes(distinct)
+  below_prefixes = @matching_below_prefixes(distinct)
   prove every subject: Topic {
     if @latest(subject) is some(kept) and is_wanted(filters, subject) {
-      kept.topic.levels == subject.levels and (named.has(kept) or below.has(kept))
+      kept.topic.levels == subject.levels and (at_prefixes.has(kept) or below_prefixes.has(kept))
     }
   }
 
-  one_for_each_topic(named + below)
+  one_for_each_topic(at_prefixes + below_prefixes)
 }
 
 spec fn Retained.are_wanted(self, filters: [Filter], found: [Frozen<Message>]) -> Bool {
@@ -111,28 +114,30 @@ spec fn Retained.are_wanted(self, filters: [Filter], found: [Frozen<Message>]) -
   }
 }
 
-fn Retained.look_up(self, filters: [Filter]) -> List<Frozen<Message>> {
+fn Retained.matching_at_prefixes(self, filters: [Filter]) -> List<Frozen<Message>> {
   claim @are_wanted(filters, result)
-  claim every filter in filters {
-    if @messages.get(filter.prefix.join("/")) is some(kept) and topic.is_match(filter, kept.topic) {
-      result.has(kept)
+  claim every entry in @messages.entries() {
+    every filter in filters {
+      if topic.is_match(filter, entry.value.topic) and filter.is_prefix_name(entry.key) {
+        result.has(entry.value)
+      }
     }
   }
 
   var found = List<Frozen<Message>>()
   for filter in filters {
-    kept = @messages.get(filter.prefix.join("/")) else continue
+    kept = @messages.get(filter.prefix_name()) else continue
     if filter.matches(kept.topic) { found.push(kept) }
   }
 
   found
 }
 
-fn Retained.search(self, filters: [Filter]) -> List<Frozen<Message>> {
+fn Retained.matching_below_prefixes(self, filters: [Filter]) -> List<Frozen<Message>> {
   claim @are_wanted(filters, result)
   claim every entry in @messages.entries() {
     every filter in filters {
-      if topic.is_match(filter, entry.value.topic) and entry.key != filter.prefix.join("/") {
+      if topic.is_match(filter, entry.value.topic) and not filter.is_prefix_name(entry.key) {
         result.has(entry.value)
       }
     }

@@ -124,10 +124,20 @@ pub fn Filter.is_exact(self) -> Bool {
   @prefix.size == @levels.size and not @is_open_ended
 }
 
+// The name of the topic whose levels are its `prefix`, such as `a/b` for `a/b/+/c`.
+pub fn Filter.prefix_name(self) -> Text {
+  claim @is_prefix_name(result)
+
+  @prefix.join("/")
+}
+
+// Claims use this, since they can't assume that a call which builds a text returns.
+pub spec fn Filter.is_prefix_name(self, name: Str) -> Bool { name == @prefix.join("/") }
+
 // Its text before the first wildcard, if it has one.
 pub fn Filter.stem(self) -> Text? {
   claim every topic: Topic {
-    if is_match(self, topic) and topic.name != @prefix.join("/") {
+    if is_match(self, topic) and not @is_prefix_name(topic.name) {
       result is some(stem) and topic.name.starts_with(stem)
     }
   } by {
@@ -135,7 +145,7 @@ pub fn Filter.stem(self) -> Text? {
   }
 
   if @is_exact() { return none }
-  if @prefix.is_empty() { "" } else { @prefix.join("/") + "/" }
+  if @prefix.is_empty() { "" } else { @prefix_name() + "/" }
 }
 
 proof fn begins_with_its_levels(topic: Topic, first: [Text]) {

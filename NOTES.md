@@ -35,7 +35,7 @@ Rules 4 and 12 outrank rule 11. So a client that a stop has no time to finish re
 - Clients may publish to topics that begin with `$`. The broker publishes nothing there itself.
 - A client that the broker closes has its will published, except in a stop without `--wills-at-stop`. The will waits for up to a second while the client is sent its last output, and is then held back like any message.
 - A retained will that there's no room for is still delivered, and clears its topic's retained message.
-- A connection that's told to end has its time extended by the time that it's held back, for its next 16 MiB. When the time runs out, its unhandled packets are dropped, and the broker looks through 16 MiB of them for a goodbye.
+- A connection that's told to end has its time extended by the time that it's held back, for its next 16 MiB. When the time runs out, or a stop cuts it short, its unhandled packets are dropped, and the broker looks through 16 MiB of them for a goodbye.
 
 ### Sessions
 - A client that connects without "clean session" keeps its filters until it connects with it, its session gives way to a newcomer's, or the broker restarts. Messages aren't kept for it while it's away.

@@ -80,7 +80,7 @@ def with_twenty_laggards(sip):
             assert heard.result() == stream
             idle = time.monotonic() - start - (busy_time(process) - busy_before)
 
-            # That includes waiting for this script. src/main.tests has the exact limit.
+            # That includes waiting for this script. src/pace.tests has the exact limit.
             assert idle < 3, f"the broker waited for {idle:.1f} s"
 
             wills = [publish("will", b"laggard%02d" % n) for n in range(20)]

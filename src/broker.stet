@@ -218,7 +218,7 @@ pub type Broker {
     every client in old @revoked { @revoked.has(client) or not @links.has(client) }
   }
 
-  // The same goes for a stop, and being cut off.
+  // Only a stop cuts a connection off, and that lasts until it leaves too.
   claim every method except [cut_off] {
     every client: ClientId {
       @is_cut_off(client) == ((old self).is_cut_off(client) and @links.has(client))

@@ -50,8 +50,8 @@ fn publish_due_wills() {
   }
 }
 
-// How far the stop has got. This is the only way to ask, since a connection can hear of the signal
-// from the listener before `run_at_signal` has had its turn, and then the stop has to begin here.
+// How far the stop has got. Nothing else asks the hub for that, since a connection can hear of the
+// signal before `run_at_signal` has had its turn, and then the stop has to begin here.
 pub fn stage() -> StopStage {
   if listener.is_stopping() { Hub.begin_stop(Clock.monotonic()) }
   Hub.stop_stage()

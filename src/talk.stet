@@ -118,6 +118,7 @@ fn handle_packets(edit connection: Connection, client: ClientId, timeout: Durati
     if handle_packet(client, next) is :goodbye { return }
   }
 
+  // It was closed, or a stop has begun, or else its keep-alive has run out.
   if Hub.ending(client) is some(ending) {
     if ending is not :stopped { log_ending(client, ending.explanation) }
   } else if not Hub.is_told_to_end(client) {

@@ -38,7 +38,7 @@ def check_hangup_under_nohup():
 
 
 def time_stop(first, second, exit_code, users=None):
-    """Sends two signals while a subscriber is stuck. Returns the seconds from the first to the exit."""
+    """Sends two signals while a subscriber is stuck. Returns how long the stop took."""
     signal.signal(signal.SIGHUP, signal.SIG_DFL)
     replace_file(user("both", "read bulk", "write bulk"))
     with broker_with_wills(users=users, exit_code=exit_code) as process:
